@@ -15,9 +15,10 @@ pub data Scan { interval: Interval, direction: Direction = :ascending, limit: Li
 // What a scan found. Only a change to an entry in `examined` can make it find anything else.
 pub data Reading { rows: List<SharedRow>, examined: Interval }
 
-type Current { row: SharedRow, since: Version }
+// A row, and the versions that have it. The commit `until`, if any, replaced or removed it.
+pub data Revision { row: SharedRow, since: Version, until: Version? }
 
-// The commit `until` replaced or removed this entry.
+type Current { row: SharedRow, since: Version }
 type Past { row: SharedRow, since: Version, until: Version }
 
 // The past is kept apart so that reading the latest version never steps over removed entries, of
@@ -41,6 +42,28 @@ pub fn Entries.add(edit self, take key: IndexKey, take row: SharedRow, version: 
 pub fn Entries.remove(edit self, key: IndexKey, version: Version) {
   entry = @current.remove(key) else panic("only an entry that exists is removed")
   @past.get_or_insert(key, []).push(Past { row: entry.row, since: entry.since, until: version })
+}
+
+// Returns all that has ever been in the interval. Each key's revisions are in order of version.
+pub fn Entries.revisions(self, interval: Interval) -> List<Revision> {
+  var found = List<Revision>()
+  for entry in walk(@past, interval, :ascending) {
+    for past in entry.value {
+      found.push(Revision { row: past.row, since: past.since, until: past.until })
+    }
+  }
+
+  for entry in walk(@current, interval, :ascending) {
+    found.push(Revision { row: entry.value.row, since: entry.value.since, until: none })
+  }
+
+  found
+}
+
+// Adds a revision, which has to be later than the key's others.
+pub fn Entries.restore(edit self, take key: IndexKey, revision: Revision) {
+  until = revision.until else return @add(key, revision.row, revision.since)
+  @past.get_or_insert(key, []).push(Past { row: revision.row, since: revision.since, until })
 }
 
 // Scans the latest version.

@@ -1,0 +1,85 @@
+// Tables and their indexes, at every version. This is all in memory.
+import bytes { Bytes }
+import ./entries { Entries, Reading, Version }
+import ./keys { Index, IndexKey }
+import ./queries { Query }
+import ./rows { Fields, Row, SharedRow, Value }
+
+// Replaces a row, or deletes it if `fields` is none.
+pub data Write { table: Text, key: Value, fields: Fields? }
+
+pub Write is Bytes
+
+pub type Store {
+  pub readonly version: Version = 0,
+  indexes: Map<Text, List<Index>> = Map(),  // The declared ones, by table.
+  entries: Entries = Entries.new(),
+}
+
+pub fn Store.new() -> Store { Store {} }
+
+pub fn Store.has_index(self, index: Index) -> Bool {
+  index.fields.is_empty() or (@indexes.get(index.table) is some(declared) and declared.has(index))
+}
+
+// The new index covers earlier versions too.
+pub fn Store.add_index(edit self, index: Index) {
+  require not @has_index(index)
+
+  for revision in @entries.revisions(Index { table: index.table }.everything()) {
+    if index.key_of(revision.row) is some(key) { @entries.restore(key, revision) }
+  }
+
+  @indexes.get_or_insert(index.table, []).push(index)
+}
+
+// Makes all the writes as one new version, and returns the keys of the entries that changed. Only
+// the last write to each row counts.
+pub fn Store.commit(edit self, writes: [Write]) -> List<IndexKey> {
+  @version += 1
+  var written = Set<IndexKey>(), touched = List<IndexKey>()
+  for write in reverse writes {
+    row_key = Index { table: write.table }.encode(:at([write.key]))
+    if not written.add(row_key) { continue }
+
+    before = @entries.get(row_key)
+    after = write.fields.map(fields => Frozen.of(Row { key: write.key, fields }))
+    if before == after { continue }
+
+    if before is some(row) {
+      for key in take @entry_keys(write.table, row) {
+        @entries.remove(key, @version)
+        touched.push(key)
+      }
+    }
+
+    if after is some(row) {
+      for key in take @entry_keys(write.table, row) {
+        @entries.add(key, row, @version)
+        touched.push(key)
+      }
+    }
+  }
+
+  touched
+}
+
+pub fn Store.read(self, query: Query, version: Version) -> Reading {
+  require @has_index(query.index), version <= @version
+
+  if version == @version {
+    @entries.read(query.scan())
+  } else {
+    @entries.read_at(query.scan(), version)
+  }
+}
+
+// Returns the keys of the row's entries, in its table and in each index that it has the fields for.
+fn Store.entry_keys(self, table: Str, row: Row) -> List<IndexKey> {
+  var found: List<IndexKey> = [Index { table }.encode(:at([row.key]))]
+  if @indexes.get(table) is some(declared) {
+    found.append(declared.filter_map(index => index.key_of(row)))
+  }
+
+  found
+}
