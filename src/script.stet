@@ -1,0 +1,165 @@
+// Reads the script language, which has one command on each line. README.md describes it.
+import json
+import scan { Scanner }
+import ./entries { Direction, Limit, Version }
+import ./keys { Index }
+import ./queries { Bound, Query }
+import ./rows { Fields, Value }
+import ./store { Write }
+
+pub type Command =
+  | add_index(Index)
+  | stage(writer: Text, Write)
+  | commit(writer: Text)
+  | abort(writer: Text)
+  | query(Query, at: Version?)
+
+const word_characters =
+  ascii_set_where(c => c is 'a'..='z' | 'A'..='Z' | '0'..='9' | '_' | '-' | '.')
+
+// Returns none for a blank line or a comment.
+pub fn parse(line: Str) -> Command? {
+  var input = scan.new(line, scan.Comments { line: "#" })
+  if is_done(edit input) { return none }
+
+  command = read_command(edit input)
+  if not is_done(edit input) { fail input.error("expected the end of the line") }
+  command
+}
+
+fn read_command(edit input: Scanner) -> Command {
+  start = input.offset()
+  match input.eat_word(word_characters) {
+    "index" => :add_index(read_index(edit input))
+    "put" => :stage(read_name(edit input, "writer"), read_put(edit input))
+    "delete" => :stage(read_name(edit input, "writer"), read_delete(edit input))
+    "commit" => :commit(read_name(edit input, "writer"))
+    "abort" => :abort(read_name(edit input, "writer"))
+    "query" => {
+      at = if eat_keyword(edit input, "at") { read_version(edit input) } else { none }
+      :query(read_query(edit input), at)
+    }
+    else => fail input.error_at(start, "expected a command")
+  }
+}
+
+fn read_index(edit input: Scanner) -> Index {
+  var index = Index { table: read_name(edit input, "table") }
+  loop {
+    index.fields.push(read_name(edit input, "field"))
+    if is_done(edit input) { return index }
+  }
+}
+
+fn read_put(edit input: Scanner) -> Write {
+  table = read_name(edit input, "table")
+  key = read_value(edit input)
+  var fields = Map<Text, Value>()
+  while not is_done(edit input) {
+    start = input.offset()
+    (field, value) = read_assignment(edit input)
+    if fields.has(field) { fail input.error_at(start, "this field is given twice") }
+    fields[field] = value
+  }
+
+  Write { table, key, fields: Fields.of(fields) }
+}
+
+fn read_delete(edit input: Scanner) -> Write {
+  table = read_name(edit input, "table")
+  Write { table, key: read_value(edit input), fields: none }
+}
+
+fn read_query(edit input: Scanner) -> Query {
+  if eat_keyword(edit input, "get") {
+    Query.lookup(read_name(edit input, "table"), read_value(edit input))
+  } else if eat_keyword(edit input, "range") {
+    read_range(edit input, :ascending, none)
+  } else if eat_keyword(edit input, "top") {
+    limit = read_limit(edit input)
+    read_range(edit input, :descending, limit)
+  } else if eat_keyword(edit input, "bottom") {
+    limit = read_limit(edit input)
+    read_range(edit input, :ascending, limit)
+  } else {
+    fail input.error("expected get, range, top or bottom")
+  }
+}
+
+fn read_range(edit input: Scanner, direction: Direction, limit: Limit?) -> Query {
+  var index = Index { table: read_name(edit input, "table") }, equal = List<Value>()
+  while eat_keyword(edit input, if equal.is_empty() { "where" } else { "and" }) {
+    (field, value) = read_assignment(edit input)
+    index.fields.push(field)
+    equal.push(value)
+  }
+
+  if eat_keyword(edit input, "by") { index.fields.push(read_name(edit input, "field")) }
+  low = read_bound(edit input, including: "from", excluding: "above")
+  high = read_bound(edit input, including: "to", excluding: "below")
+  Query { index, equal, low, high, direction, limit }
+}
+
+fn read_bound(edit input: Scanner, including: Str, excluding: Str) -> Bound {
+  if eat_keyword(edit input, including) { return :including(read_value(edit input)) }
+  if eat_keyword(edit input, excluding) { return :excluding(read_value(edit input)) }
+  :open
+}
+
+fn read_assignment(edit input: Scanner) -> (Text, Value) {
+  field = read_name(edit input, "field")
+  input.expect_token("=")
+  (field, read_value(edit input))
+}
+
+fn read_value(edit input: Scanner) -> Value {
+  first = input.skip_to_token()
+  if first == '"' { return :text(read_quoted(edit input)) }
+
+  start = input.offset()
+  word = input.eat_word(word_characters)
+  if word.is_empty() { fail input.error("expected a value") }
+
+  // Otherwise 1.5 would quietly be a text, and sort after every number.
+  if word[0] is not '0'..='9' | '-' | '.' { return :text(word) }
+  number = word.to_int()
+    else fail input.error_at(start, "expected a 64-bit whole number, or a text in quotes")
+  :number(number)
+}
+
+fn read_quoted(edit input: Scanner) -> Text {
+  start = input.offset()
+  input.expect_token("\"")
+  loop {
+    character = input.next() else fail input.error_at(start, "this quote is never closed")
+    if character == '"' { break }
+    if character == '\\' { _ = input.next() }
+  }
+
+  json.try_decode<Text>(input.text_since(start))
+    else fail input.error_at(start, "expected a text with JSON's escapes")
+}
+
+fn read_version(edit input: Scanner) -> Version { read_number(edit input, 0, "a version") }
+fn read_limit(edit input: Scanner) -> Limit { read_number(edit input, 1, "a count of 1 or more") }
+
+fn read_number(edit input: Scanner, least: Int, expected: Str) -> Int {
+  claim if succeeds { result >= least }
+
+  _ = input.skip_to_token()
+  start = input.offset()
+  if input.eat_word(word_characters).to_int() is some(number) and number >= least { return number }
+  fail input.error_at(start, "expected {expected}")
+}
+
+fn read_name(edit input: Scanner, kind: Str) -> Text {
+  name = input.eat_word(word_characters)
+  if name.is_empty() { fail input.error("expected the name of a {kind}") }
+  name
+}
+
+fn eat_keyword(edit input: Scanner, keyword: Str) -> Bool {
+  input.eat_keyword(keyword, word_characters)
+}
+
+fn is_done(edit input: Scanner) -> Bool { input.skip_to_token() is none }

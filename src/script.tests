@@ -1,0 +1,57 @@
+fn mistake(line: Str) -> Text {
+  _ = parse(line) catch e { return "{e.column}: {e.message}" }
+  "none"
+}
+
+fn lookup_of(key: Value) -> Command { :query(Query.lookup("t", key), none) }
+
+expect parse("") is none and parse("  # a comment") is none
+expect parse("commit w # done") == :commit("w")
+expect parse("index t a b") == :add_index(Index { table: "t", fields: ["a", "b"] })
+expect parse("delete w t -4") == :stage("w", Write { table: "t", key: :number(-4), fields: none })
+
+test "a value is a number, a word or a quoted text" {
+  fields: Map<Text, Value> =
+    Map.of_pairs([("a", :number(1)), ("b", :text("1")), ("c", :text("x # \"y\""))])
+  expect parse(`put w t k a=1 b="1" c="x # \"y\""`)
+    == :stage("w", Write { table: "t", key: :text("k"), fields: Fields.of(fields) })
+}
+
+test "any value that's printed can be written back" (value: Value) {
+  expect parse("query get t {json.encode(value)}") == lookup_of(value)
+}
+
+test "a query names its index by its fields" {
+  expected = Query {
+    index: Index { table: "t", fields: ["a", "b", "c"] },
+    equal: [:text("by"), :number(2)],
+    low: :excluding(:number(1)),
+    high: :including(:number(9)),
+    direction: :descending,
+    limit: 3,
+  }
+
+  expect parse("query at 7 top 3 t where a=by and b=2 by c above 1 to 9") == :query(expected, 7)
+}
+
+test "a mistake is reported with its column" {
+  expect mistake("select 1") == "1: expected a command"
+  expect mistake("commit") == "7: expected the name of a writer"
+  expect mistake("commit w x") == "10: expected the end of the line"
+  expect mistake("index t") == "8: expected the name of a field"
+  expect mistake("put w t 1 a=1 a=2") == "15: this field is given twice"
+  expect mistake("put w t 1 a=") == "13: expected a value"
+  expect mistake("put w t 1.5") == "9: expected a 64-bit whole number, or a text in quotes"
+  expect mistake("put w t 9223372036854775808").starts_with("9: expected a 64-bit")
+  expect mistake(`put w t "a\"`) == "9: this quote is never closed"
+  expect mistake(`put w t "\q"`) == "9: expected a text with JSON's escapes"
+  expect mistake("query top 0 t") == "11: expected a count of 1 or more"
+  expect mistake("query at -1 range t") == "10: expected a version"
+  expect mistake("query t") == "7: expected get, range, top or bottom"
+}
+
+test "a damaged line is read or refused, without a panic" (at: u8, inserted: Text, is_cut: Bool) {
+  line = each(`put w t "é\n" a=-1 b=c`, "query at 1 top 2 t where a=1 by b from x below 9")
+  start = line.first_bytes(at % 50)
+  _ = mistake("{start}{inserted}{if is_cut { "" } else { line[start.size..] }}")
+}
