@@ -1,0 +1,62 @@
+// Carries out commands. It uses no ports, and returns what has to be printed.
+import json { Json }
+import ./entries { Version }
+import ./keys { Index }
+import ./queries { Query }
+import ./rows { SharedRow }
+import ./script { Command }
+import ./store { Store, Write }
+
+// One line of output.
+pub type Event = committed(Committed) | result(QueryResult)
+
+pub data Committed { writer: Text, version: Version }
+pub data QueryResult { version: Version, rows: List<SharedRow> }
+
+pub Event is Json
+
+// Why a command was refused. Such a command changes nothing.
+pub type Refusal = no_index(Index) | no_writes(writer: Text) | future_version(Version)
+
+pub fn Refusal.message(self) -> Text {
+  match self {
+    :no_index(index) => "this query needs `index {index.table} {index.fields.join(" ")}`"
+    :no_writes(writer) => "the writer {writer} has no writes waiting"
+    :future_version(version) => "there's no version {version} yet"
+  }
+}
+
+pub type Engine {
+  pub readonly store: Store,
+  staged: Map<Text, List<Write>> = Map(),  // Each writer's uncommitted writes.
+}
+
+pub fn Engine.new(take store: Store) -> Engine { Engine { store } }
+
+pub fn Engine.execute(edit self, take command: Command) -> List<Event> {
+  match take command {
+    :add_index(index) => if not @store.has_index(index) { @store.add_index(index) }
+    :stage(writer, write) => @staged.get_or_insert(writer, []).push(write)
+    :commit(writer) => return @commit(writer)
+    :abort(writer) => _ = @take_writes(writer)
+    :query(query, at) => return [:result(@query(query, at else @store.version))]
+  }
+
+  []
+}
+
+fn Engine.commit(edit self, writer: Str) -> List<Event> {
+  writes = @take_writes(writer)
+  _ = @store.commit(writes)
+  [:committed(Committed { writer, version: @store.version })]
+}
+
+fn Engine.take_writes(edit self, writer: Str) -> List<Write> {
+  @staged.swap_remove(writer) else fail Refusal.no_writes(writer)
+}
+
+fn Engine.query(self, query: Query, version: Version) -> QueryResult {
+  if not @store.has_index(query.index) { fail Refusal.no_index(query.index) }
+  if version > @store.version { fail Refusal.future_version(version) }
+  QueryResult { version, rows: @store.read(query, version).rows }
+}
