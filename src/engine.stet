@@ -1,11 +1,11 @@
-// Carries out commands. It uses no ports, and returns what has to be printed.
+// Carries out commands. It uses no ports, and returns what has to be saved and printed.
 import json { Json }
 import ./entries { Version }
 import ./keys { Index }
 import ./queries { Query }
 import ./rows { SharedRow }
 import ./script { Command }
-import ./store { Store, Write }
+import ./store { Change, Store, Write }
 
 // One line of output.
 pub type Event = committed(Committed) | result(QueryResult)
@@ -14,6 +14,9 @@ pub data Committed { writer: Text, version: Version }
 pub data QueryResult { version: Version, rows: List<SharedRow> }
 
 pub Event is Json
+
+// What a command did. Nobody may see the events until the change has been saved.
+pub data Outcome { change: Change? = none, events: List<Event> = [] }
 
 // Why a command was refused. Such a command changes nothing.
 pub type Refusal = no_index(Index) | no_writes(writer: Text) | future_version(Version)
@@ -33,22 +36,29 @@ pub type Engine {
 
 pub fn Engine.new(take store: Store) -> Engine { Engine { store } }
 
-pub fn Engine.execute(edit self, take command: Command) -> List<Event> {
+pub fn Engine.execute(edit self, take command: Command) -> Outcome {
   match take command {
-    :add_index(index) => if not @store.has_index(index) { @store.add_index(index) }
+    :add_index(index) => return @add_index(index)
     :stage(writer, write) => @staged.get_or_insert(writer, []).push(write)
     :commit(writer) => return @commit(writer)
     :abort(writer) => _ = @take_writes(writer)
-    :query(query, at) => return [:result(@query(query, at else @store.version))]
+    :query(query, at) => return Outcome { events: [:result(@query(query, at else @store.version))] }
   }
 
-  []
+  Outcome {}
 }
 
-fn Engine.commit(edit self, writer: Str) -> List<Event> {
+fn Engine.add_index(edit self, index: Index) -> Outcome {
+  if @store.has_index(index) { return Outcome {} }
+  @store.add_index(index)
+  Outcome { change: :add_index(index) }
+}
+
+fn Engine.commit(edit self, writer: Str) -> Outcome {
   writes = @take_writes(writer)
   _ = @store.commit(writes)
-  [:committed(Committed { writer, version: @store.version })]
+  version = @store.version
+  Outcome { change: :commit(version, writes), events: [:committed(Committed { writer, version })] }
 }
 
 fn Engine.take_writes(edit self, writer: Str) -> List<Write> {

@@ -1,18 +1,18 @@
-// liveq [SCRIPT]
+// liveq STORE [SCRIPT]
 import cli
 import io
 import system
 import ./session { Failure }
 
-// Runs a script of writers and clients, and prints a line of JSON for each event. With no SCRIPT,
-// it reads standard input.
-data Options { script: cli.File? }
+// Runs a script of writers and clients against the store in the folder STORE, and prints a line of
+// JSON for each event. With no SCRIPT, it reads standard input.
+data Options { store: cli.File, script: cli.File? }
 
-Options is cli.Cli { script as "SCRIPT" }
+Options is cli.Cli { store as "STORE", script as "SCRIPT" }
 
 fn run(options: Options) {
   input = io.reader_or_stdin(options.script?.path()) catch e { fail Failure.unreadable_script(e) }
-  session.run(input)
+  session.run(options.store.path(), input)
 }
 
 fn report(exit_code: u8, message: Str) -> u8 {
@@ -26,6 +26,7 @@ fn main() -> u8 {
       :mistake(message) => report(1, message)
       :unreadable_script(e) => report(2, "can't read the script: {e.unquoted()}")
       :lost_output(e) => report(3, "output was lost: {e.unquoted()}")
+      :store_failed(message) => report(4, message)
     }
   }
 

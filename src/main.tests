@@ -1,9 +1,11 @@
 // These tests run the real main on a simulated machine.
-import server/scenarios { CommandResult, becomes_true, run_command, start_command }
+import server/scenarios {
+  CommandResult, becomes_true, power_loss, read_file_bytes, run_command, start_command, write_file,
+}
 
 fn with_tool(scene: fn()) { scenarios.run(main, autostart: false, scene) }
 
-fn run_script(lines: [Str]) -> CommandResult { run_command("", input: lines.join("\n")) }
+fn run_script(lines: [Str]) -> CommandResult { run_command("db", input: lines.join("\n")) }
 
 fn printed(lines: [Str]) -> CommandResult {
   CommandResult { stdout: lines.map(line => "{line}\n").join("") }
@@ -52,19 +54,115 @@ test "each refusal says why" with scenarios {
     expect run_script(["query at 1 range t"]) == refused("line 1: there's no version 1 yet")
     expect run_script(["index t a", "query range t where a=1 by b"])
       == refused("line 2: this query needs `index t a b`")
-    expect run_command("", input: [0xff]) == refused("line 1: this isn't UTF-8")
-    expect run_command("x").exit_code == 2
+    expect run_command("db", input: [0xff]) == refused("line 1: this isn't UTF-8")
+    expect run_command("db x").exit_code == 2
   })
 }
 
 test "a command is answered before the next one has arrived" with scenarios {
   with_tool(() => {
-    process = start_command("")
+    process = start_command("db")
     process.type_text("put w t 1\ncommit w\nput w")
     expect becomes_true(1s, () => process.stdout().contains("committed"))
 
     process.close_output()
     process.type_text(" t 2\ncommit w\n")
     expect process.wait_for_exit(1s) == 3
+  })
+}
+
+test "commits, indexes and history outlast the run, and uncommitted writes don't" with scenarios {
+  with_tool(() => {
+    _ = run_script([
+      "put w t 1 n=1", "commit w", "index t n", "delete w t 1", "commit w", "put w t 2",
+    ])
+    expect run_script(["index t n", "query at 1 range t by n", "query range t"]) == printed([
+      `{"result":{"version":1,"rows":[{"key":1,"fields":{"n":1}}]}}`,
+      `{"result":{"version":2,"rows":[]}}`,
+    ])
+  })
+}
+
+// Each commit sets two rows to its own version.
+fn paired_commit(version: Int) -> Text {
+  "put w t a n={version}\nput w t b n={version}\ncommit w\n"
+}
+
+fn pair_at(version: Int) -> CommandResult {
+  rows = `[{"key":"a","fields":{"n":N}},{"key":"b","fields":{"n":N}}]`
+  printed([(`{"result":{"version":N,"rows":` + rows + "}}").replace("N", "{version}")])
+}
+
+test "whatever fails, each commit is whole, and one that was reported lasts" with scenarios {
+  with_tool(() => {
+    expect run_script([paired_commit(1)]).exit_code == 0
+    reported = simulate(() => {
+      process = start_command("db")
+      for version in 2..=3 {
+        process.type_text(paired_commit(version))
+        _ = becomes_true(1s, () => process.stdout().contains(":{version}}"))
+      }
+
+      process.close_input()
+      _ = process.wait_for_exit(1h)
+      1 + process.stdout().count("committed")
+    })
+
+    power_loss()
+    found = run_script(["query range t"]).stdout
+    expect [1, 2, 3].any(version => version >= reported and found == pair_at(version).stdout)
+  })
+}
+
+test "whatever fails, a version that a reader has seen lasts" with scenarios {
+  with_tool(() => {
+    _ = simulate(() => run_script([paired_commit(1)]))
+    seen = run_script(["query range t"])
+    expect seen.exit_code == 0
+    power_loss()
+    expect run_script(["query range t"]).stdout == seen.stdout
+  })
+}
+
+fn saved_journal() -> List<u8> { read_file_bytes("db/journal") else panic("no journal") }
+
+test "a torn end is dropped, and the store carries on" with scenarios {
+  with_tool(() => {
+    for version in 1..=2 { _ = run_script([paired_commit(version)]) }
+    saved = saved_journal()
+    write_file("db/journal", saved[..saved.size - 1])
+
+    result = run_script(["query range t"])
+    expect result.stdout == pair_at(1).stdout and result.stderr.contains("unfinished write")
+    _ = run_script([paired_commit(2)])
+    expect run_script(["query range t"]) == pair_at(2)
+  })
+}
+
+test "a damaged or foreign journal is refused, and left alone" with scenarios {
+  with_tool(() => {
+    for version in 1..=2 { _ = run_script([paired_commit(version)]) }
+    var saved = saved_journal()
+    (at, message) = each((0, "isn't a store's"), (40, "damaged at byte 16"))
+    saved[at] ^= 1
+    write_file("db/journal", saved)
+
+    result = run_script(["query range t"])
+    expect result.exit_code == 4 and result.stderr.contains(message)
+    expect saved_journal() == saved
+  })
+}
+
+test "only one run has the store at a time" with scenarios {
+  with_tool(() => {
+    first = start_command("db")
+    first.type_text(paired_commit(1))
+    expect becomes_true(1s, () => first.stdout().contains("committed"))
+    expect run_script([paired_commit(9)])
+      == CommandResult { exit_code: 4, stderr: "liveq: another run has the store open\n" }
+
+    first.signal(:kill)
+    _ = first.wait_for_exit(1s)
+    expect run_script(["query range t"]) == pair_at(1)
   })
 }

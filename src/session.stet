@@ -2,20 +2,26 @@
 import io
 import json
 import ./engine { Engine }
+import ./framing { Damaged }
+import ./journal { Journal, NotAJournal }
 import ./script
-import ./store { Store }
+import ./store { Change }
 
-pub type Failure = mistake(Text) | unreadable_script(io.Error) | lost_output(io.Error)
+pub type Failure =
+  | mistake(Text)
+  | unreadable_script(io.Error)
+  | lost_output(io.Error)
+  | store_failed(Text)
 
-// Commands are batched until the script has to be waited for, or there's this much output.
+// Commands share one sync, until the script has to be waited for or there's this much output.
 const batch_output_bytes = 1 << 16
 
-type Session { engine: Engine, output: Text = "" }
+type Session { engine: Engine, journal: Journal, unsaved: List<Change> = [], output: Text = "" }
 
 // A mistake ends the run, since the lines after it might commit half of what their author meant.
 // The lines before it stand.
-pub fn run(take input: io.Reader) {
-  var session = Session { engine: Engine.new(Store.new()) }, line_number = 0
+pub fn run(folder: Path, take input: io.Reader) {
+  var session = open(folder), line_number = 0
   while read_line(edit input) is some(line) {
     line_number += 1
     session.execute(line, line_number) catch failure {
@@ -29,6 +35,19 @@ pub fn run(take input: io.Reader) {
   }
 }
 
+fn open(folder: Path) -> Session {
+  (opened, recovered) = journal.open(folder) catch e {
+    fail Failure.store_failed(match e {
+      io.Error(error) if error.reason is :busy => "another run has the store open"
+      io.Error(error) => "can't open the store: {error.unquoted()}"
+      Damaged(damage) => "the store's journal is damaged at byte {damage.offset}"
+      NotAJournal(_) => "the folder has a file named journal that isn't a store's"
+    })
+  }
+
+  Session { engine: Engine.new(recovered), journal: opened }
+}
+
 fn read_line(edit input: io.Reader) -> List<u8>? {
   input.read_line() catch e { fail Failure.unreadable_script(e) }
 }
@@ -40,17 +59,25 @@ fn Session.execute(edit self, line: [u8], line_number: Int) {
   }
 
   command = take parsed else return
-  events = @engine.execute(command) catch refusal {
+  outcome = @engine.execute(command) catch refusal {
     fail Failure.mistake("line {line_number}: {refusal.message()}")
   }
 
-  for event in events {
+  if take outcome.change is some(change) { @unsaved.push(change) }
+  for event in outcome.events {
     json.encode_to(event, edit @output)
     @output.push('\n')
   }
 }
 
+// Saves and then prints, so that nobody hears of a commit that a crash could undo.
 fn Session.flush(edit self) {
+  if not @unsaved.is_empty() {
+    @journal.append(replace(edit @unsaved, [])) catch e {
+      fail Failure.store_failed("can't save: {e.unquoted()}")
+    }
+  }
+
   if @output.is_empty() { return }
   io.write_stdout(@output) catch e { fail Failure.lost_output(e) }
   @output.clear()

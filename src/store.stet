@@ -8,7 +8,10 @@ import ./rows { Fields, Row, SharedRow, Value }
 // Replaces a row, or deletes it if `fields` is none.
 pub data Write { table: Text, key: Value, fields: Fields? }
 
-pub Write is Bytes
+// What has to be saved for the store to be rebuilt.
+pub type Change = add_index(Index) | commit(Version, List<Write>)
+
+pub Change is Bytes
 
 pub type Store {
   pub readonly version: Version = 0,
@@ -62,6 +65,17 @@ pub fn Store.commit(edit self, writes: [Write]) -> List<IndexKey> {
   }
 
   touched
+}
+
+// Makes a saved change again. Returns false if it can't be the one that comes next.
+pub fn Store.replay(edit self, change: Change) -> Bool {
+  match change {
+    :add_index(index) if not @has_index(index) => @add_index(index)
+    :commit(version, writes) if version - 1 == @version => _ = @commit(writes)
+    else => return false
+  }
+
+  true
 }
 
 pub fn Store.read(self, query: Query, version: Version) -> Reading {
