@@ -19,6 +19,11 @@ pub data Interval { low: IndexKey, high: IndexKey }
 
 pub fn Interval.contains(self, key: IndexKey) -> Bool { @low <= key and key <= @high }
 
+pub fn Interval.widen_to(edit self, other: Interval) {
+  if other.low < @low { @low = other.low }
+  if other.high > @high { @high = other.high }
+}
+
 // The order of these tags is the order of what they begin.
 const before_tag: u8 = 0
 const at_tag: u8 = 1
