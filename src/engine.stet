@@ -1,14 +1,16 @@
 // Carries out commands. It uses no ports, and returns what has to be saved and printed.
 import json { Json }
+import ./clients { Bundle, Clients }
 import ./entries { Version }
 import ./keys { Index }
-import ./queries { Query }
+import ./queries { NamedQuery, Query }
+import ./refusals { Refusal }
 import ./rows { SharedRow }
 import ./script { Command }
 import ./store { Change, Store, Write }
 
 // One line of output.
-pub type Event = committed(Committed) | result(QueryResult)
+pub type Event = committed(Committed) | result(QueryResult) | bundle(Bundle)
 
 pub data Committed { writer: Text, version: Version }
 pub data QueryResult { version: Version, rows: List<SharedRow> }
@@ -18,20 +20,10 @@ pub Event is Json
 // What a command did. Nobody may see the events until the change has been saved.
 pub data Outcome { change: Change? = none, events: List<Event> = [] }
 
-// Why a command was refused. Such a command changes nothing.
-pub type Refusal = no_index(Index) | no_writes(writer: Text) | future_version(Version)
-
-pub fn Refusal.message(self) -> Text {
-  match self {
-    :no_index(index) => "this query needs `index {index.table} {index.fields.join(" ")}`"
-    :no_writes(writer) => "the writer {writer} has no writes waiting"
-    :future_version(version) => "there's no version {version} yet"
-  }
-}
-
 pub type Engine {
   pub readonly store: Store,
   staged: Map<Text, List<Write>> = Map(),  // Each writer's uncommitted writes.
+  clients: Clients = Clients.new(),
 }
 
 pub fn Engine.new(take store: Store) -> Engine { Engine { store } }
@@ -43,6 +35,12 @@ pub fn Engine.execute(edit self, take command: Command) -> Outcome {
     :commit(writer) => return @commit(writer)
     :abort(writer) => _ = @take_writes(writer)
     :query(query, at) => return Outcome { events: [:result(@query(query, at else @store.version))] }
+    :subscribe(client, queries) => {
+      @check_indexes(queries)
+      return Outcome { events: [:bundle(@clients.subscribe(client, queries, @store))] }
+    }
+    :unsubscribe(client, query) => @clients.unsubscribe(client, query)
+    :disconnect(client) => @clients.disconnect(client)
   }
 
   Outcome {}
@@ -56,13 +54,21 @@ fn Engine.add_index(edit self, index: Index) -> Outcome {
 
 fn Engine.commit(edit self, writer: Str) -> Outcome {
   writes = @take_writes(writer)
-  _ = @store.commit(writes)
+  touched = @store.commit(writes)
   version = @store.version
-  Outcome { change: :commit(version, writes), events: [:committed(Committed { writer, version })] }
+  var events: List<Event> = [:committed(Committed { writer, version })]
+  for bundle in take @clients.after_commit(touched, @store) { events.push(:bundle(bundle)) }
+  Outcome { change: :commit(version, writes), events }
 }
 
 fn Engine.take_writes(edit self, writer: Str) -> List<Write> {
   @staged.swap_remove(writer) else fail Refusal.no_writes(writer)
+}
+
+fn Engine.check_indexes(self, queries: [NamedQuery]) {
+  for named in queries {
+    if not @store.has_index(named.query.index) { fail Refusal.no_index(named.query.index) }
+  }
 }
 
 fn Engine.query(self, query: Query, version: Version) -> QueryResult {

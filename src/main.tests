@@ -54,6 +54,13 @@ test "each refusal says why" with scenarios {
     expect run_script(["query at 1 range t"]) == refused("line 1: there's no version 1 yet")
     expect run_script(["index t a", "query range t where a=1 by b"])
       == refused("line 2: this query needs `index t a b`")
+    expect run_script(["subscribe c q: range t by z"])
+      == refused("line 1: this query needs `index t z`")
+    expect run_script(["disconnect c"]) == refused("line 1: the client c isn't connected")
+    expect run_script(["subscribe c q: get t 1", "unsubscribe c r"]).stderr
+      == "liveq: line 2: the client c has no query named r\n"
+    expect run_script(["subscribe c q: get t 1", "subscribe c q: get t 2"]).stderr
+      == "liveq: line 2: the client c already has a query named q\n"
     expect run_command("db", input: [0xff]) == refused("line 1: this isn't UTF-8")
     expect run_command("db x").exit_code == 2
   })
@@ -164,5 +171,31 @@ test "only one run has the store at a time" with scenarios {
     first.signal(:kill)
     _ = first.wait_for_exit(1s)
     expect run_script(["query range t"]) == pair_at(1)
+  })
+}
+
+test "a row leaves one list and joins another in the same bundle" with scenarios {
+  with_tool(() => {
+    result = run_script([
+      "index t s",
+      "put w t 1 s=a",
+      "commit w",
+      "subscribe c a: range t where s=a; b: range t where s=b; other: get t 2",
+      "put w t 1 s=b",
+      "commit w",
+    ])
+    expect result == printed([
+      `{"committed":{"writer":"w","version":1}}`,
+      `{"bundle":{"client":"c","to":1,"updates":[`
+        + `{"query":"a","reset":true,"removed":[],`
+        + `"added":[{"at":0,"row":{"key":1,"fields":{"s":"a"}}}]},`
+        + `{"query":"b","reset":true,"removed":[],"added":[]},`
+        + `{"query":"other","reset":true,"removed":[],"added":[]}]}}`,
+      `{"committed":{"writer":"w","version":2}}`,
+      `{"bundle":{"client":"c","from":1,"to":2,"updates":[`
+        + `{"query":"a","reset":false,"removed":[{"at":0,"key":1}],"added":[]},`
+        + `{"query":"b","reset":false,"removed":[],`
+        + `"added":[{"at":0,"row":{"key":1,"fields":{"s":"b"}}}]}]}}`,
+    ])
   })
 }

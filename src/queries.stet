@@ -1,7 +1,7 @@
 // Lookups, ranges and top-few queries, each of which is one scan of one index.
 import ./entries { Direction, Limit, Scan }
 import ./keys { Index, Interval, Position }
-import ./rows { Value }
+import ./rows { Row, Value }
 
 pub type Bound = open | including(Value) | excluding(Value)
 
@@ -15,6 +15,8 @@ pub data Query {
   direction: Direction = :ascending,
   limit: Limit? = none,
 }
+
+pub data NamedQuery { name: Text, query: Query }
 
 pub fn Query.lookup(table: Str, key: Value) -> Query {
   Query { index: Index { table }, low: :including(key), high: :including(key) }
@@ -35,4 +37,16 @@ pub fn Query.scan(self) -> Scan {
 
   interval = Interval { low: @index.encode(low), high: @index.encode(high) }
   Scan { interval, direction: @direction, limit: @limit }
+}
+
+// Says whether `a` comes before `b` in this query's results.
+pub fn Query.precedes(self, a: Row, b: Row) -> Bool {
+  (some(key_a), some(key_b)) = (@index.key_of(a), @index.key_of(b)) else {
+    panic("a result's rows are in its index")
+  }
+
+  match @direction {
+    :ascending => key_a < key_b
+    :descending => key_a > key_b
+  }
 }

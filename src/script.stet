@@ -3,7 +3,7 @@ import json
 import scan { Scanner }
 import ./entries { Direction, Limit, Version }
 import ./keys { Index }
-import ./queries { Bound, Query }
+import ./queries { Bound, NamedQuery, Query }
 import ./rows { Fields, Value }
 import ./store { Write }
 
@@ -13,6 +13,9 @@ pub type Command =
   | commit(writer: Text)
   | abort(writer: Text)
   | query(Query, at: Version?)
+  | subscribe(client: Text, List<NamedQuery>)
+  | unsubscribe(client: Text, query: Text)
+  | disconnect(client: Text)
 
 const word_characters =
   ascii_set_where(c => c is 'a'..='z' | 'A'..='Z' | '0'..='9' | '_' | '-' | '.')
@@ -39,6 +42,9 @@ fn read_command(edit input: Scanner) -> Command {
       at = if eat_keyword(edit input, "at") { read_version(edit input) } else { none }
       :query(read_query(edit input), at)
     }
+    "subscribe" => :subscribe(read_name(edit input, "client"), read_named_queries(edit input))
+    "unsubscribe" => :unsubscribe(read_name(edit input, "client"), read_name(edit input, "query"))
+    "disconnect" => :disconnect(read_name(edit input, "client"))
     else => fail input.error_at(start, "expected a command")
   }
 }
@@ -68,6 +74,18 @@ fn read_put(edit input: Scanner) -> Write {
 fn read_delete(edit input: Scanner) -> Write {
   table = read_name(edit input, "table")
   Write { table, key: read_value(edit input), fields: none }
+}
+
+fn read_named_queries(edit input: Scanner) -> List<NamedQuery> {
+  var named = List<NamedQuery>(), names = Set<Text>()
+  loop {
+    start = next_offset(edit input)
+    name = read_name(edit input, "query")
+    if not names.add(name) { fail input.error_at(start, "this name is given twice") }
+    input.expect_token(":")
+    named.push(NamedQuery { name, query: read_query(edit input) })
+    if not input.eat_token(";") { return named }
+  }
 }
 
 fn read_query(edit input: Scanner) -> Query {
@@ -146,8 +164,7 @@ fn read_limit(edit input: Scanner) -> Limit { read_number(edit input, 1, "a coun
 fn read_number(edit input: Scanner, least: Int, expected: Str) -> Int {
   claim if succeeds { result >= least }
 
-  _ = input.skip_to_token()
-  start = input.offset()
+  start = next_offset(edit input)
   if input.eat_word(word_characters).to_int() is some(number) and number >= least { return number }
   fail input.error_at(start, "expected {expected}")
 }
@@ -160,6 +177,12 @@ fn read_name(edit input: Scanner, kind: Str) -> Text {
 
 fn eat_keyword(edit input: Scanner, keyword: Str) -> Bool {
   input.eat_keyword(keyword, word_characters)
+}
+
+// Returns where the next token starts.
+fn next_offset(edit input: Scanner) -> Size {
+  _ = input.skip_to_token()
+  input.offset()
 }
 
 fn is_done(edit input: Scanner) -> Bool { input.skip_to_token() is none }

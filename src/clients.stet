@@ -1,0 +1,120 @@
+// The connected clients, what each of their queries last read, and the bundles that advance them.
+import ./deltas { Addition, Removal }
+import ./entries { Reading, Version }
+import ./keys { IndexKey }
+import ./queries { NamedQuery, Query }
+import ./refusals { Refusal }
+import ./store { Store }
+import ./watches { Watch, Watches }
+
+// Takes all of a client's results to the version `to`. It has an update for each query that was
+// run, and the rest are unchanged. `from` is the client's last version, or none if it's new.
+pub data Bundle { client: Text, from: Version?, to: Version, updates: List<Update> }
+
+// With `reset`, the client empties the query's list before it applies the update.
+pub data Update { query: Text, reset: Bool, removed: List<Removal>, added: List<Addition> }
+
+type SubscriptionId = Int
+
+// `held` is the result that the client has, or none if it hasn't been sent one.
+type Subscription { client: Text, name: Text, query: Query, held: Reading? = none }
+
+type Client {
+  version: Version? = none,
+  subscriptions: Map<Text, SubscriptionId> = Map(),
+  due: Set<SubscriptionId> = Set(),  // These have to be run for the next bundle.
+}
+
+// Each subscription is either due, or else right for the latest version and watched.
+pub type Clients {
+  by_name: Map<Text, Client> = Map(),
+  subscriptions: Map<SubscriptionId, Subscription> = Map(),
+  watches: Watches = Watches.new(),
+  next_id: SubscriptionId = 0,
+}
+
+pub fn Clients.new() -> Clients { Clients {} }
+
+// Connects the client if it's new. The queries have different names.
+pub fn Clients.subscribe(edit self, client: Str, queries: [NamedQuery], store: Store) -> Bundle {
+  if @by_name.get(client) is some(known)
+      and queries.first_where(named => known.subscriptions.has(named.name)) is some(repeat) {
+    fail Refusal.already_subscribed(client, repeat.name)
+  }
+
+  _ = @by_name.get_or_insert(client, Client {})
+  for named in queries { @add(client, named) }
+  @advance(client, store)
+}
+
+pub fn Clients.unsubscribe(edit self, client: Str, name: Str) {
+  edit state = @by_name.get(client) else fail Refusal.not_connected(client)
+  id = state.subscriptions.swap_remove(name) else fail Refusal.not_subscribed(client, name)
+  is_due = state.due.swap_remove(id)
+  @forget(id, is_due)
+}
+
+pub fn Clients.disconnect(edit self, client: Str) {
+  state = @by_name.swap_remove(client) else fail Refusal.not_connected(client)
+  for _, id in state.subscriptions { @forget(id, state.due.has(id)) }
+}
+
+// Call this after each commit, with the keys that it touched. It returns one bundle for each client
+// that examined any of them, in order of name.
+pub fn Clients.after_commit(edit self, touched: [IndexKey], store: Store) -> List<Bundle> {
+  var affected = Set<Text>()
+  for key in touched {
+    // A due subscription isn't watched, so the commit's other keys won't find it again.
+    for id in @watches.containing(key) {
+      subscription = @subscriptions[id]
+      @watches.remove(subscription.watch(id))
+      _ = @by_name[subscription.client].due.add(id)
+      _ = affected.add(subscription.client)
+    }
+  }
+
+  affected.keys().sorted().map(client => @advance(client, store))
+}
+
+fn Clients.add(edit self, client: Str, named: NamedQuery) {
+  id = @next_id
+  @next_id += 1
+  @subscriptions[id] = Subscription { client, name: named.name, query: named.query }
+
+  edit state = @by_name[client]
+  state.subscriptions[named.name] = id
+  _ = state.due.add(id)
+}
+
+fn Clients.forget(edit self, id: SubscriptionId, is_due: Bool) {
+  subscription = @subscriptions.swap_remove(id) else panic("a client's subscriptions exist")
+  if not is_due { @watches.remove(subscription.watch(id)) }
+}
+
+// Runs the client's due queries. The store can't change meanwhile, so they all see one version.
+fn Clients.advance(edit self, client: Str, store: Store) -> Bundle {
+  edit state = @by_name[client]
+  var updates = List<Update>()
+  for id in replace(edit state.due, Set()) {
+    edit subscription = @subscriptions[id]
+    updates.push(subscription.run(store))
+    @watches.add(subscription.watch(id))
+  }
+
+  updates.sort_by(update => update.query[..])
+  Bundle { client, from: replace(edit state.version, store.version), to: store.version, updates }
+}
+
+fn Subscription.run(edit self, store: Store) -> Update {
+  reading = store.read(@query, store.version)
+  reset = @held is none
+  before = if @held.take() is some(held) { held.rows } else { [] }
+  delta = deltas.between(before, reading.rows, (a, b) => @query.precedes(a, b))
+  @held = reading
+  Update { query: @name, reset, removed: delta.removed, added: delta.added }
+}
+
+fn Subscription.watch(self, id: SubscriptionId) -> Watch {
+  held = @held else panic("only a query that has run is watched")
+  Watch { id, interval: held.examined }
+}

@@ -1,0 +1,22 @@
+import ./entries { Version }
+import ./keys { Index }
+
+// Why a command was refused. Such a command changes nothing.
+pub type Refusal =
+  | no_index(Index)
+  | no_writes(writer: Text)
+  | future_version(Version)
+  | not_connected(client: Text)
+  | not_subscribed(client: Text, query: Text)
+  | already_subscribed(client: Text, query: Text)
+
+pub fn Refusal.message(self) -> Text {
+  match self {
+    :no_index(index) => "this query needs `index {index.table} {index.fields.join(" ")}`"
+    :no_writes(writer) => "the writer {writer} has no writes waiting"
+    :future_version(version) => "there's no version {version} yet"
+    :not_connected(client) => "the client {client} isn't connected"
+    :not_subscribed(client, query) => "the client {client} has no query named {query}"
+    :already_subscribed(client, query) => "the client {client} already has a query named {query}"
+  }
+}
