@@ -1,0 +1,169 @@
+// Plays random scripts, and checks each event against the model. The clients here know only what
+// their bundles have told them.
+import sim { Sim }
+import ./model { Question, Snapshot, Task }
+import ./rows { Row }
+import ./script
+
+const client_names: List<Text> = ["ann", "bob", "cy"]
+const query_names: List<Text> = ["p", "q", "r"]
+const writer_names: List<Text> = ["v", "w"]
+
+// `tasks` is none until the first result arrives.
+type LiveList { question: Question, tasks: List<Task>? = none }
+type Screen { version: Int? = none, lists: Map<Text, LiveList> = Map() }
+
+type World {
+  engine: Engine = Engine.new(Store.new()),
+  history: List<Snapshot> = [List.filled(model.key_count, none)],
+  staged: Map<Text, List<(Int, Task?)>> = Map(),
+  screens: Map<Text, Screen> = Map(),
+}
+
+fn World.latest(self) -> Int { @history.size - 1 }
+
+fn World.run(edit self, line: Str) -> List<Event> {
+  Log.line("{line}")
+  command = script.parse(line) else panic("the line has a command")
+  @engine.execute(command).events
+}
+
+fn task_of(row: Row) -> Task {
+  :number(key) = row.key else panic("a task's key is a number")
+  (some(rank), some(note)) = (number_in(row, "rank"), number_in(row, "note")) else panic("no task")
+  Task { key, group: number_in(row, "group"), rank, note }
+}
+
+fn number_in(row: Row, field: Str) -> Int? {
+  if row.fields.get(field) is some(:number(number)) { number } else { none }
+}
+
+// Returns the queries that have to be run for the client's next bundle: the new ones, and those
+// that a write has fallen within since its last.
+fn World.due(self, screen: Screen) -> List<Text> {
+  screen.lists.keys().sorted().filter(name => {
+    list = screen.lists[name]
+    list.tasks is none or @is_touched(list.question, screen.version else 0)
+  })
+}
+
+fn World.is_touched(self, question: Question, since: Int) -> Bool {
+  for version in since..@latest() {
+    for key, before in @history[version] {
+      after = @history[version + 1][key]
+      if before == after { continue }
+      for side in [before, after] {
+        if side is some(task) and question.examines(@history[since], task) { return true }
+      }
+    }
+  }
+
+  false
+}
+
+// Expects one bundle for each of these clients and nothing else, and applies them.
+fn World.deliver(edit self, events: [Event], clients: [Text]) {
+  expect events.size == clients.size
+  for at, event in events {
+    :bundle(bundle) = event else panic("expected a bundle")
+    expect bundle.client == clients[at] and bundle.to == @latest()
+    expect bundle.updates.map(update => update.query) == @due(@screens[bundle.client])
+    @screens[bundle.client].apply(bundle)
+  }
+}
+
+fn Screen.apply(edit self, bundle: Bundle) {
+  expect bundle.from == @version
+  @version = bundle.to
+  for update in bundle.updates {
+    edit list = @lists[update.query]
+    expect update.reset == (list.tasks is none)
+    var tasks: List<Task> = list.tasks else []
+    removed = update.removed.map(removal => tasks.remove(removal.at))
+    expect removed.map(task => rows.Value.number(task.key)) == update.removed.map(gone => gone.key)
+    for addition in update.added {
+      expect not removed.has(task_of(addition.row))  // A row that stays isn't sent again.
+      tasks.insert(addition.at, task_of(addition.row))
+    }
+
+    list.tasks = tasks
+  }
+}
+
+fn World.check_screens(self) {
+  for _, screen in @screens {
+    for _, list in screen.lists {
+      expect list.tasks == list.question.answer(@history[screen.version else 0])
+      expect list.tasks == list.question.answer(@history[@latest()])
+    }
+  }
+}
+
+fn World.write(edit self, writer: Str) {
+  key = Sim.below(model.key_count)
+  task = if Sim.below(4) == 0 { none } else { model.any_task(key) }
+  line = if task is some(new) { "put {writer} t {new.text()}" } else { "delete {writer} t {key}" }
+  expect @run(line).is_empty()
+  @staged.get_or_insert(writer, []).push((key, task))
+}
+
+fn World.commit(edit self, writer: Str) {
+  writes = @staged.swap_remove(writer) else return
+  if Sim.below(10) == 0 {
+    expect @run("abort {writer}").is_empty()
+    return
+  }
+
+  var snapshot = copy @history[@latest()]
+  for (key, task) in writes { snapshot[key] = task }
+  @history.push(snapshot)
+
+  events = @run("commit {writer}")
+  expect events[0] == :committed(Committed { writer, version: @latest() })
+  touched = @screens.keys().filter(name => not @due(@screens[name]).is_empty())
+  @deliver(events[1..], touched.sorted())
+}
+
+fn World.query(edit self) {
+  question = model.any_question()
+  version = Sim.below(@history.size)
+  [:result(found)] = @run("query at {version} {question.text()}") else panic("expected a result")
+  expect found.rows.map(row => task_of(row)) == question.answer(@history[version])
+}
+
+// Subscribes to a query, or unsubscribes if the client has one of that name.
+fn World.toggle(edit self, client: Str, name: Str) {
+  edit screen = @screens.get_or_insert(client, Screen {})
+  if screen.lists.swap_remove(name) is not none {
+    expect @run("unsubscribe {client} {name}").is_empty()
+    return
+  }
+
+  question = model.any_question()
+  screen.lists[name] = LiveList { question }
+  @deliver(@run("subscribe {client} {name}: {question.text()}"), [client])
+}
+
+fn World.disconnect(edit self, client: Str) {
+  if @screens.swap_remove(client) is not none { expect @run("disconnect {client}").is_empty() }
+}
+
+fn World.step(edit self) {
+  client = sim.one_of(client_names)
+  match Sim.below(100) {
+    0..=39 => @write(sim.one_of(writer_names))
+    40..=64 => @commit(sim.one_of(writer_names))
+    65..=69 => @query()
+    70 => @disconnect(client)
+    else => @toggle(client, sim.one_of(query_names))
+  }
+}
+
+test "every client's lists match fresh queries, and only touched queries are rerun" (steps: u8) {
+  var world = World {}
+  for line in model.index_lines { _ = world.run(line) }
+  for _ in 0..Int(steps) + 50 {
+    world.step()
+    world.check_screens()
+  }
+}
