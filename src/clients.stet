@@ -23,6 +23,7 @@ type Client {
   version: Version? = none,
   subscriptions: Map<Text, SubscriptionId> = Map(),
   due: Set<SubscriptionId> = Set(),  // These have to be run for the next bundle.
+  is_paused: Bool = false,
 }
 
 // Each subscription is either due, or else right for the latest version and watched.
@@ -36,7 +37,7 @@ pub type Clients {
 pub fn Clients.new() -> Clients { Clients {} }
 
 // Connects the client if it's new. The queries have different names.
-pub fn Clients.subscribe(edit self, client: Str, queries: [NamedQuery], store: Store) -> Bundle {
+pub fn Clients.subscribe(edit self, client: Str, queries: [NamedQuery], store: Store) -> Bundle? {
   if @by_name.get(client) is some(known)
       and queries.first_where(named => known.subscriptions.has(named.name)) is some(repeat) {
     fail Refusal.already_subscribed(client, repeat.name)
@@ -44,6 +45,19 @@ pub fn Clients.subscribe(edit self, client: Str, queries: [NamedQuery], store: S
 
   _ = @by_name.get_or_insert(client, Client {})
   for named in queries { @add(client, named) }
+  @advance_unless_paused(client, store)
+}
+
+// Nothing is queued or run for a paused client, however many commits it misses.
+pub fn Clients.pause(edit self, client: Str) {
+  edit state = @by_name.get(client) else fail Refusal.not_connected(client)
+  state.is_paused = true
+}
+
+// Skips the client to the latest version. It gets a bundle even if none of its results has changed.
+pub fn Clients.resume(edit self, client: Str, store: Store) -> Bundle {
+  edit state = @by_name.get(client) else fail Refusal.not_connected(client)
+  state.is_paused = false
   @advance(client, store)
 }
 
@@ -60,7 +74,7 @@ pub fn Clients.disconnect(edit self, client: Str) {
 }
 
 // Call this after each commit, with the keys that it touched. It returns one bundle for each client
-// that examined any of them, in order of name.
+// that examined any of them and isn't paused, in order of name.
 pub fn Clients.after_commit(edit self, touched: [IndexKey], store: Store) -> List<Bundle> {
   var affected = Set<Text>()
   for key in touched {
@@ -73,7 +87,7 @@ pub fn Clients.after_commit(edit self, touched: [IndexKey], store: Store) -> Lis
     }
   }
 
-  affected.keys().sorted().map(client => @advance(client, store))
+  affected.keys().sorted().filter_map(client => @advance_unless_paused(client, store))
 }
 
 fn Clients.add(edit self, client: Str, named: NamedQuery) {
@@ -89,6 +103,10 @@ fn Clients.add(edit self, client: Str, named: NamedQuery) {
 fn Clients.forget(edit self, id: SubscriptionId, is_due: Bool) {
   subscription = @subscriptions.swap_remove(id) else panic("a client's subscriptions exist")
   if not is_due { @watches.remove(subscription.watch(id)) }
+}
+
+fn Clients.advance_unless_paused(edit self, client: Str, store: Store) -> Bundle? {
+  if @by_name[client].is_paused { none } else { @advance(client, store) }
 }
 
 // Runs the client's due queries. The store can't change meanwhile, so they all see one version.

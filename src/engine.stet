@@ -37,14 +37,18 @@ pub fn Engine.execute(edit self, take command: Command) -> Outcome {
     :query(query, at) => return Outcome { events: [:result(@query(query, at else @store.version))] }
     :subscribe(client, queries) => {
       @check_indexes(queries)
-      return Outcome { events: [:bundle(@clients.subscribe(client, queries, @store))] }
+      if @clients.subscribe(client, queries, @store) is some(bundle) { return sending(bundle) }
     }
     :unsubscribe(client, query) => @clients.unsubscribe(client, query)
+    :pause(client) => @clients.pause(client)
+    :resume(client) => return sending(@clients.resume(client, @store))
     :disconnect(client) => @clients.disconnect(client)
   }
 
   Outcome {}
 }
+
+fn sending(take bundle: Bundle) -> Outcome { Outcome { events: [:bundle(bundle)] } }
 
 fn Engine.add_index(edit self, index: Index) -> Outcome {
   if @store.has_index(index) { return Outcome {} }

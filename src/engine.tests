@@ -11,7 +11,7 @@ const writer_names: List<Text> = ["v", "w"]
 
 // `tasks` is none until the first result arrives.
 type LiveList { question: Question, tasks: List<Task>? = none }
-type Screen { version: Int? = none, lists: Map<Text, LiveList> = Map() }
+type Screen { version: Int? = none, lists: Map<Text, LiveList> = Map(), is_paused: Bool = false }
 
 type World {
   engine: Engine = Engine.new(Store.new()),
@@ -93,8 +93,11 @@ fn Screen.apply(edit self, bundle: Bundle) {
 fn World.check_screens(self) {
   for _, screen in @screens {
     for _, list in screen.lists {
-      expect list.tasks == list.question.answer(@history[screen.version else 0])
-      expect list.tasks == list.question.answer(@history[@latest()])
+      if list.tasks is some(tasks) {
+        expect tasks == list.question.answer(@history[screen.version else 0])
+      }
+
+      expect screen.is_paused or list.tasks == list.question.answer(@history[@latest()])
     }
   }
 }
@@ -120,7 +123,10 @@ fn World.commit(edit self, writer: Str) {
 
   events = @run("commit {writer}")
   expect events[0] == :committed(Committed { writer, version: @latest() })
-  touched = @screens.keys().filter(name => not @due(@screens[name]).is_empty())
+  touched = @screens.keys().filter(name => {
+    not @screens[name].is_paused and not @due(@screens[name]).is_empty()
+  })
+
   @deliver(events[1..], touched.sorted())
 }
 
@@ -141,7 +147,20 @@ fn World.toggle(edit self, client: Str, name: Str) {
 
   question = model.any_question()
   screen.lists[name] = LiveList { question }
-  @deliver(@run("subscribe {client} {name}: {question.text()}"), [client])
+  receivers: List<Text> = if screen.is_paused { [] } else { [client] }
+  @deliver(@run("subscribe {client} {name}: {question.text()}"), receivers)
+}
+
+fn World.pause(edit self, client: Str) {
+  edit screen = @screens.get(client) else return
+  screen.is_paused = true
+  expect @run("pause {client}").is_empty()
+}
+
+fn World.resume(edit self, client: Str) {
+  edit screen = @screens.get(client) else return
+  screen.is_paused = false
+  @deliver(@run("resume {client}"), [client])
 }
 
 fn World.disconnect(edit self, client: Str) {
@@ -155,6 +174,8 @@ fn World.step(edit self) {
     40..=64 => @commit(sim.one_of(writer_names))
     65..=69 => @query()
     70 => @disconnect(client)
+    71..=74 => @pause(client)
+    75..=80 => @resume(client)
     else => @toggle(client, sim.one_of(query_names))
   }
 }

@@ -199,3 +199,25 @@ test "a row leaves one list and joins another in the same bundle" with scenarios
     ])
   })
 }
+
+test "a slow client skips the versions that it missed" with scenarios {
+  with_tool(() => {
+    result = run_script([
+      "subscribe c q: get t a",
+      "pause c",
+      paired_commit(1),
+      paired_commit(2),
+      "resume c",
+      "resume c",
+    ])
+    expect result == printed([
+      `{"bundle":{"client":"c","to":0,"updates":[`
+        + `{"query":"q","reset":true,"removed":[],"added":[]}]}}`,
+      `{"committed":{"writer":"w","version":1}}`,
+      `{"committed":{"writer":"w","version":2}}`,
+      `{"bundle":{"client":"c","from":0,"to":2,"updates":[{"query":"q","reset":false,`
+        + `"removed":[],"added":[{"at":0,"row":{"key":"a","fields":{"n":2}}}]}]}}`,
+      `{"bundle":{"client":"c","from":2,"to":2,"updates":[]}}`,
+    ])
+  })
+}

@@ -15,6 +15,8 @@ pub type Command =
   | query(Query, at: Version?)
   | subscribe(client: Text, List<NamedQuery>)
   | unsubscribe(client: Text, query: Text)
+  | pause(client: Text)
+  | resume(client: Text)
   | disconnect(client: Text)
 
 const word_characters =
@@ -44,6 +46,8 @@ fn read_command(edit input: Scanner) -> Command {
     }
     "subscribe" => :subscribe(read_name(edit input, "client"), read_named_queries(edit input))
     "unsubscribe" => :unsubscribe(read_name(edit input, "client"), read_name(edit input, "query"))
+    "pause" => :pause(read_name(edit input, "client"))
+    "resume" => :resume(read_name(edit input, "client"))
     "disconnect" => :disconnect(read_name(edit input, "client"))
     else => fail input.error_at(start, "expected a command")
   }
