@@ -17,7 +17,7 @@ pub data Update { query: Text, reset: Bool, removed: List<Removal>, added: List<
 type SubscriptionId = Int
 
 // `held` is the result that the client has, or none if it hasn't been sent one.
-type Subscription { client: Text, name: Text, query: Query, held: Reading? = none }
+type Subscription { client: Text, name: Text, query: Query, held: Reading? }
 
 type Client {
   version: Version? = none,
@@ -44,8 +44,34 @@ pub fn Clients.subscribe(edit self, client: Str, queries: [NamedQuery], store: S
   }
 
   _ = @by_name.get_or_insert(client, Client {})
-  for named in queries { @add(client, named) }
+  for named in queries { @add(client, named, none, is_due: true) }
   @advance_unless_paused(client, store)
+}
+
+// Takes over from any earlier connection. The client says that it holds these queries' results as
+// of `version`, so we work out what those were, and send only what has changed. If the store
+// doesn't have that version, the bundle resets them all.
+pub fn Clients.reconnect(
+  edit self,
+  client: Str,
+  version: Version,
+  queries: [NamedQuery],
+  store: Store,
+) -> Bundle {
+  if @by_name.swap_remove(client) is some(earlier) { @forget_all(earlier) }
+
+  @by_name[client] = Client { version }
+  for named in queries {
+    if store.has_version(version) {
+      held = store.read(named.query, version)
+      is_due = store.has_changed(held.examined, version)
+      @add(client, named, held, is_due)
+    } else {
+      @add(client, named, none, is_due: true)
+    }
+  }
+
+  @advance(client, store)
 }
 
 // Nothing is queued or run for a paused client, however many commits it misses.
@@ -70,7 +96,7 @@ pub fn Clients.unsubscribe(edit self, client: Str, name: Str) {
 
 pub fn Clients.disconnect(edit self, client: Str) {
   state = @by_name.swap_remove(client) else fail Refusal.not_connected(client)
-  for _, id in state.subscriptions { @forget(id, state.due.has(id)) }
+  @forget_all(state)
 }
 
 // Call this after each commit, with the keys that it touched. It returns one bundle for each client
@@ -90,14 +116,18 @@ pub fn Clients.after_commit(edit self, touched: [IndexKey], store: Store) -> Lis
   affected.keys().sorted().filter_map(client => @advance_unless_paused(client, store))
 }
 
-fn Clients.add(edit self, client: Str, named: NamedQuery) {
+fn Clients.add(edit self, client: Str, named: NamedQuery, take held: Reading?, is_due: Bool) {
   id = @next_id
   @next_id += 1
-  @subscriptions[id] = Subscription { client, name: named.name, query: named.query }
+  @subscriptions[id] = Subscription { client, name: named.name, query: named.query, held }
 
   edit state = @by_name[client]
   state.subscriptions[named.name] = id
-  _ = state.due.add(id)
+  if is_due { _ = state.due.add(id) } else { @watches.add(@subscriptions[id].watch(id)) }
+}
+
+fn Clients.forget_all(edit self, client: Client) {
+  for _, id in client.subscriptions { @forget(id, client.due.has(id)) }
 }
 
 fn Clients.forget(edit self, id: SubscriptionId, is_due: Bool) {

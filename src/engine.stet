@@ -43,6 +43,10 @@ pub fn Engine.execute(edit self, take command: Command) -> Outcome {
     :pause(client) => @clients.pause(client)
     :resume(client) => return sending(@clients.resume(client, @store))
     :disconnect(client) => @clients.disconnect(client)
+    :reconnect(client, version, queries) => {
+      @check_indexes(queries)
+      return sending(@clients.reconnect(client, version, queries, @store))
+    }
   }
 
   Outcome {}

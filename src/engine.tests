@@ -18,6 +18,9 @@ type World {
   history: List<Snapshot> = [List.filled(model.key_count, none)],
   staged: Map<Text, List<(Int, Task?)>> = Map(),
   screens: Map<Text, Screen> = Map(),
+  // What clients held when they lost their connections. They may come back much later.
+  offline: Map<Text, Screen> = Map(),
+  saved: List<Change> = [],
 }
 
 fn World.latest(self) -> Int { @history.size - 1 }
@@ -25,7 +28,9 @@ fn World.latest(self) -> Int { @history.size - 1 }
 fn World.run(edit self, line: Str) -> List<Event> {
   Log.line("{line}")
   command = script.parse(line) else panic("the line has a command")
-  @engine.execute(command).events
+  outcome = @engine.execute(command)
+  if outcome.change is some(change) { @saved.push(change) }
+  outcome.events
 }
 
 fn task_of(row: Row) -> Task {
@@ -164,18 +169,44 @@ fn World.resume(edit self, client: Str) {
 }
 
 fn World.disconnect(edit self, client: Str) {
-  if @screens.swap_remove(client) is not none { expect @run("disconnect {client}").is_empty() }
+  @offline[client] = @screens.swap_remove(client) else return
+  expect @run("disconnect {client}").is_empty()
+}
+
+// The engine forgets all that it hasn't saved.
+fn World.kill(edit self) {
+  Log.line("kill")
+  var recovered = Store.new()
+  for change in @saved { expect recovered.replay(change) }
+  @engine = Engine.new(recovered)
+  @staged.clear()
+  for client, screen in replace(edit @screens, Map()) { @offline[client] = screen }
+}
+
+// The engine may think that the client is still connected, and is further ahead.
+fn World.reconnect(edit self, client: Str) {
+  var screen = copy @offline.get(client) else return
+  screen.is_paused = false
+  screen.lists.retain((_, list) => list.tasks is not none)
+  if screen.lists.is_empty() { return }
+
+  held = screen.lists.map((name, list) => "{name}: {list.question.text()}").join("; ")
+  line = "reconnect {client} at {screen.version else 0} {held}"
+  @screens[client] = screen
+  @deliver(@run(line), [client])
 }
 
 fn World.step(edit self) {
   client = sim.one_of(client_names)
   match Sim.below(100) {
-    0..=39 => @write(sim.one_of(writer_names))
-    40..=64 => @commit(sim.one_of(writer_names))
-    65..=69 => @query()
-    70 => @disconnect(client)
-    71..=74 => @pause(client)
-    75..=80 => @resume(client)
+    0..=34 => @write(sim.one_of(writer_names))
+    35..=59 => @commit(sim.one_of(writer_names))
+    60..=63 => @query()
+    64..=67 => @pause(client)
+    68..=73 => @resume(client)
+    74..=75 => @disconnect(client)
+    76 => @kill()
+    77..=81 => @reconnect(client)
     else => @toggle(client, sim.one_of(query_names))
   }
 }

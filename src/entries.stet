@@ -110,6 +110,13 @@ pub fn Entries.read_at(self, scan: Scan, version: Version) -> Reading {
   Reading { rows: found.map(item => item.row), examined: scan.interval }
 }
 
+// Says whether any commit after `version` added or removed an entry in the interval.
+pub fn Entries.has_changed(self, interval: Interval, version: Version) -> Bool {
+  walk(@current, interval, :ascending).any((_, entry) => entry.since > version)
+    or walk(@past, interval, :ascending)
+      .any((_, history) => { history.last() is some(latest) and latest.until > version })
+}
+
 fn row_at(history: [Past], version: Version) -> SharedRow? {
   past = try history.get(history.partition_point(earlier => earlier.until <= version))
   if past.since <= version { past.row } else { none }

@@ -221,3 +221,27 @@ test "a slow client skips the versions that it missed" with scenarios {
     ])
   })
 }
+
+test "after a kill, a client gets just what it missed" with scenarios {
+  with_tool(() => {
+    process = start_command("db")
+    process.type_text(paired_commit(1) + paired_commit(2))
+    expect becomes_true(1s, () => process.stdout().count("committed") == 2)
+    process.signal(:kill)
+    _ = process.wait_for_exit(1s)
+
+    expect run_script(["reconnect c at 1 q: get t a; quiet: get t z"]) == printed([
+      `{"bundle":{"client":"c","from":1,"to":2,"updates":[{"query":"q","reset":false,`
+        + `"removed":[{"at":0,"key":"a"}],"added":[{"at":0,"row":{"key":"a","fields":{"n":2}}}]}]}}`,
+    ])
+  })
+}
+
+test "a client that's ahead of the store is reset" with scenarios {
+  with_tool(() => {
+    expect run_script(["reconnect c at 5 q: get t a"]) == printed([
+      `{"bundle":{"client":"c","from":5,"to":0,"updates":[`
+        + `{"query":"q","reset":true,"removed":[],"added":[]}]}}`,
+    ])
+  })
+}

@@ -18,6 +18,7 @@ pub type Command =
   | pause(client: Text)
   | resume(client: Text)
   | disconnect(client: Text)
+  | reconnect(client: Text, Version, List<NamedQuery>)
 
 const word_characters =
   ascii_set_where(c => c is 'a'..='z' | 'A'..='Z' | '0'..='9' | '_' | '-' | '.')
@@ -49,6 +50,11 @@ fn read_command(edit input: Scanner) -> Command {
     "pause" => :pause(read_name(edit input, "client"))
     "resume" => :resume(read_name(edit input, "client"))
     "disconnect" => :disconnect(read_name(edit input, "client"))
+    "reconnect" => {
+      client = read_name(edit input, "client")
+      if not eat_keyword(edit input, "at") { fail input.error("expected `at` and a version") }
+      :reconnect(client, read_version(edit input), read_named_queries(edit input))
+    }
     else => fail input.error_at(start, "expected a command")
   }
 }

@@ -1,7 +1,7 @@
 // Tables and their indexes, at every version. This is all in memory.
 import bytes { Bytes }
 import ./entries { Entries, Reading, Version }
-import ./keys { Index, IndexKey }
+import ./keys { Index, IndexKey, Interval }
 import ./queries { Query }
 import ./rows { Fields, Row, SharedRow, Value }
 
@@ -20,6 +20,8 @@ pub type Store {
 }
 
 pub fn Store.new() -> Store { Store {} }
+
+pub fn Store.has_version(self, version: Version) -> Bool { version <= @version }
 
 pub fn Store.has_index(self, index: Index) -> Bool {
   index.fields.is_empty() or (@indexes.get(index.table) is some(declared) and declared.has(index))
@@ -79,13 +81,20 @@ pub fn Store.replay(edit self, change: Change) -> Bool {
 }
 
 pub fn Store.read(self, query: Query, version: Version) -> Reading {
-  require @has_index(query.index), version <= @version
+  require @has_index(query.index), @has_version(version)
 
   if version == @version {
     @entries.read(query.scan())
   } else {
     @entries.read_at(query.scan(), version)
   }
+}
+
+// Says whether a write has fallen within the interval since that version.
+pub fn Store.has_changed(self, interval: Interval, since: Version) -> Bool {
+  require @has_version(since)
+
+  since < @version and @entries.has_changed(interval, since)
 }
 
 // Returns the keys of the row's entries, in its table and in each index that it has the fields for.
