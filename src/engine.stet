@@ -10,15 +10,20 @@ import ./script { Command }
 import ./store { Change, Store, Write }
 
 // One line of output.
-pub type Event = committed(Committed) | result(QueryResult) | bundle(Bundle)
+pub type Event = committed(Committed) | result(QueryResult) | bundle(Bundle) | compacted(Compacted)
 
 pub data Committed { writer: Text, version: Version }
 pub data QueryResult { version: Version, rows: List<SharedRow> }
+pub data Compacted { oldest: Version, version: Version }
 
 pub Event is Json
 
-// What a command did. Nobody may see the events until the change has been saved.
-pub data Outcome { change: Change? = none, events: List<Event> = [] }
+// What a command did. Nobody may see the events until the change or the checkpoint is saved.
+pub data Outcome {
+  change: Change? = none,
+  needs_checkpoint: Bool = false,
+  events: List<Event> = [],
+}
 
 pub type Engine {
   pub readonly store: Store,
@@ -47,6 +52,7 @@ pub fn Engine.execute(edit self, take command: Command) -> Outcome {
       @check_indexes(queries)
       return sending(@clients.reconnect(client, version, queries, @store))
     }
+    :compact(oldest) => return @compact(oldest else @store.version)
   }
 
   Outcome {}
@@ -69,6 +75,14 @@ fn Engine.commit(edit self, writer: Str) -> Outcome {
   Outcome { change: :commit(version, writes), events }
 }
 
+// Connected clients don't need the history, since we hold their last results.
+fn Engine.compact(edit self, oldest: Version) -> Outcome {
+  if oldest > @store.version { fail Refusal.future_version(oldest) }
+  if oldest > @store.oldest { @store.forget_before(oldest) }
+  compacted = Compacted { oldest: @store.oldest, version: @store.version }
+  Outcome { needs_checkpoint: true, events: [:compacted(compacted)] }
+}
+
 fn Engine.take_writes(edit self, writer: Str) -> List<Write> {
   @staged.swap_remove(writer) else fail Refusal.no_writes(writer)
 }
@@ -82,5 +96,6 @@ fn Engine.check_indexes(self, queries: [NamedQuery]) {
 fn Engine.query(self, query: Query, version: Version) -> QueryResult {
   if not @store.has_index(query.index) { fail Refusal.no_index(query.index) }
   if version > @store.version { fail Refusal.future_version(version) }
+  if version < @store.oldest { fail Refusal.forgotten_version(version, @store.oldest) }
   QueryResult { version, rows: @store.read(query, version).rows }
 }

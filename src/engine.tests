@@ -4,6 +4,7 @@ import sim { Sim }
 import ./model { Question, Snapshot, Task }
 import ./rows { Row }
 import ./script
+import ./store
 
 const client_names: List<Text> = ["ann", "bob", "cy"]
 const query_names: List<Text> = ["p", "q", "r"]
@@ -20,7 +21,9 @@ type World {
   screens: Map<Text, Screen> = Map(),
   // What clients held when they lost their connections. They may come back much later.
   offline: Map<Text, Screen> = Map(),
+  checkpoint: List<store.Piece> = [],
   saved: List<Change> = [],
+  oldest: Int = 0,
 }
 
 fn World.latest(self) -> Int { @history.size - 1 }
@@ -30,6 +33,11 @@ fn World.run(edit self, line: Str) -> List<Event> {
   command = script.parse(line) else panic("the line has a command")
   outcome = @engine.execute(command)
   if outcome.change is some(change) { @saved.push(change) }
+  if outcome.needs_checkpoint {
+    (@checkpoint, @saved) = ([], [])
+    @engine.store.each_piece(piece => @checkpoint.push(piece))
+  }
+
   outcome.events
 }
 
@@ -138,6 +146,11 @@ fn World.commit(edit self, writer: Str) {
 fn World.query(edit self) {
   question = model.any_question()
   version = Sim.below(@history.size)
+  if version < @oldest {
+    expect @run("query at {version} {question.text()}") fails Refusal.forgotten_version(_, _)
+    return
+  }
+
   [:result(found)] = @run("query at {version} {question.text()}") else panic("expected a result")
   expect found.rows.map(row => task_of(row)) == question.answer(@history[version])
 }
@@ -177,6 +190,7 @@ fn World.disconnect(edit self, client: Str) {
 fn World.kill(edit self) {
   Log.line("kill")
   var recovered = Store.new()
+  for piece in @checkpoint { recovered.load(piece) }
   for change in @saved { expect recovered.replay(change) }
   @engine = Engine.new(recovered)
   @staged.clear()
@@ -192,8 +206,19 @@ fn World.reconnect(edit self, client: Str) {
 
   held = screen.lists.map((name, list) => "{name}: {list.question.text()}").join("; ")
   line = "reconnect {client} at {screen.version else 0} {held}"
+  if (screen.version else 0) < @oldest {
+    for _, edit list in screen.lists { list.tasks = none }  // So we expect each to be reset.
+  }
+
   @screens[client] = screen
   @deliver(@run(line), [client])
+}
+
+fn World.compact(edit self) {
+  version = Sim.below(@history.size)
+  @oldest = max(@oldest, version)
+  expect @run("compact {version}")
+    == [:compacted(Compacted { oldest: @oldest, version: @latest() })]
 }
 
 fn World.step(edit self) {
@@ -207,6 +232,7 @@ fn World.step(edit self) {
     74..=75 => @disconnect(client)
     76 => @kill()
     77..=81 => @reconnect(client)
+    82 => @compact()
     else => @toggle(client, sim.one_of(query_names))
   }
 }

@@ -66,6 +66,12 @@ pub fn Entries.restore(edit self, take key: IndexKey, revision: Revision) {
   @past.get_or_insert(key, []).push(Past { row: revision.row, since: revision.since, until })
 }
 
+// Drops the entries that only versions before `oldest` have.
+pub fn Entries.forget_before(edit self, oldest: Version) {
+  @past.update_all((_, edit history) => history.retain(past => past.until > oldest))
+  @past.retain((_, history) => not history.is_empty())
+}
+
 // Scans the latest version.
 pub fn Entries.read(self, scan: Scan) -> Reading {
   var rows = List<SharedRow>()

@@ -1,21 +1,21 @@
-// Keeps a store in a folder, as one file of changes that's replayed when the store is opened.
+// Keeps a store in a folder, as one file: a checkpoint, and then the changes since it was taken.
 import bytes { Bytes }
 import file_changes
 import io
 import ./framing { Damaged }
-import ./store { Change, Store }
+import ./store { Change, Piece, Store }
 
 const signature = "liveq journal 1\n"
 
 // What one frame holds.
-type Record = changes(List<Change>)
+type Record = checkpoint(Piece) | changes(List<Change>)
 
 Record is Bytes
 
 pub data NotAJournal {}
 
 // No other run can open the store while this exists. After any failure, open it afresh.
-pub type Journal { lock: io.Lock, file: io.Appender }
+pub type Journal { path: Path, lock: io.Lock, file: io.Appender }
 
 // Creates the store if there's none.
 pub fn open(folder: Path) -> (Journal, Store) {
@@ -24,7 +24,7 @@ pub fn open(folder: Path) -> (Journal, Store) {
   _ = file_changes.remove_temps(folder)
 
   path: Path = "{folder}/journal"
-  if not io.exists(path) { io.save(path, signature) }
+  if not io.exists(path) { save_checkpoint(path, Store.new()) }
 
   var file = io.open_appender(path)
   (recovered, end) = recover(file.file.read_all())
@@ -35,7 +35,7 @@ pub fn open(folder: Path) -> (Journal, Store) {
 
   // A killed run may have written changes without syncing them, and we're about to show them.
   file.sync()
-  (Journal { lock, file }, recovered)
+  (Journal { path, lock, file }, recovered)
 }
 
 // Saves all of the changes or none, and returns once they'd survive a power cut.
@@ -44,19 +44,45 @@ pub fn Journal.append(edit self, take changes: List<Change>) {
   @file.sync()
 }
 
+// Replaces the journal with a checkpoint. A crash leaves the old journal or the new one.
+pub fn Journal.start_over(edit self, current: Store) {
+  save_checkpoint(@path, current)
+  @file = io.open_appender(@path)
+}
+
+fn save_checkpoint(path: Path, current: Store) {
+  io.save_with(path, add => {
+    add(signature)
+    var offset = signature.size
+    current.each_piece(piece => {
+      frame = framing.frame(bytes.encode(Record.checkpoint(piece)), offset)
+      add(frame)
+      offset += frame.size
+    })
+  })
+}
+
 // Returns the store that a journal describes, and the size of the part that's whole.
 fn recover(contents: [u8]) -> (Store, Size) {
   if not contents.starts_with(signature) { fail NotAJournal {} }
 
   frames = framing.split(contents, signature.size)
-  var recovered = Store.new()
+  var recovered = Store.new(), has_checkpoint = false
   for frame in frames.whole {
     damaged = Damaged { offset: frame.offset }
-    :changes(changes) = bytes.try_decode<Record>(frame.payload) else fail damaged
-    for change in changes {
-      if not recovered.replay(change) { fail damaged }
+    match bytes.try_decode<Record>(frame.payload) {
+      some(:checkpoint(piece)) if not has_checkpoint => {
+        recovered.load(piece)
+        has_checkpoint = piece is :end(_, _)
+      }
+      some(:changes(changes)) if has_checkpoint => for change in changes {
+        if not recovered.replay(change) { fail damaged }
+      }
+      else => fail damaged
     }
   }
 
+  // A checkpoint is saved whole, so a crash can't have torn it.
+  if not has_checkpoint { fail Damaged { offset: frames.end } }
   (recovered, frames.end)
 }

@@ -1,6 +1,7 @@
 // These tests run the real main on a simulated machine.
 import server/scenarios {
-  CommandResult, becomes_true, power_loss, read_file_bytes, run_command, start_command, write_file,
+  CommandResult, becomes_true, check_all_or_nothing, power_loss, read_file_bytes, run_command,
+  start_command, write_file,
 }
 
 fn with_tool(scene: fn()) { scenarios.run(main, autostart: false, scene) }
@@ -243,5 +244,42 @@ test "a client that's ahead of the store is reset" with scenarios {
       `{"bundle":{"client":"c","from":5,"to":0,"updates":[`
         + `{"query":"q","reset":true,"removed":[],"added":[]}]}}`,
     ])
+  })
+}
+
+test "compaction drops old versions, and keeps the rest" with scenarios {
+  with_tool(() => {
+    for version in 1..=20 { _ = run_script([paired_commit(version)]) }
+    size_before = saved_journal().size
+    expect run_script(["compact 19", paired_commit(21)]).stdout
+      .starts_with(`{"compacted":{"oldest":19,"version":20}}`)
+    expect saved_journal().size < size_before / 2
+
+    for version in 19..=21 {
+      expect run_script(["query at {version} range t"]) == pair_at(version)
+    }
+
+    expect run_script(["query at 18 range t"])
+      == refused("line 1: version 18 was compacted, and 19 is the oldest")
+    expect run_script(["compact 22"]) == refused("line 1: there's no version 22 yet")
+  })
+}
+
+test "whatever fails, compaction happens whole or not at all" with scenarios {
+  with_tool(() => {
+    _ = run_script([paired_commit(1), paired_commit(2)])
+    write_file("old", "query at 1 range t")
+    write_file("new", "query range t")
+    check_all_or_nothing("db", input: "compact", reads: ["db old", "db new"])
+  })
+}
+
+test "a checkpoint that has lost its end is refused" with scenarios {
+  with_tool(() => {
+    _ = run_script([paired_commit(1), "compact"])
+    saved = saved_journal()
+    write_file("db/journal", saved[..saved.size - each(1, 30)])
+    result = run_script(["query range t"])
+    expect result.exit_code == 4 and result.stderr.contains("damaged")
   })
 }

@@ -6,6 +6,7 @@ pub type Refusal =
   | no_index(Index)
   | no_writes(writer: Text)
   | future_version(Version)
+  | forgotten_version(Version, oldest: Version)
   | not_connected(client: Text)
   | not_subscribed(client: Text, query: Text)
   | already_subscribed(client: Text, query: Text)
@@ -15,6 +16,8 @@ pub fn Refusal.message(self) -> Text {
     :no_index(index) => "this query needs `index {index.table} {index.fields.join(" ")}`"
     :no_writes(writer) => "the writer {writer} has no writes waiting"
     :future_version(version) => "there's no version {version} yet"
+    :forgotten_version(version, oldest) =>
+      "version {version} was compacted, and {oldest} is the oldest"
     :not_connected(client) => "the client {client} isn't connected"
     :not_subscribed(client, query) => "the client {client} has no query named {query}"
     :already_subscribed(client, query) => "the client {client} already has a query named {query}"

@@ -19,6 +19,7 @@ pub type Command =
   | resume(client: Text)
   | disconnect(client: Text)
   | reconnect(client: Text, Version, List<NamedQuery>)
+  | compact(oldest: Version?)
 
 const word_characters =
   ascii_set_where(c => c is 'a'..='z' | 'A'..='Z' | '0'..='9' | '_' | '-' | '.')
@@ -55,6 +56,7 @@ fn read_command(edit input: Scanner) -> Command {
       if not eat_keyword(edit input, "at") { fail input.error("expected `at` and a version") }
       :reconnect(client, read_version(edit input), read_named_queries(edit input))
     }
+    "compact" => :compact(if is_done(edit input) { none } else { read_version(edit input) })
     else => fail input.error_at(start, "expected a command")
   }
 }

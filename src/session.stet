@@ -16,7 +16,13 @@ pub type Failure =
 // Commands share one sync, until the script has to be waited for or there's this much output.
 const batch_output_bytes = 1 << 16
 
-type Session { engine: Engine, journal: Journal, unsaved: List<Change> = [], output: Text = "" }
+type Session {
+  engine: Engine,
+  journal: Journal,
+  unsaved: List<Change> = [],
+  needs_checkpoint: Bool = false,
+  output: Text = "",
+}
 
 // A mistake ends the run, since the lines after it might commit half of what their author meant.
 // The lines before it stand.
@@ -29,9 +35,7 @@ pub fn run(folder: Path, take input: io.Reader) {
       fail failure
     }
 
-    if session.output.size >= batch_output_bytes or not input.buffered().has('\n') {
-      session.flush()
-    }
+    if session.is_batch_over() or not input.buffered().has('\n') { session.flush() }
   }
 }
 
@@ -64,21 +68,28 @@ fn Session.execute(edit self, line: [u8], line_number: Int) {
   }
 
   if take outcome.change is some(change) { @unsaved.push(change) }
+  if outcome.needs_checkpoint { @needs_checkpoint = true }
   for event in outcome.events {
     json.encode_to(event, edit @output)
     @output.push('\n')
   }
 }
 
+fn Session.is_batch_over(self) -> Bool { @needs_checkpoint or @output.size >= batch_output_bytes }
+
 // Saves and then prints, so that nobody hears of a commit that a crash could undo.
 fn Session.flush(edit self) {
-  if not @unsaved.is_empty() {
-    @journal.append(replace(edit @unsaved, [])) catch e {
-      fail Failure.store_failed("can't save: {e.unquoted()}")
-    }
-  }
-
+  @save() catch e { fail Failure.store_failed("can't save: {e.unquoted()}") }
   if @output.is_empty() { return }
   io.write_stdout(@output) catch e { fail Failure.lost_output(e) }
   @output.clear()
+}
+
+fn Session.save(edit self) {
+  changes = replace(edit @unsaved, [])
+  if replace(edit @needs_checkpoint, false) {
+    @journal.start_over(@engine.store)  // The store has the changes in it.
+  } else if not changes.is_empty() {
+    @journal.append(changes)
+  }
 }

@@ -1,6 +1,6 @@
 // Tables and their indexes, at every version. This is all in memory.
 import bytes { Bytes }
-import ./entries { Entries, Reading, Version }
+import ./entries { Entries, Reading, Revision, Version }
 import ./keys { Index, IndexKey, Interval }
 import ./queries { Query }
 import ./rows { Fields, Row, SharedRow, Value }
@@ -13,15 +13,27 @@ pub type Change = add_index(Index) | commit(Version, List<Write>)
 
 pub Change is Bytes
 
+// A checkpoint is a whole store, in pieces. Indexes come before their rows, and `end` comes last.
+pub type Piece =
+  | index(Index)
+  | revisions(table: Text, List<Revision>)
+  | end(oldest: Version, latest: Version)
+
+pub Piece is Bytes
+
+const revisions_per_piece = 4096
+
+// It can be read at any version from `oldest` to `version`.
 pub type Store {
+  pub readonly oldest: Version = 0,
   pub readonly version: Version = 0,
-  indexes: Map<Text, List<Index>> = Map(),  // The declared ones, by table.
+  indexes: Map<Text, List<Index>> = Map(),  // Each table's declared indexes, if any.
   entries: Entries = Entries.new(),
 }
 
 pub fn Store.new() -> Store { Store {} }
 
-pub fn Store.has_version(self, version: Version) -> Bool { version <= @version }
+pub fn Store.has_version(self, version: Version) -> Bool { @oldest <= version <= @version }
 
 pub fn Store.has_index(self, index: Index) -> Bool {
   index.fields.is_empty() or (@indexes.get(index.table) is some(declared) and declared.has(index))
@@ -59,6 +71,7 @@ pub fn Store.commit(edit self, writes: [Write]) -> List<IndexKey> {
     }
 
     if after is some(row) {
+      _ = @indexes.get_or_insert(write.table, [])
       for key in take @entry_keys(write.table, row) {
         @entries.add(key, row, @version)
         touched.push(key)
@@ -78,6 +91,38 @@ pub fn Store.replay(edit self, change: Change) -> Bool {
   }
 
   true
+}
+
+pub fn Store.forget_before(edit self, oldest: Version) {
+  require @has_version(oldest)
+
+  @entries.forget_before(oldest)
+  @oldest = oldest
+}
+
+pub fn Store.each_piece<E>(self, visit: fn(Piece) fails E) {
+  for table, declared in @indexes {
+    for index in declared { visit(:index(index)) }
+    for some_rows in @entries.revisions(Index { table }.everything()).chunks(revisions_per_piece) {
+      visit(:revisions(table, some_rows))
+    }
+  }
+
+  visit(:end(@oldest, @version))
+}
+
+// Loading each piece of a checkpoint into a new store gives the store that it was taken from.
+pub fn Store.load(edit self, piece: Piece) {
+  match piece {
+    :index(index) => @add_index(index)
+    :revisions(table, revisions) => {
+      _ = @indexes.get_or_insert(table, [])
+      for revision in revisions {
+        for key in take @entry_keys(table, revision.row) { @entries.restore(key, revision) }
+      }
+    }
+    :end(oldest, latest) => (@oldest, @version) = (oldest, latest)
+  }
 }
 
 pub fn Store.read(self, query: Query, version: Version) -> Reading {
