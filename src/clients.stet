@@ -1,7 +1,7 @@
 // The connected clients, what each of their queries last read, and the bundles that advance them.
 import ./deltas { Addition, Removal }
 import ./entries { Reading, Version }
-import ./keys { IndexKey }
+import ./keys { Index, IndexKey, Position }
 import ./queries { NamedQuery, Query }
 import ./refusals { Refusal }
 import ./store { Store }
@@ -13,6 +13,9 @@ pub data Bundle { client: Text, from: Version?, to: Version, updates: List<Updat
 
 // With `reset`, the client empties the query's list before it applies the update.
 pub data Update { query: Text, reset: Bool, removed: List<Removal>, added: List<Addition> }
+
+// The interval that a query examined when it last ran. It's due if a write has fallen within that.
+pub data Examined { query: Text, index: Index, low: Position, high: Position, due: Bool }
 
 type SubscriptionId = Int
 
@@ -114,6 +117,22 @@ pub fn Clients.after_commit(edit self, touched: [IndexKey], store: Store) -> Lis
   }
 
   affected.keys().sorted().filter_map(client => @advance_unless_paused(client, store))
+}
+
+// Returns what each of the client's queries examined, leaving out any that hasn't run yet.
+pub fn Clients.explain(self, client: Str) -> List<Examined> {
+  state = @by_name.get(client) else fail Refusal.not_connected(client)
+  var found = List<Examined>()
+  for name, id in state.subscriptions {
+    subscription = @subscriptions[id]
+    held = subscription.held else continue
+    index = subscription.query.index
+    (low, high) = (index.decode(held.examined.low), index.decode(held.examined.high))
+    found.push(Examined { query: name, index, low, high, due: state.due.has(id) })
+  }
+
+  found.sort_by(examined => examined.query[..])
+  found
 }
 
 fn Clients.add(edit self, client: Str, named: NamedQuery, take held: Reading?, is_due: Bool) {

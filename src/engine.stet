@@ -1,6 +1,6 @@
 // Carries out commands. It uses no ports, and returns what has to be saved and printed.
 import json { Json }
-import ./clients { Bundle, Clients }
+import ./clients { Bundle, Clients, Examined }
 import ./entries { Version }
 import ./keys { Index }
 import ./queries { NamedQuery, Query }
@@ -10,7 +10,12 @@ import ./script { Command }
 import ./store { Change, Store, Write }
 
 // One line of output.
-pub type Event = committed(Committed) | result(QueryResult) | bundle(Bundle) | compacted(Compacted)
+pub type Event =
+  | committed(Committed)
+  | result(QueryResult)
+  | bundle(Bundle)
+  | examined(Examined)
+  | compacted(Compacted)
 
 pub data Committed { writer: Text, version: Version }
 pub data QueryResult { version: Version, rows: List<SharedRow> }
@@ -51,6 +56,9 @@ pub fn Engine.execute(edit self, take command: Command) -> Outcome {
     :reconnect(client, version, queries) => {
       @check_indexes(queries)
       return sending(@clients.reconnect(client, version, queries, @store))
+    }
+    :explain(client) => return Outcome {
+      events: @clients.explain(client).map(found => Event.examined(found)),
     }
     :compact(oldest) => return @compact(oldest else @store.version)
   }

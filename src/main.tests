@@ -283,3 +283,24 @@ test "a checkpoint that has lost its end is refused" with scenarios {
     expect result.exit_code == 4 and result.stderr.contains("damaged")
   })
 }
+
+test "explain shows that a top-few query stops at its last row" with scenarios {
+  with_tool(() => {
+    _ = run_script(["index t n", "put w t a n=1", "put w t b n=2", "put w t c n=3", "commit w"])
+    result = run_script([
+      "subscribe c best: top 2 t by n; one: get t a",
+      "pause c",
+      "delete w t a",
+      "commit w",
+      "explain c",
+    ])
+    expect result.stdout.ends_with(
+      printed([
+        `{"examined":{"query":"best","index":{"table":"t","fields":["n"]},`
+          + `"low":{"at":[2,"b"]},"high":{"after":[]},"due":false}}`,
+        `{"examined":{"query":"one","index":{"table":"t","fields":[]},`
+          + `"low":{"before":["a"]},"high":{"after":["a"]},"due":true}}`,
+      ]).stdout
+    )
+  })
+}

@@ -19,6 +19,7 @@ pub type Command =
   | resume(client: Text)
   | disconnect(client: Text)
   | reconnect(client: Text, Version, List<NamedQuery>)
+  | explain(client: Text)
   | compact(oldest: Version?)
 
 const word_characters =
@@ -56,6 +57,7 @@ fn read_command(edit input: Scanner) -> Command {
       if not eat_keyword(edit input, "at") { fail input.error("expected `at` and a version") }
       :reconnect(client, read_version(edit input), read_named_queries(edit input))
     }
+    "explain" => :explain(read_name(edit input, "client"))
     "compact" => :compact(if is_done(edit input) { none } else { read_version(edit input) })
     else => fail input.error_at(start, "expected a command")
   }
