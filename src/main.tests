@@ -132,13 +132,16 @@ test "whatever fails, a version that a reader has seen lasts" with scenarios {
   })
 }
 
+// This far from the end of a closed journal is inside its last commit.
+const into_last_commit = 60
+
 fn saved_journal() -> List<u8> { read_file_bytes("db/journal") else panic("no journal") }
 
 test "a torn end is dropped, and the store carries on" with scenarios {
   with_tool(() => {
     for version in 1..=2 { _ = run_script([paired_commit(version)]) }
     saved = saved_journal()
-    write_file("db/journal", saved[..saved.size - 1])
+    write_file("db/journal", saved[..saved.size - into_last_commit])
 
     result = run_script(["query range t"])
     expect result.stdout == pair_at(1).stdout and result.stderr.contains("unfinished write")
@@ -151,7 +154,11 @@ test "a damaged or foreign journal is refused, and left alone" with scenarios {
   with_tool(() => {
     for version in 1..=2 { _ = run_script([paired_commit(version)]) }
     var saved = saved_journal()
-    (at, message) = each((0, "isn't a store's"), (40, "damaged at byte 16"))
+    (at, message) = each(
+      (0, "isn't a store's"),
+      (40, "damaged at byte 16"),
+      (saved.size - into_last_commit, "damaged"),
+    )
     saved[at] ^= 1
     write_file("db/journal", saved)
 

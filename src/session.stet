@@ -31,12 +31,14 @@ pub fn run(folder: Path, take input: io.Reader) {
   while read_line(edit input) is some(line) {
     line_number += 1
     session.execute(line, line_number) catch failure {
-      session.flush()
+      session.close()
       fail failure
     }
 
     if session.is_batch_over() or not input.buffered().has('\n') { session.flush() }
   }
+
+  session.close()
 }
 
 fn open(folder: Path) -> Session {
@@ -79,11 +81,18 @@ fn Session.is_batch_over(self) -> Bool { @needs_checkpoint or @output.size >= ba
 
 // Saves and then prints, so that nobody hears of a commit that a crash could undo.
 fn Session.flush(edit self) {
-  @save() catch e { fail Failure.store_failed("can't save: {e.unquoted()}") }
+  @save() catch e { fail unsaved(e) }
   if @output.is_empty() { return }
   io.write_stdout(@output) catch e { fail Failure.lost_output(e) }
   @output.clear()
 }
+
+fn Session.close(edit self) {
+  @flush()
+  @journal.close() catch e { fail unsaved(e) }
+}
+
+fn unsaved(error: io.Error) -> Failure { :store_failed("can't save: {error.unquoted()}") }
 
 fn Session.save(edit self) {
   changes = replace(edit @unsaved, [])
