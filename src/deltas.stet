@@ -8,15 +8,51 @@ pub data Addition { at: Size, row: SharedRow }
 // A client makes the removals in order, and then the additions. A row that changed is in both.
 pub data Delta { removed: List<Removal> = [], added: List<Addition> = [] }
 
+// What a client has after it applies the delta. It's none if a position is out of range, or a
+// removal names another row than the one that's there.
+pub spec fn applied(rows: [SharedRow], delta: Delta) -> [SharedRow]? {
+  after_additions(try after_removals(rows, delta.removed), delta.added)
+}
+
+spec fn after_removals(rows: [SharedRow], removed: [Removal]) -> [SharedRow]? {
+  last = removed.last() else return rows
+  so_far = try after_removals(rows, removed[..removed.size - 1])
+  if last.at >= so_far.size or so_far[last.at].key != last.key { return none }
+  so_far[..last.at] + so_far[last.at + 1..]
+}
+
+spec fn after_additions(rows: [SharedRow], added: [Addition]) -> [SharedRow]? {
+  last = added.last() else return rows
+  so_far = try after_additions(rows, added[..added.size - 1])
+  if last.at > so_far.size { return none }
+  so_far[..last.at] + [last.row] + so_far[last.at..]
+}
+
 // `precedes` is the order of both lists. A wrong one would only make the delta longer.
 pub fn between(
   before: [SharedRow],
   after: [SharedRow],
   precedes: pure fn(SharedRow, SharedRow) -> Bool,
 ) -> Delta {
+  claim applied(before, result) == after
+
+  // A result that hasn't changed isn't sent again.
+  claim if before == after { result.removed.is_empty() and result.added.is_empty() }
+
+  spec var kept = List<SharedRow>()
   var delta = Delta {}, from = 0, to = 0
   while from < before.size or to < after.size {
+    invariant from <= before.size and to <= after.size
+    invariant kept.size == from - delta.removed.size
+    invariant after_removals(before, delta.removed) == kept + before[from..]
+    invariant after_additions(kept, delta.added) == after[..to]
+    invariant if before == after {
+      from == to and delta.removed.is_empty() and delta.added.is_empty()
+    }
+
     if from < before.size and to < after.size and before[from] == after[to] {
+      proof additions_leave_the_end(kept, delta.added, before[from])
+      spec kept.push(before[from])
       from += 1
       to += 1
     } else if from == before.size or (to < after.size and precedes(after[to], before[from])) {
@@ -29,4 +65,12 @@ pub fn between(
   }
 
   delta
+}
+
+proof fn additions_leave_the_end(rows: [SharedRow], added: [Addition], end: SharedRow) {
+  claim if after_additions(rows, added) is some(result_rows) {
+    after_additions(rows + [end], added) == result_rows + [end]
+  }
+
+  if added.size > 0 { additions_leave_the_end(rows, added[..added.size - 1], end) }
 }
