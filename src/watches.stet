@@ -7,30 +7,73 @@ pub data Watch { id: Int, interval: Interval }
 // A treap: a search tree by each watch's low end, which is kept balanced by also being a heap by a
 // hash of its id. `span` covers every interval in the node's subtree, so a search can skip that.
 type Node { watch: Watch, span: Interval, left: Tree, right: Tree }
+  claim covers(@span, @watch.interval)
+  claim if @left is some(child) { covers(@span, child.span) }
+  claim if @right is some(child) { covers(@span, child.span) }
+
 type Tree = Box<Node>?
+
+spec fn covers(outer: Interval, inner: Interval) -> Bool {
+  outer.low <= inner.low and inner.high <= outer.high
+}
+
+spec fn listed(tree: Tree) -> [Watch] {
+  node = tree else return []
+  listed(node.left) + [node.watch] + listed(node.right)
+}
+
+spec fn ids_containing(all: [Watch], key: IndexKey) -> [Int] {
+  all.filter(watch => watch.interval.low <= key <= watch.interval.high).map(watch => watch.id)
+}
+
+// `after` is `before` with one watch of this id taken out.
+spec fn lacks_one(before: [Watch], after: [Watch], id: Int) -> Bool {
+  after.size == before.size - 1
+    and after.count(watch => watch.id == id) == before.count(watch => watch.id == id) - 1
+    and after.filter(watch => watch.id != id) == before.filter(watch => watch.id != id)
+}
 
 pub type Watches { root: Tree = none }
 
-pub fn Watches.new() -> Watches { Watches {} }
+pub spec fn Watches.all(self) -> [Watch] { listed(@root) }
+
+pub fn Watches.new() -> Watches {
+  claim result.all().size == 0
+
+  Watches {}
+}
 
 // The id mustn't be in use.
 pub fn Watches.add(edit self, take watch: Watch) {
+  claim is_permutation(@all(), (old self).all() + [old watch])
+
   (before, rest) = split(@root.take(), watch)
   @root = merged(merged(before, joined(none, watch, none)), rest)
 }
 
-pub fn Watches.remove(edit self, watch: Watch) { @root = without(@root.take(), watch) }
+pub fn Watches.remove(edit self, watch: Watch) {
+  claim lacks_one((old self).all(), @all(), watch.id)
+
+  @root = without(@root.take(), watch)
+}
 
 // Returns the ids of the watches that contain the key, in no particular order.
 pub fn Watches.containing(self, key: IndexKey) -> List<Int> {
+  claim result == ids_containing(@all(), key)
+
   var ids = List<Int>()
   collect(@root, key, edit ids)
   ids
 }
 
 fn collect(tree: Tree, key: IndexKey, edit ids: List<Int>) {
+  claim ids == old ids + ids_containing(listed(tree), key)
+
   node = tree else return
-  if not node.span.contains(key) { return }
+  if not node.span.contains(key) {
+    proof span_covers_subtree(tree)
+    return
+  }
 
   collect(node.left, key, edit ids)
   if node.watch.interval.contains(key) { ids.push(node.watch.id) }
@@ -50,6 +93,8 @@ fn Watch.goes_above(self, other: Watch) -> Bool {
 }
 
 fn joined(take left: Tree, take watch: Watch, take right: Tree) -> Tree {
+  claim listed(result) == listed(old left) + [old watch] + listed(old right)
+
   var span = watch.interval
   if left is some(child) { span.widen_to(child.span) }
   if right is some(child) { span.widen_to(child.span) }
@@ -57,6 +102,8 @@ fn joined(take left: Tree, take watch: Watch, take right: Tree) -> Tree {
 }
 
 fn without(take tree: Tree, gone: Watch) -> Tree {
+  claim lacks_one(listed(old tree), listed(result), gone.id)
+
   node = take tree else panic("only a watch that was added is removed")
   Node { watch, left, right, .. } = take node.value
   if watch.id == gone.id {
@@ -70,6 +117,8 @@ fn without(take tree: Tree, gone: Watch) -> Tree {
 
 // Returns the watches that go before `at`, and the rest.
 fn split(take tree: Tree, at: Watch) -> (Tree, Tree) {
+  claim listed(result.0) + listed(result.1) == listed(old tree)
+
   node = take tree else return (none, none)
   Node { watch, left, right, .. } = take node.value
   if watch.goes_before(at) {
@@ -83,6 +132,8 @@ fn split(take tree: Tree, at: Watch) -> (Tree, Tree) {
 
 // All of `first` goes before all of `second`.
 fn merged(take first: Tree, take second: Tree) -> Tree {
+  claim listed(result) == listed(old first) + listed(old second)
+
   a = take first else return second
   b = take second else return a
   if a.watch.goes_above(b.watch) {
@@ -91,5 +142,16 @@ fn merged(take first: Tree, take second: Tree) -> Tree {
   } else {
     Node { watch, left, right, .. } = take b.value
     joined(merged(a, left), watch, right)
+  }
+}
+
+proof fn span_covers_subtree(tree: Tree) {
+  claim if tree is some(node) {
+    every watch in listed(tree) { covers(node.span, watch.interval) }
+  }
+
+  if tree is some(node) {
+    span_covers_subtree(node.left)
+    span_covers_subtree(node.right)
   }
 }
