@@ -19,6 +19,8 @@ pub type Journal { path: Path, lock: io.Lock, file: io.Appender, ends_with_chang
 
 // Creates the store if there's none.
 pub fn open(folder: Path) -> (Journal, Store) {
+  claim if succeeds { result.0.file.synced_size == result.0.file.size }
+
   io.make_folders(folder)
   lock = io.lock("{folder}/", 0s)
   _ = file_changes.remove_temps(folder)
@@ -40,6 +42,10 @@ pub fn open(folder: Path) -> (Journal, Store) {
 
 // Saves all of the changes or none, and returns once they'd survive a power cut.
 pub fn Journal.append(edit self, take changes: List<Change>) {
+  claim if succeeds {
+    @file.size > old @file.size and @file.synced_size == @file.size
+  }
+
   @ends_with_changes = not changes.is_empty()
   @file.add(framing.frame(bytes.encode(Record.changes(changes)), @file.size))
   @file.sync()

@@ -27,6 +27,8 @@ type Session {
 // A mistake ends the run, since the lines after it might commit half of what their author meant.
 // The lines before it stand.
 pub fn run(folder: Path, take input: io.Reader) {
+  claim never uses Stdout except [Session.flush]
+
   var session = open(folder), line_number = 0
   while read_line(edit input) is some(line) {
     line_number += 1
@@ -81,6 +83,8 @@ fn Session.is_batch_over(self) -> Bool { @needs_checkpoint or @output.size >= ba
 
 // Saves and then prints, so that nobody hears of a commit that a crash could undo.
 fn Session.flush(edit self) {
+  claim before io.write_stdout(_) { Session.save returned _ }
+
   @save() catch e { fail unsaved(e) }
   if @output.is_empty() { return }
   io.write_stdout(@output) catch e { fail Failure.lost_output(e) }
@@ -95,6 +99,11 @@ fn Session.close(edit self) {
 fn unsaved(error: io.Error) -> Failure { :store_failed("can't save: {error.unquoted()}") }
 
 fn Session.save(edit self) {
+  claim if succeeds and old @needs_checkpoint { Journal.start_over returned _ }
+  claim if succeeds and not old @needs_checkpoint and not (old @unsaved).is_empty() {
+    any Journal.append(_, saved) returned _ { saved == old @unsaved }
+  }
+
   changes = replace(edit @unsaved, [])
   if replace(edit @needs_checkpoint, false) {
     @journal.start_over(@engine.store)  // The store has the changes in it.
