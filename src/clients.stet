@@ -173,6 +173,15 @@ fn Clients.advance(edit self, client: Str, store: Store) -> Bundle {
 }
 
 fn Subscription.run(edit self, store: Store) -> Update {
+  // The update takes the client from what it held to exactly what the query gives now.
+  claim result.query == @name and result.reset == (old @held is none)
+  claim @held is some(now)
+    and store.gives(@query, now)
+    and deltas.applied(if old @held is some(earlier) { earlier.rows } else { [] }, deltas.Delta {
+      removed: result.removed,
+      added: result.added,
+    }) == now.rows
+
   reading = store.read(@query, store.version)
   reset = @held is none
   before = if @held.take() is some(held) { held.rows } else { [] }

@@ -1,4 +1,6 @@
 // The entries of every index, in key order, as they are now and as they were at earlier versions.
+part proofs/entries
+
 import sorted { SortedMap }
 import ./keys { IndexKey, Interval }
 import ./rows { SharedRow }
@@ -27,6 +29,54 @@ pub type Entries {
   current: SortedMap<IndexKey, Current> = SortedMap.new(),
   past: SortedMap<IndexKey, List<Past>> = SortedMap.new(),
 }
+  claim @current.is_valid()
+
+type Entry = sorted.Entry<IndexKey, Current>
+
+// The latest version's entries in an interval, in key order.
+spec fn Entries.within(self, interval: Interval) -> [Entry] { inside(@current.entries(), interval) }
+
+spec fn Entries.in_order(self, scan: Scan) -> [Entry] {
+  found = @within(scan.interval)
+  if scan.direction is :descending { found.reversed() } else { found }
+}
+
+spec fn inside(all: [Entry], interval: Interval) -> [Entry] {
+  all.filter(entry => interval.low <= entry.key <= interval.high)
+}
+
+// Says whether the latest versions of the two have the same entries in the interval.
+pub spec fn Entries.agrees_with(self, other: Entries, interval: Interval) -> Bool {
+  @within(interval) == other.within(interval)
+}
+
+// Says whether `reading` is what the scan should give at the latest version.
+pub spec fn Entries.gives(self, scan: Scan, reading: Reading) -> Bool {
+  in_order = @in_order(scan)
+  if scan.limit is some(limit) and in_order.size >= limit {
+    reading.rows == in_order[..limit].map(entry => entry.value.row)
+      and reading.examined == scan.as_far_as(in_order[limit - 1].key)
+  } else {
+    reading.rows == in_order.map(entry => entry.value.row) and reading.examined == scan.interval
+  }
+}
+
+// A reading stays right for as long as nothing changes in the interval that it examined.
+pub proof fn reading_stays_right(before: Entries, after: Entries, scan: Scan, reading: Reading) {
+  require before.gives(scan, reading), after.agrees_with(before, reading.examined)
+  claim after.gives(scan, reading)
+
+  if scan.limit is some(limit) and before.within(scan.interval).size >= limit {
+    (all, later) = (before.current.entries(), after.current.entries())
+    before.current.is_ascending_when_valid()
+    after.current.is_ascending_when_valid()
+    prove in_key_order(all) and in_key_order(later)
+    match scan.direction {
+      :ascending => first_few_stay(all, later, scan.interval, limit, reading.examined)
+      :descending => last_few_stay(all, later, scan.interval, limit, reading.examined)
+    }
+  }
+}
 
 pub fn Entries.new() -> Entries { Entries {} }
 
@@ -34,12 +84,18 @@ pub fn Entries.get(self, key: IndexKey) -> SharedRow? { (try @current.get(key)).
 
 // Adds an entry as of `version`. If the key has one already, remove that first.
 pub fn Entries.add(edit self, take key: IndexKey, take row: SharedRow, version: Version) {
+  claim every interval: Interval {
+    interval.contains(old key) or @agrees_with(old self, interval)
+  }
+
   replaced = @current.put(key, Current { row, since: version })
   if replaced is not none { panic("a key has one entry at a time") }
 }
 
 // Removes an entry as of `version`. Earlier versions still have it.
 pub fn Entries.remove(edit self, key: IndexKey, version: Version) {
+  claim every interval: Interval { interval.contains(key) or @agrees_with(old self, interval) }
+
   entry = @current.remove(key) else panic("only an entry that exists is removed")
   @past.get_or_insert(key, []).push(Past { row: entry.row, since: entry.since, until: version })
 }
@@ -74,8 +130,21 @@ pub fn Entries.forget_before(edit self, oldest: Version) {
 
 // Scans the latest version.
 pub fn Entries.read(self, scan: Scan) -> Reading {
+  claim @gives(scan, result)
+
+  steps = walk(@current, scan.interval, scan.direction)
+  spec in_order = @in_order(scan)
+  prove steps.remaining() == in_order by {
+    @current.is_ascending_when_valid()
+    bounds_select_inside(@current.entries(), scan.interval)
+  }
+
   var rows = List<SharedRow>()
-  for entry in walk(@current, scan.interval, scan.direction) {
+  for entry in steps {
+    invariant rows.size <= in_order.size and _rest.remaining() == in_order[rows.size..]
+    invariant rows == in_order[..rows.size].map(done => done.value.row)
+    invariant if scan.limit is some(limit) { rows.size < limit }
+
     rows.push(entry.value.row)
     if scan.limit == rows.size { return Reading { rows, examined: scan.as_far_as(entry.key) } }
   }

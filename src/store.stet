@@ -1,6 +1,6 @@
 // Tables and their indexes, at every version. This is all in memory.
 import bytes { Bytes }
-import ./entries { Entries, Reading, Revision, Version }
+import ./entries { Entries, Reading, Revision, Scan, Version }
 import ./keys { Index, IndexKey, Interval }
 import ./queries { Query }
 import ./rows { Fields, Row, SharedRow, Value }
@@ -33,6 +33,11 @@ pub type Store {
 
 pub fn Store.new() -> Store { Store {} }
 
+// Says whether `reading` is what the query should give at the latest version.
+pub spec fn Store.gives(self, query: Query, reading: Reading) -> Bool {
+  @entries.gives(query.scan(), reading)
+}
+
 pub fn Store.has_version(self, version: Version) -> Bool { @oldest <= version <= @version }
 
 pub fn Store.has_index(self, index: Index) -> Bool {
@@ -53,6 +58,19 @@ pub fn Store.add_index(edit self, index: Index) {
 // Makes all the writes as one new version, and returns the keys of the entries that changed. Only
 // the last write to each row counts.
 pub fn Store.commit(edit self, writes: [Write]) -> List<IndexKey> {
+  claim @version == old @version + 1
+
+  // A query needn't be rerun unless it examined one of those keys: what it read is still right.
+  claim every scan: Scan {
+    every reading: Reading {
+      if (old @entries).gives(scan, reading)
+          and not result.any(key => reading.examined.contains(key)) {
+        @entries.gives(scan, reading)
+      }
+    }
+  }
+
+  spec earlier = @entries
   @version += 1
   var written = Set<IndexKey>(), touched = List<IndexKey>()
   for write in reverse writes {
@@ -77,6 +95,20 @@ pub fn Store.commit(edit self, writes: [Write]) -> List<IndexKey> {
         touched.push(key)
       }
     }
+  }
+
+  prove every interval: Interval {
+    touched.any(key => interval.contains(key)) or @entries.agrees_with(earlier, interval)
+  }
+
+  prove every scan: Scan {
+    every reading: Reading {
+      if earlier.gives(scan, reading) and @entries.agrees_with(earlier, reading.examined) {
+        @entries.gives(scan, reading)
+      }
+    }
+  } by {
+    entries.reading_stays_right(earlier, @entries, scan, reading)
   }
 
   touched
@@ -127,6 +159,7 @@ pub fn Store.load(edit self, piece: Piece) {
 
 pub fn Store.read(self, query: Query, version: Version) -> Reading {
   require @has_index(query.index), @has_version(version)
+  claim if version == @version { @gives(query, result) }
 
   if version == @version {
     @entries.read(query.scan())
