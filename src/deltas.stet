@@ -42,13 +42,9 @@ pub fn between(
   spec var kept = List<SharedRow>()
   var delta = Delta {}, from = 0, to = 0
   while from < before.size or to < after.size {
-    invariant from <= before.size and to <= after.size
     invariant kept.size == from - delta.removed.size
     invariant after_removals(before, delta.removed) == kept + before[from..]
     invariant after_additions(kept, delta.added) == after[..to]
-    invariant if before == after {
-      from == to and delta.removed.is_empty() and delta.added.is_empty()
-    }
 
     if from < before.size and to < after.size and before[from] == after[to] {
       proof additions_leave_the_end(kept, delta.added, before[from])

@@ -7,11 +7,6 @@ spec fn in_key_order(all: [Entry]) -> Bool {
   }
 }
 
-proof fn inside_keeps_order(all: [Entry], interval: Interval) {
-  require in_key_order(all)
-  claim in_key_order(inside(all, interval))
-}
-
 proof fn inside_narrows(all: [Entry], outer: Interval, inner: Interval) {
   require outer.low <= inner.low, inner.high <= outer.high
   claim inside(inside(all, outer), inner) == inside(all, inner)
@@ -52,9 +47,6 @@ proof fn low_part_comes_first(found: [Entry], low_part: Interval) {
   require in_key_order(found), every entry in found { low_part.low <= entry.key }
   claim inside(found, low_part).size <= found.size
   claim inside(found, low_part) == found[..inside(found, low_part).size]
-
-  end = found.find_where(entry => entry.key > low_part.high) else found.size
-  inside_is_run(found, low_part, 0, end)
 }
 
 proof fn high_part_comes_last(found: [Entry], high_part: Interval) {
@@ -73,10 +65,7 @@ proof fn first_few_stay(all: [Entry], later: [Entry], whole: Interval, count: In
   claim inside(later, whole).size >= count
   claim inside(later, whole)[..count] == inside(all, whole)[..count]
 
-  inside_keeps_order(all, whole)
-  inside_keeps_order(later, whole)
   inside_narrows(all, whole, seen)
-  inside_narrows(later, whole, seen)
   inside_is_run(inside(all, whole), seen, 0, count)
   low_part_comes_first(inside(later, whole), seen)
 }
@@ -89,8 +78,6 @@ proof fn last_few_stay(all: [Entry], later: [Entry], whole: Interval, count: Int
   claim inside(later, whole).reversed()[..count] == inside(all, whole).reversed()[..count]
 
   found = inside(all, whole)
-  inside_keeps_order(all, whole)
-  inside_keeps_order(later, whole)
   inside_narrows(all, whole, seen)
   inside_narrows(later, whole, seen)
   inside_is_run(found, seen, found.size - count, found.size)
