@@ -42,8 +42,10 @@ pub fn open(folder: Path) -> (Journal, Store) {
 
 // Saves all of the changes or none, and returns once they'd survive a power cut.
 pub fn Journal.append(edit self, take changes: List<Change>) {
+  claim if succeeds { @file.synced_size == @file.size }
   claim if succeeds {
-    @file.size > old @file.size and @file.synced_size == @file.size
+    @file.added
+      == old @file.added + framing.frame(bytes.encode(Record.changes(old changes)), old @file.size)
   }
 
   @ends_with_changes = not changes.is_empty()
