@@ -21,3 +21,27 @@
 4. My query is rerun only when a write falls within something that it examined.
 5. A commit that anyone has been told about survives a kill or a power cut.
 6. A commit happens whole or not at all, and nobody sees its writes before it does.
+
+## Other rules
+
+- Numbers sort before texts, and texts sort by their UTF-8 bytes.
+- A name or a bare word has ASCII letters, digits, `_`, `-` and `.`. A bare value that begins with
+  a digit, `-` or `.` has to be a whole number, so `1.5` is refused unless it's quoted.
+- A row that lacks one of an index's fields isn't in that index, or in the queries that use it.
+- A new index covers the versions that are already kept, and doesn't make a version itself.
+- Writers never conflict: the last commit to write a row wins. Within a commit, the last write does.
+- A commit that leaves a row as it was still makes a version, but that row reruns nothing.
+- Committing or aborting with no staged writes is a mistake. Writes that are still staged when a run
+  ends are dropped, and so are its connections.
+- A commit that was never reported may still have been saved.
+- A commit's bundles come in order of client, and a bundle's updates in order of query name. A new
+  client's first bundle has no `from`.
+- A row that changes is removed and added again. A query that's rerun and finds the same rows has an
+  empty update.
+- A paused client's queries aren't run, even new ones, until it resumes. `resume` and `reconnect`
+  always send a bundle, even an empty one.
+- `reconnect` replaces the client's earlier connection, and takes its word for what it holds. It
+  reads each query at the client's version to find that, and reruns only those touched since. A
+  version that's ahead of the store gets a reset.
+- Compaction doesn't disturb a connected client, even a paused one. Compacting to a version that's
+  already forgotten forgets nothing more.
