@@ -199,6 +199,9 @@ fn row_at(history: [Past], version: Version) -> SharedRow? {
 
 // Returns the part of the interval that a scan has examined if it stops at `key`.
 fn Scan.as_far_as(self, key: IndexKey) -> Interval {
+  claim if @direction is :ascending { result.low == @interval.low and result.high == key }
+  claim if @direction is :descending { result.low == key and result.high == @interval.high }
+
   match @direction {
     :ascending => Interval { low: @interval.low, high: key }
     :descending => Interval { low: key, high: @interval.high }

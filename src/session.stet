@@ -84,6 +84,9 @@ fn Session.is_batch_over(self) -> Bool { @needs_checkpoint or @output.size >= ba
 // Saves and then prints, so that nobody hears of a commit that a crash could undo.
 fn Session.flush(edit self) {
   claim before io.write_stdout(_) { Session.save returned _ }
+  claim before Session.save(session) {
+    session.unsaved == old @unsaved and session.needs_checkpoint == old @needs_checkpoint
+  }
 
   @save() catch e { fail unsaved(e) }
   if @output.is_empty() { return }
