@@ -311,3 +311,43 @@ test "explain shows that a top-few query stops at its last row" with scenarios {
     )
   })
 }
+
+test "one commit writes the same key in two tables" with scenarios {
+  with_tool(() => {
+    _ = run_script(["put w t 1 n=1", "put w u 1 n=2", "put w v 1", "delete w v 1", "commit w"])
+    expect run_script(["query range t", "query range u", "query range v"]) == printed([
+      `{"result":{"version":1,"rows":[{"key":1,"fields":{"n":1}}]}}`,
+      `{"result":{"version":1,"rows":[{"key":1,"fields":{"n":2}}]}}`,
+      `{"result":{"version":1,"rows":[]}}`,
+    ])
+  })
+}
+
+test "a checkpoint keeps every index, even one of a table with no rows" with scenarios {
+  with_tool(() => {
+    var indexes = "index empty n\n", queries = "query range empty by n\n", fields = ""
+    for n in 10..50 {
+      indexes += "index t f{n}\n"
+      queries += "query range t by f{n}\n"
+      fields += " f{n}={n}"
+    }
+
+    _ = run_script([indexes, "put w t 1{fields}", "commit w"])
+    before = run_script([queries])
+    expect before.exit_code == 0 and before.stdout.count(`"key":1`) == 40
+    expect run_script(["compact"]).exit_code == 0
+    expect run_script([queries]) == before
+  })
+}
+
+test "an index that's added after a compaction covers the versions that were kept" with scenarios {
+  with_tool(() => {
+    for version in 1..=3 { _ = run_script([paired_commit(version)]) }
+    _ = run_script(["compact 2", "index t n"])
+    expect run_script(["query at 2 range t by n"]) == pair_at(2)
+    expect run_script(["reconnect c at 2 q: bottom 1 t by n"]) == printed([
+      `{"bundle":{"client":"c","from":2,"to":3,"updates":[{"query":"q","reset":false,`
+        + `"removed":[{"at":0,"key":"a"}],"added":[{"at":0,"row":{"key":"a","fields":{"n":3}}}]}]}}`,
+    ])
+  })
+}
