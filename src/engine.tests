@@ -1,13 +1,13 @@
 // Plays random scripts, and checks each event against the model. The clients here know only what
 // their bundles have told them.
 import sim { Sim }
-import ./model { Question, Snapshot, Task }
-import ./rows { Row }
+import ./model { Order, Question, Rank, Snapshot, Task }
+import ./rows { Row, Value }
 import ./script
 import ./store
 
 const client_names: List<Text> = ["ann", "bob", "cy"]
-const query_names: List<Text> = ["p", "q", "r"]
+const query_names: List<Text> = ["p", "q", "r", "s"]
 const writer_names: List<Text> = ["v", "w"]
 
 // `tasks` is none until the first result arrives.
@@ -16,8 +16,9 @@ type Screen { version: Int? = none, lists: Map<Text, LiveList> = Map(), is_pause
 
 type World {
   engine: Engine = Engine.new(Store.new()),
-  history: List<Snapshot> = [List.filled(model.key_count, none)],
-  staged: Map<Text, List<(Int, Task?)>> = Map(),
+  history: List<Snapshot> = [Map()],
+  indexes: List<Order> = [],
+  staged: Map<Text, List<(Text, Rank, Task?)>> = Map(),
   screens: Map<Text, Screen> = Map(),
   // What clients held when they lost their connections. They may come back much later.
   offline: Map<Text, Screen> = Map(),
@@ -42,13 +43,12 @@ fn World.run(edit self, line: Str) -> List<Event> {
 }
 
 fn task_of(row: Row) -> Task {
-  :number(key) = row.key else panic("a task's key is a number")
-  (some(rank), some(note)) = (number_in(row, "rank"), number_in(row, "note")) else panic("no task")
-  Task { key, group: number_in(row, "group"), rank, note }
+  fields = model.field_names.map(name => row.fields.get(name).map(value => rank_of(value)))
+  Task { key: rank_of(row.key), fields }
 }
 
-fn number_in(row: Row, field: Str) -> Int? {
-  if row.fields.get(field) is some(:number(number)) { number } else { none }
+fn rank_of(value: Value) -> Rank {
+  model.values.find(json.encode(value)) else panic("the store has only the model's values")
 }
 
 // Returns the queries that have to be run for the client's next bundle: the new ones, and those
@@ -61,12 +61,12 @@ fn World.due(self, screen: Screen) -> List<Text> {
 }
 
 fn World.is_touched(self, question: Question, since: Int) -> Bool {
+  answer = question.answer(@history[since])
   for version in since..@latest() {
-    for key, before in @history[version] {
-      after = @history[version + 1][key]
-      if before == after { continue }
-      for side in [before, after] {
-        if side is some(task) and question.examines(@history[since], task) { return true }
+    (before, after) = (@history[version], @history[version + 1])
+    for (side, other) in [(before, after), (after, before)] {
+      for place, task in side {
+        if other.get(place) != task and question.examines(answer, place.0, task) { return true }
       }
     }
   }
@@ -93,7 +93,7 @@ fn Screen.apply(edit self, bundle: Bundle) {
     expect update.reset == (list.tasks is none)
     var tasks: List<Task> = list.tasks else []
     removed = update.removed.map(removal => tasks.remove(removal.at))
-    expect removed.map(task => rows.Value.number(task.key)) == update.removed.map(gone => gone.key)
+    expect removed.map(task => task.key) == update.removed.map(gone => rank_of(gone.key))
     for addition in update.added {
       expect not removed.has(task_of(addition.row))  // A row that stays isn't sent again.
       tasks.insert(addition.at, task_of(addition.row))
@@ -116,11 +116,15 @@ fn World.check_screens(self) {
 }
 
 fn World.write(edit self, writer: Str) {
-  key = Sim.below(model.key_count)
+  (table, key) = (sim.one_of(model.tables), model.any_key())
   task = if Sim.below(4) == 0 { none } else { model.any_task(key) }
-  line = if task is some(new) { "put {writer} t {new.text()}" } else { "delete {writer} t {key}" }
+  line = match task {
+    some(new) => "put {writer} {table} {new.text()}"
+    none => "delete {writer} {table} {model.values[key]}"
+  }
+
   expect @run(line).is_empty()
-  @staged.get_or_insert(writer, []).push((key, task))
+  @staged.get_or_insert(writer, []).push((table, key, task))
 }
 
 fn World.commit(edit self, writer: Str) {
@@ -131,7 +135,14 @@ fn World.commit(edit self, writer: Str) {
   }
 
   var snapshot = copy @history[@latest()]
-  for (key, task) in writes { snapshot[key] = task }
+  for (table, key, task) in writes {
+    if task is some(new) {
+      snapshot[(table, key)] = new
+    } else {
+      _ = snapshot.swap_remove((table, key))
+    }
+  }
+
   @history.push(snapshot)
 
   events = @run("commit {writer}")
@@ -143,8 +154,21 @@ fn World.commit(edit self, writer: Str) {
   @deliver(events[1..], touched.sorted())
 }
 
-fn World.query(edit self) {
-  question = model.any_question()
+// Until an index is added, a query that needs it is refused, and so is all of a `subscribe`.
+fn World.add_index(edit self, client: Str) {
+  index = model.any_order()
+  question = model.question_on(index)
+  if not @indexes.has(index) {
+    expect @run("query {question.text()}") fails Refusal.no_index(_)
+    expect @run("subscribe {client} x: range a; y: {question.text()}") fails Refusal.no_index(_)
+    @indexes.push(index)
+  }
+
+  expect @run("index {index.text()}").is_empty()
+  @query(question)
+}
+
+fn World.query(edit self, question: Question) {
   version = Sim.below(@history.size)
   if version < @oldest {
     expect @run("query at {version} {question.text()}") fails Refusal.forgotten_version(_, _)
@@ -155,18 +179,36 @@ fn World.query(edit self) {
   expect found.rows.map(row => task_of(row)) == question.answer(@history[version])
 }
 
-// Subscribes to a query, or unsubscribes if the client has one of that name.
-fn World.toggle(edit self, client: Str, name: Str) {
-  edit screen = @screens.get_or_insert(client, Screen {})
-  if screen.lists.swap_remove(name) is not none {
-    expect @run("unsubscribe {client} {name}").is_empty()
-    return
+// Subscribes to some queries at once. A name that's in use has the whole command refused.
+fn World.subscribe(edit self, client: Str) {
+  var lists = Map<Text, LiveList>()
+  for _ in 0..=Sim.below(3) {
+    lists[sim.one_of(query_names)] = LiveList { question: model.any_question(@indexes) }
   }
 
-  question = model.any_question()
-  screen.lists[name] = LiveList { question }
+  if @screens.get(client) is some(known) and lists.any((name, _) => known.lists.has(name)) {
+    expect @run("subscribe {client} {declared(lists)}") fails Refusal.already_subscribed(_, _)
+    lists.retain((name, _) => not @screens[client].lists.has(name))
+    if lists.is_empty() { return }
+  }
+
+  edit screen = @screens.get_or_insert(client, Screen {})
+  for name, list in lists { screen.lists[name] = list }
   receivers: List<Text> = if screen.is_paused { [] } else { [client] }
-  @deliver(@run("subscribe {client} {name}: {question.text()}"), receivers)
+  @deliver(@run("subscribe {client} {declared(lists)}"), receivers)
+}
+
+fn declared(lists: Map<Text, LiveList>) -> Text {
+  lists.map((name, list) => "{name}: {list.question.text()}").join("; ")
+}
+
+fn World.unsubscribe(edit self, client: Str, name: Str) {
+  edit screen = @screens.get(client) else return
+  if screen.lists.swap_remove(name) is none {
+    expect @run("unsubscribe {client} {name}") fails Refusal.not_subscribed(_, _)
+  } else {
+    expect @run("unsubscribe {client} {name}").is_empty()
+  }
 }
 
 fn World.pause(edit self, client: Str) {
@@ -193,6 +235,7 @@ fn World.kill(edit self) {
   for piece in @checkpoint { recovered.load(piece) }
   for change in @saved { expect recovered.replay(change) }
   @engine = Engine.new(recovered)
+  for index in copy @indexes { @query(model.question_on(index)) }
   @staged.clear()
   for client, screen in replace(edit @screens, Map()) { @offline[client] = screen }
 }
@@ -204,8 +247,7 @@ fn World.reconnect(edit self, client: Str) {
   screen.lists.retain((_, list) => list.tasks is not none)
   if screen.lists.is_empty() { return }
 
-  held = screen.lists.map((name, list) => "{name}: {list.question.text()}").join("; ")
-  line = "reconnect {client} at {screen.version else 0} {held}"
+  line = "reconnect {client} at {screen.version else 0} {declared(screen.lists)}"
   if (screen.version else 0) < @oldest {
     for _, edit list in screen.lists { list.tasks = none }  // So we expect each to be reset.
   }
@@ -224,23 +266,24 @@ fn World.compact(edit self) {
 fn World.step(edit self) {
   client = sim.one_of(client_names)
   match Sim.below(100) {
-    0..=34 => @write(sim.one_of(writer_names))
-    35..=59 => @commit(sim.one_of(writer_names))
-    60..=63 => @query()
-    64..=67 => @pause(client)
-    68..=73 => @resume(client)
-    74..=75 => @disconnect(client)
-    76 => @kill()
-    77..=81 => @reconnect(client)
-    82 => @compact()
-    else => @toggle(client, sim.one_of(query_names))
+    0..=39 => @write(sim.one_of(writer_names))
+    40..=57 => @commit(sim.one_of(writer_names))
+    58..=61 => @query(model.any_question(@indexes))
+    62..=64 => @pause(client)
+    65..=69 => @resume(client)
+    70..=71 => @disconnect(client)
+    72 => @kill()
+    73..=78 => @reconnect(client)
+    79..=80 => @compact()
+    81..=85 => @add_index(client)
+    86..=92 => @unsubscribe(client, sim.one_of(query_names))
+    else => @subscribe(client)
   }
 }
 
 test "every client's lists match fresh queries, and only touched queries are rerun" (steps: u8) {
   var world = World {}
-  for line in model.index_lines { _ = world.run(line) }
-  for _ in 0..Int(steps) + 50 {
+  for _ in 0..Int(steps) + 200 {
     world.step()
     world.check_screens()
   }
