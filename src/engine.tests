@@ -14,6 +14,9 @@ const writer_names: List<Text> = ["v", "w"]
 type LiveList { question: Question, tasks: List<Task>? = none }
 type Screen { version: Int? = none, lists: Map<Text, LiveList> = Map(), is_paused: Bool = false }
 
+// What one run of the program is given, and should print. It leaves out the refused commands.
+pub data Run { script: Text = "", output: Text = "" }
+
 type World {
   engine: Engine = Engine.new(Store.new()),
   history: List<Snapshot> = [Map()],
@@ -25,6 +28,7 @@ type World {
   checkpoint: List<store.Piece> = [],
   saved: List<Change> = [],
   oldest: Int = 0,
+  runs: List<Run> = [Run {}],
 }
 
 fn World.latest(self) -> Int { @history.size - 1 }
@@ -39,6 +43,9 @@ fn World.run(edit self, line: Str) -> List<Event> {
     @engine.store.each_piece(piece => @checkpoint.push(piece))
   }
 
+  edit run = @runs[@runs.size - 1]
+  run.script += "{line}\n"
+  for event in outcome.events { run.output += "{json.encode(event)}\n" }
   outcome.events
 }
 
@@ -235,6 +242,7 @@ fn World.kill(edit self) {
   for piece in @checkpoint { recovered.load(piece) }
   for change in @saved { expect recovered.replay(change) }
   @engine = Engine.new(recovered)
+  @runs.push(Run {})
   for index in copy @indexes { @query(model.question_on(index)) }
   @staged.clear()
   for client, screen in replace(edit @screens, Map()) { @offline[client] = screen }
@@ -281,10 +289,18 @@ fn World.step(edit self) {
   }
 }
 
-test "every client's lists match fresh queries, and only touched queries are rerun" (steps: u8) {
+// Plays a random script against the model, and returns its runs. Each kill begins a new one.
+pub fn play(steps: Int) -> List<Run> {
   var world = World {}
-  for _ in 0..Int(steps) + 200 {
+  for _ in 0..steps {
     world.step()
     world.check_screens()
   }
+
+  world.kill()
+  world.runs
+}
+
+test "every client's lists match fresh queries, and only touched queries are rerun" (steps: u8) {
+  _ = play(Int(steps) + 200)
 }

@@ -3,6 +3,7 @@ import server/scenarios {
   CommandResult, becomes_true, check_all_or_nothing, power_loss, read_file_bytes, run_command,
   start_command, write_file,
 }
+import ./engine
 
 fn with_tool(scene: fn()) { scenarios.run(main, autostart: false, scene) }
 
@@ -349,5 +350,16 @@ test "an index that's added after a compaction covers the versions that were kep
       `{"bundle":{"client":"c","from":2,"to":3,"updates":[{"query":"q","reset":false,`
         + `"removed":[{"at":0,"key":"a"}],"added":[{"at":0,"row":{"key":"a","fields":{"n":3}}}]}]}}`,
     ])
+  })
+}
+
+// The engine's own test keeps its changes and checkpoints in memory. Here they go through the file.
+test "random scripts print the same after power cuts" (steps: u8) with scenarios {
+  runs = engine.play(Int(steps) + 100)
+  with_tool(() => {
+    for run in runs {
+      expect run_command("db", input: run.script) == CommandResult { stdout: run.output }
+      power_loss()
+    }
   })
 }
