@@ -1,5 +1,7 @@
 // The keys of index entries. They're bytes that sort as the values in them do, and each begins with
 // its index's name, so all indexes share one ordered space and any read is an interval of it.
+part proofs/keys
+
 import bytes { Bytes }
 import cursor
 import ./rows { Row, Value }
@@ -34,16 +36,66 @@ const after_tag: u8 = 4
 // Flipping this bit puts the negative numbers first.
 const sign_bit: u64 = 1 << 63
 
+// What the index orders the row by: its fields, and then its key. It's none if the row lacks one.
+pub spec fn Index.values_of(self, row: Row) -> [Value]? {
+  opaque
+
+  claim if result is some(values) {
+    values.size == @fields.size + 1 and values[@fields.size] == row.key
+  }
+
+  if @fields.any(field => row.fields.get(field) is none) { return none }
+  @fields.map(field => row.fields.get(field) else row.key) + [row.key]
+}
+
+// Says whether `key` is that of the row's entry in this index.
+pub spec fn Index.is_key_of(self, row: Row, key: [u8]) -> Bool {
+  @values_of(row) is some(values) and key == @place(values, :at)
+}
+
+pub type Side = before | at | after
+
+// The key of a position.
+pub spec fn Index.place(self, values: [Value], side: Side) -> [u8] {
+  opaque
+  prefix_bytes(self) + tail_bytes(values, side)
+}
+
+// Says whether one position goes before another in the same index.
+pub spec fn goes_before(a: [Value], a_side: Side, b: [Value], b_side: Side) -> Bool {
+  if a.size == 0 and b.size == 0 { return tag_of(a_side) < tag_of(b_side) }
+  if a.size == 0 { return a_side is not :after }
+  if b.size == 0 { return b_side is :after }
+  if a[0] == b[0] { goes_before(a[1..], a_side, b[1..], b_side) } else { a[0].is_less(b[0]) }
+}
+
 // Returns the key of the row's entry, or none if the row lacks one of the index's fields.
 pub fn Index.key_of(self, row: Row) -> IndexKey? {
+  claim (result is none) == (@values_of(row) is none)
+  claim if result is some(found) { @is_key_of(row, found) }
+
   var key = @prefix()
-  for field in @fields { add_value(edit key, try row.fields.get(field)) }
+  for at, field in @fields {
+    invariant every i in 0..at { row.fields.get(@fields[i]) is not none }
+    invariant key
+      == prefix_bytes(self)
+        + values_bytes(@fields[..at].map(name => row.fields.get(name) else row.key))
+
+    add_value(edit key, try row.fields.get(field))
+  }
+
   add_value(edit key, row.key)
   key.push(at_tag)
   key
 }
 
 pub fn Index.encode(self, position: Position) -> IndexKey {
+  claim match position {
+    :before(listed) => result == @place(listed, :before)
+    :at(listed) => result == @place(listed, :at)
+    :after(listed) => result == @place(listed, :after)
+  }
+
   (values, tag) = match position {
     :before(values) => (values, before_tag)
     :at(values) => (values, at_tag)
@@ -51,7 +103,12 @@ pub fn Index.encode(self, position: Position) -> IndexKey {
   }
 
   var key = @prefix()
-  for value in values { add_value(edit key, value) }
+  for at, value in values {
+    invariant key == prefix_bytes(self) + values_bytes(values[..at])
+
+    add_value(edit key, value)
+  }
+
   key.push(tag)
   key
 }
@@ -63,18 +120,29 @@ pub fn Index.decode(self, key: IndexKey) -> Position {
 
 // Returns the interval that holds all of the index's entries.
 pub fn Index.everything(self) -> Interval {
+  claim result.low == @place([], :before) and result.high == @place([], :after)
+
   Interval { low: @encode(:before([])), high: @encode(:after([])) }
 }
 
 fn Index.prefix(self) -> IndexKey {
+  claim result == prefix_bytes(self)
+
   var key = IndexKey()
   add_text(edit key, @table)
-  for field in @fields { add_text(edit key, field) }
+  for at, field in @fields {
+    invariant key == text_bytes(@table) + @fields[..at].flat_map(name => text_bytes(name))
+
+    add_text(edit key, field)
+  }
+
   key.push(0)  // No text begins with this, so no index's prefix is the start of another's.
   key
 }
 
 fn add_value(edit key: IndexKey, value: Value) {
+  claim key == old key + value_bytes(value)
+
   match value {
     :number(number) => {
       key.push(number_tag)
@@ -86,6 +154,8 @@ fn add_value(edit key: IndexKey, value: Value) {
 
 // UTF-8 has no byte 255, so adding 1 to each byte frees 0 to mark the end, and keeps the order.
 fn add_text(edit key: IndexKey, text: Str) {
+  claim key == old key + text_bytes(text)
+
   key.push(text_tag)
   for byte in text.bytes { key.push(byte + 1) }
   key.push(0)

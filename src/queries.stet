@@ -1,6 +1,8 @@
 // Lookups, ranges and top-few queries, each of which is one scan of one index.
+part proofs/queries
+
 import ./entries { Direction, Limit, Scan }
-import ./keys { Index, Interval, Position }
+import ./keys { Index, IndexKey, Interval, Position, Side }
 import ./rows { Row, Value }
 
 pub type Bound = open | including(Value) | excluding(Value)
@@ -14,15 +16,65 @@ pub data Query {
   high: Bound = :open,
   direction: Direction = :ascending,
   limit: Limit? = none,
-}
+} where equal.size <= index.fields.size
 
 pub data NamedQuery { name: Text, query: Query }
 
+// Says whether the row is one that the query asks for, if it's in the table and within the limit.
+pub spec fn Query.matches(self, row: Row) -> Bool {
+  values = @index.values_of(row) else return false
+  bounded = values[@equal.size]
+  values[..@equal.size] == @equal and is_above(bounded, @low) and is_below(bounded, @high)
+}
+
+spec fn is_above(value: Value, low: Bound) -> Bool {
+  match low {
+    :open => true
+    :including(bound) => value == bound or bound.is_less(value)
+    :excluding(bound) => bound.is_less(value)
+  }
+}
+
+spec fn is_below(value: Value, high: Bound) -> Bool {
+  match high {
+    :open => true
+    :including(bound) => value == bound or value.is_less(bound)
+    :excluding(bound) => value.is_less(bound)
+  }
+}
+
+// Says whether the query's results have `a` before `b`, by the index's fields and then by key.
+pub spec fn Query.lists_before(self, a: Row, b: Row) -> Bool {
+  (some(first), some(second)) = (@index.values_of(a), @index.values_of(b)) else return false
+  match @direction {
+    :ascending => keys.goes_before(first, :at, second, :at)
+    :descending => keys.goes_before(second, :at, first, :at)
+  }
+}
+
+// Says whether the scan is the query's: it spans the entries of the rows that match, and no others.
+pub spec fn Query.is_done_by(self, scan: Scan) -> Bool {
+  scan.direction == @direction and scan.limit == @limit and every index: Index {
+    every row: Row {
+      every key: IndexKey {
+        if index.is_key_of(row, key) {
+          scan.interval.contains(key) == (index == @index and @matches(row))
+        }
+      }
+    }
+  }
+}
+
 pub fn Query.lookup(table: Str, key: Value) -> Query {
+  claim result.index.table == table and result.index.fields.is_empty() and result.limit is none
+  claim every row: Row { result.matches(row) == (row.key == key) }
+
   Query { index: Index { table }, low: :including(key), high: :including(key) }
 }
 
 pub fn Query.scan(self) -> Scan {
+  claim @is_done_by(result)
+
   low: Position = match @low {
     :open => :before(@equal)
     :including(value) => :before(@equal + [value])
@@ -36,6 +88,18 @@ pub fn Query.scan(self) -> Scan {
   }
 
   interval = Interval { low: @index.encode(low), high: @index.encode(high) }
+  prove every index: Index {
+    every row: Row {
+      every key: IndexKey {
+        if index.is_key_of(row, key) {
+          interval.contains(key) == (index == @index and @matches(row))
+        }
+      }
+    }
+  } by {
+    ends_enclose_matches(self, index, row)
+  }
+
   Scan { interval, direction: @direction, limit: @limit }
 }
 

@@ -7,6 +7,16 @@ pub type Value = number(Int) | text(Text)
 pub Value is Bytes
 pub Value is Json { tag = :untagged }
 
+// The order that users are promised: numbers by size, and then texts by their bytes.
+pub spec fn Value.is_less(self, other: Value) -> Bool {
+  match (self, other) {
+    (:number(a), :number(b)) => a < b
+    (:number(_), :text(_)) => true
+    (:text(_), :number(_)) => false
+    (:text(a), :text(b)) => a < b
+  }
+}
+
 type Field { name: Text, value: Value }
 
 // A row's values, in order of name, so that equal rows also print alike. It's a list because a Map
