@@ -20,146 +20,363 @@ pub data Reading { rows: List<SharedRow>, examined: Interval }
 // A row, and the versions that have it. The commit `until`, if any, replaced or removed it.
 pub data Revision { row: SharedRow, since: Version, until: Version? }
 
+pub spec fn Revision.covers(self, version: Int) -> Bool {
+  @since <= version and not (@until is some(until) and until <= version)
+}
+
 type Current { row: SharedRow, since: Version }
 type Past { row: SharedRow, since: Version, until: Version }
 
 // The past is kept apart so that reading the latest version never steps over removed entries, of
-// which the front of a queue has any number. Each key's past is in order of version.
+// which the front of a queue has any number. Nothing has changed since the version `latest`.
 pub type Entries {
+  pub readonly latest: Version = 0,
   current: SortedMap<IndexKey, Current> = SortedMap.new(),
   past: SortedMap<IndexKey, List<Past>> = SortedMap.new(),
 }
-  claim @current.is_valid()
+  claim @current.is_valid() and @past.is_valid()
+  claim every key: IndexKey { is_timeline(@past_of(key), @current.value_of(key), @latest) }
 
-type Entry = sorted.Entry<IndexKey, Current>
+spec fn Entries.past_of(self, key: IndexKey) -> [Past] { @past.value_of(key) else [] }
 
-// The latest version's entries in an interval, in key order.
-spec fn Entries.within(self, interval: Interval) -> [Entry] { inside(@current.entries(), interval) }
-
-spec fn Entries.in_order(self, scan: Scan) -> [Entry] {
-  found = @within(scan.interval)
-  if scan.direction is :descending { found.reversed() } else { found }
+// A key's revisions are in order of version, and don't overlap.
+spec fn is_timeline(history: [Past], current: Current?, latest: Int) -> Bool {
+  opaque
+  (every past in history { past.since < past.until <= latest })
+    and (every j in 0..history.size {
+      every i in 0..j { history[i].ends_before(history[j].row, history[j].since) }
+    })
+    and if current is some(entry) {
+      entry.since <= latest and every past in history { past.ends_before(entry.row, entry.since) }
+    }
 }
 
-spec fn inside(all: [Entry], interval: Interval) -> [Entry] {
-  all.filter(entry => interval.low <= entry.key <= interval.high)
+// A row that a commit leaves as it was doesn't get a new revision.
+fn Past.ends_before(self, next: SharedRow, since: Version) -> Bool {
+  @until < since or (@until == since and @row != next)
 }
 
-// Says whether the latest versions of the two have the same entries in the interval.
-pub spec fn Entries.agrees_with(self, other: Entries, interval: Interval) -> Bool {
-  @within(interval) == other.within(interval)
+// The row that a key has at a version, if any. All the other claims are in terms of this.
+pub spec fn Entries.at(self, key: [u8], version: Int) -> SharedRow? {
+  opaque
+
+  claim result is none or key.size <= Size.max_items()
+
+  if key.size > Size.max_items() { return none }
+  row_in(@past_of(key), @current.value_of(key), version)
 }
 
-// Says whether `reading` is what the scan should give at the latest version.
-pub spec fn Entries.gives(self, scan: Scan, reading: Reading) -> Bool {
-  in_order = @in_order(scan)
-  if scan.limit is some(limit) and in_order.size >= limit {
-    reading.rows == in_order[..limit].map(entry => entry.value.row)
-      and reading.examined == scan.as_far_as(in_order[limit - 1].key)
-  } else {
-    reading.rows == in_order.map(entry => entry.value.row) and reading.examined == scan.interval
+spec fn row_in(history: [Past], current: Current?, version: Int) -> SharedRow? {
+  opaque
+  if current is some(entry) and entry.since <= version { return entry.row }
+  (try history.first_where(past => past.since <= version < past.until)).row
+}
+
+// Says whether `reading` is what the scan should give at that version.
+pub spec fn Entries.gives(self, scan: Scan, version: Int, reading: Reading) -> Bool {
+  opaque
+  any found: Found { @finds(scan, version, found.keys, reading) }
+}
+
+pub spec data Found { keys: List<IndexKey> }
+
+// The rows are those of `keys`, which are in the scan's order and skip nothing that it examined. It
+// examined as far as its last row if it reached its limit, or else all of its interval.
+pub spec fn Entries.finds(
+  self,
+  scan: Scan,
+  version: Int,
+  keys: [IndexKey],
+  reading: Reading,
+) -> Bool {
+  keys.size == reading.rows.size
+    and is_in_order(keys, scan.direction)
+    and (every i, key in keys {
+      scan.interval.spans(key) and @at(key, version) == reading.rows[i]
+    })
+    and (every key: IndexKey {
+      if reading.examined.spans(key) and @at(key, version) is not none { keys.has(key) }
+    })
+    and if scan.limit is some(limit) and keys.size >= limit {
+      keys.size == limit and scan.stops_at(keys[limit - 1], reading.examined)
+    } else {
+      reading.examined == scan.interval
+    }
+}
+
+pub spec fn Scan.stops_at(self, key: [u8], examined: Interval) -> Bool {
+  match @direction {
+    :ascending => examined.low == @interval.low and examined.high == key
+    :descending => examined.low == key and examined.high == @interval.high
+  }
+}
+
+pub spec fn is_in_order(keys: [IndexKey], direction: Direction) -> Bool {
+  every j in 0..keys.size {
+    every i in 0..j { direction.meets_first(keys[i], keys[j]) }
+  }
+}
+
+pub spec fn Direction.meets_first(self, a: [u8], b: [u8]) -> Bool {
+  match self {
+    :ascending => a < b
+    :descending => b < a
   }
 }
 
 // A reading stays right for as long as nothing changes in the interval that it examined.
-pub proof fn reading_stays_right(before: Entries, after: Entries, scan: Scan, reading: Reading) {
-  require before.gives(scan, reading), after.agrees_with(before, reading.examined)
-  claim after.gives(scan, reading)
+pub proof fn reading_stays_right(
+  before: Entries,
+  from: Int,
+  after: Entries,
+  to: Int,
+  scan: Scan,
+  reading: Reading,
+) {
+  require before.gives(scan, from, reading)
+  require every key: IndexKey {
+    if reading.examined.spans(key) { after.at(key, to) == before.at(key, from) }
+  }
 
-  if scan.limit is some(limit) and before.within(scan.interval).size >= limit {
-    (all, later) = (before.current.entries(), after.current.entries())
-    before.current.is_ascending_when_valid()
-    after.current.is_ascending_when_valid()
-    prove in_key_order(all) and in_key_order(later)
-    match scan.direction {
-      :ascending => first_few_stay(all, later, scan.interval, limit, reading.examined)
-      :descending => last_few_stay(all, later, scan.interval, limit, reading.examined)
-    }
+  claim after.gives(scan, to, reading)
+
+  prove every found: Found {
+    if before.finds(scan, from, found.keys, reading) { after.finds(scan, to, found.keys, reading) }
   }
 }
 
-pub fn Entries.new() -> Entries { Entries {} }
+pub proof fn Entries.stay_as_they_are(self, key: IndexKey, version: Int) {
+  require version >= @latest
+  claim @at(key, version) == @at(key, @latest)
 
-pub fn Entries.get(self, key: IndexKey) -> SharedRow? { (try @current.get(key)).row }
+  prove is_timeline(@past_of(key), @current.value_of(key), @latest)
+
+  settled(@past_of(key), @current.value_of(key), @latest, version)
+  settled(@past_of(key), @current.value_of(key), @latest, @latest)
+}
+
+pub fn Entries.new() -> Entries {
+  claim result.latest == 0
+  claim every key: IndexKey {
+    every version: Version { result.at(key, version) is none }
+  }
+
+  Entries {}
+}
+
+pub fn Entries.get(self, key: IndexKey) -> SharedRow? {
+  claim every version: Version {
+    if version >= @latest { result == @at(key, version) }
+  }
+
+  (try @current.get(key)).row
+}
 
 // Adds an entry as of `version`. If the key has one already, remove that first.
 pub fn Entries.add(edit self, take key: IndexKey, take row: SharedRow, version: Version) {
-  claim every interval: Interval {
-    interval.contains(old key) or @agrees_with(old self, interval)
+  require version >= @latest
+  proved require @at(key, version - 1) != row
+  claim @latest == version
+  claim every other: IndexKey {
+    every when: Version {
+      @at(other, when)
+        == if other == key and when >= version { row } else { (old self).at(other, when) }
+    }
   }
 
+  proof adding(@past_of(key), @latest, row, version)
   replaced = @current.put(key, Current { row, since: version })
   if replaced is not none { panic("a key has one entry at a time") }
+  @latest = version
 }
 
 // Removes an entry as of `version`. Earlier versions still have it.
 pub fn Entries.remove(edit self, key: IndexKey, version: Version) {
-  claim every interval: Interval { interval.contains(key) or @agrees_with(old self, interval) }
+  require version >= @latest
+  claim @latest == version
+  claim every other: IndexKey {
+    every when: Version {
+      @at(other, when)
+        == if other == key and when >= version { none } else { (old self).at(other, when) }
+    }
+  }
 
   entry = @current.remove(key) else panic("only an entry that exists is removed")
+  if entry.since == version { panic("a commit writes each row once") }
+  proof removing((old self).past_of(key), entry, @latest, version)
   @past.get_or_insert(key, []).push(Past { row: entry.row, since: entry.since, until: version })
+  @latest = version
+}
+
+pub spec fn lists(revisions: [Revision], row: SharedRow, version: Int) -> Bool {
+  any revision in revisions { revision.row == row and revision.covers(version) }
 }
 
 // Returns all that has ever been in the interval. Each key's revisions are in order of version.
 pub fn Entries.revisions(self, interval: Interval) -> List<Revision> {
-  var found = List<Revision>()
-  for entry in walk(@past, interval, :ascending) {
-    for past in entry.value {
-      found.push(Revision { row: past.row, since: past.since, until: past.until })
+  claim every row: SharedRow {
+    every version: Version {
+      lists(result, row, version)
+        == any key: IndexKey { interval.spans(key) and @at(key, version) == row }
     }
   }
 
-  for entry in walk(@current, interval, :ascending) {
-    found.push(Revision { row: entry.value.row, since: entry.value.since, until: none })
+  (histories, entries) = (walk(@past, interval, :ascending), walk(@current, interval, :ascending))
+  spec (all_past, all_current) = (histories.remaining(), entries.remaining())
+  var found = List<Revision>()
+  spec var done = 0
+  for entry in histories {
+    invariant 0 <= done <= all_past.size and identical(_rest.remaining(), all_past[done..])
+    invariant found == past_revisions(all_past[..done])
+
+    spec before = found
+    for at, past in entry.value {
+      invariant found == before + entry.value[..at].map(earlier => earlier.revision())
+
+      found.push(past.revision())
+    }
+
+    spec done += 1
+  }
+
+  spec done = 0
+  for entry in entries {
+    invariant 0 <= done <= all_current.size and identical(_rest.remaining(), all_current[done..])
+    invariant found
+      == past_revisions(all_past) + all_current[..done].map(step => step.value.revision())
+
+    found.push(entry.value.revision())
+    spec done += 1
+  }
+
+  prove every row: SharedRow {
+    every version: Version {
+      lists(found, row, version)
+        == any key: IndexKey { interval.spans(key) and @at(key, version) == row }
+    }
+  } by {
+    walks_list_all(self, interval, all_past, all_current, row, version)
   }
 
   found
 }
 
+fn Past.revision(self) -> Revision { Revision { row: @row, since: @since, until: @until } }
+fn Current.revision(self) -> Revision { Revision { row: @row, since: @since, until: none } }
+
 // Adds a revision, which has to be later than the key's others.
 pub fn Entries.restore(edit self, take key: IndexKey, revision: Revision) {
-  until = revision.until else return @add(key, revision.row, revision.since)
-  @past.get_or_insert(key, []).push(Past { row: revision.row, since: revision.since, until })
+  claim @latest == max(old @latest, revision.until else revision.since)
+  claim every when: Version {
+    if revision.covers(when) { (old self).at(key, when) is none }
+  }
+
+  claim every other: IndexKey {
+    every when: Version {
+      @at(other, when)
+        == if other == key and revision.covers(when) {
+          revision.row
+        } else {
+          (old self).at(other, when)
+        }
+    }
+  }
+
+  Revision { row, since, .. } = revision
+  if revision.until is some(until) {
+    edit history = @past.get_or_insert(key, [])
+    if until <= since or @current.has(key) or not is_over_before(history, row, since) {
+      panic("a key's revisions come in order")
+    }
+
+    proof restoring_past(history, @latest, Past { row, since, until })
+    history.push(Past { row, since, until })
+    @latest = max(@latest, until)
+  } else {
+    is_late = not (@past.get(key) is some(history) and not is_over_before(history, row, since))
+    proof restoring_current(@past_of(key), @latest, Current { row, since })
+    replaced = @current.put(key, Current { row, since })
+    if replaced is not none or not is_late { panic("a key's revisions come in order") }
+    @latest = max(@latest, since)
+  }
+}
+
+fn is_over_before(history: [Past], row: SharedRow, since: Version) -> Bool {
+  last = history.last() else return true
+  last.ends_before(row, since)
 }
 
 // Drops the entries that only versions before `oldest` have.
 pub fn Entries.forget_before(edit self, oldest: Version) {
-  @past.update_all((_, edit history) => history.retain(past => past.until > oldest))
-  @past.retain((_, history) => not history.is_empty())
+  claim @latest == old @latest
+  claim every key: IndexKey {
+    every when: Version {
+      if when >= oldest { @at(key, when) == (old self).at(key, when) }
+    }
+  }
+
+  @past.retain((_, history) => history.any(past => past.until > oldest))
+  prove every key: IndexKey { is_trimmed((old self).past_of(key), @past_of(key), oldest) } by {
+    retaining((old self).past, @past, oldest, key)
+  }
+
+  // SortedMap's `update_all` has no claim about the values that it leaves.
+  for key in @past.iter().filter_map((key, history) => if history[0].until <= oldest {
+    some(copy key)
+  } else {
+    none
+  }) {
+    invariant @past.is_valid()
+    invariant every other: IndexKey {
+      is_trimmed((old self).past_of(other), @past.value_of(other) else [], oldest)
+    }
+
+    edit history = @past.get(key) else panic("the key was just listed")
+    proof trimming_again((old self).past_of(key), history, oldest)
+    history.retain(past => past.until > oldest)
+  }
+
+  prove every key: IndexKey {
+    keeps_versions((old self).past_of(key), @past_of(key), @current.value_of(key), @latest, oldest)
+  } by {
+    trimming((old self).past_of(key), @past_of(key), @current.value_of(key), @latest, oldest)
+  }
 }
 
 // Scans the latest version.
 pub fn Entries.read(self, scan: Scan) -> Reading {
-  claim @gives(scan, result)
+  claim @gives(scan, @latest, result)
 
   steps = walk(@current, scan.interval, scan.direction)
-  spec in_order = @in_order(scan)
-  prove steps.remaining() == in_order by {
-    @current.is_ascending_when_valid()
-    bounds_select_inside(@current.entries(), scan.interval)
-  }
-
+  spec all = steps.remaining()
+  spec keys = all.map(entry => entry.key)
   var rows = List<SharedRow>()
   for entry in steps {
-    invariant rows.size <= in_order.size and _rest.remaining() == in_order[rows.size..]
-    invariant rows == in_order[..rows.size].map(done => done.value.row)
+    invariant rows.size <= all.size and _rest.remaining() == all[rows.size..]
+    invariant every i, row in rows { row == all[i].value.row }
     invariant if scan.limit is some(limit) { rows.size < limit }
 
     rows.push(entry.value.row)
-    if scan.limit == rows.size { return Reading { rows, examined: scan.as_far_as(entry.key) } }
+    if scan.limit == rows.size {
+      reading = Reading { rows, examined: scan.as_far_as(entry.key) }
+      proof first_steps_are_found(self, scan, all, reading)
+      return reading
+    }
   }
 
-  Reading { rows, examined: scan.interval }
+  reading = Reading { rows, examined: scan.interval }
+  proof first_steps_are_found(self, scan, all, reading)
+  reading
 }
 
-type Found { key: read IndexKey, row: SharedRow }
+type Hit { key: read IndexKey, row: SharedRow }
 
 // Gives what `read` would have given at an earlier version.
 pub fn Entries.read_at(self, scan: Scan, version: Version) -> Reading {
-  var found = List<Found>(), reach = scan.interval
+  var found = List<Hit>(), reach = scan.interval
   for entry in walk(@current, scan.interval, scan.direction) {
     if entry.value.since > version { continue }
-    found.push(Found { key: entry.key, row: entry.value.row })
+    found.push(Hit { key: entry.key, row: entry.value.row })
     if scan.limit == found.size {
       reach = scan.as_far_as(entry.key)  // Past entries beyond this one can't make the cut.
       break
@@ -169,7 +386,7 @@ pub fn Entries.read_at(self, scan: Scan, version: Version) -> Reading {
   current_count = found.size
   for entry in walk(@past, reach, scan.direction) {
     row = row_at(entry.value, version) else continue
-    found.push(Found { key: entry.key, row })
+    found.push(Hit { key: entry.key, row })
     if scan.limit == found.size - current_count { break }
   }
 
@@ -214,10 +431,13 @@ fn walk<V>(
   direction: Direction,
 ) -> sorted.Iter<IndexKey, V> {
   from map
+  proved require map.is_valid()
+  claim result.is_valid() and is_walk(result.remaining(), map, interval, direction)
 
-  inside = map.iter().at_least(interval.low).at_most(interval.high)
+  proof walks_inside(map, interval)
+  steps = map.iter().at_least(interval.low).at_most(interval.high)
   match direction {
-    :ascending => inside
-    :descending => inside.descending()
+    :ascending => steps
+    :descending => steps.descending()
   }
 }

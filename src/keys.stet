@@ -19,6 +19,8 @@ pub type Position = before(List<Value>) | at(List<Value>) | after(List<Value>)
 // Both ends are included. It's empty if `high` is less than `low`.
 pub data Interval { low: IndexKey, high: IndexKey }
 
+pub spec fn Interval.spans(self, key: [u8]) -> Bool { @low <= key <= @high }
+
 pub fn Interval.contains(self, key: IndexKey) -> Bool { @low <= key and key <= @high }
 
 pub fn Interval.widen_to(edit self, other: Interval) {

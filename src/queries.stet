@@ -58,7 +58,7 @@ pub spec fn Query.is_done_by(self, scan: Scan) -> Bool {
     every row: Row {
       every key: IndexKey {
         if index.is_key_of(row, key) {
-          scan.interval.contains(key) == (index == @index and @matches(row))
+          scan.interval.spans(key) == (index == @index and @matches(row))
         }
       }
     }
@@ -91,9 +91,7 @@ pub fn Query.scan(self) -> Scan {
   prove every index: Index {
     every row: Row {
       every key: IndexKey {
-        if index.is_key_of(row, key) {
-          interval.contains(key) == (index == @index and @matches(row))
-        }
+        if index.is_key_of(row, key) { interval.spans(key) == (index == @index and @matches(row)) }
       }
     }
   } by {

@@ -35,7 +35,7 @@ pub fn Store.new() -> Store { Store {} }
 
 // Says whether `reading` is what the query should give at the latest version.
 pub spec fn Store.gives(self, query: Query, reading: Reading) -> Bool {
-  @entries.gives(query.scan(), reading)
+  @entries.gives(query.scan(), @entries.latest, reading)
 }
 
 pub fn Store.has_version(self, version: Version) -> Bool { @oldest <= version <= @version }
@@ -63,14 +63,13 @@ pub fn Store.commit(edit self, writes: [Write]) -> List<IndexKey> {
   // A query needn't be rerun unless it examined one of those keys: what it read is still right.
   claim every scan: Scan {
     every reading: Reading {
-      if (old @entries).gives(scan, reading)
+      if (old @entries).gives(scan, old @version, reading)
           and not result.any(key => reading.examined.contains(key)) {
-        @entries.gives(scan, reading)
+        @entries.gives(scan, @version, reading)
       }
     }
   }
 
-  spec earlier = @entries
   @version += 1
   var written = Set<IndexKey>(), touched = List<IndexKey>()
   for write in reverse writes {
@@ -95,20 +94,6 @@ pub fn Store.commit(edit self, writes: [Write]) -> List<IndexKey> {
         touched.push(key)
       }
     }
-  }
-
-  prove every interval: Interval {
-    touched.any(key => interval.contains(key)) or @entries.agrees_with(earlier, interval)
-  }
-
-  prove every scan: Scan {
-    every reading: Reading {
-      if earlier.gives(scan, reading) and @entries.agrees_with(earlier, reading.examined) {
-        @entries.gives(scan, reading)
-      }
-    }
-  } by {
-    entries.reading_stays_right(earlier, @entries, scan, reading)
   }
 
   touched

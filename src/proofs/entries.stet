@@ -1,28 +1,162 @@
-// Lemmas about the entries that lie in an interval.
+// Lemmas about one key's revisions, and about the entries that lie in an interval.
 part of entries
 
-spec fn in_key_order(all: [Entry]) -> Bool {
+proof fn settled(history: [Past], current: Current?, latest: Int, version: Int) {
+  about is_timeline(history, current, latest), row_in(history, current, version)
+  claim if is_timeline(history, current, latest) and version >= latest {
+    row_in(history, current, version) == current?.row
+  }
+}
+
+proof fn stays_a_timeline(history: [Past], current: Current?, latest: Int, later: Int) {
+  about is_timeline(history, current, latest), is_timeline(history, current, later)
+  claim if is_timeline(history, current, latest) and latest <= later {
+    is_timeline(history, current, later)
+  }
+}
+
+// At most one revision covers a version, so it doesn't matter how it's searched for.
+proof fn covering(history: [Past], current: Current?, latest: Int, at: Int, version: Int) {
+  require is_timeline(history, current, latest), 0 <= at < history.size
+  claim if history[at].since <= version < history[at].until {
+    row_in(history, current, version) == history[at].row
+  }
+}
+
+proof fn adding(history: [Past], latest: Int, row: SharedRow, version: Version) {
+  spec added = Current { row, since: version }
+  claim if is_timeline(history, none, latest)
+      and latest <= version
+      and row_in(history, none, version - 1) != row {
+    is_timeline(history, added, version)
+  }
+
+  claim every when: Version {
+    row_in(history, added, when) == if when >= version { row } else { row_in(history, none, when) }
+  }
+
+  if is_timeline(history, none, latest) {
+    prove every at in 0..history.size {
+      if history[at].until == version { row_in(history, none, version - 1) == history[at].row }
+    } by {
+      covering(history, none, latest, at, version - 1)
+    }
+  }
+}
+
+proof fn removing(history: [Past], entry: Current, latest: Int, version: Version) {
+  spec longer = history + [Past { row: entry.row, since: entry.since, until: version }]
+
+  require is_timeline(history, entry, latest), entry.since < version, latest <= version
+
+  claim is_timeline(longer, none, version)
+  claim every when: Version {
+    row_in(longer, none, when) == if when >= version { none } else { row_in(history, entry, when) }
+  }
+}
+
+proof fn restoring_past(history: [Past], latest: Int, past: Past) {
+  require is_timeline(history, none, latest), past.since < past.until
+  require history.size == 0 or history[history.size - 1].ends_before(past.row, past.since)
+  claim is_timeline(history + [past], none, max(latest, past.until))
+  claim every when: Version {
+    if when >= past.since { row_in(history, none, when) is none }
+  }
+
+  claim every when: Version {
+    row_in(history + [past], none, when)
+      == if past.since <= when < past.until { past.row } else { row_in(history, none, when) }
+  }
+}
+
+proof fn restoring_current(history: [Past], latest: Int, entry: Current) {
+  spec is_next = is_timeline(history, none, latest)
+    and (history.size == 0 or history[history.size - 1].ends_before(entry.row, entry.since))
+  claim if is_next { is_timeline(history, entry, max(latest, entry.since)) }
+  claim if is_next {
+    every when: Version {
+      if when >= entry.since { row_in(history, none, when) is none }
+    }
+  }
+
+  claim every when: Version {
+    row_in(history, entry, when)
+      == if when >= entry.since { entry.row } else { row_in(history, none, when) }
+  }
+}
+
+spec fn is_trimmed(whole: [Past], kept: [Past], oldest: Int) -> Bool {
+  kept == whole or kept == whole.filter(past => past.until > oldest)
+}
+
+proof fn trimming_again(whole: [Past], kept: [Past], oldest: Int) {
+  require is_trimmed(whole, kept, oldest)
+  claim is_trimmed(whole, kept.filter(past => past.until > oldest), oldest)
+}
+
+proof fn retaining(
+  before: SortedMap<IndexKey, List<Past>>,
+  after: SortedMap<IndexKey, List<Past>>,
+  oldest: Int,
+  key: IndexKey,
+) {
+  require before.is_valid(), after.is_valid()
+  require identical(
+    after.entries(),
+    before.entries().filter(entry => entry.value.any(past => past.until > oldest)),
+  )
+  claim is_trimmed(before.value_of(key) else [], after.value_of(key) else [], oldest)
+
+  finds_its_entries(before)
+  finds_its_entries(after)
+}
+
+spec fn keeps_versions(
+  whole: [Past],
+  kept: [Past],
+  current: Current?,
+  latest: Int,
+  oldest: Int,
+) -> Bool {
+  is_timeline(kept, current, latest) and every when: Version {
+    if when >= oldest { row_in(kept, current, when) == row_in(whole, current, when) }
+  }
+}
+
+proof fn trimming(whole: [Past], kept: [Past], current: Current?, latest: Int, oldest: Int) {
+  require is_timeline(whole, current, latest), is_trimmed(whole, kept, oldest)
+  claim keeps_versions(whole, kept, current, latest, oldest)
+}
+
+type Entry<V> = sorted.Entry<IndexKey, V>
+
+// The steps are just the map's entries in the interval, in order.
+spec fn is_walk<V>(
+  steps: [Entry<V>],
+  map: SortedMap<IndexKey, V>,
+  interval: Interval,
+  direction: Direction,
+) -> Bool {
+  (every j in 0..steps.size {
+    every i in 0..j { direction.meets_first(steps[i].key, steps[j].key) }
+  })
+    and (every step in steps {
+      interval.spans(step.key) and identical(map.value_of(step.key), some(step.value))
+    })
+    and every key: IndexKey {
+      if interval.spans(key) and map.value_of(key) is not none {
+        any step in steps { step.key == key }
+      }
+    }
+}
+
+spec fn in_key_order<V>(all: [Entry<V>]) -> Bool {
   every j in 0..all.size {
     every i in 0..j { all[i].key < all[j].key }
   }
 }
 
-proof fn inside_narrows(all: [Entry], outer: Interval, inner: Interval) {
-  require outer.low <= inner.low, inner.high <= outer.high
-  claim inside(inside(all, outer), inner) == inside(all, inner)
-}
-
-// The entries in an interval are the run of them from `start` to `end`.
-proof fn inside_is_run(all: [Entry], interval: Interval, start: Int, end: Int) {
-  require 0 <= start <= end <= all.size
-  require every i in 0..all.size {
-    (interval.low <= all[i].key <= interval.high) == (start <= i < end)
-  }
-
-  claim inside(all, interval) == all[start..end]
-}
-
-proof fn counts_split_at_key(all: [Entry], key: IndexKey) {
+proof fn counts_split_at_key<V>(all: [Entry<V>], key: IndexKey) {
   require in_key_order(all)
   claim every i in 0..all.size { (all[i].key < key) == (i < sorted.count_below(all, key)) }
   claim every i in 0..all.size { (all[i].key <= key) == (i < sorted.count_up_to(all, key)) }
@@ -30,56 +164,162 @@ proof fn counts_split_at_key(all: [Entry], key: IndexKey) {
   if all.size > 0 { counts_split_at_key(all[1..], key) }
 }
 
-proof fn bounds_select_inside(all: [Entry], interval: Interval) {
-  require sorted.is_ascending(all)
-  claim sorted.entries_up_to(sorted.entries_from(all, interval.low), interval.high)
-    == inside(all, interval)
+proof fn finds_its_entries<V>(map: SortedMap<IndexKey, V>) {
+  require map.is_valid()
+  claim in_key_order(map.entries())
+  claim every i in 0..map.entries().size {
+    sorted.index_of(map.entries(), map.entries()[i].key) == i
+  }
 
+  map.is_ascending_when_valid()
+}
+
+proof fn walks_inside<V>(map: SortedMap<IndexKey, V>, interval: Interval) {
+  spec inside =
+    sorted.entries_up_to(sorted.entries_from(map.entries(), interval.low), interval.high)
+
+  require map.is_valid()
+
+  claim is_walk(inside, map, interval, :ascending)
+  claim is_walk(inside.reversed(), map, interval, :descending)
+
+  all = map.entries()
+  finds_its_entries(map)
   start = sorted.count_below(all, interval.low)
   end = start + sorted.count_up_to(all[start..], interval.high)
   counts_split_at_key(all, interval.low)
   counts_split_at_key(all[start..], interval.high)
-  inside_is_run(all, interval, start, end)
+  prove identical(inside, all[start..end])
+  prove every i in 0..all.size { interval.spans(all[i].key) == (start <= i < end) }
+  prove every key: IndexKey {
+    if interval.spans(key) and map.value_of(key) is not none {
+      inside[sorted.index_of(all, key) - start].key == key
+        and inside.reversed()[end - 1 - sorted.index_of(all, key)].key == key
+    }
+  }
 }
 
-// In an interval's entries, those of a narrower one with the same low end come first.
-proof fn low_part_comes_first(found: [Entry], low_part: Interval) {
-  require in_key_order(found), every entry in found { low_part.low <= entry.key }
-  claim inside(found, low_part).size <= found.size
-  claim inside(found, low_part) == found[..inside(found, low_part).size]
+proof fn is_given(entries: Entries, scan: Scan, version: Int, found: Found, reading: Reading) {
+  require entries.finds(scan, version, found.keys, reading)
+  claim entries.gives(scan, version, reading)
 }
 
-proof fn high_part_comes_last(found: [Entry], high_part: Interval) {
-  require in_key_order(found), every entry in found { entry.key <= high_part.high }
-  claim inside(found, high_part).size <= found.size
-  claim inside(found, high_part) == found[found.size - inside(found, high_part).size..]
+proof fn first_steps_are_found(
+  entries: Entries,
+  scan: Scan,
+  steps: [Entry<Current>],
+  reading: Reading,
+) {
+  spec count = reading.rows.size
 
-  start = found.find_where(entry => entry.key >= high_part.low) else found.size
-  inside_is_run(found, high_part, start, found.size)
+  require is_walk(steps, entries.current, scan.interval, scan.direction), count <= steps.size
+  require every i, row in reading.rows { row == steps[i].value.row }
+  require if scan.limit is some(limit) and count >= limit {
+    count == limit and scan.stops_at(steps[count - 1].key, reading.examined)
+  } else {
+    count == steps.size and reading.examined == scan.interval
+  }
+
+  claim entries.gives(scan, entries.latest, reading)
+
+  prove every key: IndexKey {
+    entries.at(key, entries.latest) == entries.current.value_of(key)?.row
+  }
+
+  keys = steps[..count].map(step => step.key)
+  prove every i in 0..count { keys[i] == steps[i].key }
+  is_given(entries, scan, entries.latest, Found { keys }, reading)
 }
 
-proof fn first_few_stay(all: [Entry], later: [Entry], whole: Interval, count: Int, seen: Interval) {
-  require in_key_order(all), in_key_order(later), 1 <= count <= inside(all, whole).size
-  require seen.low == whole.low, seen.high == inside(all, whole)[count - 1].key
-  require inside(all, seen) == inside(later, seen)
-  claim inside(later, whole).size >= count
-  claim inside(later, whole)[..count] == inside(all, whole)[..count]
-
-  inside_narrows(all, whole, seen)
-  inside_is_run(inside(all, whole), seen, 0, count)
-  low_part_comes_first(inside(later, whole), seen)
+spec fn past_revisions(steps: [Entry<List<Past>>]) -> [Revision] {
+  steps.flat_map(step => step.value.map(past => past.revision()))
 }
 
-proof fn last_few_stay(all: [Entry], later: [Entry], whole: Interval, count: Int, seen: Interval) {
-  require in_key_order(all), in_key_order(later), 1 <= count <= inside(all, whole).size
-  require seen.high == whole.high, seen.low == inside(all, whole).reversed()[count - 1].key
-  require inside(all, seen) == inside(later, seen)
-  claim inside(later, whole).size >= count
-  claim inside(later, whole).reversed()[..count] == inside(all, whole).reversed()[..count]
+proof fn row_in_is_covered(
+  history: [Past],
+  current: Current?,
+  latest: Int,
+  row: SharedRow,
+  version: Int,
+) {
+  require is_timeline(history, current, latest)
+  claim (row_in(history, current, version) == row)
+    == ((current is some(entry) and entry.row == row and entry.since <= version)
+      or any past in history { past.row == row and past.since <= version < past.until })
 
-  found = inside(all, whole)
-  inside_narrows(all, whole, seen)
-  inside_narrows(later, whole, seen)
-  inside_is_run(found, seen, found.size - count, found.size)
-  high_part_comes_last(inside(later, whole), seen)
+  prove every at in 0..history.size {
+    if history[at].since <= version < history[at].until {
+      row_in(history, current, version) == history[at].row
+    }
+  } by {
+    covering(history, current, latest, at, version)
+  }
+}
+
+spec fn was_at(history: [Past], row: SharedRow, version: Int) -> Bool {
+  any past in history { past.row == row and past.since <= version < past.until }
+}
+
+proof fn lists_joined(a: [Revision], b: [Revision], row: SharedRow, version: Int) {
+  claim lists(a + b, row, version) == (lists(a, row, version) or lists(b, row, version))
+}
+
+proof fn past_revisions_list(steps: [Entry<List<Past>>], row: SharedRow, version: Int) {
+  claim lists(past_revisions(steps), row, version)
+    == any step in steps { was_at(step.value, row, version) }
+
+  if steps.last() is some(last) {
+    past_revisions_list(steps[..steps.size - 1], row, version)
+    ending = last.value.map(past => past.revision())
+    prove past_revisions(steps) == past_revisions(steps[..steps.size - 1]) + ending
+    prove lists(ending, row, version) == was_at(last.value, row, version)
+    lists_joined(past_revisions(steps[..steps.size - 1]), ending, row, version)
+  }
+}
+
+proof fn walks_list_all(
+  entries: Entries,
+  interval: Interval,
+  past: [Entry<List<Past>>],
+  current: [Entry<Current>],
+  row: SharedRow,
+  version: Int,
+) {
+  spec standing = current.map(step => step.value.revision())
+
+  require is_walk(past, entries.past, interval, :ascending),
+    is_walk(current, entries.current, interval, :ascending)
+
+  claim lists(past_revisions(past) + standing, row, version)
+    == any key: IndexKey { interval.spans(key) and entries.at(key, version) == row }
+
+  past_revisions_list(past, row, version)
+  lists_joined(past_revisions(past), standing, row, version)
+  prove lists(standing, row, version)
+    == any step in current { step.value.row == row and step.value.since <= version }
+  prove every key: IndexKey {
+    (entries.at(key, version) == row)
+      == ((entries.current.value_of(key) is some(entry)
+          and entry.row == row
+          and entry.since <= version)
+        or was_at(entries.past_of(key), row, version))
+  } by {
+    row_in_is_covered(
+      entries.past_of(key),
+      entries.current.value_of(key),
+      entries.latest,
+      row,
+      version,
+    )
+  }
+
+  prove every step in past {
+    if was_at(step.value, row, version) { entries.at(step.key, version) == row }
+  }
+
+  prove every step in current {
+    if step.value.row == row and step.value.since <= version {
+      entries.at(step.key, version) == row
+    }
+  }
 }
