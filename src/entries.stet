@@ -1,5 +1,5 @@
 // The entries of every index, in key order, as they are now and as they were at earlier versions.
-part proofs/entries
+part proofs/entries, proofs/past
 
 import sorted { SortedMap }
 import ./keys { IndexKey, Interval }
@@ -369,47 +369,105 @@ pub fn Entries.read(self, scan: Scan) -> Reading {
   reading
 }
 
-type Hit { key: read IndexKey, row: SharedRow }
-
-// Gives what `read` would have given at an earlier version.
+// Gives what `read` would have given at an earlier version, by merging the present and the past.
 pub fn Entries.read_at(self, scan: Scan, version: Version) -> Reading {
-  var found = List<Hit>(), reach = scan.interval
-  for entry in walk(@current, scan.interval, scan.direction) {
-    if entry.value.since > version { continue }
-    found.push(Hit { key: entry.key, row: entry.value.row })
-    if scan.limit == found.size {
-      reach = scan.as_far_as(entry.key)  // Past entries beyond this one can't make the cut.
+  claim @gives(scan, version, result)
+
+  var present = walk(@current, scan.interval, scan.direction)
+  var earlier = walk(@past, scan.interval, scan.direction)
+  spec (all_present, all_earlier) = (present.remaining(), earlier.remaining())
+  spec var merge = Merge {}
+  proof merge_starts(self, scan, version, all_present, all_earlier)
+
+  var rows = List<SharedRow>(), examined = scan.interval
+  var entry = present.next(), history = earlier.next()
+  loop {
+    invariant examined == scan.interval
+    invariant is_at(present, entry, all_present, merge.present)
+    invariant is_at(earlier, history, all_earlier, merge.earlier)
+    invariant @has_merged(scan, version, all_present, all_earlier, merge, rows)
+    invariant if scan.limit is some(limit) { rows.size < limit }
+
+    key = if history is some(next)
+        and not (entry is some(other) and scan.reaches_first(other.key, next.key)) {
+      found = row_at(next.value, version)
+      proof merges_earlier(self, scan, version, all_present, all_earlier, merge, rows, found)
+      spec merge = Merge { ..merge.after(next.key, found), earlier: merge.earlier + 1 }
+      if found is some(row) { rows.push(row) }
+      history = earlier.next()
+      next.key
+    } else {
+      next = entry else break
+      found = if next.value.since <= version { some(next.value.row) } else { none }
+      proof merges_present(self, scan, version, all_present, all_earlier, merge, rows, found)
+      spec merge = Merge { ..merge.after(next.key, found), present: merge.present + 1 }
+      if found is some(row) { rows.push(row) }
+      entry = present.next()
+      next.key
+    }
+
+    if scan.limit == rows.size {
+      examined = scan.as_far_as(key)
       break
     }
   }
 
-  current_count = found.size
-  for entry in walk(@past, reach, scan.direction) {
-    row = row_at(entry.value, version) else continue
-    found.push(Hit { key: entry.key, row })
-    if scan.limit == found.size - current_count { break }
-  }
+  reading = Reading { rows, examined }
+  proof merge_ends(self, scan, version, all_present, all_earlier, merge, reading)
+  reading
+}
 
-  found.sort_with((a, b) => a.key < b.key)
-  if scan.direction is :descending { found.reverse() }
-  if scan.limit is some(limit) and found.size >= limit {
-    return Reading {
-      rows: found[..limit].map(item => item.row),
-      examined: scan.as_far_as(found[limit - 1].key),
-    }
-  }
-
-  Reading { rows: found.map(item => item.row), examined: scan.interval }
+fn Scan.reaches_first(self, a: IndexKey, b: IndexKey) -> Bool {
+  if @direction is :ascending { a < b } else { a > b }
 }
 
 // Says whether any commit after `version` added or removed an entry in the interval.
 pub fn Entries.has_changed(self, interval: Interval, version: Version) -> Bool {
-  walk(@current, interval, :ascending).any((_, entry) => entry.since > version)
-    or walk(@past, interval, :ascending)
-      .any((_, history) => { history.last() is some(latest) and latest.until > version })
+  claim if result { @changes_after(interval, version) }
+  claim if not result {
+    every key: IndexKey {
+      every later: Version {
+        if interval.spans(key) and later >= version { @at(key, later) == @at(key, version) }
+      }
+    }
+  }
+
+  (present, earlier) = (walk(@current, interval, :ascending), walk(@past, interval, :ascending))
+  proof walks_find_changes(self, interval, version, present.remaining(), earlier.remaining())
+  for entry in present {
+    if entry.value.since > version { return true }
+  }
+
+  for history in earlier {
+    if ends_after(history.value, version) { return true }
+  }
+
+  false
+}
+
+fn ends_after(history: [Past], version: Version) -> Bool {
+  history.last() is some(last) and last.until > version
+}
+
+// Says whether a commit after `version` gave some key in the interval another row, or none.
+pub spec fn Entries.changes_after(self, interval: Interval, version: Int) -> Bool {
+  any key: IndexKey { interval.spans(key) and @key_changes_after(key, version) }
+}
+
+pub spec fn Entries.key_changes_after(self, key: [u8], version: Int) -> Bool {
+  opaque
+  any commit: Version {
+    commit > version and @at(key, commit) != @at(key, commit - 1)
+  }
 }
 
 fn row_at(history: [Past], version: Version) -> SharedRow? {
+  claim every latest: Version {
+    every current: Current? {
+      if is_timeline(history, current, latest) { result == row_in(history, none, version) }
+    }
+  }
+
   past = try history.get(history.partition_point(earlier => earlier.until <= version))
   if past.since <= version { past.row } else { none }
 }
