@@ -145,14 +145,11 @@ pub proof fn reading_stays_right(
   }
 }
 
-pub proof fn Entries.stay_as_they_are(self, key: IndexKey, version: Int) {
+pub proof fn Entries.have_settled(self, version: Int) {
   require version >= @latest
-  claim @at(key, version) == @at(key, @latest)
+  claim every key: IndexKey { @at(key, version + 1) == @at(key, version) }
 
-  prove is_timeline(@past_of(key), @current.value_of(key), @latest)
-
-  settled(@past_of(key), @current.value_of(key), @latest, version)
-  settled(@past_of(key), @current.value_of(key), @latest, @latest)
+  prove every key: IndexKey { is_timeline(@past_of(key), @current.value_of(key), @latest) }
 }
 
 pub fn Entries.new() -> Entries {
@@ -214,6 +211,7 @@ pub spec fn lists(revisions: [Revision], row: SharedRow, version: Int) -> Bool {
 
 // Returns all that has ever been in the interval. Each key's revisions are in order of version.
 pub fn Entries.revisions(self, interval: Interval) -> List<Revision> {
+  claim every revision in result { (revision.until else revision.since) <= @latest }
   claim every row: SharedRow {
     every version: Version {
       lists(result, row, version)
@@ -228,10 +226,15 @@ pub fn Entries.revisions(self, interval: Interval) -> List<Revision> {
   for entry in histories {
     invariant 0 <= done <= all_past.size and identical(_rest.remaining(), all_past[done..])
     invariant found == past_revisions(all_past[..done])
+    invariant every revision in found { (revision.until else revision.since) <= @latest }
 
+    prove is_timeline(@past_of(entry.key), @current.value_of(entry.key), @latest)
+    prove every past in entry.value { past.until <= @latest }
     spec before = found
     for at, past in entry.value {
       invariant found == before + entry.value[..at].map(earlier => earlier.revision())
+
+      invariant every revision in found { (revision.until else revision.since) <= @latest }
 
       found.push(past.revision())
     }
@@ -245,6 +248,9 @@ pub fn Entries.revisions(self, interval: Interval) -> List<Revision> {
     invariant found
       == past_revisions(all_past) + all_current[..done].map(step => step.value.revision())
 
+    invariant every revision in found { (revision.until else revision.since) <= @latest }
+
+    prove is_timeline(@past_of(entry.key), @current.value_of(entry.key), @latest)
     found.push(entry.value.revision())
     spec done += 1
   }

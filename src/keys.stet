@@ -63,6 +63,9 @@ pub spec fn Index.place(self, values: [Value], side: Side) -> [u8] {
   prefix_bytes(self) + tail_bytes(values, side)
 }
 
+// The key of a row's entry in its table.
+pub spec fn row_key(table: Text, key: Value) -> [u8] { Index { table }.place([key], :at) }
+
 // Says whether one position goes before another in the same index.
 pub spec fn goes_before(a: [Value], a_side: Side, b: [Value], b_side: Side) -> Bool {
   if a.size == 0 and b.size == 0 { return tag_of(a_side) < tag_of(b_side) }

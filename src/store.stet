@@ -1,6 +1,9 @@
 // Tables and their indexes, at every version. This is all in memory.
+part proofs/store
+
 import bytes { Bytes }
-import ./entries { Entries, Reading, Revision, Scan, Version }
+import ./catalog { Catalog }
+import ./entries { Entries, Reading, Revision, Version }
 import ./keys { Index, IndexKey, Interval }
 import ./queries { Query }
 import ./rows { Fields, Row, SharedRow, Value }
@@ -27,11 +30,29 @@ const revisions_per_piece = 4096
 pub type Store {
   pub readonly oldest: Version = 0,
   pub readonly version: Version = 0,
-  indexes: Map<Text, List<Index>> = Map(),  // Each table's declared indexes, if any.
+  catalog: Catalog = Catalog.new(),
   entries: Entries = Entries.new(),
 }
+  claim @oldest <= @version and @entries.latest <= @version
 
-pub fn Store.new() -> Store { Store {} }
+  // At each version, every index has exactly its table's rows that have its fields.
+  claim every when: Version {
+    if when >= @oldest { indexes_agree(@entries, @catalog, when) }
+  }
+
+// The row that a table has for a key at a version, if any.
+pub spec fn Store.row(self, table: Text, key: Value, version: Int) -> SharedRow? {
+  @entries.at(keys.row_key(table, key), version)
+}
+
+pub fn Store.new() -> Store {
+  claim result.version == 0 and result.oldest == 0
+  claim every table: Text {
+    every key: Value { result.row(table, key, 0) is none }
+  }
+
+  Store {}
+}
 
 // Says whether `reading` is what the query should give at the latest version.
 pub spec fn Store.gives(self, query: Query, reading: Reading) -> Bool {
@@ -40,63 +61,218 @@ pub spec fn Store.gives(self, query: Query, reading: Reading) -> Bool {
 
 pub fn Store.has_version(self, version: Version) -> Bool { @oldest <= version <= @version }
 
-pub fn Store.has_index(self, index: Index) -> Bool {
-  index.fields.is_empty() or (@indexes.get(index.table) is some(declared) and declared.has(index))
-}
+pub fn Store.has_index(self, index: Index) -> Bool { @catalog.has(index) }
 
 // The new index covers earlier versions too.
 pub fn Store.add_index(edit self, index: Index) {
   require not @has_index(index)
-
-  for revision in @entries.revisions(Index { table: index.table }.everything()) {
-    if index.key_of(revision.row) is some(key) { @entries.restore(key, revision) }
+  claim every other: Index {
+    @has_index(other) == (other == index or (old self).has_index(other))
   }
 
-  @indexes.get_or_insert(index.table, []).push(index)
+  claim @version == old @version
+    and @oldest == old @oldest
+    and @keeps_rows_of(old self, @oldest, @version)
+
+  revisions = @revisions(index.table)
+  for done, revision in revisions {
+    invariant @entries.latest <= @version
+    invariant is_indexed(old @entries, @entries, index, revisions[..done])
+
+    spec before = @entries
+    found = index.key_of(revision.row)
+    spec entry_key = found
+    if take found is some(key) { @entries.restore(key, revision) }
+    proof indexing_one_more(
+      old @entries,
+      before,
+      @entries,
+      index,
+      revisions[..done],
+      revision,
+      entry_key,
+    )
+    prove revisions[..done + 1] == revisions[..done] + [revision]
+  }
+
+  @catalog.add(index)
+  prove every when: Version {
+    if when >= @oldest {
+      indexes_agree(@entries, @catalog, when) and has_same_rows(old @entries, @entries, when)
+    }
+  } by {
+    indexing_all(old @entries, old @catalog, @entries, @catalog, index, revisions, when)
+  }
+}
+
+// Returns every row that the table has, or has had at a version that's kept.
+fn Store.revisions(self, table: Text) -> List<Revision> {
+  claim every revision in result { (revision.until else revision.since) <= @version }
+  claim every when: Version {
+    every row: SharedRow {
+      if when >= @oldest {
+        entries.lists(result, row, when) == (@row(table, row.key, when) == row)
+      }
+    }
+  }
+
+  whole = Index { table }.everything()
+  found = @entries.revisions(whole)
+  prove every when: Version {
+    every row: SharedRow {
+      if when >= @oldest {
+        entries.lists(found, row, when) == (@row(table, row.key, when) == row)
+      }
+    }
+  } by {
+    table_lists_rows(@entries, @catalog, when, table, whole, row)
+  }
+
+  found
+}
+
+// Says whether the two have the same rows at each of these versions.
+pub spec fn Store.keeps_rows_of(self, earlier: Store, from: Int, to: Int) -> Bool {
+  every when: Version {
+    every table: Text {
+      every key: Value {
+        if from <= when <= to { @row(table, key, when) == earlier.row(table, key, when) }
+      }
+    }
+  }
+}
+
+// Says whether `row` is what a key has after these writes, if it had `before`.
+pub spec fn is_written(
+  writes: [Write],
+  table: Text,
+  key: Value,
+  before: SharedRow?,
+  row: SharedRow?,
+) -> Bool {
+  last =
+    writes.last_where(write => write.table == table and write.key == key) else return row == before
+  last.leaves(row)
+}
+
+pub spec fn Write.leaves(self, row: SharedRow?) -> Bool {
+  fields = @fields else return row is none
+  row is some(found) and found.key == @key and found.fields == fields
 }
 
 // Makes all the writes as one new version, and returns the keys of the entries that changed. Only
 // the last write to each row counts.
 pub fn Store.commit(edit self, writes: [Write]) -> List<IndexKey> {
-  claim @version == old @version + 1
+  claim @version == old @version + 1 and @oldest == old @oldest
+  claim every index: Index { @has_index(index) == (old self).has_index(index) }
 
-  // A query needn't be rerun unless it examined one of those keys: what it read is still right.
-  claim every scan: Scan {
-    every reading: Reading {
-      if (old @entries).gives(scan, old @version, reading)
-          and not result.any(key => reading.examined.contains(key)) {
-        @entries.gives(scan, @version, reading)
-      }
+  // The new version has all of the writes and no other change, and no earlier one has any of them.
+  claim every table: Text {
+    every key: Value {
+      is_written(
+        writes,
+        table,
+        key,
+        (old self).row(table, key, old @version),
+        @row(table, key, @version),
+      )
     }
   }
 
+  claim @keeps_rows_of(old self, @oldest, old @version)
+
+  claim @reports_changes(result)
+
+  proof @entries.have_settled(@version)
   @version += 1
   var written = Set<IndexKey>(), touched = List<IndexKey>()
-  for write in reverse writes {
+  for at, write in reverse writes {
+    invariant @version == old @version + 1 and @oldest == old @oldest
+    invariant every index: Index { @has_index(index) == (old self).has_index(index) }
+    invariant has_same_entries(old @entries, @entries, old @version)
+    invariant @reports_changes(touched)
+    invariant has_made(@entries, @version, writes[at..], written)
+
+    spec (before, was_written) = (@entries, written)
     row_key = Index { table: write.table }.encode(:at([write.key]))
-    if not written.add(row_key) { continue }
-
-    before = @entries.get(row_key)
-    after = write.fields.map(fields => Frozen.of(Row { key: write.key, fields }))
-    if before == after { continue }
-
-    if before is some(row) {
-      for key in take @entry_keys(write.table, row) {
-        @entries.remove(key, @version)
-        touched.push(key)
-      }
-    }
-
-    if after is some(row) {
-      _ = @indexes.get_or_insert(write.table, [])
-      for key in take @entry_keys(write.table, row) {
-        @entries.add(key, row, @version)
-        touched.push(key)
-      }
-    }
+    if written.add(row_key) { @write(write, row_key, edit touched) }
+    proof making_one_more(
+      before,
+      @entries,
+      @version,
+      writes[at + 1..],
+      was_written,
+      written,
+      write,
+      row_key,
+    )
+    prove writes[at..] == [write] + writes[at + 1..]
   }
 
   touched
+}
+
+// Says whether these are just the keys whose entries the latest commit changed.
+pub spec fn Store.reports_changes(self, touched: [IndexKey]) -> Bool {
+  every key: IndexKey {
+    touched.has(key) == (@entries.at(key, @version) != @entries.at(key, @version - 1))
+  }
+}
+
+// Makes one write as part of the latest version, which hasn't changed that row yet.
+fn Store.write(edit self, write: Write, row_key: IndexKey, edit touched: List<IndexKey>) {
+  proved require @oldest < @version, row_key == keys.row_key(write.table, write.key)
+  proved require @entries.at(row_key, @version) == @entries.at(row_key, @version - 1)
+  proved require @reports_changes(touched)
+  claim @version == old @version and @oldest == old @oldest
+  claim every index: Index { @has_index(index) == (old self).has_index(index) }
+  claim has_same_entries(old @entries, @entries, @version - 1)
+  claim makes(old @entries, @entries, @version, write)
+  claim @reports_changes(touched)
+
+  before = @entries.get(row_key)
+  after = write.fields.map(fields => Frozen.of(Row { key: write.key, fields }))
+  if before == after { return }
+
+  if after is not none { @catalog.add_table(write.table) }
+  spec var gone = List<IndexKey>()
+  spec var new = List<IndexKey>()
+  if before is some(row) {
+    found = @catalog.entry_keys(write.table, row)
+    spec gone = found
+    for done, key in take found {
+      invariant @entries.latest <= @version
+        and is_edited(old @entries, @entries, @version, gone[..done], [], none)
+      invariant touched == old touched + gone[..done]
+
+      @entries.remove(key, @version)
+      touched.push(key)
+    }
+  }
+
+  if after is some(row) {
+    found = @catalog.entry_keys(write.table, row)
+    spec new = found
+    proof entries_follow_row(
+      old @entries,
+      old @catalog,
+      @catalog,
+      @version - 1,
+      write.table,
+      row,
+      new,
+    )
+    for done, key in take found {
+      invariant @entries.latest <= @version
+        and is_edited(old @entries, @entries, @version, gone, new[..done], after)
+      invariant touched == old touched + gone + new[..done]
+
+      @entries.add(key, row, @version)
+      touched.push(key)
+    }
+  }
+
+  proof writing(old self, @entries, @catalog, write.table, write.key, gone, new, after)
 }
 
 // Makes a saved change again. Returns false if it can't be the one that comes next.
@@ -112,15 +288,24 @@ pub fn Store.replay(edit self, change: Change) -> Bool {
 
 pub fn Store.forget_before(edit self, oldest: Version) {
   require @has_version(oldest)
+  claim @oldest == oldest
+    and @version == old @version
+    and @keeps_rows_of(old self, oldest, @version)
+  claim every index: Index { @has_index(index) == (old self).has_index(index) }
 
   @entries.forget_before(oldest)
   @oldest = oldest
+  prove every when: Version {
+    if when >= oldest { indexes_agree(@entries, @catalog, when) }
+  } by {
+    still_agree(old @entries, @catalog, @entries, @catalog, when)
+  }
 }
 
 pub fn Store.each_piece<E>(self, visit: fn(Piece) fails E) {
-  for table, declared in @indexes {
+  for table, declared in @catalog.by_table {
     for index in declared { visit(:index(index)) }
-    for some_rows in @entries.revisions(Index { table }.everything()).chunks(revisions_per_piece) {
+    for some_rows in @revisions(table).chunks(revisions_per_piece) {
       visit(:revisions(table, some_rows))
     }
   }
@@ -132,13 +317,65 @@ pub fn Store.each_piece<E>(self, visit: fn(Piece) fails E) {
 pub fn Store.load(edit self, piece: Piece) {
   match piece {
     :index(index) => @add_index(index)
-    :revisions(table, revisions) => {
-      _ = @indexes.get_or_insert(table, [])
-      for revision in revisions {
-        for key in take @entry_keys(table, revision.row) { @entries.restore(key, revision) }
+    :revisions(table, revisions) => for revision in revisions { @restore(table, revision) }
+    :end(oldest, latest) => {
+      if not (@oldest <= oldest <= latest and @version <= latest) {
+        panic("a checkpoint ends at its latest version")
       }
+
+      (@oldest, @version) = (oldest, latest)
     }
-    :end(oldest, latest) => (@oldest, @version) = (oldest, latest)
+  }
+}
+
+fn Store.restore(edit self, table: Text, revision: Revision) {
+  claim @oldest == old @oldest
+  claim every index: Index { @has_index(index) == (old self).has_index(index) }
+  claim every when: Version {
+    if when >= @oldest {
+      sets_row(
+        old @entries,
+        @entries,
+        when,
+        table,
+        revision.row.key,
+        if revision.covers(when) {
+          some(revision.row)
+        } else {
+          (old self).row(table, revision.row.key, when)
+        },
+      )
+    }
+  }
+
+  @catalog.add_table(table)
+  found = @catalog.entry_keys(table, revision.row)
+  spec new = found
+  for done, key in take found {
+    invariant is_restored(old @entries, @entries, revision, new[..done])
+
+    @entries.restore(key, revision)
+  }
+
+  @version = max(@version, @entries.latest)
+  prove every when: Version {
+    if when >= @oldest {
+      indexes_agree(@entries, @catalog, when)
+        and sets_row(
+          old @entries,
+          @entries,
+          when,
+          table,
+          revision.row.key,
+          if revision.covers(when) {
+            some(revision.row)
+          } else {
+            (old self).row(table, revision.row.key, when)
+          },
+        )
+    }
+  } by {
+    restoring(old @entries, old @catalog, @entries, @catalog, when, table, revision, new)
   }
 }
 
@@ -158,14 +395,4 @@ pub fn Store.has_changed(self, interval: Interval, since: Version) -> Bool {
   require @has_version(since)
 
   since < @version and @entries.has_changed(interval, since)
-}
-
-// Returns the keys of the row's entries, in its table and in each index that it has the fields for.
-fn Store.entry_keys(self, table: Str, row: Row) -> List<IndexKey> {
-  var found: List<IndexKey> = [Index { table }.encode(:at([row.key]))]
-  if @indexes.get(table) is some(declared) {
-    found.append(declared.filter_map(index => index.key_of(row)))
-  }
-
-  found
 }

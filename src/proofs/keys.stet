@@ -190,6 +190,7 @@ pub proof fn indexes_are_apart(
 
 // Two entries have the same key only if they're for the same index and the same values.
 pub proof fn keys_differ(one: Index, a: [Value], other: Index, b: [Value]) {
+  about one.place(a, :at), other.place(b, :at)
   claim if one.place(a, :at) == other.place(b, :at) { one == other and a == b }
 
   if one == other {
@@ -199,5 +200,23 @@ pub proof fn keys_differ(one: Index, a: [Value], other: Index, b: [Value]) {
   } else {
     indexes_are_apart(one, a, :at, other, b, :at)
     indexes_are_apart(other, b, :at, one, a, :at)
+  }
+}
+
+// A table's own index has an entry for every row.
+pub proof fn table_has_row(table: Text, row: Row) {
+  claim Index { table }.values_of(row) == [row.key]
+}
+
+pub proof fn everything_spans_its_index(index: Index, other: Index, values: [Value]) {
+  claim (index.place([], :before) <= other.place(values, :at) <= index.place([], :after))
+    == (other == index)
+
+  if other == index {
+    keys_sort_by_value(index, values, :at, [], :before)
+    keys_sort_by_value(index, [], :after, values, :at)
+  } else {
+    indexes_are_apart(other, values, :at, index, [], :before)
+    indexes_are_apart(index, [], :after, other, values, :at)
   }
 }
