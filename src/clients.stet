@@ -176,7 +176,7 @@ fn Subscription.run(edit self, store: Store) -> Update {
   // The update takes the client from what it held to exactly what the query gives now.
   claim result.query == @name and result.reset == (old @held is none)
   claim @held is some(now)
-    and store.gives(@query, now)
+    and store.gives(@query, store.version, now)
     and deltas.applied(if old @held is some(earlier) { earlier.rows } else { [] }, deltas.Delta {
       removed: result.removed,
       added: result.added,

@@ -124,24 +124,19 @@ pub spec fn Direction.meets_first(self, a: [u8], b: [u8]) -> Bool {
   }
 }
 
-// A reading stays right for as long as nothing changes in the interval that it examined.
-pub proof fn reading_stays_right(
-  before: Entries,
-  from: Int,
-  after: Entries,
-  to: Int,
-  scan: Scan,
-  reading: Reading,
-) {
-  require before.gives(scan, from, reading)
-  require every key: IndexKey {
-    if reading.examined.spans(key) { after.at(key, to) == before.at(key, from) }
+pub proof fn latest_reading_stands(entries: Entries, version: Int, scan: Scan, reading: Reading) {
+  require entries.gives(scan, entries.latest, reading), version >= entries.latest
+  claim entries.gives(scan, version, reading)
+
+  prove every key: IndexKey {
+    is_timeline(entries.past_of(key), entries.current.value_of(key), entries.latest)
   }
 
-  claim after.gives(scan, to, reading)
-
+  prove every key: IndexKey { entries.at(key, version) == entries.at(key, entries.latest) }
   prove every found: Found {
-    if before.finds(scan, from, found.keys, reading) { after.finds(scan, to, found.keys, reading) }
+    if entries.finds(scan, entries.latest, found.keys, reading) {
+      entries.finds(scan, version, found.keys, reading)
+    }
   }
 }
 

@@ -1,9 +1,9 @@
 // Lookups, ranges and top-few queries, each of which is one scan of one index.
 part proofs/queries
 
-import ./entries { Direction, Limit, Scan }
+import ./entries { Direction, Limit, Reading, Scan }
 import ./keys { Index, IndexKey, Interval, Position, Side }
-import ./rows { Row, Value }
+import ./rows { Row, SharedRow, Value }
 
 pub type Bound = open | including(Value) | excluding(Value)
 
@@ -49,6 +49,37 @@ pub spec fn Query.lists_before(self, a: Row, b: Row) -> Bool {
   match @direction {
     :ascending => keys.goes_before(first, :at, second, :at)
     :descending => keys.goes_before(second, :at, first, :at)
+  }
+}
+
+// Says whether the query, having found `rows`, has examined the place where this row would be. One
+// that has found all the rows that it wants looks no further.
+pub spec fn Query.examines(self, rows: [SharedRow], row: Row) -> Bool {
+  opaque
+  @matches(row)
+    and not (@limit is some(limit) and rows.size >= limit and @lists_before(rows[limit - 1], row))
+}
+
+// Says whether the reading's interval spans the entries of the rows that it examined, and no
+// others.
+pub spec fn Query.is_spanned_by(self, reading: Reading) -> Bool {
+  opaque
+  every index: Index {
+    every row: SharedRow {
+      every key: IndexKey {
+        if index.is_key_of(row, key) {
+          reading.examined.spans(key) == (index == @index and @examines(reading.rows, row))
+        }
+      }
+    }
+  }
+}
+
+// Says whether these could be the query's results: they're in its order, and within its limit.
+pub spec fn Query.can_list(self, rows: [SharedRow]) -> Bool {
+  opaque
+  not (@limit is some(limit) and rows.size > limit) and every j in 0..rows.size {
+    every i in 0..j { @lists_before(rows[i], rows[j]) }
   }
 }
 

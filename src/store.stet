@@ -1,9 +1,9 @@
 // Tables and their indexes, at every version. This is all in memory.
-part proofs/store
+part proofs/store, proofs/answers
 
 import bytes { Bytes }
 import ./catalog { Catalog }
-import ./entries { Entries, Reading, Revision, Version }
+import ./entries { Entries, Reading, Revision, Scan, Version }
 import ./keys { Index, IndexKey, Interval }
 import ./queries { Query }
 import ./rows { Fields, Row, SharedRow, Value }
@@ -54,9 +54,37 @@ pub fn Store.new() -> Store {
   Store {}
 }
 
-// Says whether `reading` is what the query should give at the latest version.
-pub spec fn Store.gives(self, query: Query, reading: Reading) -> Bool {
-  @entries.gives(query.scan(), @entries.latest, reading)
+pub spec fn Store.holds(self, table: Text, row: SharedRow, version: Int) -> Bool {
+  @row(table, row.key, version) == row
+}
+
+// Says whether `rows` is the query's answer at that version: the table's rows that match, in order,
+// up to its limit.
+pub spec fn Store.answers(self, query: Query, version: Int, rows: [SharedRow]) -> Bool {
+  opaque
+  query.can_list(rows) and every row: SharedRow {
+    rows.has(row) == (@holds(query.index.table, row, version) and query.examines(rows, row))
+  }
+}
+
+// Says whether `reading` has the query's answer at that version, and just what it examined.
+pub spec fn Store.gives(self, query: Query, version: Int, reading: Reading) -> Bool {
+  @has_index(query.index)
+    and @answers(query, version, reading.rows)
+    and query.is_spanned_by(reading)
+}
+
+// Says whether that commit added, changed or removed a row that the query examined to find `rows`.
+pub spec fn Store.touches(self, query: Query, rows: [SharedRow], commit: Int) -> Bool {
+  opaque
+  any row: SharedRow {
+    query.examines(rows, row)
+      and @holds(query.index.table, row, commit) != @holds(query.index.table, row, commit - 1)
+  }
+}
+
+pub spec fn Store.has_touched(self, query: Query, rows: [SharedRow], since: Int) -> Bool {
+  any commit: Version { since < commit <= @version and @touches(query, rows, commit) }
 }
 
 pub fn Store.has_version(self, version: Version) -> Bool { @oldest <= version <= @version }
@@ -381,18 +409,51 @@ fn Store.restore(edit self, table: Text, revision: Revision) {
 
 pub fn Store.read(self, query: Query, version: Version) -> Reading {
   require @has_index(query.index), @has_version(version)
-  claim if version == @version { @gives(query, result) }
+  claim @gives(query, version, result)
 
-  if version == @version {
-    @entries.read(query.scan())
-  } else {
-    @entries.read_at(query.scan(), version)
+  scan = query.scan()
+  reading = if version == @version { @entries.read(scan) } else { @entries.read_at(scan, version) }
+  proof if version == @version {
+    entries.latest_reading_stands(@entries, version, scan, reading)
   }
+
+  proof scan_answers(self, query, scan, version, reading)
+  reading
 }
 
 // Says whether a write has fallen within the interval since that version.
 pub fn Store.has_changed(self, interval: Interval, since: Version) -> Bool {
   require @has_version(since)
+  claim every query: Query {
+    every reading: Reading {
+      if reading.examined == interval and @gives(query, since, reading) {
+        if result {
+          @has_touched(query, reading.rows, since)
+        } else {
+          @gives(query, @version, reading)
+        }
+      }
+    }
+  }
 
-  since < @version and @entries.has_changed(interval, since)
+  is_changed = since < @version and @entries.has_changed(interval, since)
+  prove every query: Query {
+    every reading: Reading {
+      if reading.examined == interval and @gives(query, since, reading) {
+        if is_changed {
+          @has_touched(query, reading.rows, since)
+        } else {
+          @gives(query, @version, reading)
+        }
+      }
+    }
+  } by {
+    if is_changed {
+      changes_touch(self, query, reading, since)
+    } else {
+      quiet_entries_keep(self, query, reading, since, @version)
+    }
+  }
+
+  is_changed
 }
