@@ -1,4 +1,6 @@
 // The connected clients, what each of their queries last read, and the bundles that advance them.
+part proofs/clients
+
 import ./deltas { Addition, Removal }
 import ./entries { Reading, Version }
 import ./keys { Index, IndexKey, Position }
@@ -29,15 +31,71 @@ type Client {
   is_paused: Bool = false,
 }
 
-// Each subscription is either due, or else right for the latest version and watched.
 pub type Clients {
   by_name: Map<Text, Client> = Map(),
   subscriptions: Map<SubscriptionId, Subscription> = Map(),
   watches: Watches = Watches.new(),
   next_id: SubscriptionId = 0,
 }
+  // Each subscription is listed by its client, and is either due, or else watched where it looked.
+  claim every id, subscription in @subscriptions {
+    id < @next_id
+      and @by_name.get(subscription.client) is some(client)
+      and client.subscriptions.get(subscription.name) == id
+      and if client.due.has(id) {
+        @watches.interval_of(id) is none
+      } else {
+        subscription.held is some(held) and @watches.interval_of(id) == held.examined
+      }
+  }
 
-pub fn Clients.new() -> Clients { Clients {} }
+  // Nothing else is listed, due or watched.
+  claim every name, client in @by_name {
+    every query, id in client.subscriptions {
+      @subscriptions.get(id) is some(subscription)
+        and subscription.client == name
+        and subscription.name == query
+    }
+  }
+  claim every name, client in @by_name {
+    every id in client.due {
+      @subscriptions.get(id) is some(subscription) and subscription.client == name
+    }
+  }
+  claim every id: SubscriptionId { @watches.interval_of(id) is none or @subscriptions.has(id) }
+
+// What the claims see of a subscription, and of a client.
+pub data Live { query: Query, held: Reading?, is_due: Bool }
+pub data Connection { version: Version?, is_paused: Bool }
+
+pub spec fn Clients.live(self, client: Text, name: Text) -> Live? {
+  opaque
+  state = try @by_name.get(client)
+  id = try state.subscriptions.get(name)
+  subscription = try @subscriptions.get(id)
+  Live { query: subscription.query, held: subscription.held, is_due: state.due.has(id) }
+}
+
+pub spec fn Clients.connection(self, client: Text) -> Connection? {
+  state = try @by_name.get(client)
+  Connection { version: state.version, is_paused: state.is_paused }
+}
+
+pub spec fn Live.after_writes_to(self, touched: [IndexKey]) -> Live {
+  Live {
+    ..self,
+    is_due: @is_due or (@held is some(held) and touched.any(key => held.examined.spans(key))),
+  }
+}
+
+pub fn Clients.new() -> Clients {
+  claim every client: Text { result.connection(client) is none }
+  claim every client: Text {
+    every name: Text { result.live(client, name) is none }
+  }
+
+  Clients {}
+}
 
 // Connects the client if it's new. The queries have different names.
 pub fn Clients.subscribe(edit self, client: Str, queries: [NamedQuery], store: Store) -> Bundle? {
@@ -61,7 +119,7 @@ pub fn Clients.reconnect(
   queries: [NamedQuery],
   store: Store,
 ) -> Bundle {
-  if @by_name.swap_remove(client) is some(earlier) { @forget_all(earlier) }
+  if @by_name.has(client) { @forget(client) }
 
   @by_name[client] = Client { version }
   for named in queries {
@@ -91,32 +149,78 @@ pub fn Clients.resume(edit self, client: Str, store: Store) -> Bundle {
 }
 
 pub fn Clients.unsubscribe(edit self, client: Str, name: Str) {
-  edit state = @by_name.get(client) else fail Refusal.not_connected(client)
-  id = state.subscriptions.swap_remove(name) else fail Refusal.not_subscribed(client, name)
-  is_due = state.due.swap_remove(id)
-  @forget(id, is_due)
+  state = @by_name.get(client) else fail Refusal.not_connected(client)
+  if not state.subscriptions.has(name) { fail Refusal.not_subscribed(client, name) }
+  @remove(client, name)
 }
 
 pub fn Clients.disconnect(edit self, client: Str) {
-  state = @by_name.swap_remove(client) else fail Refusal.not_connected(client)
-  @forget_all(state)
+  if not @by_name.has(client) { fail Refusal.not_connected(client) }
+  @forget(client)
 }
 
 // Call this after each commit, with the keys that it touched. It returns one bundle for each client
 // that examined any of them and isn't paused, in order of name.
 pub fn Clients.after_commit(edit self, touched: [IndexKey], store: Store) -> List<Bundle> {
-  var affected = Set<Text>()
-  for key in touched {
-    // A due subscription isn't watched, so the commit's other keys won't find it again.
-    for id in @watches.containing(key) {
-      subscription = @subscriptions[id]
-      @watches.remove(subscription.watch(id))
-      _ = @by_name[subscription.client].due.add(id)
-      _ = affected.add(subscription.client)
+  affected = @mark_due(touched)
+  affected.keys().sorted().filter_map(client => @advance_unless_paused(client, store))
+}
+
+// Makes each subscription due that examined one of the keys. Returns the clients of those that
+// weren't due already.
+fn Clients.mark_due(edit self, touched: [IndexKey]) -> Set<Text> {
+  claim @has_same_connections(old self)
+  claim every client: Text {
+    every name: Text {
+      @live(client, name) == (old self).live(client, name).map(was => was.after_writes_to(touched))
     }
   }
 
-  affected.keys().sorted().filter_map(client => @advance_unless_paused(client, store))
+  claim every client: Text {
+    result.has(client) == any name: Text { @live(client, name) != (old self).live(client, name) }
+  }
+
+  var affected = Set<Text>()
+  for done, key in touched {
+    invariant @has_marked(old self, affected)
+    invariant every id: SubscriptionId {
+      (@watches.interval_of(id) is not none)
+        == ((old @watches).interval_of(id) is some(interval)
+          and not touched[..done].any(earlier => interval.spans(earlier)))
+    }
+
+    // A due subscription isn't watched, so the commit's other keys won't find it again.
+    spec before = @watches
+    found = @watches.containing(key)
+    for at, id in found {
+      invariant @has_marked(old self, affected)
+      invariant every other: SubscriptionId {
+        (@watches.interval_of(other) is not none)
+          == (before.interval_of(other) is not none and not found[..at].has(other))
+      }
+
+      spec (earlier, was_affected) = (self, affected)
+      @make_due(id)
+      _ = affected.add(@subscriptions[id].client)
+      proof marking_one_more(old self, earlier, self, was_affected, affected, id)
+    }
+  }
+
+  proof marking_all(old self, self, affected, touched)
+  affected
+}
+
+fn Clients.make_due(edit self, id: SubscriptionId) {
+  claim @has_same_connections(old self) and identical(@subscriptions, old @subscriptions)
+  claim (old @watches).interval_of(id) is not none
+  claim every other: SubscriptionId {
+    @watches.interval_of(other)
+      == if other == id { none } else { (old @watches).interval_of(other) }
+  }
+
+  subscription = @subscriptions[id]
+  @watches.remove(subscription.watch(id))
+  _ = @by_name[subscription.client].due.add(id)
 }
 
 // Returns what each of the client's queries examined, leaving out any that hasn't run yet.
@@ -135,45 +239,74 @@ pub fn Clients.explain(self, client: Str) -> List<Examined> {
   found
 }
 
-fn Clients.add(edit self, client: Str, named: NamedQuery, take held: Reading?, is_due: Bool) {
+fn Clients.add(edit self, client: Text, named: NamedQuery, take held: Reading?, is_due: Bool) {
+  claim (old self).live(client, named.name) is none and @has_same_connections(old self)
+  claim @sets(old self, client, named.name, Live { query: named.query, held, is_due })
+
   id = @next_id
   @next_id += 1
   @subscriptions[id] = Subscription { client, name: named.name, query: named.query, held }
 
   edit state = @by_name[client]
-  state.subscriptions[named.name] = id
+  if state.subscriptions.put(named.name, id) is not none {
+    panic("a client's queries have different names")
+  }
+
   if is_due { _ = state.due.add(id) } else { @watches.add(@subscriptions[id].watch(id)) }
 }
 
-fn Clients.forget_all(edit self, client: Client) {
-  for _, id in client.subscriptions { @forget(id, client.due.has(id)) }
-}
+fn Clients.remove(edit self, client: Text, name: Text) {
+  claim @has_same_connections(old self) and @sets(old self, client, name, none)
 
-fn Clients.forget(edit self, id: SubscriptionId, is_due: Bool) {
+  edit state = @by_name[client]
+  id = state.subscriptions.swap_remove(name) else panic("the client has this query")
   subscription = @subscriptions.swap_remove(id) else panic("a client's subscriptions exist")
-  if not is_due { @watches.remove(subscription.watch(id)) }
+  if not state.due.swap_remove(id) { @watches.remove(subscription.watch(id)) }
 }
 
-fn Clients.advance_unless_paused(edit self, client: Str, store: Store) -> Bundle? {
+fn Clients.forget(edit self, client: Text) {
+  claim @connection(client) is none and @leaves_others(old self, client)
+
+  names = @by_name[client].subscriptions.keys()
+  for done, name in names {
+    invariant @leaves_others(old self, client) and @by_name.has(client)
+    invariant every other: Text { @live(client, other) is none or names[done..].has(other) }
+
+    @remove(client, name)
+  }
+
+  prove every name, _ in @by_name[client].subscriptions { @live(client, name) is not none }
+  spec emptied = self
+  _ = @by_name.swap_remove(client)
+  prove @leaves_others(emptied, client)
+}
+
+fn Clients.advance_unless_paused(edit self, client: Text, store: Store) -> Bundle? {
   if @by_name[client].is_paused { none } else { @advance(client, store) }
 }
 
 // Runs the client's due queries. The store can't change meanwhile, so they all see one version.
-fn Clients.advance(edit self, client: Str, store: Store) -> Bundle {
-  edit state = @by_name[client]
+fn Clients.advance(edit self, client: Text, store: Store) -> Bundle {
   var updates = List<Update>()
-  for id in replace(edit state.due, Set()) {
-    edit subscription = @subscriptions[id]
-    updates.push(subscription.run(store))
-    @watches.add(subscription.watch(id))
-  }
+  for id in @by_name[client].due.keys() { updates.push(@rerun(id, store)) }
 
   updates.sort_by(update => update.query[..])
-  Bundle { client, from: replace(edit state.version, store.version), to: store.version, updates }
+  from = replace(edit @by_name[client].version, store.version)
+  Bundle { client, from, to: store.version, updates }
+}
+
+// Runs a due subscription, and watches it again.
+fn Clients.rerun(edit self, id: SubscriptionId, store: Store) -> Update {
+  edit subscription = @subscriptions[id]
+  if not @by_name[subscription.client].due.swap_remove(id) { panic("only a due query is run") }
+  update = subscription.run(store)
+  @watches.add(subscription.watch(id))
+  update
 }
 
 fn Subscription.run(edit self, store: Store) -> Update {
   // The update takes the client from what it held to exactly what the query gives now.
+  claim @client == old @client and @name == old @name and @query == old @query
   claim result.query == @name and result.reset == (old @held is none)
   claim @held is some(now)
     and store.gives(@query, store.version, now)

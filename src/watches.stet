@@ -34,33 +34,57 @@ spec fn lacks_one(before: [Watch], after: [Watch], id: Int) -> Bool {
 }
 
 pub type Watches { root: Tree = none }
+  claim every id: Int { listed(@root).count(watch => watch.id == id) <= 1 }
 
 pub spec fn Watches.all(self) -> [Watch] { listed(@root) }
 
+// The interval that's watched under an id, if any.
+pub spec fn Watches.interval_of(self, id: Int) -> Interval? {
+  opaque
+  @all().first_where(watch => watch.id == id)?.interval
+}
+
 pub fn Watches.new() -> Watches {
   claim result.all().size == 0
+  claim every id: Int { result.interval_of(id) is none }
 
   Watches {}
 }
 
-// The id mustn't be in use.
 pub fn Watches.add(edit self, take watch: Watch) {
+  proved require @interval_of(watch.id) is none
   claim is_permutation(@all(), (old self).all() + [old watch])
+  claim every id: Int {
+    @interval_of(id) == if id == watch.id { watch.interval } else { (old self).interval_of(id) }
+  }
 
   (before, rest) = split(@root.take(), watch)
   @root = merged(merged(before, joined(none, watch, none)), rest)
+  proof finds_each((old self).all())
+  proof finds_each(listed(@root))
 }
 
 pub fn Watches.remove(edit self, watch: Watch) {
   claim lacks_one((old self).all(), @all(), watch.id)
+  claim (old self).interval_of(watch.id) is not none
+  claim every id: Int {
+    @interval_of(id) == if id == watch.id { none } else { (old self).interval_of(id) }
+  }
 
   @root = without(@root.take(), watch)
+  prove every id: Int { leaves_others((old self).all(), listed(@root), watch.id, id) } by {
+    removing((old self).all(), listed(@root), watch.id, id)
+  }
 }
 
 // Returns the ids of the watches that contain the key, in no particular order.
 pub fn Watches.containing(self, key: IndexKey) -> List<Int> {
   claim result == ids_containing(@all(), key)
+  claim every id: Int {
+    result.has(id) == (@interval_of(id) is some(interval) and interval.spans(key))
+  }
 
+  proof finds_each(@all())
   var ids = List<Int>()
   collect(@root, key, edit ids)
   ids
@@ -154,4 +178,48 @@ proof fn span_covers_subtree(tree: Tree) {
     span_covers_subtree(node.left)
     span_covers_subtree(node.right)
   }
+}
+
+proof fn finds_each(all: [Watch]) {
+  require every id: Int { all.count(watch => watch.id == id) <= 1 }
+  claim every one in all { all.first_where(watch => watch.id == one.id) == one }
+
+  prove every j in 0..all.size {
+    every i in 0..j { all[i].id != all[j].id }
+  } by {
+    counts_both(all, i, j, all[i].id)
+  }
+}
+
+proof fn counts_both(all: [Watch], i: Int, j: Int, id: Int) {
+  require 0 <= i < j < all.size
+  require all.count(watch => watch.id == id) <= 1
+  claim all[i].id != id or all[j].id != id
+
+  count_join(all[..j], all[j..], watch => watch.id == id)
+}
+
+spec fn leaves_others(before: [Watch], after: [Watch], gone: Int, id: Int) -> Bool {
+  after.count(watch => watch.id == id) <= before.count(watch => watch.id == id)
+    and (id == gone
+      or after.first_where(watch => watch.id == id) == before.first_where(watch => watch.id == id))
+}
+
+proof fn removing(before: [Watch], after: [Watch], gone: Int, id: Int) {
+  require lacks_one(before, after, gone)
+  claim leaves_others(before, after, gone, id)
+
+  if id != gone {
+    filter_keeps_others(before, gone, id)
+    filter_keeps_others(after, gone, id)
+  }
+}
+
+proof fn filter_keeps_others(all: [Watch], gone: Int, id: Int) {
+  spec others = all.filter(watch => watch.id != gone)
+
+  require id != gone
+
+  claim others.count(watch => watch.id == id) == all.count(watch => watch.id == id)
+  claim others.first_where(watch => watch.id == id) == all.first_where(watch => watch.id == id)
 }

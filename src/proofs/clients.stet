@@ -1,0 +1,134 @@
+// The terms that the private steps' claims use, and the lemmas that join those steps.
+part of clients
+
+spec fn Clients.has_same_connections(self, before: Clients) -> Bool {
+  every client: Text { @connection(client) == before.connection(client) }
+}
+
+// One subscription is now `live`, and the rest are as they were.
+spec fn Clients.sets(self, before: Clients, client: Text, name: Text, live: Live?) -> Bool {
+  every other: Text {
+    every other_name: Text {
+      @live(other, other_name)
+        == if other == client and other_name == name {
+          live
+        } else {
+          before.live(other, other_name)
+        }
+    }
+  }
+}
+
+pub spec fn Clients.leaves_others(self, before: Clients, client: Text) -> Bool {
+  (every other: Text {
+    other == client or @connection(other) == before.connection(other)
+  })
+    and every other: Text {
+      every name: Text {
+        other == client or @live(other, name) == before.live(other, name)
+      }
+    }
+}
+
+// All that has changed is that some watches have gone, and `affected` has their clients.
+spec fn Clients.has_marked(self, before: Clients, affected: Set<Text>) -> Bool {
+  @has_same_connections(before)
+    and identical(@subscriptions, before.subscriptions)
+    and (every id: SubscriptionId {
+      @watches.interval_of(id) is none or @watches.interval_of(id) == before.watches.interval_of(id)
+    })
+    and every client: Text {
+      affected.has(client) == any id, subscription in @subscriptions {
+        subscription.client == client and @watches.interval_of(id) != before.watches.interval_of(id)
+      }
+    }
+}
+
+proof fn marking_one_more(
+  first: Clients,
+  before: Clients,
+  after: Clients,
+  was_affected: Set<Text>,
+  affected: Set<Text>,
+  id: SubscriptionId,
+) {
+  require before.has_marked(first, was_affected),
+    after.has_same_connections(before),
+    identical(after.subscriptions, before.subscriptions)
+  require before.watches.interval_of(id) is not none
+  require every other: SubscriptionId {
+    after.watches.interval_of(other)
+      == if other == id { none } else { before.watches.interval_of(other) }
+  }
+
+  require every client: Text {
+    affected.has(client)
+      == (was_affected.has(client) or after.subscriptions.get(id)?.client == client)
+  }
+
+  claim after.has_marked(first, affected)
+}
+
+// A subscription is found by its client and name, and is due just when it isn't watched.
+proof fn live_by_id(all: Clients, id: SubscriptionId) {
+  claim if all.subscriptions.get(id) is some(found) {
+    all.live(found.client, found.name) == Live {
+      query: found.query,
+      held: found.held,
+      is_due: all.watches.interval_of(id) is none,
+    }
+      and (all.watches.interval_of(id) is none
+        or all.watches.interval_of(id) == found.held?.examined)
+  }
+}
+
+spec fn Clients.id_of(self, client: Text, name: Text) -> SubscriptionId? {
+  (try @by_name.get(client)).subscriptions.get(name)
+}
+
+proof fn live_has_id(all: Clients, client: Text, name: Text) {
+  claim if all.id_of(client, name) is some(id) {
+    all.subscriptions.get(id) is some(found) and found.client == client and found.name == name
+  } else {
+    all.live(client, name) is none
+  }
+}
+
+proof fn marking_all(before: Clients, after: Clients, affected: Set<Text>, touched: [IndexKey]) {
+  require after.has_marked(before, affected)
+  require every id: SubscriptionId {
+    (after.watches.interval_of(id) is not none)
+      == (before.watches.interval_of(id) is some(interval)
+        and not touched.any(key => interval.spans(key)))
+  }
+
+  claim every client: Text {
+    every name: Text {
+      after.live(client, name) == before.live(client, name).map(was => was.after_writes_to(touched))
+    }
+  }
+
+  claim every client: Text {
+    affected.has(client) == any name: Text { after.live(client, name) != before.live(client, name) }
+  }
+
+  prove every id, found in after.subscriptions {
+    after.live(found.client, found.name)
+        == before.live(found.client, found.name).map(was => was.after_writes_to(touched))
+      and (after.live(found.client, found.name) != before.live(found.client, found.name))
+        == (after.watches.interval_of(id) != before.watches.interval_of(id))
+  } by {
+    live_by_id(before, id)
+    live_by_id(after, id)
+  }
+
+  prove every client: Text {
+    every name: Text {
+      (after.live(client, name) is none and before.live(client, name) is none)
+        or any _, found in after.subscriptions { found.client == client and found.name == name }
+    }
+  } by {
+    live_has_id(before, client, name)
+    live_has_id(after, client, name)
+  }
+}
