@@ -1,12 +1,13 @@
 // The connected clients, what each of their queries last read, and the bundles that advance them.
-part proofs/clients
+part promises, proofs/clients, proofs/bundles
 
 import ./deltas { Addition, Removal }
 import ./entries { Reading, Version }
+import ./rows { SharedRow }
 import ./keys { Index, IndexKey, Position }
 import ./queries { NamedQuery, Query }
 import ./refusals { Refusal }
-import ./store { Store }
+import ./store { Store, has_one_answer, reports_touches }
 import ./watches { Watch, Watches }
 
 // Takes all of a client's results to the version `to`. It has an update for each query that was
@@ -64,30 +65,6 @@ pub type Clients {
   }
   claim every id: SubscriptionId { @watches.interval_of(id) is none or @subscriptions.has(id) }
 
-// What the claims see of a subscription, and of a client.
-pub data Live { query: Query, held: Reading?, is_due: Bool }
-pub data Connection { version: Version?, is_paused: Bool }
-
-pub spec fn Clients.live(self, client: Text, name: Text) -> Live? {
-  opaque
-  state = try @by_name.get(client)
-  id = try state.subscriptions.get(name)
-  subscription = try @subscriptions.get(id)
-  Live { query: subscription.query, held: subscription.held, is_due: state.due.has(id) }
-}
-
-pub spec fn Clients.connection(self, client: Text) -> Connection? {
-  state = try @by_name.get(client)
-  Connection { version: state.version, is_paused: state.is_paused }
-}
-
-pub spec fn Live.after_writes_to(self, touched: [IndexKey]) -> Live {
-  Live {
-    ..self,
-    is_due: @is_due or (@held is some(held) and touched.any(key => held.examined.spans(key))),
-  }
-}
-
 pub fn Clients.new() -> Clients {
   claim every client: Text { result.connection(client) is none }
   claim every client: Text {
@@ -98,15 +75,45 @@ pub fn Clients.new() -> Clients {
 }
 
 // Connects the client if it's new. The queries have different names.
-pub fn Clients.subscribe(edit self, client: Str, queries: [NamedQuery], store: Store) -> Bundle? {
+pub fn Clients.subscribe(edit self, client: Text, queries: [NamedQuery], store: Store) -> Bundle? {
+  proved require @follow(store, store.version)
+  claim fails == queries.any(named => (old self).live(client, named.name) is not none)
+  claim if fails { identical(self, old self) }
+  claim if succeeds { @keep_promises(old self, as_list(result), store, false) }
+  claim if succeeds { (result is none) == @is_paused(client) }
+  claim if succeeds {
+    @have_same_pauses(old self) and @leaves_others(old self, client)
+  }
+
+  claim if succeeds {
+    every name: Text {
+      @query_of(client, name) == (query_named(queries, name) else (old self).query_of(client, name))
+    }
+  }
+
+  proof lists_its_names(self, client)
   if @by_name.get(client) is some(known)
       and queries.first_where(named => known.subscriptions.has(named.name)) is some(repeat) {
     fail Refusal.already_subscribed(client, repeat.name)
   }
 
-  _ = @by_name.get_or_insert(client, Client {})
-  for named in queries { @add(client, named, none, is_due: true) }
-  @advance_unless_paused(client, store)
+  @connect(client, none)
+  spec connected = self
+  for done, named in queries {
+    invariant @has_same_connections(connected) and @leaves_others(old self, client)
+    invariant every name: Text {
+      @has_added(old self, client, name, query_named(queries[..done], name))
+    }
+
+    @add(client, named, none, is_due: true)
+    proof naming_one_more(queries, done)
+  }
+
+  spec ready = self
+  prove ready.is_ready(old self, client, store)
+  bundle = if @by_name[client].is_paused { none } else { some(@advance(client, store)) }
+  proof if bundle is some(sent) { advancing_one(old self, ready, self, sent, store) }
+  bundle
 }
 
 // Takes over from any earlier connection. The client says that it holds these queries' results as
@@ -114,56 +121,146 @@ pub fn Clients.subscribe(edit self, client: Str, queries: [NamedQuery], store: S
 // doesn't have that version, the bundle resets them all.
 pub fn Clients.reconnect(
   edit self,
-  client: Str,
+  client: Text,
   version: Version,
   queries: [NamedQuery],
   store: Store,
 ) -> Bundle {
+  proved require @follow(store, store.version)
+  claim @follow(store, store.version)
+    and @leaves_others(old self, client)
+    and not @is_paused(client)
+  claim every name: Text { @query_of(client, name) == query_named(queries, name) }
+  claim result.client == client and @catch_up(result, version, store)
+
   if @by_name.has(client) { @forget(client) }
 
-  @by_name[client] = Client { version }
-  for named in queries {
+  @connect(client, version)
+  for done, named in queries {
+    invariant @leaves_others(old self, client)
+      and @connection(client) == Connection { version, is_paused: false }
+    invariant every name: Text {
+      @query_of(client, name) == query_named(queries[..done], name)
+    }
+
+    invariant every name: Text {
+      if @live(client, name) is some(live) { live.is_recalled(store, version) }
+    }
+
     if store.has_version(version) {
       held = store.read(named.query, version)
       is_due = store.has_changed(held.examined, version)
+      prove Live { query: named.query, held, is_due }.is_recalled(store, version)
       @add(client, named, held, is_due)
     } else {
+      prove Live { query: named.query, held: none, is_due: true }.is_recalled(store, version)
       @add(client, named, none, is_due: true)
     }
+
+    proof naming_one_more(queries, done)
   }
 
-  @advance(client, store)
+  spec ready = self
+  bundle = @advance(client, store)
+  proof catching_up(old self, ready, self, bundle, version, store)
+  bundle
 }
 
 // Nothing is queued or run for a paused client, however many commits it misses.
-pub fn Clients.pause(edit self, client: Str) {
+pub fn Clients.pause(edit self, client: Text) {
+  claim fails == ((old self).connection(client) is none)
+  claim if fails { identical(self, old self) }
+  claim @has_same_subscriptions(old self)
+  claim if succeeds { @is_paused(client) and @leaves_others(old self, client) }
+
   edit state = @by_name.get(client) else fail Refusal.not_connected(client)
   state.is_paused = true
 }
 
 // Skips the client to the latest version. It gets a bundle even if none of its results has changed.
-pub fn Clients.resume(edit self, client: Str, store: Store) -> Bundle {
+pub fn Clients.resume(edit self, client: Text, store: Store) -> Bundle {
+  proved require @follow(store, store.version)
+  claim fails == ((old self).connection(client) is none)
+  claim if fails { identical(self, old self) }
+  claim if succeeds {
+    result.client == client and @keep_promises(old self, [result], store, false)
+  }
+
+  claim if succeeds {
+    not @is_paused(client) and @leaves_others(old self, client) and @have_same_queries(old self)
+  }
+
   edit state = @by_name.get(client) else fail Refusal.not_connected(client)
   state.is_paused = false
-  @advance(client, store)
+  spec ready = self
+  prove ready.has_same_subscriptions(old self)
+  bundle = @advance(client, store)
+  proof advancing_one(old self, ready, self, bundle, store)
+  bundle
 }
 
-pub fn Clients.unsubscribe(edit self, client: Str, name: Str) {
+pub fn Clients.unsubscribe(edit self, client: Text, name: Text) {
+  claim fails == ((old self).live(client, name) is none)
+  claim if fails { identical(self, old self) }
+  claim if succeeds {
+    @has_same_connections(old self) and @sets(old self, client, name, none)
+  }
+
   state = @by_name.get(client) else fail Refusal.not_connected(client)
   if not state.subscriptions.has(name) { fail Refusal.not_subscribed(client, name) }
   @remove(client, name)
 }
 
-pub fn Clients.disconnect(edit self, client: Str) {
+pub fn Clients.disconnect(edit self, client: Text) {
+  claim fails == ((old self).connection(client) is none)
+  claim if fails { identical(self, old self) }
+  claim @connection(client) is none and @leaves_others(old self, client)
+  claim every name: Text { @live(client, name) is none }
+
   if not @by_name.has(client) { fail Refusal.not_connected(client) }
   @forget(client)
 }
 
 // Call this after each commit, with the keys that it touched. It returns one bundle for each client
 // that examined any of them and isn't paused, in order of name.
-pub fn Clients.after_commit(edit self, touched: [IndexKey], store: Store) -> List<Bundle> {
+pub fn Clients.after_commit(edit self, touched: List<IndexKey>, store: Store) -> List<Bundle> {
+  proved require store.oldest < store.version,
+    @follow(store, store.version - 1),
+    store.reports_changes(touched)
+  claim @keep_promises(old self, result, store, true)
+  claim @have_same_queries(old self) and @have_same_pauses(old self)
+
   affected = @mark_due(touched)
-  affected.keys().sorted().filter_map(client => @advance_unless_paused(client, store))
+  spec marked = self
+  proof marking_follows(old self, marked, touched, store)
+
+  names = affected.keys().sorted()
+  prove every j in 0..names.size {
+    every i in 0..j { names[i] != names[j] }
+  }
+
+  prove every client: Text {
+    if affected.has(client) { names.has(client) }
+  }
+
+  var bundles = List<Bundle>()
+  for done, client in names {
+    invariant @has_advanced(marked, bundles, store)
+    invariant every bundle in bundles { names[..done].has(bundle.client) }
+    invariant every i in 0..done {
+      marked.is_paused(names[i]) or bundles.any(bundle => bundle.client == names[i])
+    }
+
+    if @by_name[client].is_paused { continue }
+
+    spec before = self
+    bundle = @advance(client, store)
+    proof advancing_one_more(marked, before, self, bundles, bundle, store)
+    bundles.push(bundle)
+  }
+
+  proof advancing_all(old self, marked, self, bundles, store)
+  bundles
 }
 
 // Makes each subscription due that examined one of the keys. Returns the clients of those that
@@ -239,6 +336,18 @@ pub fn Clients.explain(self, client: Str) -> List<Examined> {
   found
 }
 
+// Does nothing if the client is connected already.
+fn Clients.connect(edit self, client: Text, version: Version?) {
+  claim @connection(client)
+    == ((old self).connection(client) else Connection { version, is_paused: false })
+  claim @leaves_others(old self, client) and @has_same_subscriptions(old self)
+  claim if (old self).connection(client) is none {
+    every name: Text { @live(client, name) is none }
+  }
+
+  _ = @by_name.get_or_insert(client, Client { version })
+}
+
 fn Clients.add(edit self, client: Text, named: NamedQuery, take held: Reading?, is_due: Bool) {
   claim (old self).live(client, named.name) is none and @has_same_connections(old self)
   claim @sets(old self, client, named.name, Live { query: named.query, held, is_due })
@@ -281,24 +390,45 @@ fn Clients.forget(edit self, client: Text) {
   prove @leaves_others(emptied, client)
 }
 
-fn Clients.advance_unless_paused(edit self, client: Text, store: Store) -> Bundle? {
-  if @by_name[client].is_paused { none } else { @advance(client, store) }
-}
-
 // Runs the client's due queries. The store can't change meanwhile, so they all see one version.
 fn Clients.advance(edit self, client: Text, store: Store) -> Bundle {
-  var updates = List<Update>()
-  for id in @by_name[client].due.keys() { updates.push(@rerun(id, store)) }
+  claim result.client == client
+    and @leaves_others(old self, client)
+    and @is_advanced(old self, result, store)
 
+  due = @by_name[client].due.keys()
+  var updates = List<Update>()
+  for done, id in due {
+    invariant @leaves_others(old self, client) and @has_same_connections(old self)
+    invariant @has_rerun(old self, client, updates, store)
+    invariant every other in @by_name[client].due { due[done..].has(other) }
+
+    spec before = self
+    update = @rerun(client, id, store)
+    proof rerunning_one_more(old self, before, self, client, updates, update, store)
+    updates.push(update)
+  }
+
+  prove every name: Text { not (@live(client, name) is some(live) and live.is_due) }
+  spec (unsorted, all_run) = (updates, self)
   updates.sort_by(update => update.query[..])
   from = replace(edit @by_name[client].version, store.version)
+  prove @has_same_subscriptions(all_run)
+  proof reordering(old self, all_run, self, client, unsorted, updates, store)
   Bundle { client, from, to: store.version, updates }
 }
 
-// Runs a due subscription, and watches it again.
-fn Clients.rerun(edit self, id: SubscriptionId, store: Store) -> Update {
+// Runs one of the client's due subscriptions, and watches it again.
+fn Clients.rerun(edit self, client: Text, id: SubscriptionId, store: Store) -> Update {
+  claim @has_same_connections(old self)
+    and @sets(old self, client, result.query, @live(client, result.query))
+  claim is_rerun((old self).live(client, result.query), @live(client, result.query), result, store)
+  claim @by_name.has(client) and every other in @by_name[client].due {
+    other != id and (old @by_name)[client].due.has(other)
+  }
+
+  if not @by_name[client].due.swap_remove(id) { panic("only a due query is run") }
   edit subscription = @subscriptions[id]
-  if not @by_name[subscription.client].due.swap_remove(id) { panic("only a due query is run") }
   update = subscription.run(store)
   @watches.add(subscription.watch(id))
   update
@@ -310,10 +440,7 @@ fn Subscription.run(edit self, store: Store) -> Update {
   claim result.query == @name and result.reset == (old @held is none)
   claim @held is some(now)
     and store.gives(@query, store.version, now)
-    and deltas.applied(if old @held is some(earlier) { earlier.rows } else { [] }, deltas.Delta {
-      removed: result.removed,
-      added: result.added,
-    }) == now.rows
+    and result.applied((old @held)?.rows) == now.rows
 
   reading = store.read(@query, store.version)
   reset = @held is none

@@ -1,35 +1,6 @@
 // The terms that the private steps' claims use, and the lemmas that join those steps.
 part of clients
 
-spec fn Clients.has_same_connections(self, before: Clients) -> Bool {
-  every client: Text { @connection(client) == before.connection(client) }
-}
-
-// One subscription is now `live`, and the rest are as they were.
-spec fn Clients.sets(self, before: Clients, client: Text, name: Text, live: Live?) -> Bool {
-  every other: Text {
-    every other_name: Text {
-      @live(other, other_name)
-        == if other == client and other_name == name {
-          live
-        } else {
-          before.live(other, other_name)
-        }
-    }
-  }
-}
-
-pub spec fn Clients.leaves_others(self, before: Clients, client: Text) -> Bool {
-  (every other: Text {
-    other == client or @connection(other) == before.connection(other)
-  })
-    and every other: Text {
-      every name: Text {
-        other == client or @live(other, name) == before.live(other, name)
-      }
-    }
-}
-
 // All that has changed is that some watches have gone, and `affected` has their clients.
 spec fn Clients.has_marked(self, before: Clients, affected: Set<Text>) -> Bool {
   @has_same_connections(before)
