@@ -322,6 +322,8 @@ fn Clients.make_due(edit self, id: SubscriptionId) {
 
 // Returns what each of the client's queries examined, leaving out any that hasn't run yet.
 pub fn Clients.explain(self, client: Str) -> List<Examined> {
+  claim fails == (@connection(client) is none)
+
   state = @by_name.get(client) else fail Refusal.not_connected(client)
   var found = List<Examined>()
   for name, id in state.subscriptions {

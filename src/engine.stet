@@ -1,4 +1,6 @@
 // Carries out commands. It uses no ports, and returns what has to be saved and printed.
+part commands
+
 import json { Json }
 import ./clients { Bundle, Clients, Examined }
 import ./entries { Version }
@@ -35,10 +37,60 @@ pub type Engine {
   staged: Map<Text, List<Write>> = Map(),  // Each writer's uncommitted writes.
   clients: Clients = Clients.new(),
 }
+  // Between commands, each client that isn't paused has what fresh queries would return.
+  claim @clients.follow(@store, @store.version)
 
-pub fn Engine.new(take store: Store) -> Engine { Engine { store } }
+pub fn Engine.new(take store: Store) -> Engine {
+  claim identical(result.store, store)
+
+  Engine { store }
+}
 
 pub fn Engine.execute(edit self, take command: Command) -> Outcome {
+  claim fails == (old self).refuses(command)
+  claim if fails { identical(self, old self) }
+
+  // The store changes only as the outcome says, so saving that is enough to rebuild it.
+  claim if succeeds { @store_is_as_reported(old self, result) }
+
+  // A writer's writes are unseen until it commits, and then they're just what's committed.
+  claim if succeeds {
+    every writer: Text {
+      @staged_by(writer) == (old self).staged_after(command, writer)
+    }
+  }
+
+  claim if succeeds {
+    (result.change is some(:commit(_, _))) == (command is :commit(_))
+  }
+
+  claim if succeeds and command is :commit(writer) {
+    result.change is some(:commit(version, writes))
+      and writes == (old self).staged_by(writer)
+      and result.events.first() == :committed(Committed { writer, version })
+  }
+
+  claim if succeeds and command is :query(query, at) {
+    result.events is [:result(found)]
+      and found.version == (at else @store.version)
+      and @store.answers(query, found.version, found.rows)
+  }
+
+  // Each client has the queries that it asked for, and is only paused if it asked to be.
+  claim if succeeds { @clients_are_as_asked(old self, command) }
+
+  // What each client is sent agrees, is exact and is complete, and nothing is rerun needlessly.
+  claim if succeeds {
+    if command is :reconnect(client, version, _) {
+      result.events is [:bundle(bundle)]
+        and bundle.client == client
+        and @clients.catch_up(bundle, version, @store)
+        and @clients.leaves_others(old @clients, client)
+    } else {
+      @clients.keep_promises(old @clients, bundles_in(result.events), @store, command is :commit(_))
+    }
+  }
+
   match take command {
     :add_index(index) => return @add_index(index)
     :stage(writer, write) => @staged.get_or_insert(writer, []).push(write)
@@ -71,15 +123,25 @@ fn sending(take bundle: Bundle) -> Outcome { Outcome { events: [:bundle(bundle)]
 fn Engine.add_index(edit self, index: Index) -> Outcome {
   if @store.has_index(index) { return Outcome {} }
   @store.add_index(index)
+  proof clients.keep_following(@clients, old @store, @store, @store.version)
   Outcome { change: :add_index(index) }
 }
 
 fn Engine.commit(edit self, writer: Str) -> Outcome {
   writes = @take_writes(writer)
   touched = @store.commit(writes)
+  proof clients.keep_following(@clients, old @store, @store, old @store.version)
   version = @store.version
   var events: List<Event> = [:committed(Committed { writer, version })]
-  for bundle in take @clients.after_commit(touched, @store) { events.push(:bundle(bundle)) }
+  bundles = @clients.after_commit(touched, @store)
+  spec sent = bundles
+  for done, bundle in take bundles {
+    invariant bundles_in(events) == sent[..done]
+      and events.first() == :committed(Committed { writer, version })
+
+    events.push(:bundle(bundle))
+  }
+
   Outcome { change: :commit(version, writes), events }
 }
 
@@ -87,6 +149,7 @@ fn Engine.commit(edit self, writer: Str) -> Outcome {
 fn Engine.compact(edit self, oldest: Version) -> Outcome {
   if oldest > @store.version { fail Refusal.future_version(oldest) }
   if oldest > @store.oldest { @store.forget_before(oldest) }
+  proof clients.keep_following(@clients, old @store, @store, @store.version)
   compacted = Compacted { oldest: @store.oldest, version: @store.version }
   Outcome { needs_checkpoint: true, events: [:compacted(compacted)] }
 }

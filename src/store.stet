@@ -94,13 +94,7 @@ pub fn Store.has_index(self, index: Index) -> Bool { @catalog.has(index) }
 // The new index covers earlier versions too.
 pub fn Store.add_index(edit self, index: Index) {
   require not @has_index(index)
-  claim every other: Index {
-    @has_index(other) == (other == index or (old self).has_index(other))
-  }
-
-  claim @version == old @version
-    and @oldest == old @oldest
-    and @keeps_rows_of(old self, @oldest, @version)
+  claim @has_added(old self, index)
 
   revisions = @revisions(index.table)
   for done, revision in revisions {
@@ -188,38 +182,60 @@ pub spec fn Write.leaves(self, row: SharedRow?) -> Bool {
   row is some(found) and found.key == @key and found.fields == fields
 }
 
+// There's one new version, which has all of the writes and no other change. No earlier one has any.
+pub spec fn Store.has_committed(self, before: Store, writes: [Write]) -> Bool {
+  @version == before.version + 1
+    and @oldest == before.oldest
+    and @has_indexes_of(before)
+    and @keeps_rows_of(before, @oldest, before.version)
+    and every table: Text {
+      every key: Value {
+        is_written(
+          writes,
+          table,
+          key,
+          before.row(table, key, before.version),
+          @row(table, key, @version),
+        )
+      }
+    }
+}
+
+pub spec fn Store.has_indexes_of(self, other: Store) -> Bool {
+  every index: Index { @has_index(index) == other.has_index(index) }
+}
+
+// There's one new index, and no other change.
+pub spec fn Store.has_added(self, before: Store, index: Index) -> Bool {
+  @version == before.version
+    and @oldest == before.oldest
+    and @keeps_rows_of(before, @oldest, @version)
+    and every other: Index {
+      @has_index(other) == (other == index or before.has_index(other))
+    }
+}
+
+pub spec fn Store.has_made(self, before: Store, change: Change) -> Bool {
+  match change {
+    :add_index(index) => not before.has_index(index) and @has_added(before, index)
+    :commit(version, writes) => version == @version and @has_committed(before, writes)
+  }
+}
+
 // Makes all the writes as one new version, and returns the keys of the entries that changed. Only
 // the last write to each row counts.
 pub fn Store.commit(edit self, writes: [Write]) -> List<IndexKey> {
-  claim @version == old @version + 1 and @oldest == old @oldest
-  claim every index: Index { @has_index(index) == (old self).has_index(index) }
-
-  // The new version has all of the writes and no other change, and no earlier one has any of them.
-  claim every table: Text {
-    every key: Value {
-      is_written(
-        writes,
-        table,
-        key,
-        (old self).row(table, key, old @version),
-        @row(table, key, @version),
-      )
-    }
-  }
-
-  claim @keeps_rows_of(old self, @oldest, old @version)
-
-  claim @reports_changes(result)
+  claim @has_committed(old self, writes) and @reports_changes(result)
 
   proof @entries.have_settled(@version)
   @version += 1
   var written = Set<IndexKey>(), touched = List<IndexKey>()
   for at, write in reverse writes {
     invariant @version == old @version + 1 and @oldest == old @oldest
-    invariant every index: Index { @has_index(index) == (old self).has_index(index) }
+    invariant @has_indexes_of(old self)
     invariant has_same_entries(old @entries, @entries, old @version)
     invariant @reports_changes(touched)
-    invariant has_made(@entries, @version, writes[at..], written)
+    invariant has_written(@entries, @version, writes[at..], written)
 
     spec (before, was_written) = (@entries, written)
     row_key = Index { table: write.table }.encode(:at([write.key]))
@@ -253,7 +269,7 @@ fn Store.write(edit self, write: Write, row_key: IndexKey, edit touched: List<In
   proved require @entries.at(row_key, @version) == @entries.at(row_key, @version - 1)
   proved require @reports_changes(touched)
   claim @version == old @version and @oldest == old @oldest
-  claim every index: Index { @has_index(index) == (old self).has_index(index) }
+  claim @has_indexes_of(old self)
   claim has_same_entries(old @entries, @entries, @version - 1)
   claim makes(old @entries, @entries, @version, write)
   claim @reports_changes(touched)
@@ -305,6 +321,13 @@ fn Store.write(edit self, write: Write, row_key: IndexKey, edit touched: List<In
 
 // Makes a saved change again. Returns false if it can't be the one that comes next.
 pub fn Store.replay(edit self, change: Change) -> Bool {
+  claim result == match change {
+    :add_index(index) => not (old self).has_index(index)
+    :commit(version, _) => version == old @version + 1
+  }
+
+  claim if result { @has_made(old self, change) } else { identical(self, old self) }
+
   match change {
     :add_index(index) if not @has_index(index) => @add_index(index)
     :commit(version, writes) if version - 1 == @version => _ = @commit(writes)
@@ -319,7 +342,7 @@ pub fn Store.forget_before(edit self, oldest: Version) {
   claim @oldest == oldest
     and @version == old @version
     and @keeps_rows_of(old self, oldest, @version)
-  claim every index: Index { @has_index(index) == (old self).has_index(index) }
+  claim @has_indexes_of(old self)
 
   @entries.forget_before(oldest)
   @oldest = oldest
@@ -358,7 +381,7 @@ pub fn Store.load(edit self, piece: Piece) {
 
 fn Store.restore(edit self, table: Text, revision: Revision) {
   claim @oldest == old @oldest
-  claim every index: Index { @has_index(index) == (old self).has_index(index) }
+  claim @has_indexes_of(old self)
   claim every when: Version {
     if when >= @oldest {
       sets_row(

@@ -243,7 +243,12 @@ spec fn makes(before: Entries, after: Entries, version: Int, write: Write) -> Bo
 }
 
 // This version has these writes, and `written` has the keys of their rows.
-spec fn has_made(entries: Entries, version: Int, writes: [Write], written: Set<IndexKey>) -> Bool {
+spec fn has_written(
+  entries: Entries,
+  version: Int,
+  writes: [Write],
+  written: Set<IndexKey>,
+) -> Bool {
   every table: Text {
     every key: Value {
       place = keys.row_key(table, key)
@@ -269,7 +274,7 @@ proof fn making_one_more(
   write: Write,
   place: IndexKey,
 ) {
-  require has_made(before, version, later, was_written),
+  require has_written(before, version, later, was_written),
     place == keys.row_key(write.table, write.key)
   require every key: IndexKey { written.has(key) == (key == place or was_written.has(key)) }
   require has_same_rows(before, after, version - 1)
@@ -279,7 +284,7 @@ proof fn making_one_more(
     makes(before, after, version, write)
   }
 
-  claim has_made(after, version, [write] + later, written)
+  claim has_written(after, version, [write] + later, written)
 }
 
 spec fn is_restored(before: Entries, after: Entries, revision: Revision, new: [IndexKey]) -> Bool {

@@ -1,0 +1,73 @@
+// What each command should do. The claims of `Engine.execute` are in these terms.
+part of engine
+
+pub spec fn Engine.refuses(self, command: Command) -> Bool {
+  match command {
+    :add_index(_) | :stage(_, _) => false
+    :commit(writer) | :abort(writer) => not @staged.has(writer)
+    :query(query, at) =>
+      not (@store.has_index(query.index) and @store.has_version(at else @store.version))
+    :subscribe(client, queries) => queries.any(named => {
+      not @store.has_index(named.query.index) or @clients.live(client, named.name) is not none
+    })
+    :unsubscribe(client, name) => @clients.live(client, name) is none
+    :pause(client) | :resume(client) | :disconnect(client) | :explain(client) =>
+      @clients.connection(client) is none
+    :reconnect(_, _, queries) => queries.any(named => not @store.has_index(named.query.index))
+    :compact(oldest) => (oldest else 0) > @store.version
+  }
+}
+
+pub spec fn Engine.store_is_as_reported(self, before: Engine, outcome: Outcome) -> Bool {
+  if outcome.change is some(change) { return @store.has_made(before.store, change) }
+  if not outcome.needs_checkpoint { return identical(@store, before.store) }
+
+  @store.version == before.store.version
+    and @store.oldest >= before.store.oldest
+    and @store.has_indexes_of(before.store)
+    and @store.keeps_rows_of(before.store, @store.oldest, @store.version)
+}
+
+pub spec fn Engine.staged_by(self, writer: Text) -> [Write] { @staged.get(writer) else [] }
+
+pub spec fn Engine.staged_after(self, command: Command, writer: Text) -> [Write] {
+  match command {
+    :stage(name, write) if name == writer => @staged_by(writer) + [write]
+    :commit(name) | :abort(name) if name == writer => []
+    else => @staged_by(writer)
+  }
+}
+
+pub spec fn Engine.clients_are_as_asked(self, before: Engine, command: Command) -> Bool {
+  (every client: Text {
+    @clients.is_paused(client) == is_paused_after(command, client, before.clients.is_paused(client))
+  })
+    and every client: Text {
+      every name: Text {
+        @clients.query_of(client, name)
+          == query_after(command, client, name, before.clients.query_of(client, name))
+      }
+    }
+}
+
+spec fn is_paused_after(command: Command, client: Text, was_paused: Bool) -> Bool {
+  match command {
+    :pause(asker) if asker == client => true
+    :resume(asker) | :disconnect(asker) | :reconnect(asker, _, _) if asker == client => false
+    else => was_paused
+  }
+}
+
+spec fn query_after(command: Command, client: Text, name: Text, had: Query?) -> Query? {
+  match command {
+    :subscribe(asker, queries) if asker == client => clients.query_named(queries, name) else had
+    :reconnect(asker, _, queries) if asker == client => clients.query_named(queries, name)
+    :unsubscribe(asker, dropped) if asker == client and dropped == name => none
+    :disconnect(asker) if asker == client => none
+    else => had
+  }
+}
+
+pub spec fn bundles_in(events: [Event]) -> [Bundle] {
+  events.filter_map(event => if event is :bundle(bundle) { some(bundle) } else { none })
+}
