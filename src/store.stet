@@ -1,5 +1,5 @@
 // Tables and their indexes, at every version. This is all in memory.
-part proofs/store, proofs/answers
+part proofs/store, proofs/answers, proofs/checkpoints
 
 import bytes { Bytes }
 import ./catalog { Catalog }
@@ -47,9 +47,7 @@ pub spec fn Store.row(self, table: Text, key: Value, version: Int) -> SharedRow?
 
 pub fn Store.new() -> Store {
   claim result.version == 0 and result.oldest == 0
-  claim every table: Text {
-    every key: Value { result.row(table, key, 0) is none }
-  }
+  claim result.has_contents_of([])
 
   Store {}
 }
@@ -209,7 +207,7 @@ pub spec fn Store.has_indexes_of(self, other: Store) -> Bool {
 pub spec fn Store.has_added(self, before: Store, index: Index) -> Bool {
   @version == before.version
     and @oldest == before.oldest
-    and @keeps_rows_of(before, @oldest, @version)
+    and @keeps_rows_of(before, @oldest, Int.max_value())
     and every other: Index {
       @has_index(other) == (other == index or before.has_index(other))
     }
@@ -353,22 +351,119 @@ pub fn Store.forget_before(edit self, oldest: Version) {
   }
 }
 
+// Says whether the pieces have just this store's indexes, and just its rows at each kept version.
+pub spec fn Store.has_contents_of(self, pieces: [Piece]) -> Bool {
+  (every index: Index {
+    @has_index(index) == (index.fields.is_empty() or declares(pieces, index))
+  })
+    and every when: Version {
+      every table: Text {
+        every row: SharedRow {
+          if when >= @oldest { @holds(table, row, when) == saves(pieces, table, row, when) }
+        }
+      }
+    }
+}
+
+pub spec fn declares(pieces: [Piece], index: Index) -> Bool {
+  any piece in pieces { piece is :index(declared) and declared == index }
+}
+
+pub spec fn saves(pieces: [Piece], table: Text, row: SharedRow, version: Int) -> Bool {
+  any piece in pieces {
+    piece is :revisions(name, revisions)
+      and name == table
+      and entries.lists(revisions, row, version)
+  }
+}
+
 pub fn Store.each_piece<E>(self, visit: fn(Piece) fails E) {
-  for table, declared in @catalog.by_table {
-    for index in declared { visit(:index(index)) }
-    for some_rows in @revisions(table).chunks(revisions_per_piece) {
-      visit(:revisions(table, some_rows))
+  claim if succeeds {
+    every saved: List<Piece> {
+      if were_handed_over(saved) { @has_contents_of(saved) }
     }
   }
 
-  visit(:end(@oldest, @version))
+  claim if succeeds {
+    last hand_over(piece) returned _ and piece == :end(@oldest, @version)
+  }
+
+  spec var pieces = List<Piece>()
+  spec var tables = SpecSet<Text>()
+  for table, declared in @catalog.by_table {
+    invariant were_handed_over(pieces)
+    invariant every name: Text {
+      tables.has(name) == (@catalog.by_table.has(name) and not _rest.has(name))
+    }
+
+    invariant @has_saved(pieces, tables, "", [], [])
+
+    for done, index in declared {
+      invariant were_handed_over(pieces) and @has_saved(pieces, tables, table, declared[..done], [])
+
+      piece = Piece.index(index)
+      hand_over(piece, visit)
+      proof saving_index(self, pieces, tables, table, declared, done)
+      spec pieces.push(piece)
+    }
+
+    revisions = @revisions(table)
+    var start = 0
+    while start < revisions.size {
+      invariant 0 <= start <= revisions.size
+      invariant were_handed_over(pieces)
+        and @has_saved(pieces, tables, table, declared, revisions[..start])
+
+      end = min(start + revisions_per_piece, revisions.size)
+      piece = Piece.revisions(table, copy revisions[start..end])
+      hand_over(piece, visit)
+      proof saving_revisions(self, pieces, tables, table, declared, revisions, start, end)
+      spec pieces.push(piece)
+      start = end
+    }
+
+    proof saving_table(self, pieces, tables, table, declared, revisions)
+    spec tables = tables.with_key(table)
+  }
+
+  proof saving_all(self, pieces, tables)
+  hand_over(:end(@oldest, @version), visit)
+  spec pieces.push(:end(@oldest, @version))
+  prove were_handed_over(pieces)
+  prove every saved: List<Piece> {
+    if were_handed_over(saved) { @has_contents_of(saved) }
+  } by {
+    same_pieces(self, pieces, saved)
+  }
 }
+
+spec fn were_handed_over(pieces: [Piece]) -> Bool {
+  every piece: Piece { pieces.has(piece) == hand_over(piece) returned _ }
+}
+
+// A claim can't name a closure's calls, so they all go through this.
+fn hand_over<E>(piece: Piece, visit: fn(Piece) fails E) { visit(piece) }
 
 // Loading each piece of a checkpoint into a new store gives the store that it was taken from.
 pub fn Store.load(edit self, piece: Piece) {
+  claim every earlier: List<Piece> {
+    if (old self).has_contents_of(earlier) { @has_contents_of(earlier + [piece]) }
+  }
+
+  claim if piece is :end(oldest, latest) {
+    @oldest == oldest and @version == latest
+  } else {
+    @oldest == old @oldest
+  }
+
   match piece {
     :index(index) => @add_index(index)
-    :revisions(table, revisions) => for revision in revisions { @restore(table, revision) }
+    :revisions(table, revisions) => for done, revision in revisions {
+      invariant @oldest == old @oldest and @has_indexes_of(old self)
+      invariant @has_gained(old self, table, revisions[..done])
+
+      @restore(table, revision)
+    }
     :end(oldest, latest) => {
       if not (@oldest <= oldest <= latest and @version <= latest) {
         panic("a checkpoint ends at its latest version")
@@ -377,27 +472,16 @@ pub fn Store.load(edit self, piece: Piece) {
       (@oldest, @version) = (oldest, latest)
     }
   }
+
+  prove every earlier: List<Piece> { is_followed_by(earlier, piece) } by {
+    one_more_piece(earlier, piece)
+  }
 }
 
 fn Store.restore(edit self, table: Text, revision: Revision) {
   claim @oldest == old @oldest
   claim @has_indexes_of(old self)
-  claim every when: Version {
-    if when >= @oldest {
-      sets_row(
-        old @entries,
-        @entries,
-        when,
-        table,
-        revision.row.key,
-        if revision.covers(when) {
-          some(revision.row)
-        } else {
-          (old self).row(table, revision.row.key, when)
-        },
-      )
-    }
-  }
+  claim @has_gained(old self, table, [revision])
 
   @catalog.add_table(table)
   found = @catalog.entry_keys(table, revision.row)
@@ -412,18 +496,7 @@ fn Store.restore(edit self, table: Text, revision: Revision) {
   prove every when: Version {
     if when >= @oldest {
       indexes_agree(@entries, @catalog, when)
-        and sets_row(
-          old @entries,
-          @entries,
-          when,
-          table,
-          revision.row.key,
-          if revision.covers(when) {
-            some(revision.row)
-          } else {
-            (old self).row(table, revision.row.key, when)
-          },
-        )
+        and gains(old @entries, @entries, when, table, [revision])
     }
   } by {
     restoring(old @entries, old @catalog, @entries, @catalog, when, table, revision, new)

@@ -260,7 +260,7 @@ spec fn was_at(history: [Past], row: SharedRow, version: Int) -> Bool {
   any past in history { past.row == row and past.since <= version < past.until }
 }
 
-proof fn lists_joined(a: [Revision], b: [Revision], row: SharedRow, version: Int) {
+pub proof fn lists_joined(a: [Revision], b: [Revision], row: SharedRow, version: Int) {
   claim lists(a + b, row, version) == (lists(a, row, version) or lists(b, row, version))
 }
 

@@ -313,18 +313,7 @@ proof fn restoring(
   require catalog.are_entry_keys(table, revision.row, new),
     is_restored(before, after, revision, new)
   claim indexes_agree(after, catalog, version)
-  claim sets_row(
-    before,
-    after,
-    version,
-    table,
-    revision.row.key,
-    if revision.covers(version) {
-      some(revision.row)
-    } else {
-      before.at(keys.row_key(table, revision.row.key), version)
-    },
-  )
+  claim gains(before, after, version, table, [revision])
 
   if revision.covers(version) {
     still_agree(before, was, before, catalog, version)
