@@ -24,6 +24,8 @@ type Field { name: Text, value: Value }
 pub type Fields { items: List<Field> }
 
 pub fn Fields.of(take by_name: Map<Text, Value>) -> Fields {
+  claim every name: Text { result.get(name) == by_name.get(name) }
+
   var items = by_name.map((name, value) => Field { name, value })
   items.sort_by(field => field.name[..])
   Fields { items }

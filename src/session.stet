@@ -61,6 +61,20 @@ fn read_line(edit input: io.Reader) -> List<u8>? {
 }
 
 fn Session.execute(edit self, line: [u8], line_number: Int) {
+  // Whatever a command changes joins the batch, and nothing leaves the batch until it's saved.
+  claim Engine.execute.calls.size <= 1
+  claim every Engine.execute(_, _) returned outcome {
+    @needs_checkpoint == (old @needs_checkpoint or outcome.needs_checkpoint)
+      and @unsaved
+        == if outcome.change is some(change) { old @unsaved + [change] } else { old @unsaved }
+  }
+
+  claim if not Engine.execute returned _ {
+    @unsaved == old @unsaved
+      and @needs_checkpoint == old @needs_checkpoint
+      and @output == old @output
+  }
+
   text = line.utf8() else fail Failure.mistake("line {line_number}: this isn't UTF-8")
   parsed = script.parse(text) catch e {
     fail Failure.mistake("line {line_number}, column {e.column}: {e.message}")
