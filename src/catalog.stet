@@ -3,6 +3,11 @@ import ./keys { Index, IndexKey }
 import ./rows { Row }
 
 pub type Catalog { pub readonly by_table: Map<Text, List<Index>> = Map() }
+  claim every _, declared in @by_table {
+    every j in 0..declared.size {
+      every i in 0..j { declared[i] != declared[j] }
+    }
+  }
   claim every table, declared in @by_table {
     every index in declared { index.table == table and not index.fields.is_empty() }
   }
@@ -56,6 +61,10 @@ pub spec fn Catalog.are_entry_keys(self, table: Text, row: Row, found: [IndexKey
 
 pub fn Catalog.entry_keys(self, table: Text, row: Row) -> List<IndexKey> {
   claim @are_entry_keys(table, row, result)
+  claim result.size > 0 and result[0] == keys.row_key(table, row.key)
+  claim every j in 0..result.size {
+    every i in 0..j { result[i] != result[j] }
+  }
 
   by_key = Index { table }
   proof keys.table_has_row(table, row)
@@ -64,7 +73,11 @@ pub fn Catalog.entry_keys(self, table: Text, row: Row) -> List<IndexKey> {
   for done, index in declared {
     invariant found.size > 0 and by_key.is_key_of(row, found[0])
     invariant every key in found {
-      by_key.is_key_of(row, key) or any other in declared { other.is_key_of(row, key) }
+      by_key.is_key_of(row, key) or any other in declared[..done] { other.is_key_of(row, key) }
+    }
+
+    invariant every j in 0..found.size {
+      every i in 0..j { found[i] != found[j] }
     }
 
     invariant every i in 0..done {

@@ -265,13 +265,27 @@ pub fn Entries.revisions(self, interval: Interval) -> List<Revision> {
 fn Past.revision(self) -> Revision { Revision { row: @row, since: @since, until: @until } }
 fn Current.revision(self) -> Revision { Revision { row: @row, since: @since, until: none } }
 
-// Adds a revision, which has to be later than the key's others.
-pub fn Entries.restore(edit self, take key: IndexKey, revision: Revision) {
-  claim @latest == max(old @latest, revision.until else revision.since)
-  claim every when: Version {
-    if revision.covers(when) { (old self).at(key, when) is none }
+// Says whether the revision would be later than the key's others.
+pub spec fn Entries.has_room_for(self, key: [u8], revision: Revision) -> Bool {
+  @at(key, revision.since - 1) != revision.row and every when: Version {
+    if when >= revision.since { @at(key, when) is none }
+  }
+}
+
+pub fn Entries.check_room_for(self, key: IndexKey, revision: Revision) {
+  claim @has_room_for(key, revision)
+
+  if @current.has(key)
+      or (@past.get(key) is some(history) and not is_over_before(history, revision)) {
+    panic("a key's revisions come in order")
   }
 
+  proof room_is_after_all(self, key, revision)
+}
+
+pub fn Entries.restore(edit self, take key: IndexKey, revision: Revision) {
+  proved require @has_room_for(key, revision)
+  claim @latest == max(old @latest, revision.until else revision.since)
   claim every other: IndexKey {
     every when: Version {
       @at(other, when)
@@ -283,28 +297,23 @@ pub fn Entries.restore(edit self, take key: IndexKey, revision: Revision) {
     }
   }
 
+  proof room_is_after_all(self, key, revision)
   Revision { row, since, .. } = revision
   if revision.until is some(until) {
-    edit history = @past.get_or_insert(key, [])
-    if until <= since or @current.has(key) or not is_over_before(history, row, since) {
-      panic("a key's revisions come in order")
-    }
-
-    proof restoring_past(history, @latest, Past { row, since, until })
-    history.push(Past { row, since, until })
+    if until <= since { panic("a revision has at least one version") }
+    proof restoring_past(@past_of(key), @latest, Past { row, since, until })
+    @past.get_or_insert(key, []).push(Past { row, since, until })
     @latest = max(@latest, until)
   } else {
-    is_late = not (@past.get(key) is some(history) and not is_over_before(history, row, since))
     proof restoring_current(@past_of(key), @latest, Current { row, since })
-    replaced = @current.put(key, Current { row, since })
-    if replaced is not none or not is_late { panic("a key's revisions come in order") }
+    _ = @current.put(key, Current { row, since })
     @latest = max(@latest, since)
   }
 }
 
-fn is_over_before(history: [Past], row: SharedRow, since: Version) -> Bool {
+fn is_over_before(history: [Past], revision: Revision) -> Bool {
   last = history.last() else return true
-  last.ends_before(row, since)
+  last.ends_before(revision.row, revision.since)
 }
 
 // Drops the entries that only versions before `oldest` have.

@@ -102,7 +102,11 @@ pub fn Store.add_index(edit self, index: Index) {
     spec before = @entries
     found = index.key_of(revision.row)
     spec entry_key = found
-    if take found is some(key) { @entries.restore(key, revision) }
+    if take found is some(key) {
+      @entries.check_room_for(key, revision)
+      @entries.restore(key, revision)
+    }
+
     proof indexing_one_more(
       old @entries,
       before,
@@ -486,7 +490,13 @@ fn Store.restore(edit self, table: Text, revision: Revision) {
   @catalog.add_table(table)
   found = @catalog.entry_keys(table, revision.row)
   spec new = found
+
+  // If the table has room then so does each index, where it would take longer to look.
+  if revision.since <= @oldest { panic("a checkpoint's rows are loaded before its end") }
+  @entries.check_room_for(found[0], revision)
+  proof indexes_have_room(old self, @catalog, table, revision, new)
   for done, key in take found {
+    invariant every i in done..new.size { @entries.has_room_for(new[i], revision) }
     invariant is_restored(old @entries, @entries, revision, new[..done])
 
     @entries.restore(key, revision)

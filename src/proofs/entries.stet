@@ -55,6 +55,22 @@ proof fn removing(history: [Past], entry: Current, latest: Int, version: Version
   }
 }
 
+proof fn room_is_after_all(entries: Entries, key: IndexKey, revision: Revision) {
+  claim entries.has_room_for(key, revision)
+    == (entries.current.value_of(key) is none and is_over_before(entries.past_of(key), revision))
+
+  (history, current) = (entries.past_of(key), entries.current.value_of(key))
+  prove is_timeline(history, current, entries.latest)
+  if current is some(entry) {
+    prove entries.at(key, max(entry.since, revision.since)) is not none
+  }
+
+  if history.last() is some(last) {
+    covering(history, current, entries.latest, history.size - 1, last.until - 1)
+    prove entries.at(key, last.until - 1) == last.row
+  }
+}
+
 proof fn restoring_past(history: [Past], latest: Int, past: Past) {
   require is_timeline(history, none, latest), past.since < past.until
   require history.size == 0 or history[history.size - 1].ends_before(past.row, past.since)

@@ -299,6 +299,37 @@ spec fn is_restored(before: Entries, after: Entries, revision: Revision, new: [I
   }
 }
 
+proof fn indexes_have_room(
+  store: Store,
+  catalog: Catalog,
+  table: Text,
+  revision: Revision,
+  new: [IndexKey],
+) {
+  require catalog.extends(store.catalog),
+    catalog.are_entry_keys(table, revision.row, new),
+    revision.since > store.oldest
+  require store.entries.has_room_for(keys.row_key(table, revision.row.key), revision)
+  claim every key in new { store.entries.has_room_for(key, revision) }
+
+  entries_follow_row(
+    store.entries,
+    store.catalog,
+    catalog,
+    revision.since - 1,
+    table,
+    revision.row,
+    new,
+  )
+  prove every when: Version {
+    if when >= revision.since {
+      every key in new { store.entries.at(key, when) is none }
+    }
+  } by {
+    entries_follow_row(store.entries, store.catalog, catalog, when, table, revision.row, new)
+  }
+}
+
 proof fn restoring(
   before: Entries,
   was: Catalog,
