@@ -60,7 +60,7 @@ fn Past.ends_before(self, next: SharedRow, since: Version) -> Bool {
 pub spec fn Entries.at(self, key: [u8], version: Int) -> SharedRow? {
   opaque
 
-  claim result is none or key.size <= Size.max_items()
+  claim result is none or (key.size <= Size.max_items() and version >= 0)
 
   if key.size > Size.max_items() { return none }
   row_in(@past_of(key), @current.value_of(key), version)
@@ -204,9 +204,36 @@ pub spec fn lists(revisions: [Revision], row: SharedRow, version: Int) -> Bool {
   any revision in revisions { revision.row == row and revision.covers(version) }
 }
 
-// Returns all that has ever been in the interval. Each key's revisions are in order of version.
+// Each row's revisions are in order of version.
+pub spec fn are_in_order(revisions: [Revision]) -> Bool {
+  opaque
+  every j in 0..revisions.size {
+    every i in 0..j {
+      revisions[i].row.key != revisions[j].row.key or revisions[i].goes_before(revisions[j])
+    }
+  }
+}
+
+pub spec fn Revision.goes_before(self, next: Revision) -> Bool {
+  @until is some(until) and (until < next.since or (until == next.since and @row != next.row))
+}
+
+pub spec fn Entries.has_only_rows_of(self, table: Text, interval: Interval) -> Bool {
+  opaque
+  every key: IndexKey {
+    every when: Version {
+      if interval.spans(key) and @at(key, when) is some(row) { key == keys.row_key(table, row.key) }
+    }
+  }
+}
+
+// Returns all that has ever been in the interval.
 pub fn Entries.revisions(self, interval: Interval) -> List<Revision> {
   claim every revision in result { (revision.until else revision.since) <= @latest }
+  claim every table: Text {
+    if @has_only_rows_of(table, interval) { are_in_order(result) }
+  }
+
   claim every row: SharedRow {
     every version: Version {
       lists(result, row, version)
@@ -228,7 +255,6 @@ pub fn Entries.revisions(self, interval: Interval) -> List<Revision> {
     spec before = found
     for at, past in entry.value {
       invariant found == before + entry.value[..at].map(earlier => earlier.revision())
-
       invariant every revision in found { (revision.until else revision.since) <= @latest }
 
       found.push(past.revision())
@@ -242,7 +268,6 @@ pub fn Entries.revisions(self, interval: Interval) -> List<Revision> {
     invariant 0 <= done <= all_current.size and identical(_rest.remaining(), all_current[done..])
     invariant found
       == past_revisions(all_past) + all_current[..done].map(step => step.value.revision())
-
     invariant every revision in found { (revision.until else revision.since) <= @latest }
 
     prove is_timeline(@past_of(entry.key), @current.value_of(entry.key), @latest)
@@ -257,6 +282,12 @@ pub fn Entries.revisions(self, interval: Interval) -> List<Revision> {
     }
   } by {
     walks_list_all(self, interval, all_past, all_current, row, version)
+  }
+
+  prove every table: Text {
+    if @has_only_rows_of(table, interval) { are_in_order(found) }
+  } by {
+    walks_list_in_order(self, table, interval, all_past, all_current)
   }
 
   found
@@ -321,7 +352,7 @@ pub fn Entries.forget_before(edit self, oldest: Version) {
   claim @latest == old @latest
   claim every key: IndexKey {
     every when: Version {
-      if when >= oldest { @at(key, when) == (old self).at(key, when) }
+      @at(key, when) == (old self).at(key, when) or (when < oldest and @at(key, when) is none)
     }
   }
 
@@ -331,11 +362,11 @@ pub fn Entries.forget_before(edit self, oldest: Version) {
   }
 
   // SortedMap's `update_all` has no claim about the values that it leaves.
-  for key in @past.iter().filter_map((key, history) => if history[0].until <= oldest {
-    some(copy key)
-  } else {
-    none
-  }) {
+  too_long = @past.iter().filter_map((key, history) => {
+    if history[0].until <= oldest { some(copy key) } else { none }
+  })
+
+  for key in too_long {
     invariant @past.is_valid()
     invariant every other: IndexKey {
       is_trimmed((old self).past_of(other), @past.value_of(other) else [], oldest)

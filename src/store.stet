@@ -40,6 +40,10 @@ pub type Store {
     if when >= @oldest { indexes_agree(@entries, @catalog, when) }
   }
 
+  // Even at a version that's forgotten, what's left is under its own row's key, in a declared
+  // index.
+  claim keys_fit(@entries, @catalog)
+
 // The row that a table has for a key at a version, if any.
 pub spec fn Store.row(self, table: Text, key: Value, version: Int) -> SharedRow? {
   @entries.at(keys.row_key(table, key), version)
@@ -103,7 +107,7 @@ pub fn Store.add_index(edit self, index: Index) {
     found = index.key_of(revision.row)
     spec entry_key = found
     if take found is some(key) {
-      @entries.check_room_for(key, revision)
+      proof new_index_has_room(old self, @entries, index, revisions, done, key)
       @entries.restore(key, revision)
     }
 
@@ -120,6 +124,7 @@ pub fn Store.add_index(edit self, index: Index) {
   }
 
   @catalog.add(index)
+  proof indexing_fits(old self, @entries, @catalog, index, revisions)
   prove every when: Version {
     if when >= @oldest {
       indexes_agree(@entries, @catalog, when) and has_same_rows(old @entries, @entries, when)
@@ -132,6 +137,7 @@ pub fn Store.add_index(edit self, index: Index) {
 // Returns every row that the table has, or has had at a version that's kept.
 fn Store.revisions(self, table: Text) -> List<Revision> {
   claim every revision in result { (revision.until else revision.since) <= @version }
+  claim entries.are_in_order(result)
   claim every when: Version {
     every row: SharedRow {
       if when >= @oldest {
@@ -142,6 +148,7 @@ fn Store.revisions(self, table: Text) -> List<Revision> {
 
   whole = Index { table }.everything()
   found = @entries.revisions(whole)
+  proof table_has_only_its_rows(self, table, whole)
   prove every when: Version {
     every row: SharedRow {
       if when >= @oldest {
@@ -318,6 +325,7 @@ fn Store.write(edit self, write: Write, row_key: IndexKey, edit touched: List<In
     }
   }
 
+  proof adding_fits(old self, @entries, @catalog, write.table, after, new)
   proof writing(old self, @entries, @catalog, write.table, write.key, gone, new, after)
 }
 
@@ -348,6 +356,7 @@ pub fn Store.forget_before(edit self, oldest: Version) {
 
   @entries.forget_before(oldest)
   @oldest = oldest
+  proof adding_fits(old self, @entries, @catalog, "", none, [])
   prove every when: Version {
     if when >= oldest { indexes_agree(@entries, @catalog, when) }
   } by {
@@ -503,6 +512,7 @@ fn Store.restore(edit self, table: Text, revision: Revision) {
   }
 
   @version = max(@version, @entries.latest)
+  proof adding_fits(old self, @entries, @catalog, table, revision.row, new)
   prove every when: Version {
     if when >= @oldest {
       indexes_agree(@entries, @catalog, when)

@@ -135,7 +135,8 @@ spec fn keeps_versions(
   oldest: Int,
 ) -> Bool {
   is_timeline(kept, current, latest) and every when: Version {
-    if when >= oldest { row_in(kept, current, when) == row_in(whole, current, when) }
+    row_in(kept, current, when) == row_in(whole, current, when)
+      or (when < oldest and row_in(kept, current, when) is none)
   }
 }
 
@@ -338,4 +339,91 @@ proof fn walks_list_all(
       entries.at(step.key, version) == row
     }
   }
+}
+
+proof fn revisions_have_their_key(
+  entries: Entries,
+  table: Text,
+  interval: Interval,
+  key: IndexKey,
+) {
+  require entries.has_only_rows_of(table, interval), interval.spans(key)
+  claim every past in entries.past_of(key) { key == keys.row_key(table, past.row.key) }
+  claim if entries.current.value_of(key) is some(entry) {
+    key == keys.row_key(table, entry.row.key)
+  }
+
+  (history, current) = (entries.past_of(key), entries.current.value_of(key))
+  prove is_timeline(history, current, entries.latest)
+  prove every at in 0..history.size { entries.at(key, history[at].since) == history[at].row } by {
+    covering(history, current, entries.latest, at, history[at].since)
+  }
+
+  if current is some(entry) { prove entries.at(key, entry.since) == entry.row }
+}
+
+proof fn joined_in_order(a: [Revision], b: [Revision]) {
+  require are_in_order(a), are_in_order(b)
+  require every first in a {
+    every second in b { first.row.key != second.row.key or first.goes_before(second) }
+  }
+
+  claim are_in_order(a + b)
+}
+
+proof fn past_is_in_order(
+  entries: Entries,
+  table: Text,
+  interval: Interval,
+  steps: [Entry<List<Past>>],
+) {
+  require entries.has_only_rows_of(table, interval), in_key_order(steps)
+  require every step in steps {
+    interval.spans(step.key) and step.value == entries.past_of(step.key)
+  }
+
+  claim are_in_order(past_revisions(steps))
+  claim every revision in past_revisions(steps) {
+    any step in steps {
+      step.key == keys.row_key(table, revision.row.key)
+        and any past in step.value { past.revision() == revision }
+    }
+  }
+
+  if steps.last() is some(last) {
+    rest = steps[..steps.size - 1]
+    past_is_in_order(entries, table, interval, rest)
+    revisions_have_their_key(entries, table, interval, last.key)
+    ending = last.value.map(past => past.revision())
+    prove past_revisions(steps) == past_revisions(rest) + ending
+    prove is_timeline(entries.past_of(last.key), entries.current.value_of(last.key), entries.latest)
+    joined_in_order(past_revisions(rest), ending)
+  }
+}
+
+proof fn walks_list_in_order(
+  entries: Entries,
+  table: Text,
+  interval: Interval,
+  past: [Entry<List<Past>>],
+  current: [Entry<Current>],
+) {
+  spec standing = current.map(step => step.value.revision())
+
+  require entries.has_only_rows_of(table, interval)
+  require is_walk(past, entries.past, interval, :ascending),
+    is_walk(current, entries.current, interval, :ascending)
+
+  claim are_in_order(past_revisions(past) + standing)
+
+  past_is_in_order(entries, table, interval, past)
+  prove every step in current { step.key == keys.row_key(table, step.value.row.key) } by {
+    revisions_have_their_key(entries, table, interval, step.key)
+  }
+
+  prove every step in current {
+    is_timeline(entries.past_of(step.key), step.value, entries.latest)
+  }
+
+  joined_in_order(past_revisions(past), standing)
 }

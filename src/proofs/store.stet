@@ -448,3 +448,93 @@ proof fn indexing_all(
 
   prove has_same_rows(before, after, version)
 }
+
+spec fn keys_fit(stored: Entries, catalog: Catalog) -> Bool {
+  opaque
+  every key: IndexKey {
+    every when: Version {
+      if stored.at(key, when) is some(row) {
+        any index: Index { catalog.has(index) and index.is_key_of(row, key) }
+      }
+    }
+  }
+}
+
+proof fn adding_fits(
+  store: Store,
+  after: Entries,
+  catalog: Catalog,
+  table: Text,
+  row: SharedRow?,
+  new: [IndexKey],
+) {
+  require catalog.extends(store.catalog), are_keys_of(catalog, table, row, new)
+  require every key: IndexKey {
+    every when: Version {
+      after.at(key, when) is none
+        or after.at(key, when) == store.entries.at(key, when)
+        or (new.has(key) and after.at(key, when) == row)
+    }
+  }
+
+  claim keys_fit(after, catalog)
+
+  prove keys_fit(store.entries, store.catalog)
+}
+
+proof fn indexing_fits(
+  store: Store,
+  after: Entries,
+  catalog: Catalog,
+  index: Index,
+  revisions: [Revision],
+) {
+  require is_indexed(store.entries, after, index, revisions)
+  require every other: Index {
+    catalog.has(other) == (other == index or store.has_index(other))
+  }
+
+  claim keys_fit(after, catalog)
+
+  prove keys_fit(store.entries, store.catalog)
+}
+
+proof fn table_has_only_its_rows(store: Store, table: Text, whole: Interval) {
+  require whole.low == Index { table }.place([], :before),
+    whole.high == Index { table }.place([], :after)
+  claim store.entries.has_only_rows_of(table, whole)
+
+  prove keys_fit(store.entries, store.catalog)
+  prove every index: Index {
+    every row: SharedRow {
+      every key: IndexKey {
+        if index.is_key_of(row, key) and whole.spans(key) { key == keys.row_key(table, row.key) }
+      }
+    }
+  } by {
+    keys.table_has_row(table, row)
+    if index.values_of(row) is some(values) {
+      keys.everything_spans_its_index(Index { table }, index, values)
+    }
+  }
+}
+
+proof fn new_index_has_room(
+  store: Store,
+  after: Entries,
+  index: Index,
+  revisions: [Revision],
+  done: Int,
+  key: IndexKey,
+) {
+  require not store.has_index(index), entries.are_in_order(revisions), 0 <= done < revisions.size
+  require is_indexed(store.entries, after, index, revisions[..done]),
+    index.is_key_of(revisions[done].row, key)
+  claim after.has_room_for(key, revisions[done])
+
+  prove keys_fit(store.entries, store.catalog)
+  prove every when: Version { store.entries.at(key, when) is none }
+  prove every earlier in revisions[..done] {
+    if index.is_key_of(earlier.row, key) { earlier.goes_before(revisions[done]) }
+  }
+}
