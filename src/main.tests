@@ -1,7 +1,7 @@
 // These tests run the real main on a simulated machine.
 import server/scenarios {
   CommandResult, becomes_true, check_all_or_nothing, power_loss, read_file_bytes, run_command,
-  start_command, write_file,
+  start_command, write_file, main_host,
 }
 import ./engine
 
@@ -361,5 +361,46 @@ test "random scripts print the same after power cuts" (steps: u8) with scenarios
       expect run_command("db", input: run.script) == CommandResult { stdout: run.output }
       power_loss()
     }
+  })
+}
+
+test "all of a long batch's commits last" with scenarios {
+  with_tool(() => {
+    expect run_script(["put w t 1\ncommit w\n".repeat(2000)]).stdout.count("committed") == 2000
+    power_loss()
+    expect run_script(["query get t 2"]) == printed([`{"result":{"version":2000,"rows":[]}}`])
+  })
+}
+
+test "damage to the last commit is noticed after a mistake, or a kill and a run that only reads"
+    with scenarios {
+  with_tool(() => {
+    if each(true, false) {
+      expect run_script([paired_commit(1), "nonsense"]).exit_code == 1
+    } else {
+      process = start_command("db")
+      process.type_text(paired_commit(1))
+      expect becomes_true(1s, () => process.stdout().contains("committed"))
+      process.signal(:kill)
+      _ = process.wait_for_exit(1s)
+      expect run_script(["query range t"]) == pair_at(1)
+    }
+
+    var saved = saved_journal()
+    saved[saved.size - into_last_commit] ^= 1
+    write_file("db/journal", saved)
+    result = run_script(["query range t"])
+    expect result.exit_code == 4 and result.stderr.contains("damaged")
+  })
+}
+
+test "whatever stops a compaction, the next run leaves just the journal" with scenarios {
+  with_tool(() => {
+    _ = run_script([paired_commit(1)])
+    _ = simulate(() => run_script(["compact"]))
+    expect run_script(["query range t"]) == pair_at(1)
+    main_host().edit_disk((edit disk) => {
+      expect disk.files.keys().filter(name => name.contains("db/")).size == 1
+    })
   })
 }

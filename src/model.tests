@@ -46,7 +46,7 @@ pub fn Task.text(self) -> Text {
 pub data Order { table: Text, fields: List<Int> }
 
 pub fn any_order() -> Order {
-  fields = List.filled_by(1 + Sim.below(3), _ => Sim.below(field_names.size))
+  fields = List.filled_by(1 + Sim.below(4), _ => Sim.below(field_names.size))
   Order { table: sim.one_of(tables), fields }
 }
 
