@@ -28,6 +28,11 @@ pub spec fn Engine.store_is_as_reported(self, before: Engine, outcome: Outcome) 
     and @store.keeps_rows_of(before.store, @store.oldest, @store.version)
 }
 
+pub spec fn Engine.oldest_after(self, command: Command) -> Int {
+  :compact(oldest) = command else return @store.oldest
+  max(@store.oldest, oldest else @store.version)
+}
+
 pub spec fn Engine.staged_by(self, writer: Text) -> [Write] { @staged.get(writer) else [] }
 
 pub spec fn Engine.staged_after(self, command: Command, writer: Text) -> [Write] {

@@ -53,6 +53,10 @@ pub fn Engine.execute(edit self, take command: Command) -> Outcome {
   // The store changes only as the outcome says, so saving that is enough to rebuild it.
   claim if succeeds { @store_is_as_reported(old self, result) }
 
+  // It has each index that's asked for, and forgets just the versions that it's asked to.
+  claim if succeeds and command is :add_index(index) { @store.has_index(index) }
+  claim if succeeds { @store.oldest == (old self).oldest_after(command) }
+
   // A writer's writes are unseen until it commits, and then they're just what's committed.
   claim if succeeds {
     every writer: Text {

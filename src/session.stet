@@ -61,7 +61,7 @@ fn read_line(edit input: io.Reader) -> List<u8>? {
 }
 
 fn Session.execute(edit self, line: [u8], line_number: Int) {
-  // Whatever a command changes joins the batch, and nothing leaves the batch until it's saved.
+  // Whatever a command changes joins the batch that `flush` will save.
   claim Engine.execute.calls.size <= 1
   claim every Engine.execute(_, _) returned outcome {
     @needs_checkpoint == (old @needs_checkpoint or outcome.needs_checkpoint)
