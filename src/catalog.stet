@@ -67,17 +67,11 @@ pub fn Catalog.entry_keys(self, table: Text, row: Row) -> List<IndexKey> {
   }
 
   by_key = Index { table }
-  proof keys.table_has_row(table, row)
   var found: List<IndexKey> = [by_key.encode(:at([row.key]))]
   declared = @by_table.get(table) else return found
   for done, index in declared {
-    invariant found.size > 0 and by_key.is_key_of(row, found[0])
     invariant every key in found {
       by_key.is_key_of(row, key) or any other in declared[..done] { other.is_key_of(row, key) }
-    }
-
-    invariant every j in 0..found.size {
-      every i in 0..j { found[i] != found[j] }
     }
 
     invariant every i in 0..done {

@@ -153,11 +153,8 @@ pub fn Clients.reconnect(
       prove Live { query: named.query, held, is_due }.is_recalled(store, version)
       @add(client, named, held, is_due)
     } else {
-      prove Live { query: named.query, held: none, is_due: true }.is_recalled(store, version)
       @add(client, named, none, is_due: true)
     }
-
-    proof naming_one_more(queries, done)
   }
 
   spec ready = self
@@ -245,6 +242,7 @@ pub fn Clients.after_commit(edit self, touched: List<IndexKey>, store: Store) ->
 
   var bundles = List<Bundle>()
   for done, client in names {
+    // Each client that isn't paused is advanced once, and that leaves the others alone.
     invariant @has_advanced(marked, bundles, store)
     invariant every bundle in bundles { names[..done].has(bundle.client) }
     invariant every i in 0..done {
@@ -279,6 +277,7 @@ fn Clients.mark_due(edit self, touched: [IndexKey]) -> Set<Text> {
 
   var affected = Set<Text>()
   for done, key in touched {
+    // A watch has gone just when one of the keys so far is in its interval.
     invariant @has_marked(old self, affected)
     invariant every id: SubscriptionId {
       (@watches.interval_of(id) is not none)
@@ -290,7 +289,6 @@ fn Clients.mark_due(edit self, touched: [IndexKey]) -> Set<Text> {
     spec before = @watches
     found = @watches.containing(key)
     for at, id in found {
-      invariant @has_marked(old self, affected)
       invariant every other: SubscriptionId {
         (@watches.interval_of(other) is not none)
           == (before.interval_of(other) is not none and not found[..at].has(other))

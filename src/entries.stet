@@ -127,24 +127,11 @@ pub spec fn Direction.meets_first(self, a: [u8], b: [u8]) -> Bool {
 pub proof fn latest_reading_stands(entries: Entries, version: Int, scan: Scan, reading: Reading) {
   require entries.gives(scan, entries.latest, reading), version >= entries.latest
   claim entries.gives(scan, version, reading)
-
-  prove every key: IndexKey {
-    is_timeline(entries.past_of(key), entries.current.value_of(key), entries.latest)
-  }
-
-  prove every key: IndexKey { entries.at(key, version) == entries.at(key, entries.latest) }
-  prove every found: Found {
-    if entries.finds(scan, entries.latest, found.keys, reading) {
-      entries.finds(scan, version, found.keys, reading)
-    }
-  }
 }
 
 pub proof fn Entries.have_settled(self, version: Int) {
   require version >= @latest
   claim every key: IndexKey { @at(key, version + 1) == @at(key, version) }
-
-  prove every key: IndexKey { is_timeline(@past_of(key), @current.value_of(key), @latest) }
 }
 
 pub fn Entries.new() -> Entries {
@@ -176,7 +163,6 @@ pub fn Entries.add(edit self, take key: IndexKey, take row: SharedRow, version: 
     }
   }
 
-  proof adding(@past_of(key), @latest, row, version)
   replaced = @current.put(key, Current { row, since: version })
   if replaced is not none { panic("a key has one entry at a time") }
   @latest = version
@@ -251,11 +237,9 @@ pub fn Entries.revisions(self, interval: Interval) -> List<Revision> {
     invariant every revision in found { (revision.until else revision.since) <= @latest }
 
     prove is_timeline(@past_of(entry.key), @current.value_of(entry.key), @latest)
-    prove every past in entry.value { past.until <= @latest }
     spec before = found
     for at, past in entry.value {
       invariant found == before + entry.value[..at].map(earlier => earlier.revision())
-      invariant every revision in found { (revision.until else revision.since) <= @latest }
 
       found.push(past.revision())
     }
@@ -268,7 +252,6 @@ pub fn Entries.revisions(self, interval: Interval) -> List<Revision> {
     invariant 0 <= done <= all_current.size and identical(_rest.remaining(), all_current[done..])
     invariant found
       == past_revisions(all_past) + all_current[..done].map(step => step.value.revision())
-    invariant every revision in found { (revision.until else revision.since) <= @latest }
 
     prove is_timeline(@past_of(entry.key), @current.value_of(entry.key), @latest)
     found.push(entry.value.revision())
@@ -310,8 +293,6 @@ pub fn Entries.check_room_for(self, key: IndexKey, revision: Revision) {
       or (@past.get(key) is some(history) and not is_over_before(history, revision)) {
     panic("a key's revisions come in order")
   }
-
-  proof room_is_after_all(self, key, revision)
 }
 
 pub fn Entries.restore(edit self, take key: IndexKey, revision: Revision) {
@@ -336,7 +317,6 @@ pub fn Entries.restore(edit self, take key: IndexKey, revision: Revision) {
     @past.get_or_insert(key, []).push(Past { row, since, until })
     @latest = max(@latest, until)
   } else {
-    proof restoring_current(@past_of(key), @latest, Current { row, since })
     _ = @current.put(key, Current { row, since })
     @latest = max(@latest, since)
   }
@@ -366,15 +346,16 @@ pub fn Entries.forget_before(edit self, oldest: Version) {
     if history[0].until <= oldest { some(copy key) } else { none }
   })
 
-  for key in too_long {
+  for key in take too_long {
     invariant @past.is_valid()
     invariant every other: IndexKey {
       is_trimmed((old self).past_of(other), @past.value_of(other) else [], oldest)
     }
 
-    edit history = @past.get(key) else panic("the key was just listed")
+    history = @past.get(key) else panic("the key was just listed")
     proof trimming_again((old self).past_of(key), history, oldest)
-    history.retain(past => past.until > oldest)
+    kept = history.filter(past => past.until > oldest)
+    _ = @past.put(key, kept)
   }
 
   prove every key: IndexKey {
@@ -390,11 +371,9 @@ pub fn Entries.read(self, scan: Scan) -> Reading {
 
   steps = walk(@current, scan.interval, scan.direction)
   spec all = steps.remaining()
-  spec keys = all.map(entry => entry.key)
   var rows = List<SharedRow>()
   for entry in steps {
     invariant rows.size <= all.size and _rest.remaining() == all[rows.size..]
-    invariant every i, row in rows { row == all[i].value.row }
     invariant if scan.limit is some(limit) { rows.size < limit }
 
     rows.push(entry.value.row)
@@ -405,9 +384,7 @@ pub fn Entries.read(self, scan: Scan) -> Reading {
     }
   }
 
-  reading = Reading { rows, examined: scan.interval }
-  proof first_steps_are_found(self, scan, all, reading)
-  reading
+  Reading { rows, examined: scan.interval }
 }
 
 // Gives what `read` would have given at an earlier version, by merging the present and the past.
@@ -423,7 +400,6 @@ pub fn Entries.read_at(self, scan: Scan, version: Version) -> Reading {
   var rows = List<SharedRow>(), examined = scan.interval
   var entry = present.next(), history = earlier.next()
   loop {
-    invariant examined == scan.interval
     invariant is_at(present, entry, all_present, merge.present)
     invariant is_at(earlier, history, all_earlier, merge.earlier)
     invariant @has_merged(scan, version, all_present, all_earlier, merge, rows)

@@ -81,7 +81,6 @@ pub fn Index.key_of(self, row: Row) -> IndexKey? {
 
   var key = @prefix()
   for at, field in @fields {
-    invariant every i in 0..at { row.fields.get(@fields[i]) is not none }
     invariant key
       == prefix_bytes(self)
         + values_bytes(@fields[..at].map(name => row.fields.get(name) else row.key))
@@ -135,11 +134,7 @@ fn Index.prefix(self) -> IndexKey {
 
   var key = IndexKey()
   add_text(edit key, @table)
-  for at, field in @fields {
-    invariant key == text_bytes(@table) + @fields[..at].flat_map(name => text_bytes(name))
-
-    add_text(edit key, field)
-  }
+  for field in @fields { add_text(edit key, field) }
 
   key.push(0)  // No text begins with this, so no index's prefix is the start of another's.
   key

@@ -247,9 +247,5 @@ pub proof fn keep_following(all: Clients, before: Store, after: Store, version: 
 
   prove every live: Live {
     if live.is_right(before, version) { live.is_right(after, version) }
-  } by {
-    if live.held is some(held) {
-      store.answer_stays_right(before, version, after, version, live.query, held.rows)
-    }
   }
 }

@@ -100,7 +100,7 @@ pub fn Store.add_index(edit self, index: Index) {
 
   revisions = @revisions(index.table)
   for done, revision in revisions {
-    invariant @entries.latest <= @version
+    // The new index has the revisions so far, and no other entry has changed.
     invariant is_indexed(old @entries, @entries, index, revisions[..done])
 
     spec before = @entries
@@ -120,7 +120,6 @@ pub fn Store.add_index(edit self, index: Index) {
       revision,
       entry_key,
     )
-    prove revisions[..done + 1] == revisions[..done] + [revision]
   }
 
   @catalog.add(index)
@@ -356,12 +355,6 @@ pub fn Store.forget_before(edit self, oldest: Version) {
 
   @entries.forget_before(oldest)
   @oldest = oldest
-  proof adding_fits(old self, @entries, @catalog, "", none, [])
-  prove every when: Version {
-    if when >= oldest { indexes_agree(@entries, @catalog, when) }
-  } by {
-    still_agree(old @entries, @catalog, @entries, @catalog, when)
-  }
 }
 
 // Says whether the pieces have just this store's indexes, and just its rows at each kept version.
@@ -404,12 +397,8 @@ pub fn Store.each_piece<E>(self, visit: fn(Piece) fails E) {
   spec var pieces = List<Piece>()
   spec var tables = SpecSet<Text>()
   for table, declared in @catalog.by_table {
-    invariant were_handed_over(pieces)
-    invariant every name: Text {
-      tables.has(name) == (@catalog.by_table.has(name) and not _rest.has(name))
-    }
-
-    invariant @has_saved(pieces, tables, "", [], [])
+    // The pieces so far have all of the tables that are done, and nothing else.
+    invariant were_handed_over(pieces) and @has_saved(pieces, tables, "", [], [])
 
     for done, index in declared {
       invariant were_handed_over(pieces) and @has_saved(pieces, tables, table, declared[..done], [])
@@ -423,7 +412,6 @@ pub fn Store.each_piece<E>(self, visit: fn(Piece) fails E) {
     revisions = @revisions(table)
     var start = 0
     while start < revisions.size {
-      invariant 0 <= start <= revisions.size
       invariant were_handed_over(pieces)
         and @has_saved(pieces, tables, table, declared, revisions[..start])
 

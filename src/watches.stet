@@ -195,8 +195,6 @@ proof fn counts_both(all: [Watch], i: Int, j: Int, id: Int) {
   require 0 <= i < j < all.size
   require all.count(watch => watch.id == id) <= 1
   claim all[i].id != id or all[j].id != id
-
-  count_join(all[..j], all[j..], watch => watch.id == id)
 }
 
 spec fn leaves_others(before: [Watch], after: [Watch], gone: Int, id: Int) -> Bool {

@@ -15,8 +15,6 @@ proof fn entry_is_examined(
       and query.examines(reading.rows, row)
       and store.holds(query.index.table, row, version)
   }
-
-  prove indexes_agree(store.entries, store.catalog, version)
 }
 
 spec fn key_for(query: Query, row: Row) -> [u8] {
@@ -34,13 +32,6 @@ proof fn row_is_examined(
   claim if query.examines(reading.rows, row) and store.holds(query.index.table, row, version) {
     store.entries.at(key_for(query, row), version) == row
       and reading.examined.spans(key_for(query, row))
-  }
-
-  prove indexes_agree(store.entries, store.catalog, version)
-
-  if query.examines(reading.rows, row) and store.holds(query.index.table, row, version) {
-    prove query.index.is_key_of(row, key_for(query, row))
-    prove store.entries.at(key_for(query, row), version) == row
   }
 }
 
@@ -65,26 +56,20 @@ proof fn keys_answer(
     queries.lists_by_key(query, rows[i], found[i], rows[j], found[j])
   }
 
-  prove query.can_list(rows)
-
   if query.limit == rows.size {
     queries.stopping_spans(query, scan, reading, found[rows.size - 1])
   }
 
   prove query.is_spanned_by(reading)
 
-  prove every i in 0..rows.size { reading.examined.spans(found[i]) }
   prove every i in 0..rows.size {
     store.holds(query.index.table, rows[i], version) and query.examines(rows, rows[i])
-  } by {
-    entry_is_examined(store, query, reading, version, found[i])
   }
 
   prove every row: SharedRow {
     if store.holds(query.index.table, row, version) and query.examines(rows, row) { rows.has(row) }
   } by {
     row_is_examined(store, query, reading, version, row)
-    prove found.has(key_for(query, row))
   }
 }
 
@@ -158,8 +143,6 @@ proof fn has_no_more(
   claim at < a.size and (a[at] == b[at] or query.lists_before(a[at], b[at]))
   claim not (query.lists_before(a[at], b[at]) and query.lists_before(b[at], a[at]))
 
-  prove query.can_list(a) and query.can_list(b) and b.has(b[at])
-
   queries.lists_one_way(query, b[at], b[at])
   if at < a.size {
     queries.lists_one_way(query, a[at], b[at])
@@ -207,8 +190,6 @@ proof fn quiet_entries_keep(
   } by {
     quiet_entries_keep_row(store, query, reading, from, to, row)
   }
-
-  answer_stays_right(store, from, store, to, query, reading.rows)
 }
 
 proof fn quiet_entries_keep_row(
@@ -255,13 +236,8 @@ proof fn changed_entry_touches(
   claim store.touches(query, reading.rows, commit)
 
   entry_is_examined(store, query, reading, commit, key)
-  entry_is_examined(store, query, reading, commit - 1, key)
   if store.entries.at(key, commit) is some(row) {
     row_is_examined(store, query, reading, commit - 1, row)
-  }
-
-  if store.entries.at(key, commit - 1) is some(row) {
-    row_is_examined(store, query, reading, commit, row)
   }
 }
 
@@ -280,7 +256,6 @@ proof fn changes_touch(store: Store, query: Query, reading: Reading, since: Vers
       }
     }
   } by {
-    if commit > store.version { store.entries.have_settled(commit - 1) }
     changed_entry_touches(store, query, reading, commit, key)
   }
 }

@@ -88,10 +88,6 @@ proof fn advancing_query(
 ) {
   require after.is_advanced(before, bundle, store)
   claim advances_query(before, after, bundle, name, store)
-
-  if bundle.updates.first_where(update => update.query == name) is some(update) {
-    prove is_rerun(before.live(bundle.client, name), after.live(bundle.client, name), update, store)
-  }
 }
 
 spec fn advances_query(
@@ -116,10 +112,6 @@ proof fn advancing_queries(before: Clients, after: Clients, bundle: Bundle, stor
   require after.is_advanced(before, bundle, store)
   claim after.can_send(bundle, store)
   claim every name: Text { advances_query(before, after, bundle, name, store) }
-
-  prove every name: Text { advances_query(before, after, bundle, name, store) } by {
-    advancing_query(before, after, bundle, name, store)
-  }
 }
 
 // Each of the client's queries is due or right, and it holds the lists that it held `before`.
@@ -141,14 +133,6 @@ proof fn advancing_delivers(
 ) {
   require ready.can_advance(first, bundle.client, store), after.is_advanced(ready, bundle, store)
   claim after.deliver(first, bundle, store)
-
-  advancing_queries(ready, after, bundle, store)
-  prove every name: Text {
-    after.brings_up(bundle, name, first.rows_of(bundle.client, name), store)
-  } by {
-    prove advances_query(ready, after, bundle, name, store)
-    if after.live(bundle.client, name) is some(live) { prove live.is_right(store, store.version) }
-  }
 }
 
 // The client may have been given new queries, which are due. Nothing else has changed but its
@@ -317,7 +301,6 @@ proof fn marking_follows(before: Clients, after: Clients, touched: List<IndexKey
     }
   } by {
     if before.live(client, name) is some(was) and not was.is_due and was.held is some(held) {
-      prove was.is_right(store, store.version - 1)
       reports_touches(store, touched, was.query, held)
     }
   }
@@ -370,7 +353,6 @@ proof fn advancing_one_more(
   require after.leaves_others(before, bundle.client), after.is_advanced(before, bundle, store)
   claim after.has_advanced(first, bundles + [bundle], store)
 
-  still_advanced(before, after, first, after, bundle, store)
   prove every earlier in bundles { after.is_advanced(first, earlier, store) } by {
     still_advanced(first, before, first, after, earlier, store)
   }

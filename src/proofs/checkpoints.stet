@@ -65,8 +65,6 @@ proof fn saving_index(
     declared[..done + 1],
     [],
   )
-
-  one_more_piece(pieces, :index(declared[done]))
 }
 
 proof fn saving_revisions(
@@ -88,18 +86,6 @@ proof fn saving_revisions(
     declared,
     revisions[..end],
   )
-
-  one_more_piece(pieces, :revisions(table, revisions[start..end]))
-  prove revisions[..end] == revisions[..start] + revisions[start..end]
-  prove every when: Version {
-    every row: SharedRow {
-      entries.lists(revisions[..end], row, when)
-        == (entries.lists(revisions[..start], row, when)
-          or entries.lists(revisions[start..end], row, when))
-    }
-  } by {
-    entries.lists_joined(revisions[..start], revisions[start..end], row, when)
-  }
 }
 
 proof fn saving_table(
@@ -127,17 +113,6 @@ proof fn saving_all(store: Store, pieces: [Piece], tables: SpecSet<Text>) {
   require store.has_saved(pieces, tables, "", [], []),
     every name: Text { tables.has(name) == store.catalog.by_table.has(name) }
   claim store.has_contents_of(pieces + [Piece.end(store.oldest, store.version)])
-
-  one_more_piece(pieces, :end(store.oldest, store.version))
-  prove every when: Version {
-    every table: Text {
-      every row: SharedRow {
-        if when >= store.oldest and store.holds(table, row, when) { tables.has(table) }
-      }
-    }
-  } by {
-    has_its_own_key(store.entries, store.catalog, when, table, row.key)
-  }
 }
 
 // The table has the rows that these revisions give it, and all the tables have what they had.

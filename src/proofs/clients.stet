@@ -40,19 +40,6 @@ proof fn marking_one_more(
   claim after.has_marked(first, affected)
 }
 
-// A subscription is found by its client and name, and is due just when it isn't watched.
-proof fn live_by_id(all: Clients, id: SubscriptionId) {
-  claim if all.subscriptions.get(id) is some(found) {
-    all.live(found.client, found.name) == Live {
-      query: found.query,
-      held: found.held,
-      is_due: all.watches.interval_of(id) is none,
-    }
-      and (all.watches.interval_of(id) is none
-        or all.watches.interval_of(id) == found.held?.examined)
-  }
-}
-
 spec fn Clients.id_of(self, client: Text, name: Text) -> SubscriptionId? {
   (try @by_name.get(client)).subscriptions.get(name)
 }
@@ -88,9 +75,6 @@ proof fn marking_all(before: Clients, after: Clients, affected: Set<Text>, touch
         == before.live(found.client, found.name).map(was => was.after_writes_to(touched))
       and (after.live(found.client, found.name) != before.live(found.client, found.name))
         == (after.watches.interval_of(id) != before.watches.interval_of(id))
-  } by {
-    live_by_id(before, id)
-    live_by_id(after, id)
   }
 
   prove every client: Text {
@@ -100,6 +84,5 @@ proof fn marking_all(before: Clients, after: Clients, affected: Set<Text>, touch
     }
   } by {
     live_has_id(before, client, name)
-    live_has_id(after, client, name)
   }
 }

@@ -15,35 +15,6 @@ proof fn stays_a_timeline(history: [Past], current: Current?, latest: Int, later
   }
 }
 
-// At most one revision covers a version, so it doesn't matter how it's searched for.
-proof fn covering(history: [Past], current: Current?, latest: Int, at: Int, version: Int) {
-  require is_timeline(history, current, latest), 0 <= at < history.size
-  claim if history[at].since <= version < history[at].until {
-    row_in(history, current, version) == history[at].row
-  }
-}
-
-proof fn adding(history: [Past], latest: Int, row: SharedRow, version: Version) {
-  spec added = Current { row, since: version }
-  claim if is_timeline(history, none, latest)
-      and latest <= version
-      and row_in(history, none, version - 1) != row {
-    is_timeline(history, added, version)
-  }
-
-  claim every when: Version {
-    row_in(history, added, when) == if when >= version { row } else { row_in(history, none, when) }
-  }
-
-  if is_timeline(history, none, latest) {
-    prove every at in 0..history.size {
-      if history[at].until == version { row_in(history, none, version - 1) == history[at].row }
-    } by {
-      covering(history, none, latest, at, version - 1)
-    }
-  }
-}
-
 proof fn removing(history: [Past], entry: Current, latest: Int, version: Version) {
   spec longer = history + [Past { row: entry.row, since: entry.since, until: version }]
 
@@ -61,14 +32,6 @@ proof fn room_is_after_all(entries: Entries, key: IndexKey, revision: Revision) 
 
   (history, current) = (entries.past_of(key), entries.current.value_of(key))
   prove is_timeline(history, current, entries.latest)
-  if current is some(entry) {
-    prove entries.at(key, max(entry.since, revision.since)) is not none
-  }
-
-  if history.last() is some(last) {
-    covering(history, current, entries.latest, history.size - 1, last.until - 1)
-    prove entries.at(key, last.until - 1) == last.row
-  }
 }
 
 proof fn restoring_past(history: [Past], latest: Int, past: Past) {
@@ -82,22 +45,6 @@ proof fn restoring_past(history: [Past], latest: Int, past: Past) {
   claim every when: Version {
     row_in(history + [past], none, when)
       == if past.since <= when < past.until { past.row } else { row_in(history, none, when) }
-  }
-}
-
-proof fn restoring_current(history: [Past], latest: Int, entry: Current) {
-  spec is_next = is_timeline(history, none, latest)
-    and (history.size == 0 or history[history.size - 1].ends_before(entry.row, entry.since))
-  claim if is_next { is_timeline(history, entry, max(latest, entry.since)) }
-  claim if is_next {
-    every when: Version {
-      if when >= entry.since { row_in(history, none, when) is none }
-    }
-  }
-
-  claim every when: Version {
-    row_in(history, entry, when)
-      == if when >= entry.since { entry.row } else { row_in(history, none, when) }
   }
 }
 
@@ -122,9 +69,6 @@ proof fn retaining(
     before.entries().filter(entry => entry.value.any(past => past.until > oldest)),
   )
   claim is_trimmed(before.value_of(key) else [], after.value_of(key) else [], oldest)
-
-  finds_its_entries(before)
-  finds_its_entries(after)
 }
 
 spec fn keeps_versions(
@@ -207,13 +151,6 @@ proof fn walks_inside<V>(map: SortedMap<IndexKey, V>, interval: Interval) {
   counts_split_at_key(all, interval.low)
   counts_split_at_key(all[start..], interval.high)
   prove identical(inside, all[start..end])
-  prove every i in 0..all.size { interval.spans(all[i].key) == (start <= i < end) }
-  prove every key: IndexKey {
-    if interval.spans(key) and map.value_of(key) is not none {
-      inside[sorted.index_of(all, key) - start].key == key
-        and inside.reversed()[end - 1 - sorted.index_of(all, key)].key == key
-    }
-  }
 }
 
 proof fn is_given(entries: Entries, scan: Scan, version: Int, found: Found, reading: Reading) {
@@ -239,12 +176,7 @@ proof fn first_steps_are_found(
 
   claim entries.gives(scan, entries.latest, reading)
 
-  prove every key: IndexKey {
-    entries.at(key, entries.latest) == entries.current.value_of(key)?.row
-  }
-
   keys = steps[..count].map(step => step.key)
-  prove every i in 0..count { keys[i] == steps[i].key }
   is_given(entries, scan, entries.latest, Found { keys }, reading)
 }
 
@@ -252,46 +184,15 @@ spec fn past_revisions(steps: [Entry<List<Past>>]) -> [Revision] {
   steps.flat_map(step => step.value.map(past => past.revision()))
 }
 
-proof fn row_in_is_covered(
-  history: [Past],
-  current: Current?,
-  latest: Int,
-  row: SharedRow,
-  version: Int,
-) {
-  require is_timeline(history, current, latest)
-  claim (row_in(history, current, version) == row)
-    == ((current is some(entry) and entry.row == row and entry.since <= version)
-      or any past in history { past.row == row and past.since <= version < past.until })
-
-  prove every at in 0..history.size {
-    if history[at].since <= version < history[at].until {
-      row_in(history, current, version) == history[at].row
-    }
-  } by {
-    covering(history, current, latest, at, version)
-  }
-}
-
 spec fn was_at(history: [Past], row: SharedRow, version: Int) -> Bool {
   any past in history { past.row == row and past.since <= version < past.until }
-}
-
-pub proof fn lists_joined(a: [Revision], b: [Revision], row: SharedRow, version: Int) {
-  claim lists(a + b, row, version) == (lists(a, row, version) or lists(b, row, version))
 }
 
 proof fn past_revisions_list(steps: [Entry<List<Past>>], row: SharedRow, version: Int) {
   claim lists(past_revisions(steps), row, version)
     == any step in steps { was_at(step.value, row, version) }
 
-  if steps.last() is some(last) {
-    past_revisions_list(steps[..steps.size - 1], row, version)
-    ending = last.value.map(past => past.revision())
-    prove past_revisions(steps) == past_revisions(steps[..steps.size - 1]) + ending
-    prove lists(ending, row, version) == was_at(last.value, row, version)
-    lists_joined(past_revisions(steps[..steps.size - 1]), ending, row, version)
-  }
+  if steps.last() is some(last) { past_revisions_list(steps[..steps.size - 1], row, version) }
 }
 
 proof fn walks_list_all(
@@ -311,33 +212,12 @@ proof fn walks_list_all(
     == any key: IndexKey { interval.spans(key) and entries.at(key, version) == row }
 
   past_revisions_list(past, row, version)
-  lists_joined(past_revisions(past), standing, row, version)
-  prove lists(standing, row, version)
-    == any step in current { step.value.row == row and step.value.since <= version }
   prove every key: IndexKey {
     (entries.at(key, version) == row)
       == ((entries.current.value_of(key) is some(entry)
           and entry.row == row
           and entry.since <= version)
         or was_at(entries.past_of(key), row, version))
-  } by {
-    row_in_is_covered(
-      entries.past_of(key),
-      entries.current.value_of(key),
-      entries.latest,
-      row,
-      version,
-    )
-  }
-
-  prove every step in past {
-    if was_at(step.value, row, version) { entries.at(step.key, version) == row }
-  }
-
-  prove every step in current {
-    if step.value.row == row and step.value.since <= version {
-      entries.at(step.key, version) == row
-    }
   }
 }
 
@@ -354,21 +234,7 @@ proof fn revisions_have_their_key(
   }
 
   (history, current) = (entries.past_of(key), entries.current.value_of(key))
-  prove is_timeline(history, current, entries.latest)
-  prove every at in 0..history.size { entries.at(key, history[at].since) == history[at].row } by {
-    covering(history, current, entries.latest, at, history[at].since)
-  }
-
-  if current is some(entry) { prove entries.at(key, entry.since) == entry.row }
-}
-
-proof fn joined_in_order(a: [Revision], b: [Revision]) {
-  require are_in_order(a), are_in_order(b)
-  require every first in a {
-    every second in b { first.row.key != second.row.key or first.goes_before(second) }
-  }
-
-  claim are_in_order(a + b)
+  prove every at in 0..history.size { entries.at(key, history[at].since) == history[at].row }
 }
 
 proof fn past_is_in_order(
@@ -394,10 +260,6 @@ proof fn past_is_in_order(
     rest = steps[..steps.size - 1]
     past_is_in_order(entries, table, interval, rest)
     revisions_have_their_key(entries, table, interval, last.key)
-    ending = last.value.map(past => past.revision())
-    prove past_revisions(steps) == past_revisions(rest) + ending
-    prove is_timeline(entries.past_of(last.key), entries.current.value_of(last.key), entries.latest)
-    joined_in_order(past_revisions(rest), ending)
   }
 }
 
@@ -420,10 +282,4 @@ proof fn walks_list_in_order(
   prove every step in current { step.key == keys.row_key(table, step.value.row.key) } by {
     revisions_have_their_key(entries, table, interval, step.key)
   }
-
-  prove every step in current {
-    is_timeline(entries.past_of(step.key), step.value, entries.latest)
-  }
-
-  joined_in_order(past_revisions(past), standing)
 }

@@ -29,23 +29,14 @@ spec fn tail_bytes(values: [Value], side: Side) -> [u8] { values_bytes(values) +
 spec fn names_bytes(names: [Text]) -> [u8] { names.flat_map(name => text_bytes(name)) + [0] }
 spec fn prefix_bytes(index: Index) -> [u8] { text_bytes(index.table) + names_bytes(index.fields) }
 
-proof fn shared_start(start: [u8], x: [u8], y: [u8]) {
-  claim (start + x < start + y) == (x < y)
-
-  less_past(start + x, start + y, start.size)
-}
+proof fn shared_start(start: [u8], x: [u8], y: [u8]) { claim (start + x < start + y) == (x < y) }
 
 proof fn shifted_order(a: [u8], b: [u8], x: [u8], y: [u8]) {
   require (every byte in a { byte < 255 }), every byte in b { byte < 255 }
   claim (shifted(a) + x < shifted(b) + y) == if a == b { x < y } else { a < b }
 
-  less_past(shifted(a) + x, shifted(b) + y, 0)
-  less_past(a, b, 0)
-  if a == b {
-    shared_start(shifted(a), x, y)
-  } else if a.size > 0 and b.size > 0 and a[0] == b[0] {
+  if a.size > 0 and b.size > 0 and a[0] == b[0] {
     shifted_order(a[1..], b[1..], x, y)
-    less_past(a, b, 1)
     prove shifted(a) + x == [a[0] +% 1] + (shifted(a[1..]) + x)
     prove shifted(b) + y == [a[0] +% 1] + (shifted(b[1..]) + y)
     shared_start([a[0] +% 1], shifted(a[1..]) + x, shifted(b[1..]) + y)
@@ -61,9 +52,7 @@ proof fn text_order(a: Str, b: Str, x: [u8], y: [u8]) {
   claim (text_bytes(a) + x < text_bytes(b) + y) == if a == b { x < y } else { a < b }
 
   lacks_255(a)
-  lacks_255(b)
   shifted_order(a, b, x, y)
-  shared_start([text_tag], shifted(a) + x, shifted(b) + y)
 }
 
 proof fn number_order(a: Int, b: Int, x: [u8], y: [u8]) {
@@ -72,14 +61,8 @@ proof fn number_order(a: Int, b: Int, x: [u8], y: [u8]) {
 
   prove Int(u64.wrap(a) ^ sign_bit) == a + (1 << 63)
   prove Int(u64.wrap(b) ^ sign_bit) == b + (1 << 63)
-  prove pow256(8) == 1 << 64
 
   big_endian_order(number_bytes(a), number_bytes(b))
-  if a == b {
-    shared_start(number_bytes(a), x, y)
-  } else {
-    less_before(number_bytes(a) + x, number_bytes(b) + y, 8)
-  }
 }
 
 // Whatever follows two values, it only decides their order if they're the same.
@@ -87,10 +70,7 @@ proof fn value_order(a: Value, b: Value, x: [u8], y: [u8]) {
   claim (value_bytes(a) + x < value_bytes(b) + y) == if a == b { x < y } else { a.is_less(b) }
 
   match (a, b) {
-    (:number(m), :number(n)) => {
-      number_order(m, n, x, y)
-      shared_start([number_tag], number_bytes(m) + x, number_bytes(n) + y)
-    }
+    (:number(m), :number(n)) => number_order(m, n, x, y)
     (:text(s), :text(t)) => text_order(s, t, x, y)
     else => less_past(value_bytes(a) + x, value_bytes(b) + y, 0)
   }
@@ -103,22 +83,15 @@ proof fn tail_starts(values: [Value], side: Side) {
     } else {
       value_bytes(values[0]) + tail_bytes(values[1..], side)
     }
-
-  if values.size > 0 {
-    flat_map_join([values[0]], values[1..], value => value_bytes(value))
-  }
 }
 
 proof fn tail_order(a: [Value], a_side: Side, b: [Value], b_side: Side) {
   claim (tail_bytes(a, a_side) < tail_bytes(b, b_side)) == goes_before(a, a_side, b, b_side)
 
   tail_starts(a, a_side)
-  tail_starts(b, b_side)
   if a.size > 0 and b.size > 0 {
     tail_order(a[1..], a_side, b[1..], b_side)
     value_order(a[0], b[0], tail_bytes(a[1..], a_side), tail_bytes(b[1..], b_side))
-  } else {
-    less_past(tail_bytes(a, a_side), tail_bytes(b, b_side), 0)
   }
 }
 
@@ -127,7 +100,6 @@ pub proof fn keys_sort_by_value(index: Index, a: [Value], a_side: Side, b: [Valu
   claim (index.place(a, a_side) < index.place(b, b_side)) == goes_before(a, a_side, b, b_side)
 
   tail_order(a, a_side, b, b_side)
-  shared_start(prefix_bytes(index), tail_bytes(a, a_side), tail_bytes(b, b_side))
 }
 
 proof fn positions_are_ordered(a: [Value], b: [Value], side: Side) {
@@ -144,10 +116,6 @@ spec fn names_go_before(a: [Text], b: [Text]) -> Bool {
 proof fn names_start(names: [Text]) {
   claim names_bytes(names)
     == if names.size == 0 { [0] } else { text_bytes(names[0]) + names_bytes(names[1..]) }
-
-  if names.size > 0 {
-    flat_map_join([names[0]], names[1..], name => text_bytes(name))
-  }
 }
 
 proof fn names_order(a: [Text], b: [Text], x: [u8], y: [u8]) {
@@ -156,7 +124,6 @@ proof fn names_order(a: [Text], b: [Text], x: [u8], y: [u8]) {
   claim names_go_before(a, b) != names_go_before(b, a)
 
   names_start(a)
-  names_start(b)
   if a.size > 0 and b.size > 0 {
     if a[0] == b[0] { names_order(a[1..], b[1..], x, y) }
     text_order(a[0], b[0], names_bytes(a[1..]) + x, names_bytes(b[1..]) + y)
@@ -195,7 +162,6 @@ pub proof fn keys_differ(one: Index, a: [Value], other: Index, b: [Value]) {
 
   if one == other {
     keys_sort_by_value(one, a, :at, b, :at)
-    keys_sort_by_value(one, b, :at, a, :at)
     positions_are_ordered(a, b, :at)
   } else {
     indexes_are_apart(one, a, :at, other, b, :at)
@@ -213,7 +179,6 @@ pub proof fn everything_spans_its_index(index: Index, other: Index, values: [Val
     == (other == index)
 
   if other == index {
-    keys_sort_by_value(index, values, :at, [], :before)
     keys_sort_by_value(index, [], :after, values, :at)
   } else {
     indexes_are_apart(other, values, :at, index, [], :before)

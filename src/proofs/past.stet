@@ -79,20 +79,6 @@ spec fn Entries.has_merged(
     }
 }
 
-// A version's row is either the current one or a past one, and never both.
-proof fn present_or_past(entries: Entries, key: IndexKey, version: Int) {
-  spec past = row_in(entries.past_of(key), none, version)
-  claim if entries.current.value_of(key) is some(entry) and entry.since <= version {
-    entries.at(key, version) == entry.row and past is none
-  } else {
-    entries.at(key, version) == past
-  }
-
-  claim entries.past.value_of(key) is not none or past is none
-
-  prove is_timeline(entries.past_of(key), entries.current.value_of(key), entries.latest)
-}
-
 proof fn merge_starts(
   entries: Entries,
   scan: Scan,
@@ -103,14 +89,6 @@ proof fn merge_starts(
   require is_walk(present, entries.current, scan.interval, scan.direction)
   require is_walk(earlier, entries.past, scan.interval, scan.direction)
   claim entries.has_merged(scan, version, present, earlier, Merge {}, [])
-
-  prove every key: IndexKey {
-    if scan.interval.spans(key) and entries.at(key, version) is not none {
-      is_pending(key, version, present, earlier, Merge {})
-    }
-  } by {
-    present_or_past(entries, key, version)
-  }
 }
 
 proof fn merges_earlier(
@@ -136,8 +114,6 @@ proof fn merges_earlier(
     Merge { ..merge.after(earlier[merge.earlier].key, found), earlier: merge.earlier + 1 },
     if found is some(row) { rows + [row] } else { rows },
   )
-
-  present_or_past(entries, earlier[merge.earlier].key, version)
 }
 
 proof fn merges_present(
@@ -169,8 +145,6 @@ proof fn merges_present(
     Merge { ..merge.after(present[merge.present].key, found), present: merge.present + 1 },
     if found is some(row) { rows + [row] } else { rows },
   )
-
-  present_or_past(entries, present[merge.present].key, version)
 }
 
 proof fn merge_ends(
@@ -196,15 +170,6 @@ proof fn merge_ends(
   is_given(entries, scan, version, Found { keys: merge.keys }, reading)
 }
 
-// The last version that began or ended one of the key's revisions.
-spec fn Entries.last_change(self, key: IndexKey) -> Int {
-  if @current.value_of(key) is some(entry) {
-    entry.since
-  } else {
-    @past_of(key).last()?.until else 0
-  }
-}
-
 spec fn is_quiet_or_changes(entries: Entries, key: IndexKey, version: Int) -> Bool {
   if (entries.current.value_of(key) is some(entry) and entry.since > version)
       or (entries.past_of(key).last() is some(last) and last.until > version) {
@@ -219,18 +184,7 @@ spec fn is_quiet_or_changes(entries: Entries, key: IndexKey, version: Int) -> Bo
 proof fn quiet_or_changes(entries: Entries, key: IndexKey, version: Version) {
   claim is_quiet_or_changes(entries, key, version)
 
-  (history, current, changed) =
-    (entries.past_of(key), entries.current.value_of(key), entries.last_change(key))
-  prove is_timeline(history, current, entries.latest)
-  if changed > version {
-    if history.size > 0 {
-      covering(history, current, entries.latest, history.size - 1, changed - 1)
-    }
-
-    prove entries.at(key, changed) != entries.at(key, changed - 1)
-  } else {
-    prove is_timeline(history, current, version)
-  }
+  prove is_timeline(entries.past_of(key), entries.current.value_of(key), entries.latest)
 }
 
 proof fn walks_find_changes(
@@ -259,15 +213,5 @@ proof fn walks_find_changes(
     quiet_or_changes(entries, step.key, version)
   } else if earlier.first_where(step => ends_after(step.value, version)) is some(step) {
     quiet_or_changes(entries, step.key, version)
-  } else {
-    prove every key: IndexKey {
-      if interval.spans(key) {
-        every later: Version {
-          if later >= version { entries.at(key, later) == entries.at(key, version) }
-        }
-      }
-    } by {
-      quiet_or_changes(entries, key, version)
-    }
   }
 }

@@ -24,14 +24,7 @@ proof fn ends_enclose_values(equal: [Value], low: Bound, high: Bound, values: [V
       and is_above(values[equal.size], low)
       and is_below(values[equal.size], high))
 
-  if equal.size > 0 {
-    ends_enclose_values(equal[1..], low, high, values[1..])
-    prove (equal + bound_values(low))[1..] == equal[1..] + bound_values(low)
-    prove (equal + bound_values(high))[1..] == equal[1..] + bound_values(high)
-  } else {
-    unfold keys.goes_before(values, :at, equal + bound_values(low), low_side(low)) 2
-    unfold keys.goes_before(equal + bound_values(high), high_side(high), values, :at) 2
-  }
+  if equal.size > 0 { ends_enclose_values(equal[1..], low, high, values[1..]) }
 }
 
 proof fn ends_enclose_matches(query: Query, index: Index, row: Row) {
@@ -46,7 +39,6 @@ proof fn ends_enclose_matches(query: Query, index: Index, row: Row) {
   if index.values_of(row) is some(values) {
     if index == query.index {
       keys.keys_sort_by_value(index, values, :at, low, low_side(query.low))
-      keys.keys_sort_by_value(index, high, high_side(query.high), values, :at)
       ends_enclose_values(query.equal, query.low, query.high, values)
     } else {
       keys.indexes_are_apart(index, values, :at, query.index, low, low_side(query.low))
@@ -61,7 +53,6 @@ pub proof fn lists_by_key(query: Query, a: Row, a_key: [u8], b: Row, b_key: [u8]
 
   if (query.index.values_of(a), query.index.values_of(b)) is (some(first), some(second)) {
     keys.keys_sort_by_value(query.index, first, :at, second, :at)
-    keys.keys_sort_by_value(query.index, second, :at, first, :at)
   }
 }
 
@@ -104,6 +95,5 @@ pub proof fn lists_in_a_chain(query: Query, a: Row, b: Row, c: Row) {
       is (some(x), some(y), some(z)) {
     lists_by_key(query, a, query.index.place(x, :at), b, query.index.place(y, :at))
     lists_by_key(query, b, query.index.place(y, :at), c, query.index.place(z, :at))
-    lists_by_key(query, a, query.index.place(x, :at), c, query.index.place(z, :at))
   }
 }

@@ -325,8 +325,6 @@ proof fn indexes_have_room(
     if when >= revision.since {
       every key in new { store.entries.at(key, when) is none }
     }
-  } by {
-    entries_follow_row(store.entries, store.catalog, catalog, when, table, revision.row, new)
   }
 }
 
@@ -348,10 +346,7 @@ proof fn restoring(
 
   if revision.covers(version) {
     still_agree(before, was, before, catalog, version)
-    entries_follow_row(before, was, catalog, version, table, revision.row, new)
     replacing_row(before, after, catalog, version, table, revision.row.key, [], new, revision.row)
-  } else {
-    still_agree(before, was, after, catalog, version)
   }
 }
 
@@ -419,8 +414,6 @@ proof fn table_lists_rows(
       keys.everything_spans_its_index(Index { table }, index, values)
     }
   }
-
-  keys.table_has_row(table, row)
 }
 
 proof fn indexing_all(
@@ -478,8 +471,6 @@ proof fn adding_fits(
   }
 
   claim keys_fit(after, catalog)
-
-  prove keys_fit(store.entries, store.catalog)
 }
 
 proof fn indexing_fits(
@@ -495,8 +486,6 @@ proof fn indexing_fits(
   }
 
   claim keys_fit(after, catalog)
-
-  prove keys_fit(store.entries, store.catalog)
 }
 
 proof fn table_has_only_its_rows(store: Store, table: Text, whole: Interval) {
@@ -504,7 +493,6 @@ proof fn table_has_only_its_rows(store: Store, table: Text, whole: Interval) {
     whole.high == Index { table }.place([], :after)
   claim store.entries.has_only_rows_of(table, whole)
 
-  prove keys_fit(store.entries, store.catalog)
   prove every index: Index {
     every row: SharedRow {
       every key: IndexKey {
@@ -512,7 +500,6 @@ proof fn table_has_only_its_rows(store: Store, table: Text, whole: Interval) {
       }
     }
   } by {
-    keys.table_has_row(table, row)
     if index.values_of(row) is some(values) {
       keys.everything_spans_its_index(Index { table }, index, values)
     }
