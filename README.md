@@ -67,22 +67,48 @@ script, 2 for bad arguments or an unreadable script, 3 if output was lost, and 4
 
 ## What's proved, and what's tested
 
-Proved:
+The numbers are those of the rules in NOTES.md.
 
-- A scan of the latest version gives exactly the index's rows in its interval, in order, up to its
-  limit. It reports the interval as far as its last row if it reached the limit, or else all of it.
-- That answer stays right through a commit, unless the commit reports a key in what was examined.
-- The interval tree finds exactly the watched intervals that contain a key.
-- Applying a query's update to its previous result gives exactly its new scan's rows.
-- A batch's output is printed only after its changes have been appended and synced, or the call
-  that saves a checkpoint has succeeded.
+Proved, of every command, from when it has been parsed until its events are turned into JSON. The
+claims are on `Engine.execute`, in the terms of src/commands.stet and src/promises.stet.
+
+- A query gives exactly its table's rows that match, in order, up to its limit, at any kept version.
+  Every index has exactly its table's rows that have its fields, even if it was added later.
+- (1, 2) Applying a bundle takes all of a client's lists to their answers at the latest version. A
+  client that reconnects is brought up from the answers at the version that it names, or from
+  whatever it has if that version isn't kept.
+- (3) After each command, every client that isn't paused has been sent the latest answer to each
+  query that it asked for.
+- (4) A query that's up to date is rerun, or becomes due if its client is paused, just when a commit
+  adds, changes or removes a row that it examined. Those are the rows that match, as far as its last
+  row if it reached its limit. Reconnecting at a kept version reruns only queries touched since.
+- (6) A commit makes one version, with the last of its writer's staged writes to each row, and no
+  other change. No command changes a row at a version that's still kept, and compaction forgets
+  only the versions that it's asked to.
+- A command is refused only for a missing index, version, client, query or staged write, or a
+  query's name that's in use, and then it changes nothing.
+
+Proved, of the steps toward (5):
+
+- Each change to the store joins its batch. A batch's output is printed only after those changes
+  have been appended and synced, or the call that saves a checkpoint has succeeded.
+- Replaying a change does to the rows and indexes what making it did.
+- A checkpoint's pieces have exactly the store's indexes, and its rows at each kept version. Loading
+  some pieces gives a store with exactly what they have.
+
+The proofs cover the calls that return, so they don't rule out a panic. One would stop the run before
+its batch is saved or printed. Loading a checkpoint checks at run time that its revisions are in
+order and that its end comes after them, and panics if not.
 
 Only tested:
 
-- The rest of the engine: turning queries into intervals, keeping indexes in step with rows, reading
-  earlier versions, and tracking which queries are due and which clients get a bundle. So the
-  end-to-end rules in NOTES.md rest on tests too. Random scripts with pauses, kills, reconnections
-  and compaction are compared with a plain model, which also says exactly which queries may rerun.
-- That each change joins its batch, checkpoints, and recovery. The tests simulate kills, power cuts
-  and failing disks, and test/kill.py kills the real program while clients follow it.
-- The script's syntax and the JSON.
+- The file between those steps: encoding and framing, finding the changes and pieces again, and
+  what a crash leaves. So (5) rests on tests, and so does (2) after a kill. They simulate kills,
+  power cuts and failing disks, and test/kill.py kills the real program while clients follow it.
+- That a client gets no bundle that it doesn't need, that a bundle doesn't resend a row that stays,
+  the order of bundles and updates, `explain`, and that compaction frees space.
+- The script's syntax, that each line is carried out, and the JSON.
+
+Random scripts are also compared with a plain model, which says exactly which queries may rerun.
+They have two tables, numbers and texts, indexes added at any time, several queries to a
+`subscribe`, pauses, kills, reconnections and compaction, and are run again through the journal.
