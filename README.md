@@ -96,8 +96,8 @@ Proved, of the steps toward (5):
 - A checkpoint's pieces have exactly the store's indexes, and its rows at each kept version. Loading
   some pieces gives a store with exactly what they have.
 
-The proofs cover the calls that return, so they don't rule out a panic. One would stop the run before
-its batch is saved or printed. Loading a checkpoint checks at run time that its revisions are in
+The proofs cover the calls that return, so they don't rule out a panic. One would end the run with
+its batch unprinted. Loading a checkpoint checks at run time that its revisions are in
 order and that its end comes after them, and panics if not.
 
 Only tested:

@@ -355,6 +355,7 @@ test "an index that's added after a compaction covers the versions that were kep
 
 // The engine's own test keeps its changes and checkpoints in memory. Here they go through the file.
 test "random scripts print the same after power cuts" (steps: u8) with scenarios {
+  set_time_limit(120s)
   runs = engine.play(Int(steps) + 100)
   with_tool(() => {
     for run in runs {
