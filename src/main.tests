@@ -405,3 +405,12 @@ test "whatever stops a compaction, the next run leaves just the journal" with sc
     })
   })
 }
+
+test "keys that differ in half a surrogate pair don't overwrite each other" with scenarios {
+  with_tool(() => {
+    expect run_script([`put w t "caf\udce9" n=1`, `put w t "caf\udce8" n=2`, "commit w"])
+      == refused("line 1, column 9: this text has half of a surrogate pair")
+    expect run_script([`put w t "\ud83d\ude00\\ud83d"`, "commit w", "query range t"]).stdout
+      .contains(`"key":"😀\\ud83d"`)
+  })
+}
