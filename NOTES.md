@@ -27,6 +27,7 @@
 - Numbers sort before texts, and texts sort by their UTF-8 bytes.
 - A name or a bare word has ASCII letters, digits, `_`, `-` and `.`. A bare value that begins with
   a digit, `-` or `.` has to be a whole number, so `1.5` is refused unless it's quoted.
+- A quoted text with half of a surrogate pair, such as `"\ud83d"`, is refused.
 - A row that lacks one of an index's fields isn't in that index, or in the queries that use it.
 - A new index covers the versions that are already kept, and doesn't make a version itself.
 - Writers never conflict: the last commit to write a row wins. Within a commit, the last write does.

@@ -168,7 +168,14 @@ fn read_quoted(edit input: Scanner) -> Text {
     if character == '\\' { _ = input.next() }
   }
 
-  json.try_decode<Text>(input.text_since(start))
+  quoted = input.text_since(start)
+
+  // Each would be decoded as U+FFFD, so different keys would name the same row.
+  if json.has_lone_surrogate(quoted) {
+    fail input.error_at(start, "this text has half of a surrogate pair")
+  }
+
+  json.try_decode<Text>(quoted)
     else fail input.error_at(start, "expected a text with JSON's escapes")
 }
 
