@@ -1,9 +1,11 @@
 // These tests run the real main on a simulated machine.
+import json
 import server/scenarios {
   CommandResult, becomes_true, check_all_or_nothing, power_loss, read_file_bytes, run_command,
   start_command, write_file, main_host,
 }
 import ./engine
+import ./framing
 
 fn with_tool(scene: fn()) { scenarios.run(main, autostart: false, scene) }
 
@@ -412,5 +414,35 @@ test "keys that differ in half a surrogate pair don't overwrite each other" with
       == refused("line 1, column 9: this text has half of a surrogate pair")
     expect run_script([`put w t "\ud83d\ude00\\ud83d"`, "commit w", "query range t"]).stdout
       .contains(`"key":"😀\\ud83d"`)
+  })
+}
+
+// Returns a text that has a whole frame in it, if it's saved at this offset.
+fn text_with_frame(offset: Size, size: Size) -> Text {
+  for padding in 0..size - 100 {
+    forged = framing.frame([], offset + padding)
+    if forged.utf8() is some(text) {
+      return "x".repeat(padding) + text + "x".repeat(size - padding - text.size)
+    }
+  }
+
+  panic("some frames are UTF-8")
+}
+
+test "a torn commit is dropped even if one of its values looks like a frame" with scenarios {
+  with_tool(() => {
+    _ = run_script([paired_commit(1)])
+    before = saved_journal()
+
+    // A trial run shows where the value will be saved.
+    plain = "x".repeat(1000)
+    _ = run_script(["put w t c v={plain}", "commit w"])
+    offset = saved_journal().find_bytes(plain) else panic("the value was saved")
+    write_file("db/journal", before)
+
+    _ = run_script(["put w t c v={json.encode(text_with_frame(offset, plain.size))}", "commit w"])
+    write_file("db/journal", saved_journal()[..offset + plain.size])
+    result = run_script(["query range t"])
+    expect result.exit_code == 0 and result.stdout == pair_at(1).stdout
   })
 }
