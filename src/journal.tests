@@ -1,5 +1,9 @@
-// Recovery, from files whose frames are whole but don't make up a store.
+// Recovery, from files that a crash, a bad disk or a bug has left.
+import sim { Sim }
+import system { FakeDisk }
 import ./keys { Index }
+
+with Fs, Disk, FileInfo, FileControl = FakeDisk.new()
 
 fn journal_of(payloads: [List<u8>]) -> List<u8> {
   var file = copy signature.bytes
@@ -38,4 +42,33 @@ test "a frame that can't come next is damage, and isn't skipped" {
 
 test "changes can't come before the checkpoint's end" {
   expect recover(journal_of([saved(:commit(1, [])), checkpoint_at(1)])) fails Damaged { offset: 16 }
+}
+
+// Makes this many more commits, and returns the journal's bytes.
+fn after_commits(folder: Path, count: Int) -> List<u8> {
+  var (opened, current) = open(folder)
+  for done in 1..=count { opened.append([:commit(current.version + done, [])]) }
+  io.read("{folder}/journal")
+}
+
+fn version_in(folder: Path) -> Int { open(folder).1.version }
+
+fn compact(folder: Path) {
+  var (opened, current) = open(folder)
+  opened.start_over(current)
+}
+
+// A torn write can hold any value, and a disk can show there what a deleted file had. So the worst
+// that it can hold is what some other journal has at the same place.
+test "nothing from another journal is taken for part of this one" (count: u8, is_earlier: Bool) {
+  commits = Int(count) % 8
+  other = after_commits(if is_earlier { "db" } else { "other" }, commits + 10)
+  if is_earlier { compact("db") }
+  own = after_commits("db", commits)
+  version = version_in("db")
+
+  var torn = own + other[own.size..]
+  for _ in 0..Sim.below(3) { torn[own.size + Sim.below(torn.size - own.size)] = 0 }
+  io.save("db/journal", torn)
+  expect version_in("db") == version and io.read("db/journal") == own
 }
