@@ -46,3 +46,5 @@
   version that's ahead of the store gets a reset.
 - Compaction doesn't disturb a connected client, even a paused one. Compacting to a version that's
   already forgotten forgets nothing more.
+- A journal that begins `liveq journal 1` is still read and added to. Until a compaction rewrites it
+  as format 2, a crash while saving a value that imitates one of its frames makes it look damaged.

@@ -1,13 +1,19 @@
 // Frames mark off the pieces of a file, so that a reader can tell which were written whole. Each
-// has its own offset in the file, its payload's size, the payload, and a checksum of those three.
+// has a mark for its place in the file, its payload's size, the payload, and a checksum of those.
 import crc
 
 const header_size = 16
 const checksum_size = 4
 
-pub fn frame(payload: [u8], offset: Size) -> List<u8> {
+// A random number for each file, so that neither a value in a payload nor what's left of another
+// file can pass for one of its frames.
+pub type Salt = u64
+
+fn mark(offset: Size, salt: Salt) -> u64 { u64(offset) ^ salt }
+
+pub fn frame(payload: [u8], offset: Size, salt: Salt) -> List<u8> {
   var out = List<u8>()
-  out.put_le64(u64(offset))
+  out.put_le64(mark(offset, salt))
   out.put_le64(u64(payload.size))
   out.extend(payload)
   out.put_le32(crc.crc32c(0, out))
@@ -23,22 +29,22 @@ pub data Damaged { offset: Size }
 
 // Each frame is synced before the next is written, so a crash can only tear the last. A bad frame
 // that has a good one after it was damaged later, and cutting there would lose commits.
-pub fn split(file: [u8], start: Size) -> Frames {
+pub fn split(file: [u8], start: Size, salt: Salt) -> Frames {
   var whole = List<Frame>(), offset = start
-  while payload_at(file, offset) is some(payload) {
+  while payload_at(file, offset, salt) is some(payload) {
     whole.push(Frame { offset, payload })
     offset += header_size + payload.size + checksum_size
   }
 
   for later in offset + 1..file.size {
-    if payload_at(file, later) is not none { fail Damaged { offset } }
+    if payload_at(file, later, salt) is not none { fail Damaged { offset } }
   }
 
   Frames { whole, end: offset }
 }
 
-fn payload_at(file: [u8], offset: Size) -> [u8]? {
-  if file.le64(offset) != u64(offset) { return none }
+fn payload_at(file: [u8], offset: Size, salt: Salt) -> [u8]? {
+  if file.le64(offset) != mark(offset, salt) { return none }
 
   size = try Size.of(try file.le64(offset + 8))
   end = offset + header_size + size

@@ -5,9 +5,11 @@ import ./keys { Index }
 
 with Fs, Disk, FileInfo, FileControl = FakeDisk.new()
 
+const salt: Salt = 7
+
 fn journal_of(payloads: [List<u8>]) -> List<u8> {
-  var file = copy signature.bytes
-  for payload in payloads { file.append(framing.frame(payload, file.size)) }
+  var file = header_with(salt)
+  for payload in payloads { file.append(framing.frame(payload, file.size, salt)) }
   file
 }
 
@@ -41,7 +43,7 @@ test "a frame that can't come next is damage, and isn't skipped" {
 }
 
 test "changes can't come before the checkpoint's end" {
-  expect recover(journal_of([saved(:commit(1, [])), checkpoint_at(1)])) fails Damaged { offset: 16 }
+  expect recover(journal_of([saved(:commit(1, [])), checkpoint_at(1)])) fails Damaged { offset: 24 }
 }
 
 // Makes this many more commits, and returns the journal's bytes.

@@ -1,4 +1,5 @@
 // These tests run the real main on a simulated machine.
+import codec
 import json
 import server/scenarios {
   CommandResult, becomes_true, check_all_or_nothing, power_loss, read_file_bytes, run_command,
@@ -159,7 +160,8 @@ test "a damaged or foreign journal is refused, and left alone" with scenarios {
     var saved = saved_journal()
     (at, message) = each(
       (0, "isn't a store's"),
-      (40, "damaged at byte 16"),
+      (20, "damaged at byte 24"),
+      (48, "damaged at byte 24"),
       (saved.size - into_last_commit, "damaged"),
     )
     saved[at] ^= 1
@@ -420,7 +422,7 @@ test "keys that differ in half a surrogate pair don't overwrite each other" with
 // Returns a text that has a whole frame in it, if it's saved at this offset.
 fn text_with_frame(offset: Size, size: Size) -> Text {
   for padding in 0..size - 100 {
-    forged = framing.frame([], offset + padding)
+    forged = framing.frame([], offset + padding, salt: 0)
     if forged.utf8() is some(text) {
       return "x".repeat(padding) + text + "x".repeat(size - padding - text.size)
     }
@@ -444,5 +446,31 @@ test "a torn commit is dropped even if one of its values looks like a frame" wit
     write_file("db/journal", saved_journal()[..offset + plain.size])
     result = run_script(["query range t"])
     expect result.exit_code == 0 and result.stdout == pair_at(1).stdout
+  })
+}
+
+// The first format's journal of `index t n`, a paired commit, `compact` and another.
+const unsalted_journal = """
+  6c69766571206a6f75726e616c20310a10000000000000001000000000000000c19b52c1a1a0823c6343d161416e4174
+  2a2198c534000000000000003600000000000000c19b52c249de4174a203ab1c7559fa9b01823c6379a062416ec1766b
+  01c1d8f34161e001823c6379a062416ec1766b01c1d8f34162e0f7641a367e000000000000000800000000000000c19b
+  52c2241f01017706747d9a000000000000002c00000000000000c163ec61c2b7e302a2033c6379a043d162416ec1766b
+  02c1d8f34161417462416ec1766b02c1d8f3416241749e081a2fda000000000000000400000000000000c163ec608fc3
+  9ec0
+  """
+
+test "a journal in the first format is read, added to, and salted by a compaction" with scenarios {
+  with_tool(() => {
+    sample = codec.from_hex(unsalted_journal.replace("\n", "")) else panic("it's hex")
+    write_file("db/journal", sample)
+    expect run_script([paired_commit(3)]).exit_code == 0
+    for format in 1..=2 {
+      expect saved_journal().starts_with("liveq journal {format}\n")
+      for version in 1..=3 {
+        expect run_script(["query at {version} range t by n"]) == pair_at(version)
+      }
+
+      expect run_script(["compact 1"]).exit_code == 0
+    }
   })
 }
