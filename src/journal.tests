@@ -2,6 +2,7 @@
 import sim { Sim }
 import system { FakeDisk }
 import ./keys { Index }
+import ./store { Write }
 
 with Fs, Disk, FileInfo, FileControl = FakeDisk.new()
 
@@ -73,4 +74,26 @@ test "nothing from another journal is taken for part of this one" (count: u8, is
   for _ in 0..Sim.below(3) { torn[own.size + Sim.below(torn.size - own.size)] = 0 }
   io.save("db/journal", torn)
   expect version_in("db") == version and io.read("db/journal") == own
+}
+
+// Leaves a commit that's written but not synced, as a kill would. It's large enough to need new
+// blocks, which the disk won't save later if their first sync fails.
+fn kill_before_sync(folder: Path) {
+  var (opened, current) = open(folder)
+  write = Write { table: "t", key: :text("x".repeat(10_000)), fields: none }
+  payload = saved(:commit(current.version + 1, [write]))
+  opened.file.add(framing.frame(payload, opened.file.size, opened.salt))
+}
+
+test "a commit lasts even if an earlier run couldn't sync what a killed one had written" {
+  _ = after_commits("db", 1)
+  kill_before_sync("db")
+  Fs.failing_changes = [each(0..4)]
+  _ = version_in("db") catch _ { 0 }
+  Fs.failing_changes = []
+
+  _ = after_commits("db", 1)
+  version = version_in("db")
+  Disk.restart(each(0..3))
+  expect version_in("db") == version
 }
