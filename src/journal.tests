@@ -76,18 +76,22 @@ test "nothing from another journal is taken for part of this one" (count: u8, is
   expect version_in("db") == version and io.read("db/journal") == own
 }
 
-// Leaves a commit that's written but not synced, as a kill would. It's large enough to need new
-// blocks, which the disk won't save later if their first sync fails.
-fn kill_before_sync(folder: Path) {
-  var (opened, current) = open(folder)
-  write = Write { table: "t", key: :text("x".repeat(10_000)), fields: none }
-  payload = saved(:commit(current.version + 1, [write]))
-  opened.file.add(framing.frame(payload, opened.file.size, opened.salt))
+fn commit_after(current: Store, size: Size) -> Change {
+  :commit(current.version + 1, [Write { table: "t", key: :text("x".repeat(size)), fields: none }])
+}
+
+// Leaves a write that isn't synced, as a kill would.
+fn Journal.kill_while_adding(take self, changes: List<Change>, bytes_missing: Size = 0) {
+  frame = framing.frame(bytes.encode(Record.changes(changes)), @file.size, @salt)
+  @file.add(frame[..frame.size - bytes_missing])
 }
 
 test "a commit lasts even if an earlier run couldn't sync what a killed one had written" {
   _ = after_commits("db", 1)
-  kill_before_sync("db")
+
+  // This needs new blocks, which the disk won't save later if their first sync fails.
+  (opened, current) = open("db")
+  opened.kill_while_adding([commit_after(current, 10_000)])
   Fs.failing_changes = [each(0..4)]
   _ = version_in("db") catch _ { 0 }
   Fs.failing_changes = []
@@ -96,4 +100,37 @@ test "a commit lasts even if an earlier run couldn't sync what a killed one had 
   version = version_in("db")
   Disk.restart(each(0..3))
   expect version_in("db") == version
+}
+
+// Does one thing to the store, and may be killed at it. `seen` is the latest version it has shown.
+fn any_run(edit seen: Int) {
+  var (opened, current) = open("db")
+  expect current.version >= seen
+  seen = current.version
+  commit = commit_after(current, Sim.below(10_000))
+  match Sim.below(6) {
+    0 => opened.kill_while_adding([commit])
+    1 => opened.kill_while_adding([commit], bytes_missing: 1 + Sim.below(20))
+    2 => opened.kill_while_adding([])
+    3 => opened.start_over(current)
+    else => {
+      opened.append([commit])
+      seen += 1
+      opened.close()
+    }
+  }
+}
+
+test "a version that was seen lasts, if each run may be killed and meet a disk error" (runs: u8) {
+  var seen = 0
+  for _ in 0..runs % 20 {
+    Fs.failing_changes = [Sim.below(8)]
+    any_run(edit seen) catch io.Error(_) {}
+    Fs.failing_changes = []
+    if Sim.below(4) == 0 { Disk.restart(Sim.below(10)) }
+  }
+
+  any_run(edit seen)
+  Disk.restart(Sim.below(10))
+  expect version_in("db") >= seen
 }
