@@ -43,9 +43,11 @@ pub fn open(folder: Path) -> (Journal, Store) {
     file.cut_to(end)
   }
 
-  // A killed run may have written changes without syncing them, and we're about to show them.
-  file.sync()
-  (Journal { path, lock, file, salt, ends_with_changes }, recovered)
+  // A killed run may have written changes without syncing them, and we're about to show them. If
+  // this sync fails, a later one would succeed without saving them, so they need a new file.
+  var opened = Journal { path, lock, file, salt, ends_with_changes }
+  opened.file.sync() catch _ { opened.start_over(recovered) }
+  (opened, recovered)
 }
 
 // Saves all of the changes or none, and returns once they'd survive a power cut.
@@ -69,6 +71,8 @@ pub fn Journal.close(edit self) {
 
 // Replaces the journal with a checkpoint. A crash leaves the old journal or the new one.
 pub fn Journal.start_over(edit self, current: Store) {
+  claim if succeeds { @file.synced_size == @file.size }
+
   @salt = save_checkpoint(@path, current)
   @file = io.open_appender(@path)
   @ends_with_changes = false
