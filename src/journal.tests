@@ -1,7 +1,9 @@
 // Recovery, from files that a crash, a bad disk or a bug has left.
 import sim { Sim }
 import system { FakeDisk }
+import ./entries { Revision, Version }
 import ./keys { Index }
+import ./rows { Fields, Row, Value }
 import ./store { Write }
 
 with Fs, Disk, FileInfo, FileControl = FakeDisk.new()
@@ -45,6 +47,40 @@ test "a frame that can't come next is damage, and isn't skipped" {
 
 test "changes can't come before the checkpoint's end" {
   expect recover(journal_of([saved(:commit(1, [])), checkpoint_at(1)])) fails Damaged { offset: 24 }
+}
+
+fn checkpoint_of(pieces: [Piece]) -> List<u8> {
+  journal_of(pieces.map(piece => bytes.encode(Record.checkpoint(piece))))
+}
+
+// A revision of the row that has the key 1.
+fn revision(table: Text, n: Int, since: Version, until: Version?) -> Piece {
+  row = Row { key: :number(1), fields: Fields.of(Map.of_pairs([("n", Value.number(n))])) }
+  :revisions(table, [Revision { row: Frozen.of(row), since, until }])
+}
+
+const by_n = Index { table: "t", fields: ["n"] }
+
+test "a piece that can't come next in its checkpoint is damage" {
+  good = [Piece.index(by_n), revision("t", 7, 2, 4)]
+  bad: Piece = each(
+    :index(by_n),
+    :index(Index { table: "t" }),
+    revision("t", 8, 3, none),
+    revision("t", 7, 4, none),
+    revision("t", 8, 5, 5),
+    revision("u", 7, 0, none),
+    :end(0, 3),
+    :end(5, 4),
+  )
+
+  offset = checkpoint_of(good).size
+  _ = recover(checkpoint_of([good[0], good[1], bad, :end(0, 9)])) catch e {
+    expect e is Damaged(damage) and damage.offset == offset
+    return
+  }
+
+  panic("the journal was accepted")
 }
 
 // Makes this many more commits, and returns the journal's bytes.
