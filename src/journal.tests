@@ -3,7 +3,8 @@ import sim { Sim }
 import system { FakeDisk }
 import ./entries { Revision, Version }
 import ./keys { Index }
-import ./rows { Fields, Row, Value }
+import ./queries { Query }
+import ./rows { Fields, Row, SharedRow, Value }
 import ./store { Write }
 
 with Fs, Disk, FileInfo, FileControl = FakeDisk.new()
@@ -81,6 +82,40 @@ test "a piece that can't come next in its checkpoint is damage" {
   }
 
   panic("the journal was accepted")
+}
+
+fn any_piece() -> Piece {
+  until = if Sim.below(3) == 0 { none } else { some(Sim.below(8)) }
+  match Sim.below(8) {
+    0 => :index(sim.one_of([by_n, Index { table: "t" }]))
+    1 => :end(Sim.below(8), Sim.below(8))
+    else => revision("t", Sim.below(2), Sim.below(8), until)
+  }
+}
+
+fn rows_at(pieces: [Piece], version: Version) -> List<SharedRow> {
+  var rows = List<SharedRow>()
+  for piece in pieces {
+    :revisions(_, revisions) = piece else continue
+    for kept in revisions {
+      if kept.since <= version < (kept.until else version + 1) { rows.push(kept.row) }
+    }
+  }
+
+  rows
+}
+
+test "any pieces are refused as damage, or give a store with just their rows" (count: u8) {
+  var pieces = List.filled_by(Int(count) % 5, _ => any_piece())
+  pieces.push(:end(Sim.below(8), 7))
+  found = recover(checkpoint_of(pieces)) catch Damaged(_) { return }
+
+  loaded = found.recovered
+  for index in [by_n, Index { table: "t" }].filter(index => loaded.has_index(index)) {
+    for version in loaded.oldest..=loaded.version {
+      expect loaded.read(Query { index }, version).rows == rows_at(pieces, version)
+    }
+  }
 }
 
 // Makes this many more commits, and returns the journal's bytes.
