@@ -97,8 +97,8 @@ Proved, of the steps toward (5):
   some pieces gives a store with exactly what they have.
 
 The proofs cover the calls that return, so they don't rule out a panic. One would end the run with
-its batch unprinted. Loading a checkpoint checks at run time that its revisions are in
-order and that its end comes after them, and panics if not.
+its batch unprinted. Loading checks at run time that a checkpoint's pieces are in order, and
+reports damage if not. That it accepts every checkpoint that the store wrote is only tested.
 
 Only tested:
 

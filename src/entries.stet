@@ -286,13 +286,15 @@ pub spec fn Entries.has_room_for(self, key: [u8], revision: Revision) -> Bool {
   }
 }
 
-pub fn Entries.check_room_for(self, key: IndexKey, revision: Revision) {
-  claim @has_room_for(key, revision)
-
-  if @current.has(key)
-      or (@past.get(key) is some(history) and not is_over_before(history, revision)) {
-    panic("a key's revisions come in order")
+pub fn Entries.can_restore(self, key: IndexKey, revision: Revision) -> Bool {
+  claim if result {
+    @has_room_for(key, revision) and revision.covers(revision.since)
   }
+
+  if revision.until is some(until) and until <= revision.since { return false }
+  if @current.has(key) { return false }
+  history = @past.get(key) else return true
+  is_over_before(history, revision)
 }
 
 pub fn Entries.restore(edit self, take key: IndexKey, revision: Revision) {

@@ -117,7 +117,7 @@ fn recover(contents: [u8]) -> Recovered {
     damaged = Damaged { offset: frame.offset }
     match bytes.try_decode<Record>(frame.payload) {
       some(:checkpoint(piece)) if not has_checkpoint => {
-        recovered.load(piece)
+        recovered.load(piece) catch _ { fail damaged }
         has_checkpoint = piece is :end(_, _)
       }
       some(:changes(changes)) if has_checkpoint => {

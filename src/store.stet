@@ -24,6 +24,9 @@ pub type Piece =
 
 pub Piece is Bytes
 
+// A piece repeats or contradicts the ones before it.
+pub data Misplaced {}
+
 const revisions_per_piece = 4096
 
 // It can be read at any version from `oldest` to `version`.
@@ -447,17 +450,20 @@ fn hand_over<E>(piece: Piece, visit: fn(Piece) fails E) { visit(piece) }
 
 // Loading each piece of a checkpoint into a new store gives the store that it was taken from.
 pub fn Store.load(edit self, piece: Piece) {
-  claim every earlier: List<Piece> {
-    if (old self).has_contents_of(earlier) { @has_contents_of(earlier + [piece]) }
+  claim if succeeds {
+    every earlier: List<Piece> {
+      if (old self).has_contents_of(earlier) { @has_contents_of(earlier + [piece]) }
+    }
   }
 
-  claim if piece is :end(oldest, latest) {
+  claim if succeeds and piece is :end(oldest, latest) {
     @oldest == oldest and @version == latest
   } else {
     @oldest == old @oldest
   }
 
   match piece {
+    :index(index) if @has_index(index) => fail Misplaced {}
     :index(index) => @add_index(index)
     :revisions(table, revisions) => for done, revision in revisions {
       invariant @oldest == old @oldest and @has_indexes_of(old self)
@@ -466,10 +472,7 @@ pub fn Store.load(edit self, piece: Piece) {
       @restore(table, revision)
     }
     :end(oldest, latest) => {
-      if not (@oldest <= oldest <= latest and @version <= latest) {
-        panic("a checkpoint ends at its latest version")
-      }
-
+      if not (@oldest <= oldest <= latest and @version <= latest) { fail Misplaced {} }
       (@oldest, @version) = (oldest, latest)
     }
   }
@@ -482,15 +485,14 @@ pub fn Store.load(edit self, piece: Piece) {
 fn Store.restore(edit self, table: Text, revision: Revision) {
   claim @oldest == old @oldest
   claim @has_indexes_of(old self)
-  claim @has_gained(old self, table, [revision])
+  claim if succeeds { @has_gained(old self, table, [revision]) }
 
   @catalog.add_table(table)
   found = @catalog.entry_keys(table, revision.row)
   spec new = found
 
   // If the table has room then so does each index, where it would take longer to look.
-  if revision.since <= @oldest { panic("a checkpoint's rows are loaded before its end") }
-  @entries.check_room_for(found[0], revision)
+  if revision.since <= @oldest or not @entries.can_restore(found[0], revision) { fail Misplaced {} }
   proof indexes_have_room(old self, @catalog, table, revision, new)
   for done, key in take found {
     invariant every i in done..new.size { @entries.has_room_for(new[i], revision) }
