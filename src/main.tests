@@ -399,6 +399,23 @@ test "damage to the last commit is noticed after a mistake, or a kill and a run 
   })
 }
 
+test "damage to the last commit is noticed after the output was closed" with scenarios {
+  with_tool(() => {
+    process = start_command("db")
+    process.type_text(paired_commit(1))
+    expect becomes_true(1s, () => process.stdout().contains("committed"))
+    process.close_output()
+    process.type_text("query range t\n")
+    expect process.wait_for_exit(1s) == 3
+
+    var saved = saved_journal()
+    saved[saved.size - into_last_commit] ^= 1
+    write_file("db/journal", saved)
+    result = run_script(["query range t"])
+    expect result.exit_code == 4 and result.stderr.contains("damaged")
+  })
+}
+
 test "whatever stops a compaction, the next run leaves just the journal" with scenarios {
   with_tool(() => {
     _ = run_script([paired_commit(1)])
