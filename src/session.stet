@@ -29,6 +29,9 @@ type Session {
 pub fn run(folder: Path, take input: io.Reader) {
   claim never uses Stdout except [Session.flush]
 
+  // However the run ends, it closes the journal, unless that can't be written.
+  claim open failed _ or Session.save failed _ or Journal.close called
+
   var session = open(folder), line_number = 0
   while read_line(edit input) is some(line) {
     line_number += 1
