@@ -24,26 +24,36 @@ type Session {
   output: Text = "",
 }
 
-// A mistake ends the run, since the lines after it might commit half of what their author meant.
-// The lines before it stand.
 pub fn run(folder: Path, take input: io.Reader) {
   claim never uses Stdout except [Session.flush]
 
   // However the run ends, it closes the journal, unless that can't be written.
   claim open failed _ or Session.save failed _ or Journal.close called
 
-  var session = open(folder), line_number = 0
-  while read_line(edit input) is some(line) {
-    line_number += 1
-    session.execute(line, line_number) catch failure {
-      session.close()
-      fail failure
-    }
-
-    if session.is_batch_over() or not input.buffered().has('\n') { session.flush() }
+  var session = open(folder)
+  session.run_script(edit input) catch failure {
+    if failure is not :store_failed(_) { session.close() }
+    fail failure
   }
 
   session.close()
+}
+
+// A mistake ends the run, since the lines after it might commit half of what their author meant.
+// The lines before it stand.
+fn Session.run_script(edit self, edit input: io.Reader) {
+  var line_number = 0
+  while read_line(edit input) is some(line) {
+    line_number += 1
+    @execute(line, line_number) catch failure {
+      @flush()
+      fail failure
+    }
+
+    if @is_batch_over() or not input.buffered().has('\n') { @flush() }
+  }
+
+  @flush()
 }
 
 fn open(folder: Path) -> Session {
@@ -112,7 +122,6 @@ fn Session.flush(edit self) {
 }
 
 fn Session.close(edit self) {
-  @flush()
   @journal.close() catch e { fail unsaved(e) }
 }
 
