@@ -1,0 +1,22 @@
+#!/usr/bin/env python3
+"""Subscribes in the order that would make the tree of watches one long branch, if ids began at 0."""
+import os
+import subprocess
+
+SUBSCRIPTIONS = 100_000
+
+
+def mix(n):
+    """SplitMix64's scramble, which gives a watch its height in the tree."""
+    n = (n ^ n >> 30) * 0xBF58476D1CE4E5B9 % 2**64
+    n = (n ^ n >> 27) * 0x94D049BB133111EB % 2**64
+    return n ^ n >> 31
+
+
+script = "".join(f"subscribe c{n} q: get t {mix(n) >> 1}\n" for n in range(SUBSCRIPTIONS))
+
+# This takes about a second. With one branch, it would take more than ten minutes.
+output = subprocess.run(
+    [os.environ["PROGRAM"], "db"], input=script, text=True, stdout=subprocess.PIPE, check=True, timeout=60
+).stdout
+assert output.count("bundle") == SUBSCRIPTIONS
