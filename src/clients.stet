@@ -20,7 +20,7 @@ pub data Update { query: Text, reset: Bool, removed: List<Removal>, added: List<
 // The interval that a query examined when it last ran. It's due if a write has fallen within that.
 pub data Examined { query: Text, index: Index, low: Position, high: Position, due: Bool }
 
-type SubscriptionId = Int
+pub type SubscriptionId = Int
 
 // `held` is the result that the client has, or none if it hasn't been sent one.
 type Subscription { client: Text, name: Text, query: Query, held: Reading? }
@@ -36,7 +36,7 @@ pub type Clients {
   by_name: Map<Text, Client> = Map(),
   subscriptions: Map<SubscriptionId, Subscription> = Map(),
   watches: Watches = Watches.new(),
-  next_id: SubscriptionId = 0,
+  next_id: SubscriptionId,
 }
   // Each subscription is listed by its client, and is either due, or else watched where it looked.
   claim every id, subscription in @subscriptions {
@@ -65,13 +65,14 @@ pub type Clients {
   }
   claim every id: SubscriptionId { @watches.interval_of(id) is none or @subscriptions.has(id) }
 
-pub fn Clients.new() -> Clients {
+// Ids set the shape of the tree of watches, so anyone who could guess them could unbalance it.
+pub fn Clients.new(first_id: SubscriptionId) -> Clients {
   claim every client: Text { result.connection(client) is none }
   claim every client: Text {
     every name: Text { result.live(client, name) is none }
   }
 
-  Clients {}
+  Clients { next_id: first_id }
 }
 
 // Connects the client if it's new. The queries have different names.

@@ -2,7 +2,7 @@
 part commands
 
 import json { Json }
-import ./clients { Bundle, Clients, Examined }
+import ./clients { Bundle, Clients, Examined, SubscriptionId }
 import ./entries { Version }
 import ./keys { Index }
 import ./queries { NamedQuery, Query }
@@ -35,15 +35,16 @@ pub data Outcome {
 pub type Engine {
   pub readonly store: Store,
   staged: Map<Text, List<Write>> = Map(),  // Each writer's uncommitted writes.
-  clients: Clients = Clients.new(),
+  clients: Clients,
 }
   // Between commands, each client that isn't paused has what fresh queries would return.
   claim @clients.follow(@store, @store.version)
 
-pub fn Engine.new(take store: Store) -> Engine {
+// No event depends on `first_id`, which should be random.
+pub fn Engine.new(take store: Store, first_id: SubscriptionId) -> Engine {
   claim identical(result.store, store)
 
-  Engine { store }
+  Engine { store, clients: Clients.new(first_id) }
 }
 
 pub fn Engine.execute(edit self, take command: Command) -> Outcome {

@@ -18,7 +18,7 @@ type Screen { version: Int? = none, lists: Map<Text, LiveList> = Map(), is_pause
 pub data Run { script: Text = "", output: Text = "" }
 
 type World {
-  engine: Engine = Engine.new(Store.new()),
+  engine: Engine = Engine.new(Store.new(), first_id: 0),
   history: List<Snapshot> = [Map()],
   indexes: List<Order> = [],
   staged: Map<Text, List<(Text, Rank, Task?)>> = Map(),
@@ -241,7 +241,7 @@ fn World.kill(edit self) {
   var recovered = Store.new()
   for piece in @checkpoint { recovered.load(piece) }
   for change in @saved { expect recovered.replay(change) }
-  @engine = Engine.new(recovered)
+  @engine = Engine.new(recovered, first_id: 0)
   @runs.push(Run {})
   for index in copy @indexes { @query(model.question_on(index)) }
   @staged.clear()

@@ -66,7 +66,7 @@ fn open(folder: Path) -> Session {
     })
   }
 
-  Session { engine: Engine.new(recovered), journal: opened }
+  Session { engine: Engine.new(recovered, first_id: Random.below(1 << 62)), journal: opened }
 }
 
 fn read_line(edit input: io.Reader) -> List<u8>? {
