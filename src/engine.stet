@@ -75,6 +75,19 @@ pub fn Engine.execute(edit self, take command: Command) -> Outcome {
       and result.events.first() == :committed(Committed { writer, version })
   }
 
+  // Nobody is told of a commit or a compaction that didn't happen.
+  claim if succeeds {
+    every at, event in result.events {
+      match event {
+        :committed(_) => at == 0 and command is :commit(_)
+        :compacted(told) => result.needs_checkpoint
+          and told.oldest == @store.oldest
+          and told.version == @store.version
+        else => true
+      }
+    }
+  }
+
   claim if succeeds and command is :query(query, at) {
     result.events is [:result(found)]
       and found.version == (at else @store.version)
@@ -143,6 +156,7 @@ fn Engine.commit(edit self, writer: Str) -> Outcome {
   for done, bundle in take bundles {
     invariant bundles_in(events) == sent[..done]
       and events.first() == :committed(Committed { writer, version })
+    invariant every at in 1..events.size { events[at] is :bundle(_) }
 
     events.push(:bundle(bundle))
   }

@@ -72,6 +72,9 @@ pub fn Journal.close(edit self) {
 // Replaces the journal with a checkpoint. A crash leaves the old journal or the new one.
 pub fn Journal.start_over(edit self, current: Store) {
   claim if succeeds { @file.synced_size == @file.size }
+  claim if succeeds {
+    any save_checkpoint(_, saved) returned salt { identical(saved, current) and salt == @salt }
+  }
 
   @salt = save_checkpoint(@path, current)
   @file = io.open_appender(@path)
@@ -80,6 +83,8 @@ pub fn Journal.start_over(edit self, current: Store) {
 
 // Returns the new journal's salt.
 fn save_checkpoint(path: Path, current: Store) -> Salt {
+  claim if succeeds { io.save_with(durable: true) returned _ }
+
   salt = Random.bytes(8).le64(0) else panic("there are eight bytes")
   header = header_with(salt)
   io.save_with(path, add => {

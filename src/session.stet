@@ -128,7 +128,10 @@ fn Session.close(edit self) {
 fn unsaved(error: io.Error) -> Failure { :store_failed("can't save: {error.unquoted()}") }
 
 fn Session.save(edit self) {
-  claim if succeeds and old @needs_checkpoint { Journal.start_over returned _ }
+  claim if succeeds and old @needs_checkpoint {
+    any Journal.start_over(_, saved) returned _ { identical(saved, @engine.store) }
+  }
+
   claim if succeeds and not old @needs_checkpoint and not (old @unsaved).is_empty() {
     any Journal.append(_, saved) returned _ { saved == old @unsaved }
   }
