@@ -1,5 +1,5 @@
 #!/usr/bin/env python3
-"""Subscribes in the order that would make the tree of watches one long branch, if ids began at 0."""
+"""Subscribes in an order that would make the tree of watches one branch, if ids began at 0."""
 import os
 import subprocess
 
@@ -16,7 +16,5 @@ def mix(n):
 script = "".join(f"subscribe c{n} q: get t {mix(n) >> 1}\n" for n in range(SUBSCRIPTIONS))
 
 # This takes about a second. With one branch, it would take more than ten minutes.
-output = subprocess.run(
-    [os.environ["PROGRAM"], "db"], input=script, text=True, stdout=subprocess.PIPE, check=True, timeout=60
-).stdout
+output = subprocess.check_output([os.environ["PROGRAM"], "db"], input=script, text=True, timeout=60)
 assert output.count("bundle") == SUBSCRIPTIONS
