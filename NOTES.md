@@ -2,6 +2,21 @@
 
 ## Open questions about the spec
 
+- **Should a client be safe from a store that has lost versions?** Today it isn't. If the folder is
+  restored from a backup or emptied, new commits reuse the lost numbers. A client that then
+  reconnects at one of them keeps wrong lists, with no reset. To catch that, bundles would have to
+  carry an id for the history, and `reconnect` would have to give it back.
+- **Should damage that reaches the end of the journal stop the store?** Today it's cut off as a torn
+  write, with a message, even if it held reported commits. Telling the two apart takes a second
+  record of the journal's length, and a second sync for each batch.
+- **Does rule 5 have to outlast repeated disk errors?** Today a failed sync is repaired by the run
+  that sees it. If that run is killed first, or the repair fails too, later runs build on bytes that
+  a power cut can lose. Copying the journal at every start would be safe, but needs room for a copy.
+- **How fast must reconnecting be?** It slows as history is kept (README.md has a figure), where
+  subscribing doesn't. Compaction cures that. The alternative is to index the history by version.
+- **Should the script be stricter?** `#` starts a comment even inside a word, so `lang=C# size=3`
+  stores just `lang=C`. A last line needs no newline, so a `compact 15` that a dying writer cut to
+  `compact` forgets all history. Both could be refused, along with any scripts that rely on them.
 - **How do clients reach the store?** The spec asks for a command that drives the engine, so one
   script speaks for all writers and clients, and there's no network. A client is slow when the
   script says that it is.

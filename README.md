@@ -55,12 +55,15 @@ client whose version has been compacted away gets its lists in full, with `reset
 ## Files and failures
 
 The folder has one checksummed file, `journal`: a checkpoint, and the commits since. Nothing is
-printed until the commits before it are synced. After a crash, a torn end is dropped, and a journal
-with damage before its last write is refused. One run has the store at a time.
+printed until the commits before it are synced. After a crash, a torn end is dropped. A damaged
+journal is refused if the damage is in its checkpoint or has a whole write after it. Otherwise it
+looks like a torn end, and the commits in it are dropped. One run has the store at a time.
 
 The rows and their history are also kept in memory. A million small rows with two indexes take about
 600 MB, and 5 s to open. With 30,000 subscriptions on them, a commit takes about 50 µs, plus its
-share of a sync.
+share of a sync. Reconnecting at an earlier version, or querying one, steps over the history that's
+kept in the query's interval. Behind 200,000 deleted rows that takes 2.5 ms each time, until they're
+compacted.
 
 A run stops at its first mistake, and the lines before it stand. It exits with 1 for a mistake in the
 script, 2 for bad arguments or an unreadable script, 3 if output was lost, and 4 if the store failed.
@@ -82,16 +85,21 @@ claims are on `Engine.execute`, in the terms of src/commands.stet and src/promis
 - (4) A query that's up to date is rerun, or becomes due if its client is paused, just when a commit
   adds, changes or removes a row that it examined. Those are the rows that match, as far as its last
   row if it reached its limit. Reconnecting at a kept version reruns only queries touched since.
+  A rerun here is an update in a bundle: the claims don't count reads whose results aren't sent.
 - (6) A commit makes one version, with the last of its writer's staged writes to each row, and no
   other change. No command changes a row at a version that's still kept, and compaction forgets
   only the versions that it's asked to.
+- Only a commit is reported as one, and a compaction reports the versions that the store then has.
 - A command is refused only for a missing index, version, client, query or staged write, or a
   query's name that's in use, and then it changes nothing.
 
 Proved, of the steps toward (5):
 
 - Each change to the store joins its batch. A batch's output is printed only after those changes
-  have been appended and synced, or the call that saves a checkpoint has succeeded.
+  have been appended and synced, or the call that saves a checkpoint has been given the store and
+  has made a durable save.
+- Once the store is open, a run tries to close the journal however it ends, short of a kill or a
+  failed save. That closing lets damage to the last commit be noticed is only tested.
 - Replaying a change does to the rows and indexes what making it did.
 - A checkpoint's pieces have exactly the store's indexes, and its rows at each kept version. Loading
   some pieces gives a store with exactly what they have.
@@ -106,7 +114,8 @@ Only tested:
   what a crash leaves. So (5) rests on tests, and so does (2) after a kill. They simulate kills,
   power cuts and failing disks, and test/kill.py kills the real program while clients follow it.
 - That a client gets no bundle that it doesn't need, that a bundle doesn't resend a row that stays,
-  the order of bundles and updates, `explain`, and that compaction frees space.
+  that its `from` is the last one's `to`, the order of bundles and updates, `explain`, and that
+  compaction frees space.
 - The script's syntax, that each line is carried out, and the JSON.
 
 Random scripts are also compared with a plain model, which says exactly which queries may rerun.
