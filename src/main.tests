@@ -491,3 +491,36 @@ test "a journal in the first format is read, added to, and salted by a compactio
     }
   })
 }
+
+test "after a restore and a renumbering, a client at a lost version is reset" with scenarios {
+  with_tool(() => {
+    _ = run_script(["put w t 1 x=1", "commit w"])
+    backup = saved_journal()
+    _ = run_script(["put w t 2 x=lost", "commit w", "subscribe c q: range t"])
+    write_file("db/journal", backup)
+
+    result =
+      run_script(["renumber 1000", "put w t 3 x=new", "commit w", "reconnect c at 2 q: range t"])
+    expect result == printed([
+      `{"renumbered":{"from":1,"to":1000}}`,
+      `{"committed":{"writer":"w","version":1001}}`,
+      `{"bundle":{"client":"c","from":2,"to":1001,"updates":[{"query":"q","reset":true,`
+        + `"removed":[],"added":[{"at":0,"row":{"key":1,"fields":{"x":1}}},`
+        + `{"at":1,"row":{"key":3,"fields":{"x":"new"}}}]}]}}`,
+    ])
+
+    power_loss()
+    later = run_script([
+      "query at 1000 range t",
+      "reconnect c at 1000 q: range t",
+      "reconnect d at 1 q: get t 1",
+    ])
+    expect later == printed([
+      `{"result":{"version":1000,"rows":[{"key":1,"fields":{"x":1}}]}}`,
+      `{"bundle":{"client":"c","from":1000,"to":1001,"updates":[{"query":"q","reset":false,`
+        + `"removed":[],"added":[{"at":1,"row":{"key":3,"fields":{"x":"new"}}}]}]}}`,
+      `{"bundle":{"client":"d","from":1,"to":1001,"updates":[{"query":"q","reset":true,`
+        + `"removed":[],"added":[{"at":0,"row":{"key":1,"fields":{"x":1}}}]}]}}`,
+    ])
+  })
+}
