@@ -15,7 +15,19 @@ type LiveList { question: Question, tasks: List<Task>? = none }
 type Screen { version: Int? = none, lists: Map<Text, LiveList> = Map(), is_paused: Bool = false }
 
 // What one run of the program is given, and should print. It leaves out the refused commands.
-pub data Run { script: Text = "", output: Text = "" }
+pub data Run { folder: Folder = :as_left, script: Text = "", output: Text = "" }
+
+// What's done to the store's folder before a run.
+pub type Folder = as_left | backed_up | restored
+
+// The first one is of an empty folder.
+type Backup {
+  history: List<Snapshot> = [Map()],
+  indexes: List<Order> = [],
+  checkpoint: List<store.Piece> = [],
+  saved: List<Change> = [],
+  oldest: Int = 0,
+}
 
 type World {
   engine: Engine = Engine.new(Store.new(), first_id: 0),
@@ -28,6 +40,7 @@ type World {
   checkpoint: List<store.Piece> = [],
   saved: List<Change> = [],
   oldest: Int = 0,
+  backup: Backup = Backup {},
   runs: List<Run> = [Run {}],
 }
 
@@ -236,13 +249,13 @@ fn World.disconnect(edit self, client: Str) {
 }
 
 // The engine forgets all that it hasn't saved.
-fn World.kill(edit self) {
+fn World.kill(edit self, folder: Folder = :as_left) {
   Log.line("kill")
   var recovered = Store.new()
   for piece in @checkpoint { recovered.load(piece) }
   for change in @saved { expect recovered.replay(change) }
   @engine = Engine.new(recovered, first_id: 0)
-  @runs.push(Run {})
+  @runs.push(Run { folder })
   for index in copy @indexes { @query(model.question_on(index)) }
   @staged.clear()
   for client, screen in replace(edit @screens, Map()) { @offline[client] = screen }
@@ -271,8 +284,45 @@ fn World.compact(edit self) {
     == [:compacted(Compacted { oldest: @oldest, version: @latest() })]
 }
 
+// The numbers that are skipped stand for the latest rows, so that nothing is touched between them.
+fn World.renumber(edit self, above: Int) {
+  from = @latest()
+  to = above + 1 + Sim.below(3)
+  @history.grow_to(to + 1, copy @history[from])
+  @oldest = to
+  expect @run("renumber {to}").map(event => json.encode(event))
+    == ["\{\"renumbered\":\{\"from\":{from},\"to\":{to}}}"]
+}
+
+fn World.back_up(edit self) {
+  @kill(:backed_up)
+  @backup = Backup {
+    history: @history,
+    indexes: @indexes,
+    checkpoint: @checkpoint,
+    saved: @saved,
+    oldest: @oldest,
+  }
+}
+
+// The clients keep what they were told of the versions that are lost.
+fn World.restore(edit self) {
+  highest_reported = @latest()
+  (@history, @indexes, @oldest) = (@backup.history, @backup.indexes, @backup.oldest)
+  (@checkpoint, @saved) = (@backup.checkpoint, @backup.saved)
+  @kill(:restored)
+  @renumber(above: highest_reported)
+}
+
 fn World.step(edit self) {
   client = sim.one_of(client_names)
+  match Sim.below(200) {
+    0 => return @back_up()
+    1 => return @restore()
+    2 => return @renumber(above: @latest())
+    else => {}
+  }
+
   match Sim.below(100) {
     0..=39 => @write(sim.one_of(writer_names))
     40..=57 => @commit(sim.one_of(writer_names))

@@ -362,7 +362,15 @@ test "random scripts print the same after power cuts" (steps: u8) with scenarios
   set_time_limit(120s)
   runs = engine.play(Int(steps) + 100)
   with_tool(() => {
+    _ = run_script([])
+    var backup = saved_journal()
     for run in runs {
+      match run.folder {
+        :as_left => {}
+        :backed_up => backup = saved_journal()
+        :restored => write_file("db/journal", backup)
+      }
+
       expect run_command("db", input: run.script) == CommandResult { stdout: run.output }
       power_loss()
     }
