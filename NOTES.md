@@ -2,10 +2,6 @@
 
 ## Open questions about the spec
 
-- **Should a client be safe from a store that has lost versions?** Today it isn't. If the folder is
-  restored from a backup or emptied, new commits reuse the lost numbers. A client that then
-  reconnects at one of them keeps wrong lists, with no reset. To catch that, bundles would have to
-  carry an id for the history, and `reconnect` would have to give it back.
 - **Should damage that reaches the end of the journal stop the store?** Today it's cut off as a torn
   write, with a message, even if it held reported commits. Telling the two apart takes a second
   record of the journal's length, and a second sync for each batch.
@@ -36,6 +32,8 @@
 4. My query is rerun only when a write falls within something that it examined.
 5. A commit that anyone has been told about survives a kill or a power cut.
 6. A commit happens whole or not at all, and nobody sees its writes before it does.
+7. Once a renumbering is reported, the store never again takes a lower version for one of its own,
+   even after a crash, and no row has changed.
 
 ## Other rules
 
@@ -61,5 +59,7 @@
   version that's ahead of the store gets a reset.
 - Compaction doesn't disturb a connected client, even a paused one. Compacting to a version that's
   already forgotten forgets nothing more.
-- A journal that begins `liveq journal 1` is still read and added to. Until a compaction rewrites it
-  as format 2, a crash while saving a value that imitates one of its frames makes it look damaged.
+- A query at a version that a renumbering forgot or skipped is refused as if it had been compacted.
+- A journal that begins `liveq journal 1` is still read and added to. Until a compaction or a
+  renumbering rewrites it as format 2, a crash while saving a value that imitates one of its frames
+  makes it look damaged.

@@ -33,6 +33,7 @@ Each line has one command, and `#` starts a comment. Tables, writers and clients
 | `reconnect CLIENT at VERSION NAME: QUERY; ...` | Catches up a client that holds those results |
 | `explain CLIENT` | Shows the interval that each of its queries examined |
 | `compact [VERSION]` | Forgets the versions before that one, or the latest, and rewrites the file |
+| `renumber VERSION` | Makes that the latest version, with the same rows, and forgets every earlier one |
 
 A QUERY is one of these:
 
@@ -50,7 +51,7 @@ fields and then its `by` field. A key or a value is a 64-bit whole number, a wor
 A bundle has an update for each query that was run, and the client's other results are unchanged.
 For each update, empty the list if `reset` is true, then make the removals in order, and then the
 additions. `at` counts from 0 in the list as it is at that step. Keep `to`, for reconnecting. A
-client whose version has been compacted away gets its lists in full, with `reset`.
+client whose version has been forgotten gets its lists in full, with `reset`.
 
 ## Files and failures
 
@@ -67,6 +68,23 @@ compacted.
 
 A run stops at its first mistake, and the lines before it stand. It exits with 1 for a mistake in the
 script, 2 for bad arguments or an unreadable script, 3 if output was lost, and 4 if the store failed.
+
+## After losing versions
+
+Run `renumber` after you restore the folder from a backup, empty it, or lose commits to damage. Do
+it before any client reconnects, with a number above any version that was ever reported.
+
+    echo 'renumber 1000' | tmp/liveq data
+    {"renumbered":{"from":5,"to":1000}}
+
+The next commit is then 1001, and a client that reconnects at a version below 1000 gets a reset.
+Without it, `reconnect` takes the client's word. New commits reuse the lost numbers, and a client
+that comes back at one of them keeps wrong lists.
+
+VERSION has to be above the latest version, and at most 1000000000000000. The file is rewritten, as
+by `compact`, and a crash leaves the store wholly as before or wholly as after. No bundle is sent
+and nothing is rerun. Staged writes and connected clients carry on, and a client's next `from` is
+still its last `to`. Indexes are kept, but add again any that were lost with the versions.
 
 ## What's proved, and what's tested
 
@@ -89,9 +107,13 @@ claims are on `Engine.execute`, in the terms of src/commands.stet and src/promis
 - (6) A commit makes one version, with the last of its writer's staged writes to each row, and no
   other change. No command changes a row at a version that's still kept, and compaction forgets
   only the versions that it's asked to.
-- Only a commit is reported as one, and a compaction reports the versions that the store then has.
-- A command is refused only for a missing index, version, client, query or staged write, or a
-  query's name that's in use, and then it changes nothing.
+- (7) A renumbering leaves just the version that was asked for, with the latest rows and the same
+  indexes. It sends no bundle, and asks for a checkpoint. No command lowers the oldest version or
+  the latest.
+- Only a commit is reported as one, and a compaction or a renumbering reports the versions that the
+  store then has.
+- A command is refused only for a missing index, version, client, query or staged write, a query's
+  name that's in use, or a renumbering that's out of range, and then it changes nothing.
 
 Proved, of the steps toward (5):
 
@@ -111,8 +133,9 @@ reports damage if not. That it accepts every checkpoint that the store wrote is 
 Only tested:
 
 - The file between those steps: encoding and framing, finding the changes and pieces again, and
-  what a crash leaves. So (5) rests on tests, and so does (2) after a kill. They simulate kills,
-  power cuts and failing disks, and test/kill.py kills the real program while clients follow it.
+  what a crash leaves. So (5) rests on tests, and so do (2) and (7) after a kill. They simulate
+  kills, power cuts and failing disks, and test/kill.py kills the real program while clients follow
+  it.
 - That a client gets no bundle that it doesn't need, that a bundle doesn't resend a row that stays,
   that its `from` is the last one's `to`, the order of bundles and updates, `explain`, and that
   compaction frees space.
@@ -120,4 +143,5 @@ Only tested:
 
 Random scripts are also compared with a plain model, which says exactly which queries may rerun.
 They have two tables, numbers and texts, indexes added at any time, several queries to a
-`subscribe`, pauses, kills, reconnections and compaction, and are run again through the journal.
+`subscribe`, pauses, kills, reconnections, compaction, restores and renumbering, and are run again
+through the journal.

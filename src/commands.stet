@@ -15,10 +15,22 @@ pub spec fn Engine.refuses(self, command: Command) -> Bool {
       @clients.connection(client) is none
     :reconnect(_, _, queries) => queries.any(named => not @store.has_index(named.query.index))
     :compact(oldest) => (oldest else 0) > @store.version
+    :renumber(version) => not (@store.version < version <= 1_000_000_000_000_000)
   }
 }
 
-pub spec fn Engine.store_is_as_reported(self, before: Engine, outcome: Outcome) -> Bool {
+pub spec fn Engine.store_is_as_reported(
+  self,
+  before: Engine,
+  command: Command,
+  outcome: Outcome,
+) -> Bool {
+  if command is :renumber(version) {
+    return outcome.needs_checkpoint
+      and outcome.change is none
+      and @store.has_renumbered(before.store, version)
+  }
+
   if outcome.change is some(change) { return @store.has_made(before.store, change) }
   if not outcome.needs_checkpoint { return identical(@store, before.store) }
 
@@ -29,8 +41,11 @@ pub spec fn Engine.store_is_as_reported(self, before: Engine, outcome: Outcome) 
 }
 
 pub spec fn Engine.oldest_after(self, command: Command) -> Int {
-  :compact(oldest) = command else return @store.oldest
-  max(@store.oldest, oldest else @store.version)
+  match command {
+    :compact(oldest) => max(@store.oldest, oldest else @store.version)
+    :renumber(version) => version
+    else => @store.oldest
+  }
 }
 
 pub spec fn Engine.staged_by(self, writer: Text) -> [Write] { @staged.get(writer) else [] }

@@ -11,6 +11,8 @@ import ./rows { SharedRow }
 import ./script { Command }
 import ./store { Change, Store, Write }
 
+const highest_renumbering = 1_000_000_000_000_000
+
 // One line of output.
 pub type Event =
   | committed(Committed)
@@ -18,10 +20,12 @@ pub type Event =
   | bundle(Bundle)
   | examined(Examined)
   | compacted(Compacted)
+  | renumbered(Renumbered)
 
 pub data Committed { writer: Text, version: Version }
 pub data QueryResult { version: Version, rows: List<SharedRow> }
 pub data Compacted { oldest: Version, version: Version }
+pub data Renumbered { from: Version, to: Version }
 
 pub Event is Json
 
@@ -52,7 +56,7 @@ pub fn Engine.execute(edit self, take command: Command) -> Outcome {
   claim if fails { identical(self, old self) }
 
   // The store changes only as the outcome says, so saving that is enough to rebuild it.
-  claim if succeeds { @store_is_as_reported(old self, result) }
+  claim if succeeds { @store_is_as_reported(old self, command, result) }
 
   // It has each index that's asked for, and forgets just the versions that it's asked to.
   claim if succeeds and command is :add_index(index) { @store.has_index(index) }
@@ -75,7 +79,7 @@ pub fn Engine.execute(edit self, take command: Command) -> Outcome {
       and result.events.first() == :committed(Committed { writer, version })
   }
 
-  // Nobody is told of a commit or a compaction that didn't happen.
+  // Nobody is told of a commit, a compaction or a renumbering that didn't happen.
   claim if succeeds {
     every at, event in result.events {
       match event {
@@ -83,10 +87,18 @@ pub fn Engine.execute(edit self, take command: Command) -> Outcome {
         :compacted(told) => result.needs_checkpoint
           and told.oldest == @store.oldest
           and told.version == @store.version
+        :renumbered(_) => command is :renumber(_)
         else => true
       }
     }
   }
+
+  claim if succeeds and command is :renumber(version) {
+    result.events == [:renumbered(Renumbered { from: old @store.version, to: version })]
+  }
+
+  // No command brings back a version that has been forgotten, or frees a number to be used again.
+  claim @store.oldest >= old @store.oldest and @store.version >= old @store.version
 
   claim if succeeds and command is :query(query, at) {
     result.events is [:result(found)]
@@ -131,6 +143,7 @@ pub fn Engine.execute(edit self, take command: Command) -> Outcome {
       events: @clients.explain(client).map(found => Event.examined(found)),
     }
     :compact(oldest) => return @compact(oldest else @store.version)
+    :renumber(version) => return @renumber(version)
   }
 
   Outcome {}
@@ -141,14 +154,14 @@ fn sending(take bundle: Bundle) -> Outcome { Outcome { events: [:bundle(bundle)]
 fn Engine.add_index(edit self, index: Index) -> Outcome {
   if @store.has_index(index) { return Outcome {} }
   @store.add_index(index)
-  proof clients.keep_following(@clients, old @store, @store, @store.version)
+  proof clients.keep_following(@clients, old @store, @store.version, @store, @store.version)
   Outcome { change: :add_index(index) }
 }
 
 fn Engine.commit(edit self, writer: Str) -> Outcome {
   writes = @take_writes(writer)
   touched = @store.commit(writes)
-  proof clients.keep_following(@clients, old @store, @store, old @store.version)
+  proof clients.keep_following(@clients, old @store, old @store.version, @store, old @store.version)
   version = @store.version
   var events: List<Event> = [:committed(Committed { writer, version })]
   bundles = @clients.after_commit(touched, @store)
@@ -168,9 +181,19 @@ fn Engine.commit(edit self, writer: Str) -> Outcome {
 fn Engine.compact(edit self, oldest: Version) -> Outcome {
   if oldest > @store.version { fail Refusal.future_version(oldest) }
   if oldest > @store.oldest { @store.forget_before(oldest) }
-  proof clients.keep_following(@clients, old @store, @store, @store.version)
+  proof clients.keep_following(@clients, old @store, @store.version, @store, @store.version)
   compacted = Compacted { oldest: @store.oldest, version: @store.version }
   Outcome { needs_checkpoint: true, events: [:compacted(compacted)] }
+}
+
+// Each client keeps its version, which will be the `from` of its next bundle.
+fn Engine.renumber(edit self, version: Version) -> Outcome {
+  from = @store.version
+  if version <= from { fail Refusal.not_above_latest(version, from) }
+  if version > highest_renumbering { fail Refusal.too_high(version, highest_renumbering) }
+  @store.renumber(version)
+  proof clients.keep_following(@clients, old @store, from, @store, version)
+  Outcome { needs_checkpoint: true, events: [:renumbered(Renumbered { from, to: version })] }
 }
 
 fn Engine.take_writes(edit self, writer: Str) -> List<Write> {

@@ -269,6 +269,16 @@ fn World.reconnect(edit self, client: Str) {
   if screen.lists.is_empty() { return }
 
   line = "reconnect {client} at {screen.version else 0} {declared(screen.lists)}"
+  for _, list in screen.lists {
+    index = list.question.order
+    if index.fields.is_empty() or @indexes.has(index) { continue }
+
+    // The index was lost in a restore.
+    expect @run(line) fails Refusal.no_index(_)
+    expect @run("index {index.text()}").is_empty()
+    @indexes.push(index)
+  }
+
   if (screen.version else 0) < @oldest {
     for _, edit list in screen.lists { list.tasks = none }  // So we expect each to be reset.
   }
@@ -287,11 +297,12 @@ fn World.compact(edit self) {
 // The numbers that are skipped stand for the latest rows, so that nothing is touched between them.
 fn World.renumber(edit self, above: Int) {
   from = @latest()
+  expect @run("renumber {Sim.below(from + 1)}") fails Refusal.not_above_latest(_, _)
+
   to = above + 1 + Sim.below(3)
   @history.grow_to(to + 1, copy @history[from])
   @oldest = to
-  expect @run("renumber {to}").map(event => json.encode(event))
-    == ["\{\"renumbered\":\{\"from\":{from},\"to\":{to}}}"]
+  expect @run("renumber {to}") == [:renumbered(Renumbered { from, to })]
 }
 
 fn World.back_up(edit self) {

@@ -532,3 +532,89 @@ test "after a restore and a renumbering, a client at a lost version is reset" wi
     ])
   })
 }
+
+test "staged writes and clients, paused or not, carry on through a renumbering" with scenarios {
+  with_tool(() => {
+    result = run_script([
+      "index t x",
+      "put w t 1 x=1",
+      "commit w",
+      "subscribe ann best: top 1 t by x; one: get t 1",
+      "subscribe bob best: top 1 t by x",
+      "pause bob",
+      "put w t 2 x=5",
+      "commit w",
+      "put v t 3 x=9",
+      "renumber 50",
+      "resume bob",
+      "commit v",
+      "query at 50 top 1 t by x",
+      "query at 2 top 1 t by x",
+    ])
+
+    first = `"reset":true,"removed":[],"added":[{"at":0,"row":{"key":1,"fields":{"x":1}}}]}`
+    second = `"updates":[{"query":"best","reset":false,"removed":[{"at":0,"key":1}],`
+      + `"added":[{"at":0,"row":{"key":2,"fields":{"x":5}}}]}]}}`
+    third = `"updates":[{"query":"best","reset":false,"removed":[{"at":0,"key":2}],`
+      + `"added":[{"at":0,"row":{"key":3,"fields":{"x":9}}}]}]}}`
+    expect result.stdout
+      == printed([
+        `{"committed":{"writer":"w","version":1}}`,
+        `{"bundle":{"client":"ann","to":1,"updates":[{"query":"best",`
+          + first
+          + `,{"query":"one",`
+          + first
+          + "]}}",
+        `{"bundle":{"client":"bob","to":1,"updates":[{"query":"best",` + first + "]}}",
+        `{"committed":{"writer":"w","version":2}}`,
+        `{"bundle":{"client":"ann","from":1,"to":2,` + second,
+        `{"renumbered":{"from":2,"to":50}}`,
+        `{"bundle":{"client":"bob","from":1,"to":50,` + second,
+        `{"committed":{"writer":"v","version":51}}`,
+        `{"bundle":{"client":"ann","from":2,"to":51,` + third,
+        `{"bundle":{"client":"bob","from":50,"to":51,` + third,
+        `{"result":{"version":50,"rows":[{"key":2,"fields":{"x":5}}]}}`,
+      ]).stdout
+    expect result.exit_code == 1 and result.stderr.starts_with("liveq: line 14: ")
+  })
+}
+
+test "a renumbering has to go up, but not past its limit, which commits may pass" with scenarios {
+  with_tool(() => {
+    expect run_script(["renumber 0"]) == refused("line 1: 0 isn't above the latest version, 0")
+    expect run_script(["renumber 1000000000000001"])
+      == refused("line 1: 1000000000000001 is too high, and 1000000000000000 is the most allowed")
+
+    result = run_script([
+      "renumber 1000000000000000",
+      "put w t 1 x=1",
+      "commit w",
+      "renumber 1000000000000002",
+    ])
+    expect result.exit_code == 1 and result.stderr.starts_with("liveq: line 4: ")
+    expect result.stdout
+      == printed([
+        `{"renumbered":{"from":0,"to":1000000000000000}}`,
+        `{"committed":{"writer":"w","version":1000000000000001}}`,
+      ]).stdout
+    expect run_script(["query get t 2"])
+      == printed([`{"result":{"version":1000000000000001,"rows":[]}}`])
+  })
+}
+
+test "whatever fails, a renumbering is whole, and lasts once anyone has seen it" with scenarios {
+  with_tool(() => {
+    _ = run_script(["index t n", paired_commit(1), paired_commit(2)])
+    reads = ["query range t by n", "query at 1 range t by n"]
+    before = run_script(reads).stdout
+    after = pair_at(2).stdout.replace(`"version":2`, `"version":50`)
+
+    is_reported = simulate(() => run_script(["renumber 50"]).stdout.contains("renumbered"))
+    if each(true, false) { power_loss() }
+    seen = run_script(reads).stdout
+    expect seen == after or (seen == before and not is_reported)
+
+    power_loss()
+    expect run_script(reads).stdout == seen
+  })
+}

@@ -236,16 +236,16 @@ pub spec fn as_list(bundle: Bundle?) -> [Bundle] {
   if bundle is some(sent) { [sent] } else { [] }
 }
 
-// The clients go on following a store that has the same rows at that version.
-pub proof fn keep_following(all: Clients, before: Store, after: Store, version: Version) {
-  require all.follow(before, version), after.keeps_rows_of(before, version, version)
+// The clients go on following a store that has at `to` the rows that they followed at `from`.
+pub proof fn keep_following(all: Clients, before: Store, from: Version, after: Store, to: Version) {
+  require all.follow(before, from), after.has_rows_of(to, before, from)
   require every index: Index {
     if before.has_index(index) { after.has_index(index) }
   }
 
-  claim all.follow(after, version)
+  claim all.follow(after, to)
 
   prove every live: Live {
-    if live.is_right(before, version) { live.is_right(after, version) }
+    if live.is_right(before, from) { live.is_right(after, to) }
   }
 }

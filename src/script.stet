@@ -21,6 +21,7 @@ pub type Command =
   | reconnect(client: Text, Version, List<NamedQuery>)
   | explain(client: Text)
   | compact(oldest: Version?)
+  | renumber(Version)
 
 const word_characters =
   ascii_set_where(c => c is 'a'..='z' | 'A'..='Z' | '0'..='9' | '_' | '-' | '.')
@@ -59,6 +60,7 @@ fn read_command(edit input: Scanner) -> Command {
     }
     "explain" => :explain(read_name(edit input, "client"))
     "compact" => :compact(if is_done(edit input) { none } else { read_version(edit input) })
+    "renumber" => :renumber(read_version(edit input))
     else => fail input.error_at(start, "expected a command")
   }
 }

@@ -47,6 +47,7 @@ test "a mistake is reported with its column" {
   expect mistake(`put w t "\q"`) == "9: expected a text with JSON's escapes"
   expect mistake("query top 0 t") == "11: expected a count of 1 or more"
   expect mistake("query at -1 range t") == "10: expected a version"
+  expect mistake("renumber") == "9: expected a version"
   expect mistake("subscribe c q: get t 1; q: get t 2") == "25: this name is given twice"
   expect mistake("reconnect c q: get t 1") == "13: expected `at` and a version"
   expect mistake("query t") == "7: expected get, range, top or bottom"

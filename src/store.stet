@@ -360,6 +360,31 @@ pub fn Store.forget_before(edit self, oldest: Version) {
   @oldest = oldest
 }
 
+// Says whether this has the same rows at `version` as the other store has at `other_version`.
+pub spec fn Store.has_rows_of(self, version: Int, other: Store, other_version: Int) -> Bool {
+  every table: Text {
+    every key: Value {
+      @row(table, key, version) == other.row(table, key, other_version)
+    }
+  }
+}
+
+// `version` is the only one, and it has the rows and indexes that the latest had before.
+pub spec fn Store.has_renumbered(self, before: Store, version: Int) -> Bool {
+  @oldest == version
+    and @version == version
+    and @has_indexes_of(before)
+    and @has_rows_of(version, before, before.version)
+}
+
+pub fn Store.renumber(edit self, version: Version) {
+  require version > @version
+  claim @has_renumbered(old self, version)
+
+  @version = version
+  @forget_before(version)
+}
+
 // Says whether the pieces have just this store's indexes, and just its rows at each kept version.
 pub spec fn Store.has_contents_of(self, pieces: [Piece]) -> Bool {
   (every index: Index {
