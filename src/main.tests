@@ -10,11 +10,9 @@ import ./framing
 
 fn with_tool(scene: fn()) { scenarios.run(main, autostart: false, scene) }
 
-fn run_script(lines: [Str]) -> CommandResult { run_command("db", input: lines.join("\n")) }
-
-fn printed(lines: [Str]) -> CommandResult {
-  CommandResult { stdout: lines.map(line => "{line}\n").join("") }
-}
+fn text_of(lines: [Str]) -> Text { lines.map(line => "{line}\n").join("") }
+fn run_script(lines: [Str]) -> CommandResult { run_command("db", input: text_of(lines)) }
+fn printed(lines: [Str]) -> CommandResult { CommandResult { stdout: text_of(lines) } }
 
 fn refused(message: Str) -> CommandResult {
   CommandResult { exit_code: 1, stderr: "liveq: {message}\n" }
@@ -66,7 +64,7 @@ test "each refusal says why" with scenarios {
       == "liveq: line 2: the client c has no query named r\n"
     expect run_script(["subscribe c q: get t 1", "subscribe c q: get t 2"]).stderr
       == "liveq: line 2: the client c already has a query named q\n"
-    expect run_command("db", input: [0xff]) == refused("line 1: this isn't UTF-8")
+    expect run_command("db", input: [0xff, '\n']) == refused("line 1: this isn't UTF-8")
     expect run_command("db x").exit_code == 2
   })
 }
@@ -282,7 +280,7 @@ test "whatever fails, compaction happens whole or not at all" with scenarios {
     _ = run_script([paired_commit(1), paired_commit(2)])
     write_file("old", "query at 1 range t")
     write_file("new", "query range t")
-    check_all_or_nothing("db", input: "compact", reads: ["db old", "db new"])
+    check_all_or_nothing("db", input: "compact\n", reads: ["db old", "db new"])
   })
 }
 

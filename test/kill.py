@@ -23,7 +23,8 @@ history = [{}, {account: 100 for account in range(ACCOUNTS)}]  # The balances at
 screens = {}  # Each client's version and lists.
 
 
-def run(script):
+def run(lines):
+    script = "".join(f"{line}\n" for line in lines)
     return subprocess.run(COMMAND, input=script, text=True, stdout=subprocess.PIPE, check=True).stdout
 
 
@@ -67,7 +68,7 @@ def connect_lines():
 
 
 def latest_version():
-    return json.loads(run("query get accounts 0"))["result"]["version"]
+    return json.loads(run(["query get accounts 0"]))["result"]["version"]
 
 
 def run_until_killed(start):
@@ -96,13 +97,13 @@ def run_until_killed(start):
     return reported
 
 
-run("\n".join(["index accounts balance"] + commit_lines(1)))
+run(["index accounts balance"] + commit_lines(1))
 latest = 1
 for _ in range(25):
     reported = run_until_killed(latest)
     latest = latest_version()
     assert latest >= reported
 
-for line in run("\n".join(connect_lines())).splitlines():
+for line in run(connect_lines()).splitlines():
     apply(json.loads(line)["bundle"])
 assert all(screens[client][0] == latest for client in CLIENTS)
