@@ -616,3 +616,27 @@ test "whatever fails, a renumbering is whole, and lasts once anyone has seen it"
     expect run_script(reads).stdout == seen
   })
 }
+
+fn cut_short(line_number: Int) -> CommandResult {
+  refused("line {line_number}: this has no newline, so it may have been cut short")
+}
+
+test "a line that was cut short on standard input isn't run, but a file's last line is"
+    with scenarios {
+  with_tool(() => {
+    result = run_command(
+      "db",
+      input: "put w t 1 x=1\ncommit w\nput w1 t 2 x=2\nput w12 t 3 x=3\ncommit w1",
+    )
+    expect result.stdout == text_of([`{"committed":{"writer":"w","version":1}}`])
+    expect result.exit_code == 1 and result.stderr == cut_short(5).stderr
+    expect run_command("db", input: "compact") == cut_short(1)
+
+    write_file("script", "put w t 4 x=4\ncommit w\nquery at 0 range t\nquery range t")
+    expect run_command("db script") == printed([
+      `{"committed":{"writer":"w","version":2}}`,
+      `{"result":{"version":0,"rows":[]}}`,
+      `{"result":{"version":2,"rows":[{"key":1,"fields":{"x":1}},{"key":4,"fields":{"x":4}}]}}`,
+    ])
+  })
+}
