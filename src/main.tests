@@ -5,6 +5,7 @@ import server/scenarios {
   CommandResult, becomes_true, check_all_or_nothing, power_loss, read_file_bytes, run_command,
   start_command, write_file, main_host,
 }
+import sim { Sim }
 import ./engine
 import ./framing
 
@@ -638,5 +639,48 @@ test "a line that was cut short on standard input isn't run, but a file's last l
       `{"result":{"version":0,"rows":[]}}`,
       `{"result":{"version":2,"rows":[{"key":1,"fields":{"x":1}},{"key":4,"fields":{"x":4}}]}}`,
     ])
+  })
+}
+
+// Most of the commands would mean something else if they lost their ends.
+const lines_to_cut: List<Text> = [
+  "put w t 12 n=34 m=5",
+  `  put w1 t "é" n=1 # why`,
+  "put w12 t 3",
+  "commit w12",
+  "commit w1",
+  "compact 0",
+  "renumber 100",
+  "query range t below 13",
+  " \t",
+  " # café",
+]
+
+test "wherever standard input ends, just its whole lines are run" (count: u8) with scenarios {
+  set_time_limit(120s)
+  var script = copy sim.one_of(["", "\u{feff}"])
+  for _ in 0..=count % 8 {
+    script += sim.one_of(lines_to_cut) + sim.one_of(["\n", "\r\n"])
+  }
+
+  with_tool(() => {
+    for run in 0..5 {
+      sent = script.bytes[..Sim.below(script.size + 1)]
+      whole = sent[..sent.find_last('\n').map(at => at + 1) else 0]
+      rest = sent[whole.size..].utf8_lossy().trim_prefix("\u{feff}").trim()
+
+      write_file("whole", whole)
+      var expected = run_command("plain{run} whole")
+      if expected.exit_code == 0 and not rest.is_empty() and not rest.starts_with("#") {
+        expected = CommandResult {
+          ..cut_short(whole.count(byte => byte == '\n') + 1),
+          stdout: expected.stdout,
+        }
+      }
+
+      expect run_command("db{run}", input: sent) == expected
+      check = "query range t\nquery at 0 range t\n"
+      expect run_command("db{run}", input: check) == run_command("plain{run}", input: check)
+    }
   })
 }
