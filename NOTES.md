@@ -11,8 +11,7 @@
 - **How fast must reconnecting be?** It slows as history is kept (README.md has a figure), where
   subscribing doesn't. Compaction cures that. The alternative is to index the history by version.
 - **Should the script be stricter?** `#` starts a comment even inside a word, so `lang=C# size=3`
-  stores just `lang=C`. A last line needs no newline, so a `compact 15` that a dying writer cut to
-  `compact` forgets all history. Both could be refused, along with any scripts that rely on them.
+  stores just `lang=C`. That could be refused, along with any scripts that rely on it.
 - **How do clients reach the store?** The spec asks for a command that drives the engine, so one
   script speaks for all writers and clients, and there's no network. A client is slow when the
   script says that it is.
@@ -34,6 +33,7 @@
 6. A commit happens whole or not at all, and nobody sees its writes before it does.
 7. Once a renumbering is reported, the store never again takes a lower version for one of its own,
    even after a crash, and no row has changed.
+8. No command runs with part of it lost to standard input ending early.
 
 ## Other rules
 
@@ -41,6 +41,8 @@
 - A name or a bare word has ASCII letters, digits, `_`, `-` and `.`. A bare value that begins with
   a digit, `-` or `.` has to be a whole number, so `1.5` is refused unless it's quoted.
 - A quoted text with half of a surrogate pair, such as `"\ud83d"`, is refused.
+- A last command on standard input needs its newline even if a comment follows it. A named SCRIPT
+  doesn't, even if it names a pipe, such as /dev/stdin.
 - A row that lacks one of an index's fields isn't in that index, or in the queries that use it.
 - A new index covers the versions that are already kept, and doesn't make a version itself.
 - Writers never conflict: the last commit to write a row wins. Within a commit, the last write does.

@@ -20,6 +20,9 @@ second run above is a client that comes back at version 2, and gets this line (w
 
 Each line has one command, and `#` starts a comment. Tables, writers and clients exist once named.
 
+On standard input, a last line with no newline may have been cut short, so it's a mistake and isn't
+run, unless it's blank or only a comment. A named SCRIPT may end without a newline.
+
 | Command | What it does |
 |-|-|
 | `index TABLE FIELD...` | Adds an index, if it's new |
@@ -139,7 +142,8 @@ Only tested:
 - That a client gets no bundle that it doesn't need, that a bundle doesn't resend a row that stays,
   that its `from` is the last one's `to`, the order of bundles and updates, `explain`, and that
   compaction frees space.
-- The script's syntax, that each line is carried out, and the JSON.
+- The script's syntax, that each line is carried out, and the JSON. So (8) rests on tests, which cut
+  random scripts at any byte.
 
 Random scripts are also compared with a plain model, which says exactly which queries may rerun.
 They have two tables, numbers and texts, indexes added at any time, several queries to a

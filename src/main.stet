@@ -12,7 +12,7 @@ Options is cli.Cli { store as "STORE", script as "SCRIPT" }
 
 fn run(options: Options) {
   input = io.reader_or_stdin(options.script?.path()) catch e { fail Failure.unreadable_script(e) }
-  session.run(options.store.path(), input)
+  session.run(options.store.path(), input, needs_newlines: options.script is none)
 }
 
 fn report(exit_code: u8, message: Str) -> u8 {

@@ -26,9 +26,17 @@ pub type Command =
 const word_characters =
   ascii_set_where(c => c is 'a'..='z' | 'A'..='Z' | '0'..='9' | '_' | '-' | '.')
 
+const comments = scan.Comments { line: "#" }
+
+// Says whether the line has nothing but white space and perhaps a comment.
+pub fn is_blank(line: Str) -> Bool {
+  var input = scan.new(line, comments)
+  is_done(edit input)
+}
+
 // Returns none for a blank line or a comment.
 pub fn parse(line: Str) -> Command? {
-  var input = scan.new(line, scan.Comments { line: "#" })
+  var input = scan.new(line, comments)
   if is_done(edit input) { return none }
 
   command = read_command(edit input)

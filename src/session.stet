@@ -24,14 +24,18 @@ type Session {
   output: Text = "",
 }
 
-pub fn run(folder: Path, take input: io.Reader) {
+// Only the input's last line can lack a newline.
+type Line { bytes: List<u8>, has_newline: Bool }
+
+// Use `needs_newlines` for input that would just end if its sender died in the middle of a line.
+pub fn run(folder: Path, take input: io.Reader, needs_newlines: Bool) {
   claim never uses Stdout except [Session.flush]
 
   // However the run ends, it closes the journal, unless that can't be written.
   claim open failed _ or Session.save failed _ or Journal.close called
 
   var session = open(folder)
-  session.run_script(edit input) catch failure {
+  session.run_script(edit input, needs_newlines) catch failure {
     if failure is not :store_failed(_) { session.close() }
     fail failure
   }
@@ -41,11 +45,17 @@ pub fn run(folder: Path, take input: io.Reader) {
 
 // A mistake ends the run, since the lines after it might commit half of what their author meant.
 // The lines before it stand.
-fn Session.run_script(edit self, edit input: io.Reader) {
+fn Session.run_script(edit self, edit input: io.Reader, needs_newlines: Bool) {
   var line_number = 0
   while read_line(edit input) is some(line) {
     line_number += 1
-    @execute(line, line_number) catch failure {
+    if needs_newlines and not line.has_newline {
+      @flush()
+      if script.is_blank(line.bytes.utf8_lossy()) { return }
+      fail Failure.mistake("line {line_number}: this has no newline, so it may have been cut short")
+    }
+
+    @execute(line.bytes, line_number) catch failure {
       @flush()
       fail failure
     }
@@ -69,8 +79,21 @@ fn open(folder: Path) -> Session {
   Session { engine: Engine.new(recovered, first_id: Random.below(1 << 62)), journal: opened }
 }
 
-fn read_line(edit input: io.Reader) -> List<u8>? {
-  input.read_line() catch e { fail Failure.unreadable_script(e) }
+fn read_line(edit input: io.Reader) -> Line? {
+  has_newline = wait_for_newline(edit input) catch e { fail Failure.unreadable_script(e) }
+  bytes = input.read_line() catch e { fail Failure.unreadable_script(e) }
+  Line { bytes: try bytes, has_newline }
+}
+
+// Returns false if the input ends first.
+fn wait_for_newline(edit input: io.Reader) -> Bool {
+  var searched = 0
+  while not input.buffered()[searched..].has('\n') {
+    searched = input.buffered().size
+    if input.fill(searched + 1) == searched { return false }
+  }
+
+  true
 }
 
 fn Session.execute(edit self, line: [u8], line_number: Int) {
