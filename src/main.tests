@@ -684,3 +684,20 @@ test "wherever standard input ends, just its whole lines are run" (count: u8) wi
     }
   })
 }
+
+test "a # inside a word is a mistake, and nothing of its line is stored" with scenarios {
+  with_tool(() => {
+    result = run_script([
+      `put w t 1 lang="C#" size=3 # quoted`,
+      "commit w\t#saved",
+      "query get t 1",
+      "put w t 2 lang=C# size=3",
+      "commit w",
+    ])
+    expect result.stdout == text_of([
+      `{"committed":{"writer":"w","version":1}}`,
+      `{"result":{"version":1,"rows":[{"key":1,"fields":{"lang":"C#","size":3}}]}}`,
+    ])
+    expect result.exit_code == 1 and result.stderr.starts_with("liveq: line 4, column 17: ")
+  })
+}
