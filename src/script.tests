@@ -58,3 +58,44 @@ test "a damaged line is read or refused, without a panic" (at: u8, inserted: Tex
   start = line.first_bytes(at % 50)
   _ = mistake("{start}{inserted}{if is_cut { "" } else { line[start.size..] }}")
 }
+
+// One of each command.
+const sample_lines: List<Text> = [
+  "index t a b",
+  `put w t "#k\\" a=-12 b="x #\"# y#"` + "\tc = word",
+  "delete w t 12",
+  " commit w12 ",
+  "abort w12",
+  `query at 12 top 34 t where a="" and b=2 by c above 1 to 9`,
+  "subscribe c q: get t 12;r:range t",
+  "unsubscribe c q2",
+  "pause c2",
+  "resume c2",
+  "disconnect c2",
+  "reconnect c at 12 q: bottom 2 t; r: get t k",
+  "explain c2",
+  "compact 15",
+  "renumber 15",
+]
+
+fn command_in(line: Str) -> Command? {
+  parse(line) catch _ { none }
+}
+
+test "a # is kept in quotes, begins a comment after white space, or else is refused" (tail: Text) {
+  for line in sample_lines {
+    expect parse(line) == parse(line.replace("#", `\u0023`))
+    for at in 0..=line.size {
+      (before, after) = (line[..at], line[at..])
+      is_quoted = before.replace(`\\`, "").replace(`\"`, "").count(`"`) % 2 == 1
+      if is_quoted { continue }
+
+      changed = "{before}#{tail.replace("\n", "")}{after}"
+      if before.is_empty() or before.ends_with(" ") or before.ends_with("\t") {
+        expect command_in(changed) == command_in(before)
+      } else {
+        expect parse(changed) fails scan.ParseError { .. }
+      }
+    }
+  }
+}
