@@ -10,8 +10,6 @@
   a power cut can lose. Copying the journal at every start would be safe, but needs room for a copy.
 - **How fast must reconnecting be?** It slows as history is kept (README.md has a figure), where
   subscribing doesn't. Compaction cures that. The alternative is to index the history by version.
-- **Should the script be stricter?** `#` starts a comment even inside a word, so `lang=C# size=3`
-  stores just `lang=C`. That could be refused, along with any scripts that rely on it.
 - **How do clients reach the store?** The spec asks for a command that drives the engine, so one
   script speaks for all writers and clients, and there's no network. A client is slow when the
   script says that it is.
@@ -33,7 +31,7 @@
 6. A commit happens whole or not at all, and nobody sees its writes before it does.
 7. Once a renumbering is reported, the store never again takes a lower version for one of its own,
    even after a crash, and no row has changed.
-8. No command runs with part of it lost to standard input ending early.
+8. No command runs with part of it lost to a `#` inside a word, or to standard input ending early.
 
 ## Other rules
 

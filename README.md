@@ -18,7 +18,8 @@ second run above is a client that comes back at version 2, and gets this line (w
 
 ## Scripts
 
-Each line has one command, and `#` starts a comment. Tables, writers and clients exist once named.
+Each line has one command. Tables, writers and clients exist once named. Outside quotes, `#` starts
+a comment at the start of a line or after white space, and is a mistake anywhere else.
 
 On standard input, a last line with no newline may have been cut short, so it's a mistake and isn't
 run, unless it's blank or only a comment. A named SCRIPT may end without a newline.
@@ -143,7 +144,7 @@ Only tested:
   that its `from` is the last one's `to`, the order of bundles and updates, `explain`, and that
   compaction frees space.
 - The script's syntax, that each line is carried out, and the JSON. So (8) rests on tests, which cut
-  random scripts at any byte.
+  random scripts at any byte, and put a `#` at every place in each command.
 
 Random scripts are also compared with a plain model, which says exactly which queries may rerun.
 They have two tables, numbers and texts, indexes added at any time, several queries to a

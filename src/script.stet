@@ -36,12 +36,29 @@ pub fn is_blank(line: Str) -> Bool {
 
 // Returns none for a blank line or a comment.
 pub fn parse(line: Str) -> Command? {
+  check_comment(line)
   var input = scan.new(line, comments)
   if is_done(edit input) { return none }
 
   command = read_command(edit input)
   if not is_done(edit input) { fail input.error("expected the end of the line") }
   command
+}
+
+// The scanner would take the `#` of `lang=C#` for a comment, and skip the rest of the line.
+fn check_comment(line: Str) {
+  if not line.has('#') { return }
+
+  var input = scan.new(line), is_after_space = true
+  while input.next() is some(character) {
+    if character == '#' and is_after_space { return }
+    if character == '#' {
+      fail input.error_at(input.offset() - 1, "a # has to be in quotes, or follow white space")
+    }
+
+    if character == '"' { _ = close_quote(edit input) }
+    is_after_space = character.is_space()
+  }
 }
 
 fn read_command(edit input: Scanner) -> Command {
@@ -172,11 +189,7 @@ fn read_value(edit input: Scanner) -> Value {
 fn read_quoted(edit input: Scanner) -> Text {
   start = input.offset()
   input.expect_token("\"")
-  loop {
-    character = input.next() else fail input.error_at(start, "this quote is never closed")
-    if character == '"' { break }
-    if character == '\\' { _ = input.next() }
-  }
+  if not close_quote(edit input) { fail input.error_at(start, "this quote is never closed") }
 
   quoted = input.text_since(start)
 
@@ -187,6 +200,15 @@ fn read_quoted(edit input: Scanner) -> Text {
 
   json.try_decode<Text>(quoted)
     else fail input.error_at(start, "expected a text with JSON's escapes")
+}
+
+// Skips the rest of a quoted text. Returns false if the line ends first.
+fn close_quote(edit input: Scanner) -> Bool {
+  loop {
+    character = input.next() else return false
+    if character == '"' { return true }
+    if character == '\\' { _ = input.next() }
+  }
 }
 
 fn read_version(edit input: Scanner) -> Version { read_number(edit input, 0, "a version") }

@@ -45,6 +45,7 @@ test "a mistake is reported with its column" {
   expect mistake("put w t 9223372036854775808").starts_with("9: expected a 64-bit")
   expect mistake(`put w t "a\"`) == "9: this quote is never closed"
   expect mistake(`put w t "\q"`) == "9: expected a text with JSON's escapes"
+  expect mistake(`put w t "a"# b`) == "12: a # has to be in quotes, or follow white space"
   expect mistake("query top 0 t") == "11: expected a count of 1 or more"
   expect mistake("query at -1 range t") == "10: expected a version"
   expect mistake("renumber") == "9: expected a version"
