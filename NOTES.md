@@ -26,7 +26,8 @@
 2. When I apply a bundle, I have exactly what fresh queries would return at that moment, even if I
    was slow or the store was killed.
 3. I never miss a change: once I'm keeping up, every commit that changes my results reaches me.
-4. My query is rerun only when a write falls within something that it examined.
+4. My query isn't even read again unless a write falls within something that it examined, or I
+   reconnect.
 5. A commit that anyone has been told about survives a kill or a power cut.
 6. A commit happens whole or not at all, and nobody sees its writes before it does.
 7. Once a renumbering is reported, the store never again takes a lower version for one of its own,

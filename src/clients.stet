@@ -92,6 +92,8 @@ pub fn Clients.subscribe(edit self, client: Text, queries: [NamedQuery], store: 
     }
   }
 
+  claim Store.read.calls.size == if succeeds { updates_in(as_list(result)) } else { 0 }
+
   proof lists_its_names(self, client)
   if @by_name.get(client) is some(known)
       and queries.first_where(named => known.subscriptions.has(named.name)) is some(repeat) {
@@ -133,6 +135,8 @@ pub fn Clients.reconnect(
     and not @is_paused(client)
   claim every name: Text { @query_of(client, name) == query_named(queries, name) }
   claim result.client == client and @catch_up(result, version, store)
+  claim Store.read.calls.size
+    == result.updates.size + if store.has_version(version) { queries.size } else { 0 }
 
   if @by_name.has(client) { @forget(client) }
 
@@ -147,6 +151,8 @@ pub fn Clients.reconnect(
     invariant every name: Text {
       if @live(client, name) is some(live) { live.is_recalled(store, version) }
     }
+
+    invariant Store.read.calls.size == if store.has_version(version) { done } else { 0 }
 
     if store.has_version(version) {
       held = store.read(named.query, version)
@@ -188,6 +194,8 @@ pub fn Clients.resume(edit self, client: Text, store: Store) -> Bundle {
     not @is_paused(client) and @leaves_others(old self, client) and @have_same_queries(old self)
   }
 
+  claim Store.read.calls.size == if succeeds { result.updates.size } else { 0 }
+
   edit state = @by_name.get(client) else fail Refusal.not_connected(client)
   state.is_paused = false
   spec ready = self
@@ -227,6 +235,7 @@ pub fn Clients.after_commit(edit self, touched: List<IndexKey>, store: Store) ->
     store.reports_changes(touched)
   claim @keep_promises(old self, result, store, true)
   claim @have_same_queries(old self) and @have_same_pauses(old self)
+  claim Store.read.calls.size == updates_in(result)
 
   affected = @mark_due(touched)
   spec marked = self
@@ -245,6 +254,7 @@ pub fn Clients.after_commit(edit self, touched: List<IndexKey>, store: Store) ->
   for done, client in names {
     // Each client that isn't paused is advanced once, and that leaves the others alone.
     invariant @has_advanced(marked, bundles, store)
+    invariant Store.read.calls.size == updates_in(bundles)
     invariant every bundle in bundles { names[..done].has(bundle.client) }
     invariant every i in 0..done {
       marked.is_paused(names[i]) or bundles.any(bundle => bundle.client == names[i])
@@ -396,12 +406,14 @@ fn Clients.advance(edit self, client: Text, store: Store) -> Bundle {
   claim result.client == client
     and @leaves_others(old self, client)
     and @is_advanced(old self, result, store)
+  claim Store.read.calls.size == result.updates.size
 
   due = @by_name[client].due.keys()
   var updates = List<Update>()
   for done, id in due {
     invariant @leaves_others(old self, client) and @has_same_connections(old self)
     invariant @has_rerun(old self, client, updates, store)
+    invariant Store.read.calls.size == updates.size
     invariant every other in @by_name[client].due { due[done..].has(other) }
 
     spec before = self
@@ -424,6 +436,7 @@ fn Clients.rerun(edit self, client: Text, id: SubscriptionId, store: Store) -> U
   claim @has_same_connections(old self)
     and @sets(old self, client, result.query, @live(client, result.query))
   claim is_rerun((old self).live(client, result.query), @live(client, result.query), result, store)
+  claim Store.read.calls.size == 1
   claim @by_name.has(client) and every other in @by_name[client].due {
     other != id and (old @by_name)[client].due.has(other)
   }
@@ -442,6 +455,7 @@ fn Subscription.run(edit self, store: Store) -> Update {
   claim @held is some(now)
     and store.gives(@query, store.version, now)
     and result.applied((old @held)?.rows) == now.rows
+  claim Store.read.calls.size == 1
 
   reading = store.read(@query, store.version)
   reset = @held is none

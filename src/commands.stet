@@ -88,6 +88,15 @@ spec fn query_after(command: Command, client: Text, name: Text, had: Query?) -> 
   }
 }
 
+// A reconnection reads each query at the client's version, to find what the client holds.
+pub spec fn Engine.reads_asked_by(self, command: Command) -> Int {
+  match command {
+    :query(_, _) => 1
+    :reconnect(_, version, queries) if @store.has_version(version) => queries.size
+    else => 0
+  }
+}
+
 pub spec fn bundles_in(events: [Event]) -> [Bundle] {
   events.filter_map(event => if event is :bundle(bundle) { some(bundle) } else { none })
 }

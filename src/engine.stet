@@ -2,7 +2,7 @@
 part commands
 
 import json { Json }
-import ./clients { Bundle, Clients, Examined, SubscriptionId }
+import ./clients { Bundle, Clients, Examined, SubscriptionId, updates_in }
 import ./entries { Version }
 import ./keys { Index }
 import ./queries { NamedQuery, Query }
@@ -120,6 +120,14 @@ pub fn Engine.execute(edit self, take command: Command) -> Outcome {
       @clients.keep_promises(old @clients, bundles_in(result.events), @store, command is :commit(_))
     }
   }
+
+  // No query is read but for an update that's sent, a `query` or a reconnection.
+  claim Store.read.calls.size
+    == if succeeds {
+      (old self).reads_asked_by(command) + updates_in(bundles_in(result.events))
+    } else {
+      0
+    }
 
   match take command {
     :add_index(index) => return @add_index(index)

@@ -2,13 +2,23 @@
 import cli
 import io
 import system
+import ./clients { Clients }
+import ./engine { Engine }
+import ./entries { Entries }
 import ./session { Failure }
+import ./store { Store }
 
 // Runs a script of writers and clients against the store in the folder STORE, and prints a line of
 // JSON for each event. With no SCRIPT, it reads standard input.
 data Options { store: cli.File, script: cli.File? }
 
 Options is cli.Cli { store as "STORE", script as "SCRIPT" }
+
+// `Engine.execute` accounts for each of its reads, so no query may be read in any other way.
+claim never uses Store.read except [Engine.execute]
+claim never uses Entries.read except [Store.read]
+claim never uses Entries.read_at except [Store.read]
+claim never uses Entries.has_changed except [Clients.reconnect]
 
 fn run(options: Options) {
   input = io.reader_or_stdin(options.script?.path()) catch e { fail Failure.unreadable_script(e) }

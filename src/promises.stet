@@ -236,6 +236,8 @@ pub spec fn as_list(bundle: Bundle?) -> [Bundle] {
   if bundle is some(sent) { [sent] } else { [] }
 }
 
+pub spec fn updates_in(bundles: [Bundle]) -> Int { bundles.sum(bundle => bundle.updates.size) }
+
 // The clients go on following a store that has at `to` the rows that they followed at `from`.
 pub proof fn keep_following(all: Clients, before: Store, from: Version, after: Store, to: Version) {
   require all.follow(before, from), after.has_rows_of(to, before, from)
