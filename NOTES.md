@@ -2,23 +2,7 @@
 
 ## Open questions about the spec
 
-- **Should damage that reaches the end of the journal stop the store?** Today it's cut off as a torn
-  write, with a message, even if it held reported commits. Telling the two apart takes a second
-  record of the journal's length, and a second sync for each batch.
-- **Does rule 5 have to outlast repeated disk errors?** Today a failed sync is repaired by the run
-  that sees it. If that run is killed first, or the repair fails too, later runs build on bytes that
-  a power cut can lose. Copying the journal at every start would be safe, but needs room for a copy.
-- **How fast must reconnecting be?** It slows as history is kept (README.md has a figure), where
-  subscribing doesn't. Compaction cures that. The alternative is to index the history by version.
-- **How do clients reach the store?** The spec asks for a command that drives the engine, so one
-  script speaks for all writers and clients, and there's no network. A client is slow when the
-  script says that it is.
-- **Who remembers a subscription across a kill?** The client does. It reconnects with the version
-  of the last bundle that it applied and the queries that it holds, since the store can't know
-  which bundles arrived before the kill.
-- **Does every commit send every client a bundle?** No, only the clients that it touches. The
-  results of the others are already right for the new commit.
-- **How long is history kept?** Until a script asks for it to be dropped.
+None.
 
 ## Rules that must always hold
 
@@ -28,7 +12,8 @@
 3. I never miss a change: once I'm keeping up, every commit that changes my results reaches me.
 4. My query isn't even read again unless a write falls within something that it examined, or I
    reconnect.
-5. A commit that anyone has been told about survives a kill or a power cut.
+5. A commit that anyone has been told about survives a kill or a power cut, within the limits that
+   README.md gives for damage and failing disks.
 6. A commit happens whole or not at all, and nobody sees its writes before it does.
 7. Once a renumbering is reported, the store never again takes a lower version for one of its own,
    even after a crash, and no row has changed.
@@ -36,6 +21,12 @@
 
 ## Other rules
 
+- One script speaks for all writers and clients, and there's no network. A client is slow when the
+  script says that it is.
+- The store doesn't remember subscriptions across runs. A client reconnects with the version of the
+  last bundle that it applied, and the queries that it holds.
+- A commit sends a bundle only to the clients that it touches.
+- History is kept until a script compacts or renumbers.
 - Numbers sort before texts, and texts sort by their UTF-8 bytes.
 - A name or a bare word has ASCII letters, digits, `_`, `-` and `.`. A bare value that begins with
   a digit, `-` or `.` has to be a whole number, so `1.5` is refused unless it's quoted.

@@ -60,15 +60,19 @@ client whose version has been forgotten gets its lists in full, with `reset`.
 ## Files and failures
 
 The folder has one checksummed file, `journal`: a checkpoint, and the commits since. Nothing is
-printed until the commits before it are synced. After a crash, a torn end is dropped. A damaged
-journal is refused if the damage is in its checkpoint or has a whole write after it. Otherwise it
-looks like a torn end, and the commits in it are dropped. One run has the store at a time.
+printed until the commits before it are synced. After a crash, a torn end is dropped. One run has
+the store at a time. A reported commit can still be lost in two ways:
+
+- **Damage that reaches the journal's end** looks like a torn end, so the commits in it are dropped,
+  with a message. Damage is refused only if it's in the checkpoint or has a whole write after it.
+- **A disk failure whose repair fails or is killed.** The run that sees a sync fail repairs the
+  journal. If it can't finish, later runs build on bytes that a power cut can lose.
 
 The rows and their history are also kept in memory. A million small rows with two indexes take about
 600 MB, and 5 s to open. With 30,000 subscriptions on them, a commit takes about 50 µs, plus its
-share of a sync. Reconnecting at an earlier version, or querying one, steps over the history that's
-kept in the query's interval. Behind 200,000 deleted rows that takes 2.5 ms each time, until they're
-compacted.
+share of a sync. Reconnecting slows as history is kept: like querying an earlier version, it steps
+over the history in the query's interval. Behind 200,000 deleted rows that takes 2.5 ms each time,
+until they're compacted.
 
 A run stops at its first mistake, and the lines before it stand. It exits with 1 for a mistake in the
 script, 2 for bad arguments or an unreadable script, 3 if output was lost, and 4 if the store failed.
