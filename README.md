@@ -112,7 +112,9 @@ claims are on `Engine.execute`, in the terms of src/commands.stet and src/promis
   adds, changes or removes a row that it examined. Those are the rows that match, as far as its last
   row if it reached its limit. Reconnecting at a kept version reruns only queries touched since.
   A command reads the store once for each update that it sends, once for a `query`, and once for
-  each query of a client that reconnects at a kept version. No query is read at any other time.
+  each query of a client that reconnects at a kept version. No query is read at any other time, by
+  the claims in src/main.stet. They don't count the scans of whole tables that add an index or save
+  a checkpoint.
 - (6) A commit makes one version, with the last of its writer's staged writes to each row, and no
   other change. No command changes a row at a version that's still kept, and compaction forgets
   only the versions that it's asked to.

@@ -5,7 +5,7 @@ import sorted { SortedMap }
 import ./keys { IndexKey, Interval }
 import ./rows { SharedRow }
 
-// The number of commits so far. The empty store is version 0.
+// A new store is version 0. Each commit adds one, and a renumbering skips ahead.
 pub type Version = Int where 0 <= it
 
 pub type Direction = ascending | descending
