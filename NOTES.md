@@ -6,12 +6,14 @@ None.
 
 ## Rules that must always hold
 
-1. My lists never disagree: all the results in a bundle come from one committed moment.
+1. My lists never disagree: all the results in a bundle come from one committed moment, and so do a
+   row and everything that it brings.
 2. When I apply a bundle, I have exactly what fresh queries would return at that moment, even if I
    was slow or the store was killed.
 3. I never miss a change: once I'm keeping up, every commit that changes my results reaches me.
+   That includes a change to a related row, even one that didn't exist when I subscribed.
 4. My query isn't even read again unless a write falls within something that it examined, or I
-   reconnect.
+   reconnect. What it examined only for a row that has left, or now refers elsewhere, doesn't count.
 5. A commit that anyone has been told about survives a kill or a power cut, within the limits that
    README.md gives for damage and failing disks.
 6. A commit happens whole or not at all, and nobody sees its writes before it does.
@@ -34,6 +36,11 @@ None.
 - A last command on standard input needs its newline even if a comment follows it. A named SCRIPT
   doesn't, even if it names a pipe, such as /dev/stdin.
 - A row that lacks one of an index's fields isn't in that index, or in the queries that use it.
+- `$FIELD` has no space in it, so `$ by rank` is a lone `$` and then `by`. `with` is a keyword only
+  where a query could end, so a table, a field, a value or a list may have that name.
+- If a query lacks several indexes, the message names the first, in the order of `explain`.
+- An inner query has no line in `explain` for a row that lacks a field that it refers to. A query
+  that's due shows what it examined when it last ran.
 - A new index covers the versions that are already kept, and doesn't make a version itself.
 - Writers never conflict: the last commit to write a row wins. Within a commit, the last write does.
 - A commit that leaves a row as it was still makes a version, but that row reruns nothing.
