@@ -4,11 +4,11 @@ part promises, proofs/clients, proofs/bundles
 import ./deltas { Addition, Removal }
 import ./entries { Reading, Version }
 import ./rows { SharedRow }
-import ./keys { Index, IndexKey, Position }
+import ./keys { Index, IndexKey, Interval, Position }
 import ./queries { NamedQuery, Query }
 import ./refusals { Refusal }
 import ./store { Store, has_one_answer, reports_touches }
-import ./watches { Watch, Watches }
+import ./watches { Watches }
 
 // Takes all of a client's results to the version `to`. It has an update for each query that was
 // run, and the rest are unchanged. `from` is the client's last version, or none if it's new.
@@ -44,9 +44,9 @@ pub type Clients {
       and @by_name.get(subscription.client) is some(client)
       and client.subscriptions.get(subscription.name) == id
       and if client.due.has(id) {
-        @watches.interval_of(id) is none
+        @watches.intervals_of(id) is none
       } else {
-        subscription.held is some(held) and @watches.interval_of(id) == held.examined
+        subscription.held is some(held) and @watches.intervals_of(id) == [held.examined]
       }
   }
 
@@ -63,7 +63,7 @@ pub type Clients {
       @subscriptions.get(id) is some(subscription) and subscription.client == name
     }
   }
-  claim every id: SubscriptionId { @watches.interval_of(id) is none or @subscriptions.has(id) }
+  claim every id: SubscriptionId { @watches.intervals_of(id) is none or @subscriptions.has(id) }
 
 // Ids set the shape of the tree of watches, so anyone who could guess them could unbalance it.
 pub fn Clients.new(first_id: SubscriptionId) -> Clients {
@@ -291,9 +291,9 @@ fn Clients.mark_due(edit self, touched: [IndexKey]) -> Set<Text> {
     // A watch has gone just when one of the keys so far is in its interval.
     invariant @has_marked(old self, affected)
     invariant every id: SubscriptionId {
-      (@watches.interval_of(id) is not none)
-        == ((old @watches).interval_of(id) is some(interval)
-          and not touched[..done].any(earlier => interval.spans(earlier)))
+      (@watches.intervals_of(id) is not none)
+        == ((old @watches).intervals_of(id) is some(intervals)
+          and not touched[..done].any(earlier => keys.any_spans(intervals, earlier)))
     }
 
     // A due subscription isn't watched, so the commit's other keys won't find it again.
@@ -301,8 +301,8 @@ fn Clients.mark_due(edit self, touched: [IndexKey]) -> Set<Text> {
     found = @watches.containing(key)
     for at, id in found {
       invariant every other: SubscriptionId {
-        (@watches.interval_of(other) is not none)
-          == (before.interval_of(other) is not none and not found[..at].has(other))
+        (@watches.intervals_of(other) is not none)
+          == (before.intervals_of(other) is not none and not found[..at].has(other))
       }
 
       spec (earlier, was_affected) = (self, affected)
@@ -316,17 +316,16 @@ fn Clients.mark_due(edit self, touched: [IndexKey]) -> Set<Text> {
   affected
 }
 
+// Does nothing if it's due already, as it is when a key is in several of its intervals.
 fn Clients.make_due(edit self, id: SubscriptionId) {
   claim @has_same_connections(old self) and identical(@subscriptions, old @subscriptions)
-  claim (old @watches).interval_of(id) is not none
   claim every other: SubscriptionId {
-    @watches.interval_of(other)
-      == if other == id { none } else { (old @watches).interval_of(other) }
+    @watches.intervals_of(other)
+      == if other == id { none } else { (old @watches).intervals_of(other) }
   }
 
   subscription = @subscriptions[id]
-  @watches.remove(subscription.watch(id))
-  _ = @by_name[subscription.client].due.add(id)
+  if @by_name[subscription.client].due.add(id) { @watches.remove(id, subscription.examined()) }
 }
 
 // Returns what each of the client's queries examined, leaving out any that hasn't run yet.
@@ -372,7 +371,7 @@ fn Clients.add(edit self, client: Text, named: NamedQuery, take held: Reading?, 
     panic("a client's queries have different names")
   }
 
-  if is_due { _ = state.due.add(id) } else { @watches.add(@subscriptions[id].watch(id)) }
+  if is_due { _ = state.due.add(id) } else { @watches.add(id, @subscriptions[id].examined()) }
 }
 
 fn Clients.remove(edit self, client: Text, name: Text) {
@@ -381,7 +380,7 @@ fn Clients.remove(edit self, client: Text, name: Text) {
   edit state = @by_name[client]
   id = state.subscriptions.swap_remove(name) else panic("the client has this query")
   subscription = @subscriptions.swap_remove(id) else panic("a client's subscriptions exist")
-  if not state.due.swap_remove(id) { @watches.remove(subscription.watch(id)) }
+  if not state.due.swap_remove(id) { @watches.remove(id, subscription.examined()) }
 }
 
 fn Clients.forget(edit self, client: Text) {
@@ -444,7 +443,7 @@ fn Clients.rerun(edit self, client: Text, id: SubscriptionId, store: Store) -> U
   if not @by_name[client].due.swap_remove(id) { panic("only a due query is run") }
   edit subscription = @subscriptions[id]
   update = subscription.run(store)
-  @watches.add(subscription.watch(id))
+  @watches.add(id, subscription.examined())
   update
 }
 
@@ -465,7 +464,7 @@ fn Subscription.run(edit self, store: Store) -> Update {
   Update { query: @name, reset, removed: delta.removed, added: delta.added }
 }
 
-fn Subscription.watch(self, id: SubscriptionId) -> Watch {
+fn Subscription.examined(self) -> List<Interval> {
   held = @held else panic("only a query that has run is watched")
-  Watch { id, interval: held.examined }
+  [held.examined]
 }

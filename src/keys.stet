@@ -21,6 +21,10 @@ pub data Interval { low: IndexKey, high: IndexKey }
 
 pub spec fn Interval.spans(self, key: [u8]) -> Bool { @low <= key <= @high }
 
+pub spec fn any_spans(intervals: [Interval], key: [u8]) -> Bool {
+  intervals.any(interval => interval.spans(key))
+}
+
 pub fn Interval.contains(self, key: IndexKey) -> Bool { @low <= key and key <= @high }
 
 pub fn Interval.widen_to(edit self, other: Interval) {

@@ -2,10 +2,12 @@
 import splitmix
 import ./keys { IndexKey, Interval }
 
-pub data Watch { id: Int, interval: Interval }
+// One of the intervals that are watched under an id. `place` is its position among them.
+data Watch { id: Int, place: Size, interval: Interval }
 
 // A treap: a search tree by each watch's low end, which is kept balanced by also being a heap by a
-// hash of its id. `span` covers every interval in the node's subtree, so a search can skip that.
+// hash of its id and place. `span` covers every interval in the node's subtree, so a search can
+// skip that.
 type Node { watch: Watch, span: Interval, left: Tree, right: Tree }
   claim covers(@span, @watch.interval)
   claim if @left is some(child) { covers(@span, child.span) }
@@ -26,65 +28,65 @@ spec fn ids_containing(all: [Watch], key: IndexKey) -> [Int] {
   all.filter(watch => watch.interval.low <= key <= watch.interval.high).map(watch => watch.id)
 }
 
-// `after` is `before` with one watch of this id taken out.
-spec fn lacks_one(before: [Watch], after: [Watch], id: Int) -> Bool {
-  after.size == before.size - 1
-    and after.count(watch => watch.id == id) == before.count(watch => watch.id == id) - 1
-    and after.filter(watch => watch.id != id) == before.filter(watch => watch.id != id)
+// The tree has each of the intervals in `by_id` once, and no others.
+pub type Watches {
+  root: Tree = none,
+  by_id: ProofOnly<SpecMap<Int, List<Interval>>> = proof_only(SpecMap<Int, List<Interval>>()),
+}
+  claim every watch: Watch {
+    listed(@root).count_of(watch)
+      == if watch.is_among(@by_id.get(watch.id) else []) { 1 } else { 0 }
+  }
+
+spec fn Watch.is_among(self, intervals: [Interval]) -> Bool {
+  @place < intervals.size and intervals[@place] == @interval
 }
 
-pub type Watches { root: Tree = none }
-  claim every id: Int { listed(@root).count(watch => watch.id == id) <= 1 }
-
-pub spec fn Watches.all(self) -> [Watch] { listed(@root) }
-
-// The interval that's watched under an id, if any.
-pub spec fn Watches.interval_of(self, id: Int) -> Interval? {
+// The intervals that are watched under an id, if any.
+pub spec fn Watches.intervals_of(self, id: Int) -> List<Interval>? {
   opaque
-  @all().first_where(watch => watch.id == id)?.interval
+  @by_id.get(id)
 }
 
 pub fn Watches.new() -> Watches {
-  claim result.all().size == 0
-  claim every id: Int { result.interval_of(id) is none }
+  claim every id: Int { result.intervals_of(id) is none }
 
   Watches {}
 }
 
-pub fn Watches.add(edit self, take watch: Watch) {
-  proved require @interval_of(watch.id) is none
-  claim is_permutation(@all(), (old self).all() + [old watch])
-  claim every id: Int {
-    @interval_of(id) == if id == watch.id { watch.interval } else { (old self).interval_of(id) }
+pub fn Watches.add(edit self, id: Int, intervals: List<Interval>) {
+  proved require @intervals_of(id) is none
+  claim every other: Int {
+    @intervals_of(other) == if other == id { intervals } else { (old self).intervals_of(other) }
   }
 
-  (before, rest) = split(@root.take(), watch)
-  @root = merged(merged(before, joined(none, watch, none)), rest)
-  proof finds_each((old self).all())
-  proof finds_each(listed(@root))
+  for place, interval in intervals {
+    watch = Watch { id, place, interval }
+    (before, rest) = split(@root.take(), watch)
+    @root = merged(merged(before, joined(none, watch, none)), rest)
+  }
+
+  @by_id = proof_only(@by_id.with_entry(id, intervals))
 }
 
-pub fn Watches.remove(edit self, watch: Watch) {
-  claim lacks_one((old self).all(), @all(), watch.id)
-  claim (old self).interval_of(watch.id) is not none
-  claim every id: Int {
-    @interval_of(id) == if id == watch.id { none } else { (old self).interval_of(id) }
+pub fn Watches.remove(edit self, id: Int, intervals: List<Interval>) {
+  proved require @intervals_of(id) == intervals
+  claim every other: Int {
+    @intervals_of(other) == if other == id { none } else { (old self).intervals_of(other) }
   }
 
-  @root = without(@root.take(), watch)
-  prove every id: Int { leaves_others((old self).all(), listed(@root), watch.id, id) } by {
-    removing((old self).all(), listed(@root), watch.id, id)
-  }
+  for place, interval in intervals { @root = without(@root.take(), Watch { id, place, interval }) }
+
+  @by_id = proof_only(@by_id.without(id))
 }
 
-// Returns the ids of the watches that contain the key, in no particular order.
+// Returns an id for each interval that contains the key, in no particular order.
 pub fn Watches.containing(self, key: IndexKey) -> List<Int> {
-  claim result == ids_containing(@all(), key)
+  claim result == ids_containing(listed(@root), key)
   claim every id: Int {
-    result.has(id) == (@interval_of(id) is some(interval) and interval.spans(key))
+    result.has(id) == (@intervals_of(id) is some(intervals) and keys.any_spans(intervals, key))
   }
 
-  proof finds_each(@all())
   var ids = List<Int>()
   collect(@root, key, edit ids)
   ids
@@ -106,15 +108,15 @@ fn collect(tree: Tree, key: IndexKey, edit ids: List<Int>) {
 
 fn Watch.goes_before(self, other: Watch) -> Bool {
   if @interval.low == other.interval.low {
-    @id < other.id
+    (@id, @place) < (other.id, other.place)
   } else {
     @interval.low < other.interval.low
   }
 }
 
-fn Watch.goes_above(self, other: Watch) -> Bool {
-  splitmix.mix(u64.wrap(@id)) > splitmix.mix(u64.wrap(other.id))
-}
+fn Watch.goes_above(self, other: Watch) -> Bool { @height() > other.height() }
+
+fn Watch.height(self) -> u64 { splitmix.mix(splitmix.mix(u64.wrap(@id)) +% u64(@place)) }
 
 fn joined(take left: Tree, take watch: Watch, take right: Tree) -> Tree {
   claim listed(result) == listed(old left) + [old watch] + listed(old right)
@@ -126,11 +128,11 @@ fn joined(take left: Tree, take watch: Watch, take right: Tree) -> Tree {
 }
 
 fn without(take tree: Tree, gone: Watch) -> Tree {
-  claim lacks_one(listed(old tree), listed(result), gone.id)
+  claim is_permutation(listed(old tree), listed(result) + [gone])
 
   node = take tree else panic("only a watch that was added is removed")
   Node { watch, left, right, .. } = take node.value
-  if watch.id == gone.id {
+  if watch == gone {
     merged(left, right)
   } else if gone.goes_before(watch) {
     joined(without(left, gone), watch, right)
@@ -178,46 +180,4 @@ proof fn span_covers_subtree(tree: Tree) {
     span_covers_subtree(node.left)
     span_covers_subtree(node.right)
   }
-}
-
-proof fn finds_each(all: [Watch]) {
-  require every id: Int { all.count(watch => watch.id == id) <= 1 }
-  claim every one in all { all.first_where(watch => watch.id == one.id) == one }
-
-  prove every j in 0..all.size {
-    every i in 0..j { all[i].id != all[j].id }
-  } by {
-    counts_both(all, i, j, all[i].id)
-  }
-}
-
-proof fn counts_both(all: [Watch], i: Int, j: Int, id: Int) {
-  require 0 <= i < j < all.size
-  require all.count(watch => watch.id == id) <= 1
-  claim all[i].id != id or all[j].id != id
-}
-
-spec fn leaves_others(before: [Watch], after: [Watch], gone: Int, id: Int) -> Bool {
-  after.count(watch => watch.id == id) <= before.count(watch => watch.id == id)
-    and (id == gone
-      or after.first_where(watch => watch.id == id) == before.first_where(watch => watch.id == id))
-}
-
-proof fn removing(before: [Watch], after: [Watch], gone: Int, id: Int) {
-  require lacks_one(before, after, gone)
-  claim leaves_others(before, after, gone, id)
-
-  if id != gone {
-    filter_keeps_others(before, gone, id)
-    filter_keeps_others(after, gone, id)
-  }
-}
-
-proof fn filter_keeps_others(all: [Watch], gone: Int, id: Int) {
-  spec others = all.filter(watch => watch.id != gone)
-
-  require id != gone
-
-  claim others.count(watch => watch.id == id) == all.count(watch => watch.id == id)
-  claim others.first_where(watch => watch.id == id) == all.first_where(watch => watch.id == id)
 }

@@ -1,23 +1,35 @@
 type Point = u8 where it < 8
-type Step = add(low: Point, high: Point) | add_point(Point) | remove(u8)
+type Span = between(low: Point, high: Point) | point(Point)
+type Step = add(List<Span>) | remove(u8)
 
-fn watch_of(id: Int, low: Point, high: Point) -> Watch {
-  Watch { id, interval: Interval { low: [low], high: [high] } }
+fn Span.interval(self) -> Interval {
+  match self {
+    :between(low, high) => Interval { low: [low], high: [high] }
+    :point(point) => Interval { low: [point], high: [point] }
+  }
 }
 
 test "it finds what a search of every watch would" (steps: List<Step>) {
-  var watches = Watches.new(), model = List<Watch>()
-  for id, step in steps {
+  var watches = Watches.new(), model = List<(Int, List<Interval>)>()
+  for new_id, step in steps {
     match step {
-      :add(low, high) => model.push(watch_of(id, low, high))
-      :add_point(point) => model.push(watch_of(id, point, point))
-      :remove(pick) => if model.size > 0 { watches.remove(model.remove(Int(pick) % model.size)) }
+      :add(spans) => {
+        intervals = spans.map(span => span.interval())
+        watches.add(new_id, intervals)
+        model.push((new_id, intervals))
+      }
+      :remove(pick) => if model.size > 0 {
+        (id, intervals) = model.remove(Int(pick) % model.size)
+        watches.remove(id, intervals)
+      }
     }
 
-    if step is not :remove(_) { watches.add(model[model.size - 1]) }
     for point in u8(0)..8 {
-      inside = model.filter(watch => watch.interval.low[0] <= point <= watch.interval.high[0])
-      expect watches.containing([point]).sorted() == inside.map(watch => watch.id)
+      inside = model.flat_map(((id, intervals)) => {
+        List.filled(intervals.count(one => one.low[0] <= point <= one.high[0]), id)
+      })
+
+      expect watches.containing([point]).sorted() == inside
     }
   }
 }
@@ -29,8 +41,17 @@ fn depth(tree: Tree) -> Int {
 
 test "the tree stays shallow when watches come and go in order" {
   var watches = Watches.new()
-  for id in 0..2000 { watches.add(watch_of(id, 1, 1)) }
+  for id in 0..2000 { watches.add(id, [Span.point(1).interval()]) }
   expect depth(watches.root) < 40
-  for id in 0..2000 by 2 { watches.remove(watch_of(id, 1, 1)) }
+  for id in 0..2000 by 2 { watches.remove(id, [Span.point(1).interval()]) }
   expect depth(watches.root) < 40 and watches.containing([1]).size == 1000
+}
+
+test "the tree stays shallow when one id has many intervals" {
+  var watches = Watches.new()
+  intervals = List.filled(2000, Span.point(1).interval())
+  watches.add(0, intervals)
+  expect depth(watches.root) < 40
+  watches.remove(0, intervals)
+  expect watches.root is none
 }

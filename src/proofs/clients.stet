@@ -6,11 +6,13 @@ spec fn Clients.has_marked(self, before: Clients, affected: Set<Text>) -> Bool {
   @has_same_connections(before)
     and identical(@subscriptions, before.subscriptions)
     and (every id: SubscriptionId {
-      @watches.interval_of(id) is none or @watches.interval_of(id) == before.watches.interval_of(id)
+      @watches.intervals_of(id) is none
+        or @watches.intervals_of(id) == before.watches.intervals_of(id)
     })
     and every client: Text {
       affected.has(client) == any id, subscription in @subscriptions {
-        subscription.client == client and @watches.interval_of(id) != before.watches.interval_of(id)
+        subscription.client == client
+          and @watches.intervals_of(id) != before.watches.intervals_of(id)
       }
     }
 }
@@ -26,10 +28,10 @@ proof fn marking_one_more(
   require before.has_marked(first, was_affected),
     after.has_same_connections(before),
     identical(after.subscriptions, before.subscriptions)
-  require before.watches.interval_of(id) is not none
+  require first.watches.intervals_of(id) is not none
   require every other: SubscriptionId {
-    after.watches.interval_of(other)
-      == if other == id { none } else { before.watches.interval_of(other) }
+    after.watches.intervals_of(other)
+      == if other == id { none } else { before.watches.intervals_of(other) }
   }
 
   require every client: Text {
@@ -55,9 +57,9 @@ proof fn live_has_id(all: Clients, client: Text, name: Text) {
 proof fn marking_all(before: Clients, after: Clients, affected: Set<Text>, touched: [IndexKey]) {
   require after.has_marked(before, affected)
   require every id: SubscriptionId {
-    (after.watches.interval_of(id) is not none)
-      == (before.watches.interval_of(id) is some(interval)
-        and not touched.any(key => interval.spans(key)))
+    (after.watches.intervals_of(id) is not none)
+      == (before.watches.intervals_of(id) is some(intervals)
+        and not touched.any(key => keys.any_spans(intervals, key)))
   }
 
   claim every client: Text {
@@ -74,7 +76,7 @@ proof fn marking_all(before: Clients, after: Clients, affected: Set<Text>, touch
     after.live(found.client, found.name)
         == before.live(found.client, found.name).map(was => was.after_writes_to(touched))
       and (after.live(found.client, found.name) != before.live(found.client, found.name))
-        == (after.watches.interval_of(id) != before.watches.interval_of(id))
+        == (after.watches.intervals_of(id) != before.watches.intervals_of(id))
   }
 
   prove every client: Text {
