@@ -2,10 +2,10 @@
 part promises, proofs/clients, proofs/bundles
 
 import ./deltas { Addition, Removal }
-import ./entries { Reading, Version }
+import ./entries { Version }
 import ./rows { SharedRow }
 import ./keys { Index, IndexKey, Interval, Position }
-import ./queries { NamedQuery, Query }
+import ./queries { Answer, NamedQuery, Query }
 import ./refusals { Refusal }
 import ./store { Store, has_one_answer, reports_touches }
 import ./watches { Watches }
@@ -23,7 +23,7 @@ pub data Examined { query: Text, index: Index, low: Position, high: Position, du
 pub type SubscriptionId = Int
 
 // `held` is the result that the client has, or none if it hasn't been sent one.
-type Subscription { client: Text, name: Text, query: Query, held: Reading? }
+type Subscription { client: Text, name: Text, query: Query, held: Answer? }
 
 type Client {
   version: Version? = none,
@@ -46,7 +46,7 @@ pub type Clients {
       and if client.due.has(id) {
         @watches.intervals_of(id) is none
       } else {
-        subscription.held is some(held) and @watches.intervals_of(id) == [held.examined]
+        subscription.held is some(held) and @watches.intervals_of(id) == held.examined
       }
   }
 
@@ -338,7 +338,7 @@ pub fn Clients.explain(self, client: Str) -> List<Examined> {
     subscription = @subscriptions[id]
     held = subscription.held else continue
     index = subscription.query.index
-    (low, high) = (index.decode(held.examined.low), index.decode(held.examined.high))
+    (low, high) = (index.decode(held.examined[0].low), index.decode(held.examined[0].high))
     found.push(Examined { query: name, index, low, high, due: state.due.has(id) })
   }
 
@@ -358,7 +358,7 @@ fn Clients.connect(edit self, client: Text, version: Version?) {
   _ = @by_name.get_or_insert(client, Client { version })
 }
 
-fn Clients.add(edit self, client: Text, named: NamedQuery, take held: Reading?, is_due: Bool) {
+fn Clients.add(edit self, client: Text, named: NamedQuery, take held: Answer?, is_due: Bool) {
   claim (old self).live(client, named.name) is none and @has_same_connections(old self)
   claim @sets(old self, client, named.name, Live { query: named.query, held, is_due })
 
@@ -456,15 +456,15 @@ fn Subscription.run(edit self, store: Store) -> Update {
     and result.applied((old @held)?.rows) == now.rows
   claim Store.read.calls.size == 1
 
-  reading = store.read(@query, store.version)
+  answer = store.read(@query, store.version)
   reset = @held is none
   before = if @held.take() is some(held) { held.rows } else { [] }
-  delta = deltas.between(before, reading.rows, (a, b) => @query.precedes(a, b))
-  @held = reading
+  delta = deltas.between(before, answer.rows, (a, b) => @query.precedes(a, b))
+  @held = answer
   Update { query: @name, reset, removed: delta.removed, added: delta.added }
 }
 
-fn Subscription.examined(self) -> List<Interval> {
+fn Subscription.examined(self) -> read List<Interval> {
   held = @held else panic("only a query that has run is watched")
-  [held.examined]
+  held.examined
 }

@@ -16,8 +16,9 @@ Options is cli.Cli { store as "STORE", script as "SCRIPT" }
 
 // `Engine.execute` accounts for each of its reads, so no query may be read in any other way.
 claim never uses Store.read except [Engine.execute]
-claim never uses Entries.read except [Store.read]
-claim never uses Entries.read_at except [Store.read]
+claim never uses Store.select except [Store.read]
+claim never uses Entries.read except [Store.select]
+claim never uses Entries.read_at except [Store.select]
 claim never uses Entries.has_changed except [Clients.reconnect]
 
 fn run(options: Options) {

@@ -2,7 +2,7 @@
 part of clients
 
 // What the claims see of a subscription, and of a client.
-pub data Live { query: Query, held: Reading?, is_due: Bool }
+pub data Live { query: Query, held: Answer?, is_due: Bool }
 pub data Connection { version: Version?, is_paused: Bool }
 
 pub spec fn Clients.live(self, client: Text, name: Text) -> Live? {
@@ -21,7 +21,8 @@ pub spec fn Clients.connection(self, client: Text) -> Connection? {
 pub spec fn Live.after_writes_to(self, touched: [IndexKey]) -> Live {
   Live {
     ..self,
-    is_due: @is_due or (@held is some(held) and touched.any(key => held.examined.spans(key))),
+    is_due: @is_due
+      or (@held is some(held) and touched.any(key => keys.any_spans(held.examined, key))),
   }
 }
 

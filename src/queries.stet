@@ -1,135 +1,105 @@
-// Lookups, ranges and top-few queries, each of which is one scan of one index.
-part proofs/queries
-
-import ./entries { Direction, Limit, Reading, Scan }
-import ./keys { Index, IndexKey, Interval, Position, Side }
+// What clients ask for. A query becomes a selection once its references have been given values.
+import ./entries { Direction, Limit }
+import ./keys { Index, IndexKey, Interval }
 import ./rows { Row, SharedRow, Value }
+import ./selections { Bound, Selection }
 
-pub type Bound = open | including(Value) | excluding(Value)
+// `field` and `key` refer to the row one level out.
+pub type Term = value(Value) | field(Text) | key
 
-// `equal` fixes the index's first fields. The bounds apply to the field after those, or to the
-// row's key if there's none.
+// These are a selection's parts, with terms for its values.
 pub data Query {
   index: Index,
-  equal: List<Value> = [],
-  low: Bound = :open,
-  high: Bound = :open,
+  equal: List<Term> = [],
+  low: Bound<Term> = :open,
+  high: Bound<Term> = :open,
   direction: Direction = :ascending,
   limit: Limit? = none,
 } where equal.size <= index.fields.size
 
 pub data NamedQuery { name: Text, query: Query }
 
-// Says whether the row is one that the query asks for, if it's in the table and within the limit.
-pub spec fn Query.matches(self, row: Row) -> Bool {
-  values = @index.values_of(row) else return false
-  bounded = values[@equal.size]
-  values[..@equal.size] == @equal and is_above(bounded, @low) and is_below(bounded, @high)
+// What a query found. Only a change to an entry in `examined` can make it find anything else.
+pub data Answer { rows: List<SharedRow>, examined: List<Interval> }
+
+pub fn Query.lookup(table: Str, key: Term) -> Query {
+  claim result.index.table == table and result.index.fields.is_empty() and result.limit is none
+  claim every outer: SharedRow? {
+    if result.selection_for(outer) is some(selection) {
+      every row: Row { selection.matches(row) == (key.value_for(outer) == row.key) }
+    } else {
+      key.value_for(outer) is none
+    }
+  }
+
+  Query { index: Index { table }, low: :including(key), high: :including(key) }
 }
 
-spec fn is_above(value: Value, low: Bound) -> Bool {
-  match low {
-    :open => true
-    :including(bound) => value == bound or bound.is_less(value)
-    :excluding(bound) => bound.is_less(value)
+// Returns what the query selects for the row one level out, or none if that lacks something that
+// the query refers to. The outermost query has no such row.
+pub fn Query.selection_for(self, outer: SharedRow?) -> Selection? {
+  claim (result is none)
+    == (@equal.any(term => term.value_for(outer) is none)
+      or bound_for(@low, outer) is none
+      or bound_for(@high, outer) is none)
+  claim if result is some(found) {
+    found.index == @index
+      and found.direction == @direction
+      and found.limit == @limit
+      and bound_for(@low, outer) == found.low
+      and bound_for(@high, outer) == found.high
+      and found.equal.size == @equal.size
+      and every at, term in @equal { term.value_for(outer) == found.equal[at] }
+  }
+
+  var equal = List<Value>()
+  for term in @equal { equal.push(try term.value_for(outer)) }
+
+  (low, high) = (try bound_for(@low, outer), try bound_for(@high, outer))
+  Selection { index: @index, equal, low, high, direction: @direction, limit: @limit }
+}
+
+pub fn Term.value_for(self, outer: SharedRow?) -> Value? {
+  match self {
+    :value(value) => value
+    :field(name) => copy try (try outer).fields.get(name)
+    :key => outer?.key
   }
 }
 
-spec fn is_below(value: Value, high: Bound) -> Bool {
-  match high {
-    :open => true
-    :including(bound) => value == bound or value.is_less(bound)
-    :excluding(bound) => value.is_less(bound)
+fn bound_for(bound: Bound<Term>, outer: SharedRow?) -> Bound<Value>? {
+  match bound {
+    :open => :open
+    :including(term) => :including(try term.value_for(outer))
+    :excluding(term) => :excluding(try term.value_for(outer))
   }
 }
 
-// Says whether the query's results have `a` before `b`, by the index's fields and then by key.
-pub spec fn Query.lists_before(self, a: Row, b: Row) -> Bool {
-  (some(first), some(second)) = (@index.values_of(a), @index.values_of(b)) else return false
-  match @direction {
-    :ascending => keys.goes_before(first, :at, second, :at)
-    :descending => keys.goes_before(second, :at, first, :at)
-  }
+// Says whether the query, having found `rows`, has examined the place where this row would be in
+// that index.
+pub spec fn Query.examines(
+  self,
+  outer: SharedRow?,
+  rows: [SharedRow],
+  index: Index,
+  row: Row,
+) -> Bool {
+  selection = @selection_for(outer) else return false
+  index == @index and selection.examines(rows, row)
 }
 
-// Says whether the query, having found `rows`, has examined the place where this row would be. One
-// that has found all the rows that it wants looks no further.
-pub spec fn Query.examines(self, rows: [SharedRow], row: Row) -> Bool {
-  opaque
-  @matches(row)
-    and not (@limit is some(limit) and rows.size >= limit and @lists_before(rows[limit - 1], row))
-}
-
-// Says whether the reading's interval spans the entries of the rows that it examined, and no
-// others.
-pub spec fn Query.is_spanned_by(self, reading: Reading) -> Bool {
+// Says whether the answer's intervals span the entries of the rows that it examined, and no others.
+pub spec fn Query.is_spanned_by(self, answer: Answer) -> Bool {
   opaque
   every index: Index {
     every row: SharedRow {
       every key: IndexKey {
         if index.is_key_of(row, key) {
-          reading.examined.spans(key) == (index == @index and @examines(reading.rows, row))
+          keys.any_spans(answer.examined, key) == @examines(none, answer.rows, index, row)
         }
       }
     }
   }
-}
-
-// Says whether these could be the query's results: they're in its order, and within its limit.
-pub spec fn Query.can_list(self, rows: [SharedRow]) -> Bool {
-  opaque
-  not (@limit is some(limit) and rows.size > limit) and every j in 0..rows.size {
-    every i in 0..j { @lists_before(rows[i], rows[j]) }
-  }
-}
-
-// Says whether the scan is the query's: it spans the entries of the rows that match, and no others.
-pub spec fn Query.is_done_by(self, scan: Scan) -> Bool {
-  scan.direction == @direction and scan.limit == @limit and every index: Index {
-    every row: Row {
-      every key: IndexKey {
-        if index.is_key_of(row, key) {
-          scan.interval.spans(key) == (index == @index and @matches(row))
-        }
-      }
-    }
-  }
-}
-
-pub fn Query.lookup(table: Str, key: Value) -> Query {
-  claim result.index.table == table and result.index.fields.is_empty() and result.limit is none
-  claim every row: Row { result.matches(row) == (row.key == key) }
-
-  Query { index: Index { table }, low: :including(key), high: :including(key) }
-}
-
-pub fn Query.scan(self) -> Scan {
-  claim @is_done_by(result)
-
-  low: Position = match @low {
-    :open => :before(@equal)
-    :including(value) => :before(@equal + [value])
-    :excluding(value) => :after(@equal + [value])
-  }
-
-  high: Position = match @high {
-    :open => :after(@equal)
-    :including(value) => :after(@equal + [value])
-    :excluding(value) => :before(@equal + [value])
-  }
-
-  interval = Interval { low: @index.encode(low), high: @index.encode(high) }
-  prove every index: Index {
-    every row: Row {
-      every key: IndexKey {
-        if index.is_key_of(row, key) { interval.spans(key) == (index == @index and @matches(row)) }
-      }
-    }
-  } by {
-    ends_enclose_matches(self, index, row)
-  }
-
-  Scan { interval, direction: @direction, limit: @limit }
 }
 
 // Says whether `a` comes before `b` in this query's results.

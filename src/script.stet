@@ -3,8 +3,9 @@ import json
 import scan { Scanner }
 import ./entries { Direction, Limit, Version }
 import ./keys { Index }
-import ./queries { Bound, NamedQuery, Query }
+import ./queries { NamedQuery, Query, Term }
 import ./rows { Fields, Value }
+import ./selections { Bound }
 import ./store { Write }
 
 pub type Command =
@@ -104,7 +105,7 @@ fn read_put(edit input: Scanner) -> Write {
   var fields = Map<Text, Value>()
   while not is_done(edit input) {
     start = input.offset()
-    (field, value) = read_assignment(edit input)
+    (field, value) = (read_assigned_field(edit input), read_value(edit input))
     if fields.has(field) { fail input.error_at(start, "this field is given twice") }
     fields[field] = value
   }
@@ -131,7 +132,7 @@ fn read_named_queries(edit input: Scanner) -> List<NamedQuery> {
 
 fn read_query(edit input: Scanner) -> Query {
   if eat_keyword(edit input, "get") {
-    Query.lookup(read_name(edit input, "table"), read_value(edit input))
+    Query.lookup(read_name(edit input, "table"), read_term(edit input))
   } else if eat_keyword(edit input, "range") {
     read_range(edit input, :ascending, none)
   } else if eat_keyword(edit input, "top") {
@@ -146,11 +147,10 @@ fn read_query(edit input: Scanner) -> Query {
 }
 
 fn read_range(edit input: Scanner, direction: Direction, limit: Limit?) -> Query {
-  var index = Index { table: read_name(edit input, "table") }, equal = List<Value>()
+  var index = Index { table: read_name(edit input, "table") }, equal = List<Term>()
   while eat_keyword(edit input, if equal.is_empty() { "where" } else { "and" }) {
-    (field, value) = read_assignment(edit input)
-    index.fields.push(field)
-    equal.push(value)
+    index.fields.push(read_assigned_field(edit input))
+    equal.push(read_term(edit input))
   }
 
   if eat_keyword(edit input, "by") { index.fields.push(read_name(edit input, "field")) }
@@ -159,17 +159,19 @@ fn read_range(edit input: Scanner, direction: Direction, limit: Limit?) -> Query
   Query { index, equal, low, high, direction, limit }
 }
 
-fn read_bound(edit input: Scanner, including: Str, excluding: Str) -> Bound {
-  if eat_keyword(edit input, including) { return :including(read_value(edit input)) }
-  if eat_keyword(edit input, excluding) { return :excluding(read_value(edit input)) }
+fn read_bound(edit input: Scanner, including: Str, excluding: Str) -> Bound<Term> {
+  if eat_keyword(edit input, including) { return :including(read_term(edit input)) }
+  if eat_keyword(edit input, excluding) { return :excluding(read_term(edit input)) }
   :open
 }
 
-fn read_assignment(edit input: Scanner) -> (Text, Value) {
+fn read_assigned_field(edit input: Scanner) -> Text {
   field = read_name(edit input, "field")
   input.expect_token("=")
-  (field, read_value(edit input))
+  field
 }
+
+fn read_term(edit input: Scanner) -> Term { :value(read_value(edit input)) }
 
 fn read_value(edit input: Scanner) -> Value {
   first = input.skip_to_token()

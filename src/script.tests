@@ -3,7 +3,7 @@ fn mistake(line: Str) -> Text {
   "none"
 }
 
-fn lookup_of(key: Value) -> Command { :query(Query.lookup("t", key), none) }
+fn lookup_of(key: Value) -> Command { :query(Query.lookup("t", :value(key)), none) }
 
 expect parse("") is none and parse("  # a comment") is none
 expect parse("commit w # done") == :commit("w")
@@ -24,9 +24,9 @@ test "any value that's printed can be written back" (value: Value) {
 test "a query names its index by its fields" {
   expected = Query {
     index: Index { table: "t", fields: ["a", "b", "c"] },
-    equal: [:text("by"), :number(2)],
-    low: :excluding(:number(1)),
-    high: :including(:number(9)),
+    equal: [:value(:text("by")), :value(:number(2))],
+    low: :excluding(:value(:number(1))),
+    high: :including(:value(:number(9))),
     direction: :descending,
     limit: 3,
   }

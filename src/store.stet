@@ -1,12 +1,13 @@
 // Tables and their indexes, at every version. This is all in memory.
-part proofs/store, proofs/answers, proofs/checkpoints
+part proofs/store, proofs/answers, proofs/touches, proofs/checkpoints
 
 import bytes { Bytes }
 import ./catalog { Catalog }
 import ./entries { Entries, Reading, Revision, Scan, Version }
 import ./keys { Index, IndexKey, Interval }
-import ./queries { Query }
+import ./queries { Answer, Query }
 import ./rows { Fields, Row, SharedRow, Value }
+import ./selections { Selection }
 
 // Replaces a row, or deletes it if `fields` is none.
 pub data Write { table: Text, key: Value, fields: Fields? }
@@ -63,28 +64,59 @@ pub spec fn Store.holds(self, table: Text, row: SharedRow, version: Int) -> Bool
   @row(table, row.key, version) == row
 }
 
-// Says whether `rows` is the query's answer at that version: the table's rows that match, in order,
-// up to its limit.
-pub spec fn Store.answers(self, query: Query, version: Int, rows: [SharedRow]) -> Bool {
+// Says whether these are the table's rows that match at that version, in order, up to the limit.
+pub spec fn Store.selects(self, selection: Selection, version: Int, rows: [SharedRow]) -> Bool {
   opaque
-  query.can_list(rows) and every row: SharedRow {
-    rows.has(row) == (@holds(query.index.table, row, version) and query.examines(rows, row))
+  selection.can_list(rows) and every row: SharedRow {
+    rows.has(row) == (@holds(selection.index.table, row, version) and selection.examines(rows, row))
   }
 }
 
-// Says whether `reading` has the query's answer at that version, and just what it examined.
-pub spec fn Store.gives(self, query: Query, version: Int, reading: Reading) -> Bool {
-  @has_index(query.index)
-    and @answers(query, version, reading.rows)
-    and query.is_spanned_by(reading)
+// Says whether `reading` has the selection's rows at that version, and just what it examined.
+spec fn Store.finds(self, selection: Selection, version: Int, reading: Reading) -> Bool {
+  @has_index(selection.index)
+    and @selects(selection, version, reading.rows)
+    and selection.is_spanned_by(reading)
+}
+
+// Says whether `rows` is the query's answer at that version.
+pub spec fn Store.answers(self, query: Query, version: Int, rows: [SharedRow]) -> Bool {
+  opaque
+  selection = query.selection_for(none) else return rows.size == 0
+  @selects(selection, version, rows)
+}
+
+// Says whether `answer` has the query's rows at that version, and just what it examined.
+pub spec fn Store.gives(self, query: Query, version: Int, answer: Answer) -> Bool {
+  @has_examined_indexes(query, none, answer.rows)
+    and @answers(query, version, answer.rows)
+    and query.is_spanned_by(answer)
+}
+
+spec fn Store.has_examined_indexes(
+  self,
+  query: Query,
+  outer: SharedRow?,
+  rows: [SharedRow],
+) -> Bool {
+  opaque
+  every index: Index {
+    every row: SharedRow {
+      if query.examines(outer, rows, index, row) {
+        @has_index(index) and index.values_of(row) is not none
+      }
+    }
+  }
 }
 
 // Says whether that commit added, changed or removed a row that the query examined to find `rows`.
 pub spec fn Store.touches(self, query: Query, rows: [SharedRow], commit: Int) -> Bool {
   opaque
-  any row: SharedRow {
-    query.examines(rows, row)
-      and @holds(query.index.table, row, commit) != @holds(query.index.table, row, commit - 1)
+  any index: Index {
+    any row: SharedRow {
+      query.examines(none, rows, index, row)
+        and @holds(index.table, row, commit) != @holds(index.table, row, commit - 1)
+    }
   }
 }
 
@@ -538,51 +570,59 @@ fn Store.restore(edit self, table: Text, revision: Revision) {
   }
 }
 
-pub fn Store.read(self, query: Query, version: Version) -> Reading {
-  require @has_index(query.index), @has_version(version)
+pub fn Store.read(self, query: Query, version: Version) -> Answer {
   claim @gives(query, version, result)
 
-  scan = query.scan()
+  selection = query.selection_for(none) else return Answer { rows: [], examined: [] }
+  reading = @select(selection, version)
+  Answer { rows: reading.rows, examined: [reading.examined] }
+}
+
+fn Store.select(self, selection: Selection, version: Version) -> Reading {
+  require @has_index(selection.index), @has_version(version)
+  claim @finds(selection, version, result)
+
+  scan = selection.scan()
   reading = if version == @version { @entries.read(scan) } else { @entries.read_at(scan, version) }
   proof if version == @version {
     entries.latest_reading_stands(@entries, version, scan, reading)
   }
 
-  proof scan_answers(self, query, scan, version, reading)
+  proof scan_answers(self, selection, scan, version, reading)
   reading
 }
 
-// Says whether a write has fallen within the interval since that version.
-pub fn Store.has_changed(self, interval: Interval, since: Version) -> Bool {
+// Says whether a write has fallen within any of the intervals since that version.
+pub fn Store.has_changed(self, intervals: [Interval], since: Version) -> Bool {
   require @has_version(since)
   claim every query: Query {
-    every reading: Reading {
-      if reading.examined == interval and @gives(query, since, reading) {
+    every answer: Answer {
+      if answer.examined == intervals and @gives(query, since, answer) {
         if result {
-          @has_touched(query, reading.rows, since)
+          @has_touched(query, answer.rows, since)
         } else {
-          @gives(query, @version, reading)
+          @gives(query, @version, answer)
         }
       }
     }
   }
 
-  is_changed = since < @version and @entries.has_changed(interval, since)
+  is_changed = since < @version and intervals.any(interval => @entries.has_changed(interval, since))
   prove every query: Query {
-    every reading: Reading {
-      if reading.examined == interval and @gives(query, since, reading) {
+    every answer: Answer {
+      if answer.examined == intervals and @gives(query, since, answer) {
         if is_changed {
-          @has_touched(query, reading.rows, since)
+          @has_touched(query, answer.rows, since)
         } else {
-          @gives(query, @version, reading)
+          @gives(query, @version, answer)
         }
       }
     }
   } by {
     if is_changed {
-      changes_touch(self, query, reading, since)
+      changes_touch(self, query, answer, since)
     } else {
-      quiet_entries_keep(self, query, reading, since, @version)
+      quiet_entries_keep(self, query, answer, since, @version)
     }
   }
 

@@ -1,5 +1,3 @@
-import ./queries { Bound }
-
 const by_points = Index { table: "scores", fields: ["points"] }
 
 fn score(player: Str, points: Int) -> Write {
@@ -22,13 +20,23 @@ fn three_players() -> Store {
 
 test "lookups, ranges and top-few queries" {
   store = three_players()
-  expect store.players(Query.lookup("scores", :text("bob")), 1) == "bob"
-  expect store.players(Query.lookup("scores", :text("bo")), 1) == ""
+  expect store.players(Query.lookup("scores", :value(:text("bob"))), 1) == "bob"
+  expect store.players(Query.lookup("scores", :value(:text("bo"))), 1) == ""
   expect store.players(Query { index: by_points, direction: :descending, limit: 2 }, 1) == "ann cy"
-  expect store.players(Query { index: by_points, equal: [:number(20)] }, 1) == "cy"
+  expect store.players(Query { index: by_points, equal: [:value(:number(20))] }, 1) == "cy"
 
-  closed = Query { index: by_points, low: :including(:number(10)), high: :including(:number(30)) }
-  open = Query { index: by_points, low: :excluding(:number(10)), high: :excluding(:number(30)) }
+  closed = Query {
+    index: by_points,
+    low: :including(:value(:number(10))),
+    high: :including(:value(:number(30))),
+  }
+
+  open = Query {
+    index: by_points,
+    low: :excluding(:value(:number(10))),
+    high: :excluding(:value(:number(30))),
+  }
+
   expect store.players(closed, 1) == "bob cy ann" and store.players(open, 1) == "cy"
 }
 
