@@ -3,10 +3,10 @@ part promises, proofs/clients, proofs/bundles
 
 import ./deltas { Addition, Removal }
 import ./entries { Version }
-import ./rows { SharedRow }
 import ./keys { Index, IndexKey, Interval, Position }
 import ./queries { Answer, NamedQuery, Query }
 import ./refusals { Refusal }
+import ./results { ResultRow }
 import ./store { Store, has_one_answer, reports_touches }
 import ./watches { Watches }
 
@@ -459,7 +459,7 @@ fn Subscription.run(edit self, store: Store) -> Update {
   answer = store.read(@query, store.version)
   reset = @held is none
   before = if @held.take() is some(held) { held.rows } else { [] }
-  delta = deltas.between(before, answer.rows, (a, b) => @query.precedes(a, b))
+  delta = deltas.between(before, answer.rows, (a, b) => @query.precedes(a.row, b.row))
   @held = answer
   Update { query: @name, reset, removed: delta.removed, added: delta.added }
 }

@@ -6,14 +6,14 @@ pub spec fn Engine.refuses(self, command: Command) -> Bool {
     :add_index(_) | :stage(_, _) => false
     :commit(writer) | :abort(writer) => not @staged.has(writer)
     :query(query, at) =>
-      not (@store.has_index(query.index) and @store.has_version(at else @store.version))
+      not (@store.has_indexes_for(query) and @store.has_version(at else @store.version))
     :subscribe(client, queries) => queries.any(named => {
-      not @store.has_index(named.query.index) or @clients.live(client, named.name) is not none
+      not @store.has_indexes_for(named.query) or @clients.live(client, named.name) is not none
     })
     :unsubscribe(client, name) => @clients.live(client, name) is none
     :pause(client) | :resume(client) | :disconnect(client) | :explain(client) =>
       @clients.connection(client) is none
-    :reconnect(_, _, queries) => queries.any(named => not @store.has_index(named.query.index))
+    :reconnect(_, _, queries) => queries.any(named => not @store.has_indexes_for(named.query))
     :compact(oldest) => (oldest else 0) > @store.version
     :renumber(version) => not (@store.version < version <= 1_000_000_000_000_000)
   }

@@ -1,27 +1,29 @@
 // The removals and additions that turn one result of a query into another.
-import ./rows { SharedRow, Value }
+import ./results { ResultRow }
+import ./rows { Value }
 
 // Positions count from 0, in the list as the removals and additions before this one have left it.
 pub data Removal { at: Size, key: Value }
-pub data Addition { at: Size, row: SharedRow }
+pub data Addition { at: Size, row: ResultRow }
 
-// A client makes the removals in order, and then the additions. A row that changed is in both.
+// A client makes the removals in order, and then the additions. A row that changed is in both, as
+// is one with a change in what it brings.
 pub data Delta { removed: List<Removal> = [], added: List<Addition> = [] }
 
 // What a client has after it applies the delta. It's none if a position is out of range, or a
 // removal names another row than the one that's there.
-pub spec fn applied(rows: [SharedRow], delta: Delta) -> [SharedRow]? {
+pub spec fn applied(rows: [ResultRow], delta: Delta) -> [ResultRow]? {
   after_additions(try after_removals(rows, delta.removed), delta.added)
 }
 
-spec fn after_removals(rows: [SharedRow], removed: [Removal]) -> [SharedRow]? {
+spec fn after_removals(rows: [ResultRow], removed: [Removal]) -> [ResultRow]? {
   last = removed.last() else return rows
   so_far = try after_removals(rows, removed[..removed.size - 1])
-  if last.at >= so_far.size or so_far[last.at].key != last.key { return none }
+  if last.at >= so_far.size or so_far[last.at].row.key != last.key { return none }
   so_far[..last.at] + so_far[last.at + 1..]
 }
 
-spec fn after_additions(rows: [SharedRow], added: [Addition]) -> [SharedRow]? {
+spec fn after_additions(rows: [ResultRow], added: [Addition]) -> [ResultRow]? {
   last = added.last() else return rows
   so_far = try after_additions(rows, added[..added.size - 1])
   if last.at > so_far.size { return none }
@@ -30,16 +32,16 @@ spec fn after_additions(rows: [SharedRow], added: [Addition]) -> [SharedRow]? {
 
 // `precedes` is the order of both lists. A wrong one would only make the delta longer.
 pub fn between(
-  before: [SharedRow],
-  after: [SharedRow],
-  precedes: pure fn(SharedRow, SharedRow) -> Bool,
+  before: [ResultRow],
+  after: [ResultRow],
+  precedes: pure fn(ResultRow, ResultRow) -> Bool,
 ) -> Delta {
   claim applied(before, result) == after
 
   // A result that hasn't changed isn't sent again.
   claim if before == after { result.removed.is_empty() and result.added.is_empty() }
 
-  spec var kept = List<SharedRow>()
+  spec var kept = List<ResultRow>()
   var delta = Delta {}, from = 0, to = 0
   while from < before.size or to < after.size {
     invariant kept.size == from - delta.removed.size
@@ -55,7 +57,7 @@ pub fn between(
       delta.added.push(Addition { at: to, row: after[to] })
       to += 1
     } else {
-      delta.removed.push(Removal { at: from - delta.removed.size, key: before[from].key })
+      delta.removed.push(Removal { at: from - delta.removed.size, key: before[from].row.key })
       from += 1
     }
   }
@@ -63,7 +65,7 @@ pub fn between(
   delta
 }
 
-proof fn additions_leave_the_end(rows: [SharedRow], added: [Addition], end: SharedRow) {
+proof fn additions_leave_the_end(rows: [ResultRow], added: [Addition], end: ResultRow) {
   claim if after_additions(rows, added) is some(result_rows) {
     after_additions(rows + [end], added) == result_rows + [end]
   }

@@ -3,19 +3,19 @@ import ./rows { Fields, Row }
 type Color = red | green
 
 // A row for each place that has a color.
-fn rows_of(colors: [Color?]) -> List<SharedRow> {
-  var rows = List<SharedRow>()
+fn rows_of(colors: [Color?]) -> List<ResultRow> {
+  var rows = List<ResultRow>()
   for key, place in colors {
     color = place else continue
     fields = Fields.of(Map.of_pairs([("color", Value.text(color.name))]))
-    rows.push(Frozen.of(Row { key: :number(key), fields }))
+    rows.push(ResultRow { row: Frozen.of(Row { key: :number(key), fields }) })
   }
 
   rows
 }
 
-fn has_lower_key(a: SharedRow, b: SharedRow) -> Bool {
-  a.key is :number(x) and b.key is :number(y) and x < y
+fn has_lower_key(a: ResultRow, b: ResultRow) -> Bool {
+  a.row.key is :number(x) and b.row.key is :number(y) and x < y
 }
 
 test "a delta leads to the new result, and has only the rows that differ" (
@@ -26,7 +26,7 @@ test "a delta leads to the new result, and has only the rows that differ" (
   delta = between(before, after, has_lower_key)
 
   var held = copy before
-  for removal in delta.removed { expect held.remove(removal.at).key == removal.key }
+  for removal in delta.removed { expect held.remove(removal.at).row.key == removal.key }
   for addition in delta.added { held.insert(addition.at, addition.row) }
   expect held == after
 

@@ -7,7 +7,7 @@ import ./entries { Version }
 import ./keys { Index }
 import ./queries { NamedQuery, Query }
 import ./refusals { Refusal }
-import ./rows { SharedRow }
+import ./results { ResultRow }
 import ./script { Command }
 import ./store { Change, Store, Write }
 
@@ -23,7 +23,7 @@ pub type Event =
   | renumbered(Renumbered)
 
 pub data Committed { writer: Text, version: Version }
-pub data QueryResult { version: Version, rows: List<SharedRow> }
+pub data QueryResult { version: Version, rows: List<ResultRow> }
 pub data Compacted { oldest: Version, version: Version }
 pub data Renumbered { from: Version, to: Version }
 
@@ -210,12 +210,12 @@ fn Engine.take_writes(edit self, writer: Str) -> List<Write> {
 
 fn Engine.check_indexes(self, queries: [NamedQuery]) {
   for named in queries {
-    if not @store.has_index(named.query.index) { fail Refusal.no_index(named.query.index) }
+    if @store.missing_index(named.query) is some(index) { fail Refusal.no_index(index) }
   }
 }
 
 fn Engine.query(self, query: Query, version: Version) -> QueryResult {
-  if not @store.has_index(query.index) { fail Refusal.no_index(query.index) }
+  if @store.missing_index(query) is some(index) { fail Refusal.no_index(index) }
   if version > @store.version { fail Refusal.future_version(version) }
   if version < @store.oldest { fail Refusal.forgotten_version(version, @store.oldest) }
   QueryResult { version, rows: @store.read(query, version).rows }

@@ -115,8 +115,8 @@ fn Screen.apply(edit self, bundle: Bundle) {
     removed = update.removed.map(removal => tasks.remove(removal.at))
     expect removed.map(task => task.key) == update.removed.map(gone => rank_of(gone.key))
     for addition in update.added {
-      expect not removed.has(task_of(addition.row))  // A row that stays isn't sent again.
-      tasks.insert(addition.at, task_of(addition.row))
+      expect not removed.has(task_of(addition.row.row))  // A row that stays isn't sent again.
+      tasks.insert(addition.at, task_of(addition.row.row))
     }
 
     list.tasks = tasks
@@ -196,7 +196,7 @@ fn World.query(edit self, question: Question) {
   }
 
   [:result(found)] = @run("query at {version} {question.text()}") else panic("expected a result")
-  expect found.rows.map(row => task_of(row)) == question.answer(@history[version])
+  expect found.rows.map(one => task_of(one.row)) == question.answer(@history[version])
 }
 
 // Subscribes to some queries at once. A name that's in use has the whole command refused.

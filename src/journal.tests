@@ -4,6 +4,7 @@ import system { FakeDisk }
 import ./entries { Revision, Version }
 import ./keys { Index }
 import ./queries { Query }
+import ./results { ResultRow }
 import ./rows { Fields, Row, SharedRow, Value }
 import ./store { Write }
 
@@ -113,7 +114,8 @@ test "any pieces are refused as damage, or give a store with just their rows" (c
   loaded = found.recovered
   for index in [by_n, Index { table: "t" }].filter(index => loaded.has_index(index)) {
     for version in loaded.oldest..=loaded.version {
-      expect loaded.read(Query { index }, version).rows == rows_at(pieces, version)
+      expect loaded.read(Query { index }, version).rows
+        == rows_at(pieces, version).map(row => ResultRow { row })
     }
   }
 }

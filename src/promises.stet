@@ -31,7 +31,7 @@ pub spec fn Clients.query_of(self, client: Text, name: Text) -> Query? {
 }
 
 // The list that the client has for a query, or none if it hasn't been sent one.
-pub spec fn Clients.rows_of(self, client: Text, name: Text) -> [SharedRow]? {
+pub spec fn Clients.rows_of(self, client: Text, name: Text) -> [ResultRow]? {
   (try (try @live(client, name)).held).rows
 }
 
@@ -56,12 +56,12 @@ pub spec fn Live.is_right(self, store: Store, version: Int) -> Bool {
 }
 
 // What a client's list is after it applies the update, or none if the update doesn't fit it.
-pub spec fn Update.applied(self, rows: [SharedRow]?) -> [SharedRow]? {
+pub spec fn Update.applied(self, rows: [ResultRow]?) -> [ResultRow]? {
   delta = deltas.Delta { removed: @removed, added: @added }
   if @reset { deltas.applied([], delta) } else { deltas.applied(try rows, delta) }
 }
 
-pub spec fn Bundle.applied(self, name: Text, rows: [SharedRow]?) -> [SharedRow]? {
+pub spec fn Bundle.applied(self, name: Text, rows: [ResultRow]?) -> [ResultRow]? {
   opaque
   update = @updates.first_where(update => update.query == name) else return rows
   update.applied(rows)
@@ -90,7 +90,7 @@ pub spec fn Clients.brings_up(
   self,
   bundle: Bundle,
   name: Text,
-  had: [SharedRow]?,
+  had: [ResultRow]?,
   store: Store,
 ) -> Bool {
   if @live(bundle.client, name) is some(live) {
@@ -169,7 +169,7 @@ pub spec fn Clients.keep_promises(
 pub spec fn Clients.catch_up(self, bundle: Bundle, version: Version, store: Store) -> Bool {
   opaque
   @can_send(bundle, store) and bundle.from == version and every name: Text {
-    every had: List<SharedRow> {
+    every had: List<ResultRow> {
       if @query_of(bundle.client, name) is some(query) {
         if store.has_version(version) {
           if store.answers(query, version, had) {

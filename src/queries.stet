@@ -1,13 +1,15 @@
 // What clients ask for. A query becomes a selection once its references have been given values.
 import ./entries { Direction, Limit }
 import ./keys { Index, IndexKey, Interval }
+import ./results { ResultRow }
 import ./rows { Row, SharedRow, Value }
 import ./selections { Bound, Selection }
 
 // `field` and `key` refer to the row one level out.
 pub type Term = value(Value) | field(Text) | key
 
-// These are a selection's parts, with terms for its values.
+// A selection's parts, with terms for its values, and the queries that are answered for each row
+// that it finds. Those are in order of name.
 pub data Query {
   index: Index,
   equal: List<Term> = [],
@@ -15,12 +17,14 @@ pub data Query {
   high: Bound<Term> = :open,
   direction: Direction = :ascending,
   limit: Limit? = none,
+  inner: List<NamedQuery> = [],
 } where equal.size <= index.fields.size
 
 pub data NamedQuery { name: Text, query: Query }
 
-// What a query found. Only a change to an entry in `examined` can make it find anything else.
-pub data Answer { rows: List<SharedRow>, examined: List<Interval> }
+// What a query found. Only a change to an entry in `examined` can make it find anything else. That
+// has an interval for each selection that was made, in that order.
+pub data Answer { rows: List<ResultRow>, examined: List<Interval> }
 
 pub fn Query.lookup(table: Str, key: Term) -> Query {
   claim result.index.table == table and result.index.fields.is_empty() and result.limit is none
@@ -75,17 +79,27 @@ fn bound_for(bound: Bound<Term>, outer: SharedRow?) -> Bound<Value>? {
   }
 }
 
-// Says whether the query, having found `rows`, has examined the place where this row would be in
-// that index.
+// Says whether the query or one inside it is on this index.
+pub spec fn Query.needs(self, index: Index) -> Bool {
+  index == @index or any named in @inner { named.query.needs(index) }
+}
+
+// Says whether the query, having found `rows` for `outer`, has examined the place where this row
+// would be in that index. That includes what its inner queries examined for those rows.
 pub spec fn Query.examines(
   self,
   outer: SharedRow?,
-  rows: [SharedRow],
+  rows: [ResultRow],
   index: Index,
   row: Row,
 ) -> Bool {
   selection = @selection_for(outer) else return false
-  index == @index and selection.examines(rows, row)
+  (index == @index and selection.examines(results.own_rows(rows), row)) or any found in rows {
+    any at, named in @inner {
+      at < found.lists().size
+        and named.query.examines(found.row, found.lists()[at].rows, index, row)
+    }
+  }
 }
 
 // Says whether the answer's intervals span the entries of the rows that it examined, and no others.

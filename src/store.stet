@@ -6,6 +6,7 @@ import ./catalog { Catalog }
 import ./entries { Entries, Reading, Revision, Scan, Version }
 import ./keys { Index, IndexKey, Interval }
 import ./queries { Answer, Query }
+import ./results { Related, ResultRow }
 import ./rows { Fields, Row, SharedRow, Value }
 import ./selections { Selection }
 
@@ -80,10 +81,29 @@ spec fn Store.finds(self, selection: Selection, version: Int, reading: Reading) 
 }
 
 // Says whether `rows` is the query's answer at that version.
-pub spec fn Store.answers(self, query: Query, version: Int, rows: [SharedRow]) -> Bool {
+pub spec fn Store.answers(self, query: Query, version: Int, rows: [ResultRow]) -> Bool {
   opaque
-  selection = query.selection_for(none) else return rows.size == 0
-  @selects(selection, version, rows)
+  @answers_for(query, none, version, rows)
+}
+
+// These are the rows that the query selects for `outer`. Each has the answer that each inner query
+// gives for it, at the same version.
+spec fn Store.answers_for(
+  self,
+  query: Query,
+  outer: SharedRow?,
+  version: Int,
+  rows: [ResultRow],
+) -> Bool {
+  selection = query.selection_for(outer) else return rows.size == 0
+  @selects(selection, version, results.own_rows(rows)) and every found in rows {
+    (found.related is none) == (query.inner.size == 0)
+      and found.lists().size == query.inner.size
+      and every at, named in query.inner {
+        found.lists()[at].name == named.name
+          and @answers_for(named.query, found.row, version, found.lists()[at].rows)
+      }
+  }
 }
 
 // Says whether `answer` has the query's rows at that version, and just what it examined.
@@ -97,7 +117,7 @@ spec fn Store.has_examined_indexes(
   self,
   query: Query,
   outer: SharedRow?,
-  rows: [SharedRow],
+  rows: [ResultRow],
 ) -> Bool {
   opaque
   every index: Index {
@@ -110,7 +130,7 @@ spec fn Store.has_examined_indexes(
 }
 
 // Says whether that commit added, changed or removed a row that the query examined to find `rows`.
-pub spec fn Store.touches(self, query: Query, rows: [SharedRow], commit: Int) -> Bool {
+pub spec fn Store.touches(self, query: Query, rows: [ResultRow], commit: Int) -> Bool {
   opaque
   any index: Index {
     any row: SharedRow {
@@ -120,13 +140,33 @@ pub spec fn Store.touches(self, query: Query, rows: [SharedRow], commit: Int) ->
   }
 }
 
-pub spec fn Store.has_touched(self, query: Query, rows: [SharedRow], since: Int) -> Bool {
+pub spec fn Store.has_touched(self, query: Query, rows: [ResultRow], since: Int) -> Bool {
   any commit: Version { since < commit <= @version and @touches(query, rows, commit) }
 }
 
 pub fn Store.has_version(self, version: Version) -> Bool { @oldest <= version <= @version }
 
 pub fn Store.has_index(self, index: Index) -> Bool { @catalog.has(index) }
+
+// Says whether it has the query's index, and that of every query inside it.
+pub spec fn Store.has_indexes_for(self, query: Query) -> Bool {
+  opaque
+  every index: Index {
+    if query.needs(index) { @has_index(index) }
+  }
+}
+
+pub fn Store.missing_index(self, query: Query) -> Index? {
+  claim (result is none) == @has_indexes_for(query)
+  claim if result is some(index) { query.needs(index) and not @has_index(index) }
+
+  if not @has_index(query.index) { return query.index }
+  for named in query.inner {
+    if @missing_index(named.query) is some(index) { return index }
+  }
+
+  none
+}
 
 // The new index covers earlier versions too.
 pub fn Store.add_index(edit self, index: Index) {
@@ -573,9 +613,40 @@ fn Store.restore(edit self, table: Text, revision: Revision) {
 pub fn Store.read(self, query: Query, version: Version) -> Answer {
   claim @gives(query, version, result)
 
-  selection = query.selection_for(none) else return Answer { rows: [], examined: [] }
-  reading = @select(selection, version)
-  Answer { rows: reading.rows, examined: [reading.examined] }
+  var examined = List<Interval>()
+  rows = @read_for(query, none, version, edit examined)
+  Answer { rows, examined }
+}
+
+// Answers the query for the row one level out, and adds to the intervals that have been examined.
+fn Store.read_for(
+  self,
+  query: Query,
+  outer: SharedRow?,
+  version: Version,
+  edit examined: List<Interval>,
+) -> List<ResultRow> {
+  claim @answers_for(query, outer, version, result)
+
+  selection = query.selection_for(outer) else return []
+  Reading { rows, examined: interval } = @select(selection, version)
+  examined.push(interval)
+
+  var found = List<ResultRow>()
+  found.reserve(rows.size)
+  for row in take rows {
+    var lists = List<Related>()
+    for named in query.inner {
+      lists.push(Related {
+        name: named.name,
+        rows: @read_for(named.query, row, version, edit examined),
+      })
+    }
+
+    found.push(ResultRow { row, related: if lists.is_empty() { none } else { Frozen.of(lists) } })
+  }
+
+  found
 }
 
 fn Store.select(self, selection: Selection, version: Version) -> Reading {

@@ -1,3 +1,6 @@
+import json
+import ./queries { NamedQuery }
+
 const by_points = Index { table: "scores", fields: ["points"] }
 
 fn score(player: Str, points: Int) -> Write {
@@ -8,7 +11,9 @@ fn score(player: Str, points: Int) -> Write {
 fn deletion(player: Str) -> Write { Write { table: "scores", key: :text(player), fields: none } }
 
 fn Store.players(self, query: Query, version: Version) -> Text {
-  @read(query, version).rows.map(row => if row.key is :text(name) { name } else { "?" }).join(" ")
+  @read(query, version).rows
+    .map(found => if found.row.key is :text(name) { name } else { "?" })
+    .join(" ")
 }
 
 fn three_players() -> Store {
@@ -64,4 +69,30 @@ test "writes that change nothing touch nothing" {
   var store = three_players()
   touched = store.commit([score("ann", 30), deletion("dee"), deletion("bob"), score("bob", 10)])
   expect touched.is_empty() and store.version == 2
+}
+
+// The player who's next ahead of the outer one.
+const rival = NamedQuery {
+  name: "rival",
+  query: Query { index: by_points, low: :excluding(:field("points")), limit: 1 },
+}
+
+test "a row brings its inner query's rows, from the same version" {
+  var store = three_players()
+  _ = store.commit([score("ann", 5)])
+  query = Query { ..Query.lookup("scores", :value(:text("cy"))), inner: [rival] }
+
+  expect json.encode(store.read(query, 1).rows)
+    == `[{"key":"cy","fields":{"points":20},`
+      + `"with":{"rival":[{"key":"ann","fields":{"points":30}}]}}]`
+
+  answer = store.read(query, 2)
+  expect json.encode(answer.rows) == `[{"key":"cy","fields":{"points":20},"with":{"rival":[]}}]`
+  expect answer.examined.size == 2
+}
+
+test "an inner query needs its index, even if there are no rows" {
+  query = Query { index: Index { table: "scores" }, inner: [rival] }
+  expect Store.new().missing_index(query) == by_points
+  expect three_players().missing_index(query) is none
 }

@@ -221,7 +221,7 @@ proof fn catching_up(
 
   advancing_queries(ready, after, bundle, store)
   prove every name: Text {
-    every had: List<SharedRow> {
+    every had: List<ResultRow> {
       if after.query_of(bundle.client, name) is some(query)
           and (not store.has_version(version) or store.answers(query, version, had)) {
         after.brings_up(bundle, name, had, store)
@@ -240,7 +240,7 @@ proof fn catching_up_query(
   after: Clients,
   bundle: Bundle,
   name: Text,
-  had: List<SharedRow>,
+  had: List<ResultRow>,
   version: Version,
   store: Store,
 ) {

@@ -7,14 +7,14 @@ pub proof fn has_one_answer(
   store: Store,
   query: Query,
   version: Int,
-  a: List<SharedRow>,
-  b: List<SharedRow>,
+  a: List<ResultRow>,
+  b: List<ResultRow>,
 ) {
   require store.answers(query, version, a), store.answers(query, version, b)
   claim a == b
 
   if query.selection_for(none) is some(selection) {
-    selects_one_list(store, selection, version, a, b)
+    selects_one_list(store, selection, version, results.own_rows(a), results.own_rows(b))
   }
 }
 
@@ -25,7 +25,7 @@ pub proof fn answer_stays_right(
   after: Store,
   to: Int,
   query: Query,
-  rows: List<SharedRow>,
+  rows: List<ResultRow>,
 ) {
   require before.answers(query, from, rows)
   require every index: Index {
