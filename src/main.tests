@@ -701,3 +701,153 @@ test "a # inside a word is a mistake, and nothing of its line is stored" with sc
     expect result.exit_code == 1 and result.stderr.starts_with("liveq: line 4, column 17: ")
   })
 }
+
+// These write the output that's expected of queries that have a `with`.
+fn committed(version: Int) -> Text { `{"committed":{"writer":"w","version":` + "{version}}}" }
+
+fn first_bundle(client: Str, to: Int, updates: [Str]) -> Text {
+  `{"bundle":{"client":"` + client + `","to":` + "{to}" + `,"updates":[` + updates.join(",") + "]}}"
+}
+
+fn bundle(client: Str, from: Int, to: Int, updates: [Str]) -> Text {
+  first_bundle(client, to, updates).replace(`"to":`, `"from":` + "{from}" + `,"to":`)
+}
+
+// Each removal is a position and a key, and each addition a position and a row.
+fn update(query: Str, removed: [(Int, Text)], added: [(Int, Text)]) -> Text {
+  removals = removed.map(((at, key)) => `{"at":` + "{at}" + `,"key":` + key + "}").join(",")
+  additions = added.map(((at, row)) => `{"at":` + "{at}" + `,"row":` + row + "}").join(",")
+  `{"query":"` + query + `","reset":false,"removed":[` + removals + `],"added":[` + additions + "]}"
+}
+
+fn reset(query: Str, rows: [Str]) -> Text {
+  added = List.filled_by(rows.size, at => (Int(at), copy rows[at]))
+  update(query, [], added).replace(`"reset":false`, `"reset":true`)
+}
+
+const board = "board: bottom 2 tasks by rank with owner (get users $owner)"
+  + " with last (top 2 comments where task=$ with author (get users $by))"
+
+fn user(key: Str, name: Str) -> Text { `{"key":"` + key + `","fields":{"name":"` + name + `"}}` }
+
+fn comment(key: Int, task: Int, by: Str, name: Str) -> Text {
+  `{"key":KEY,"fields":{"by":"BY","task":TASK},"with":{"author":[USER]}}`
+    .replace("KEY", "{key}")
+    .replace("BY", by)
+    .replace("TASK", "{task}")
+    .replace("USER", user(by, name))
+}
+
+// A task's rank is its key.
+fn card(key: Int, owner: Str, name: Str, last: [Str] = []) -> Text {
+  `{"key":KEY,"fields":{"owner":"OWNER","rank":KEY},"with":{"last":[LAST],"owner":[USER]}}`
+    .replace("KEY", "{key}")
+    .replace("OWNER", owner)
+    .replace("LAST", last.join(","))
+    .replace("USER", user(owner, name))
+}
+
+fn first_card(bobs_name: Str) -> Text {
+  card(1, "amy", "Amy", [comment(7, 1, "bob", bobs_name), comment(6, 1, "amy", "Amy")])
+}
+
+test "a board follows just the rows that it shows, in this run and the next" with scenarios {
+  with_tool(() => {
+    result = run_script([
+      "index tasks rank",
+      "index comments task",
+      "put w users amy name=Amy",
+      "put w users bob name=Bob",
+      "put w users cy name=Cy",
+      "put w tasks 1 rank=1 owner=amy",
+      "put w tasks 2 rank=2 owner=bob",
+      "put w tasks 3 rank=3 owner=cy",
+      "put w comments 5 task=1 by=cy",
+      "put w comments 6 task=1 by=amy",
+      "put w comments 7 task=1 by=bob",
+      "commit w",
+      "subscribe ann {board}",
+      "put w users cy name=Cyd\nput w comments 5 task=1 by=cy edited=1\ncommit w",
+      "put w users bob name=Rob\ncommit w",
+      "delete w tasks 1\ncommit w",
+      "put w users amy name=Aimee\nput w comments 8 task=1 by=amy\ncommit w",
+      "put w users bob name=Bo\ncommit w",
+    ])
+    renamed = bundle("ann", 4, 6, [update("board", [(0, "2")], [(0, card(2, "bob", "Bo"))])])
+    expect result == printed([
+      committed(1),
+      first_bundle("ann", 1, [reset("board", [first_card("Bob"), card(2, "bob", "Bob")])]),
+      committed(2),
+      committed(3),
+      bundle("ann", 1, 3, [
+        update("board", [(0, "1"), (0, "2")], [(0, first_card("Rob")), (1, card(2, "bob", "Rob"))]),
+      ]),
+      committed(4),
+      bundle("ann", 3, 4, [update("board", [(0, "1")], [(1, card(3, "cy", "Cyd"))])]),
+      committed(5),
+      committed(6),
+      renamed,
+    ])
+
+    later = run_script([
+      "reconnect ann at 4 {board}",
+      "put w users amy name=A\ncommit w",
+      "reconnect ann at 6 {board}",
+      "query at 2 get tasks 2 with owner (get users $owner)",
+      "compact",
+      "reconnect ann at 6 {board}",
+      "renumber 100",
+      "put w comments 9 task=3 by=amy\ncommit w",
+    ])
+    commented = card(3, "cy", "Cyd", [comment(9, 3, "amy", "A")])
+    expect later == printed([
+      renamed,
+      committed(7),
+      bundle("ann", 6, 7, []),
+      `{"result":{"version":2,"rows":[{"key":2,"fields":{"owner":"bob","rank":2},`
+        + `"with":{"owner":[{"key":"bob","fields":{"name":"Bob"}}]}}]}}`,
+      `{"compacted":{"oldest":7,"version":7}}`,
+      bundle("ann", 6, 7, [reset("board", [card(2, "bob", "Bo"), card(3, "cy", "Cyd")])]),
+      `{"renumbered":{"from":7,"to":100}}`,
+      committed(101),
+      bundle("ann", 7, 101, [update("board", [(1, "3")], [(1, commented)])]),
+    ])
+  })
+}
+
+test "an inner query's index is needed even if there are no rows, or the client is paused"
+    with scenarios {
+  with_tool(() => {
+    query = each(
+      "range tasks with last (top 2 comments where task=$ with author (get users $by))",
+      "range t with a (get t $) with b (get t $ with c (range comments by task))",
+    )
+    command = each("subscribe c b:", "reconnect c at 0 b:", "reconnect c at 9 b:", "query")
+    expect run_script(["subscribe c a: get tasks 1", "pause c", "{command} {query}", "resume c"])
+      == CommandResult {
+        ..refused("line 3: this query needs `index comments task`"),
+        stdout: text_of([first_bundle("c", 0, [reset("a", [])])]),
+      }
+  })
+}
+
+test "`$` in quotes and `with` as a name are plain, but each has its mistake" with scenarios {
+  with_tool(() => {
+    (fine, wrong, message) = each(
+      (
+        `query get users "$owner"`,
+        "query get users $owner",
+        "column 17: a $ has to be in quotes, or in an inner query",
+      ),
+      (
+        "query range with with with (get with $with with with (get with with))",
+        "query range tasks with owner (get users $owner) with owner (get users $owner)",
+        "column 54: this name is given twice",
+      ),
+    )
+    expect run_script([fine, wrong]) == CommandResult {
+      ..refused("line 2, {message}"),
+      stdout: text_of([`{"result":{"version":0,"rows":[]}}`]),
+    }
+  })
+}

@@ -27,6 +27,9 @@ pub type Command =
 const word_characters =
   ascii_set_where(c => c is 'a'..='z' | 'A'..='Z' | '0'..='9' | '_' | '-' | '.')
 
+// How many parentheses a query may be inside.
+const deepest = 3
+
 const comments = scan.Comments { line: "#" }
 
 // Says whether the line has nothing but white space and perhaps a comment.
@@ -72,7 +75,7 @@ fn read_command(edit input: Scanner) -> Command {
     "abort" => :abort(read_name(edit input, "writer"))
     "query" => {
       at = if eat_keyword(edit input, "at") { read_version(edit input) } else { none }
-      :query(read_query(edit input), at)
+      :query(read_query(edit input, depth: 0), at)
     }
     "subscribe" => :subscribe(read_name(edit input, "client"), read_named_queries(edit input))
     "unsubscribe" => :unsubscribe(read_name(edit input, "client"), read_name(edit input, "query"))
@@ -121,47 +124,65 @@ fn read_delete(edit input: Scanner) -> Write {
 fn read_named_queries(edit input: Scanner) -> List<NamedQuery> {
   var named = List<NamedQuery>(), names = Set<Text>()
   loop {
-    start = next_offset(edit input)
-    name = read_name(edit input, "query")
-    if not names.add(name) { fail input.error_at(start, "this name is given twice") }
+    name = read_new_name(edit input, "query", edit names)
     input.expect_token(":")
-    named.push(NamedQuery { name, query: read_query(edit input) })
+    named.push(NamedQuery { name, query: read_query(edit input, depth: 0) })
     if not input.eat_token(";") { return named }
   }
 }
 
-fn read_query(edit input: Scanner) -> Query {
+// `depth` is the number of parentheses around the query.
+fn read_query(edit input: Scanner, depth: Int) -> Query {
+  var query = read_selection(edit input, depth), names = Set<Text>()
+  while eat_keyword(edit input, "with") {
+    name = read_new_name(edit input, "list", edit names)
+    start = next_offset(edit input)
+    input.expect_token("(")
+    if depth >= deepest {
+      fail input.error_at(start, "a query can be at most {deepest} parentheses deep")
+    }
+
+    query.inner.push(NamedQuery { name, query: read_query(edit input, depth + 1) })
+    input.expect_token(")")
+  }
+
+  query.inner.sort_by(named => named.name[..])
+  query
+}
+
+// Reads a query as far as its first `with`.
+fn read_selection(edit input: Scanner, depth: Int) -> Query {
   if eat_keyword(edit input, "get") {
-    Query.lookup(read_name(edit input, "table"), read_term(edit input))
+    Query.lookup(read_name(edit input, "table"), read_term(edit input, depth))
   } else if eat_keyword(edit input, "range") {
-    read_range(edit input, :ascending, none)
+    read_range(edit input, depth, :ascending, none)
   } else if eat_keyword(edit input, "top") {
     limit = read_limit(edit input)
-    read_range(edit input, :descending, limit)
+    read_range(edit input, depth, :descending, limit)
   } else if eat_keyword(edit input, "bottom") {
     limit = read_limit(edit input)
-    read_range(edit input, :ascending, limit)
+    read_range(edit input, depth, :ascending, limit)
   } else {
     fail input.error("expected get, range, top or bottom")
   }
 }
 
-fn read_range(edit input: Scanner, direction: Direction, limit: Limit?) -> Query {
+fn read_range(edit input: Scanner, depth: Int, direction: Direction, limit: Limit?) -> Query {
   var index = Index { table: read_name(edit input, "table") }, equal = List<Term>()
   while eat_keyword(edit input, if equal.is_empty() { "where" } else { "and" }) {
     index.fields.push(read_assigned_field(edit input))
-    equal.push(read_term(edit input))
+    equal.push(read_term(edit input, depth))
   }
 
   if eat_keyword(edit input, "by") { index.fields.push(read_name(edit input, "field")) }
-  low = read_bound(edit input, including: "from", excluding: "above")
-  high = read_bound(edit input, including: "to", excluding: "below")
+  low = read_bound(edit input, depth, including: "from", excluding: "above")
+  high = read_bound(edit input, depth, including: "to", excluding: "below")
   Query { index, equal, low, high, direction, limit }
 }
 
-fn read_bound(edit input: Scanner, including: Str, excluding: Str) -> Bound<Term> {
-  if eat_keyword(edit input, including) { return :including(read_term(edit input)) }
-  if eat_keyword(edit input, excluding) { return :excluding(read_term(edit input)) }
+fn read_bound(edit input: Scanner, depth: Int, including: Str, excluding: Str) -> Bound<Term> {
+  if eat_keyword(edit input, including) { return :including(read_term(edit input, depth)) }
+  if eat_keyword(edit input, excluding) { return :excluding(read_term(edit input, depth)) }
   :open
 }
 
@@ -171,7 +192,16 @@ fn read_assigned_field(edit input: Scanner) -> Text {
   field
 }
 
-fn read_term(edit input: Scanner) -> Term { :value(read_value(edit input)) }
+fn read_term(edit input: Scanner, depth: Int) -> Term {
+  start = next_offset(edit input)
+  if not input.eat("$") { return :value(read_value(edit input)) }
+  if depth == 0 {
+    fail input.error_at(start, "a $ has to be in quotes, or in an inner query")
+  }
+
+  field = input.eat_while(word_characters)
+  if field.is_empty() { :key } else { :field(field) }
+}
 
 fn read_value(edit input: Scanner) -> Value {
   first = input.skip_to_token()
@@ -227,6 +257,13 @@ fn read_number(edit input: Scanner, least: Int, expected: Str) -> Int {
 fn read_name(edit input: Scanner, kind: Str) -> Text {
   name = input.eat_word(word_characters)
   if name.is_empty() { fail input.error("expected the name of a {kind}") }
+  name
+}
+
+fn read_new_name(edit input: Scanner, kind: Str, edit taken: Set<Text>) -> Text {
+  start = next_offset(edit input)
+  name = read_name(edit input, kind)
+  if not taken.add(name) { fail input.error_at(start, "this name is given twice") }
   name
 }
 

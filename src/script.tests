@@ -34,6 +34,47 @@ test "a query names its index by its fields" {
   expect parse("query at 7 top 3 t where a=by and b=2 by c above 1 to 9") == :query(expected, 7)
 }
 
+test "inner queries are put in order of name, and may refer to the outer row" {
+  by_task = Query {
+    index: Index { table: "c", fields: ["task", "n"] },
+    equal: [:key],
+    low: :including(:field("a")),
+    high: :excluding(:value(:text("$a"))),
+  }
+
+  inner: List<NamedQuery> = [
+    NamedQuery { name: "x", query: by_task },
+    NamedQuery { name: "y", query: Query.lookup("u", :field("by")) },
+  ]
+
+  expect parse(
+    `query range t with y (get u $by)with x( range c where task=$ by n from $a below "$a" )`
+  ) == :query(Query { index: Index { table: "t" }, inner }, none)
+}
+
+test "a mistake in a `with` is reported with its column" {
+  outermost = "a $ has to be in quotes, or in an inner query"
+  expect mistake("query get t $") == "13: {outermost}"
+  expect mistake("query range t where a=$b") == "23: {outermost}"
+  expect mistake("subscribe c p: get t 1 with x (get t $); q: range t to $") == "56: {outermost}"
+  expect mistake("put w t 1 a=$b") == "13: expected a value"
+  expect mistake("query get t 1 with x (top $n t)") == "27: expected a count of 1 or more"
+  expect mistake("query get t 1 with (get t 1)") == "20: expected the name of a list"
+  expect mistake("query get t 1 with x (get t 1) with x (get t 2)")
+    == "37: this name is given twice"
+  expect mistake("query get t 1 with x get t 1") == "22: expected `(`"
+  expect mistake("query get t 1 with x (get t 1") == "30: expected `)`"
+  expect mistake("query get t 1 with x (get t $ a)") == "31: expected `)`"
+  expect mistake("query get t 1 with x (get t 1))") == "31: expected the end of the line"
+}
+
+fn nested(depth: Size) -> Text {
+  "query get t 1{" with x (get t $".repeat(depth)}{")".repeat(depth)}"
+}
+
+expect mistake(nested(3)) == "none"
+expect mistake(nested(each(4, 100_000))) == "70: a query can be at most 3 parentheses deep"
+
 test "a mistake is reported with its column" {
   expect mistake("select 1") == "1: expected a command"
   expect mistake("commit") == "7: expected the name of a writer"
@@ -55,7 +96,11 @@ test "a mistake is reported with its column" {
 }
 
 test "a damaged line is read or refused, without a panic" (at: u8, inserted: Text, is_cut: Bool) {
-  line = each(`put w t "é\n" a=-1 b=c`, "query at 1 top 2 t where a=1 by b from x below 9")
+  line = each(
+    `put w t "é\n" a=-1 b=c`,
+    "query at 1 top 2 t where a=1 by b from x below 9",
+    "query get t 1 with a (get t $ with b (get u $c))",
+  )
   start = line.first_bytes(at % 50)
   _ = mistake("{start}{inserted}{if is_cut { "" } else { line[start.size..] }}")
 }
@@ -69,6 +114,7 @@ const sample_lines: List<Text> = [
   "abort w12",
   `query at 12 top 34 t where a="" and b=2 by c above 1 to 9`,
   "subscribe c q: get t 12;r:range t",
+  "query get t 1 with a (top 2 t above $ with b (get u $cd))",
   "unsubscribe c q2",
   "pause c2",
   "resume c2",
