@@ -7,6 +7,7 @@ import ./keys { Index, IndexKey, Interval, Position }
 import ./queries { Answer, NamedQuery, Query }
 import ./refusals { Refusal }
 import ./results { ResultRow }
+import ./rows { Value }
 import ./store { Store, has_one_answer, reports_touches }
 import ./watches { Watches }
 
@@ -17,8 +18,16 @@ pub data Bundle { client: Text, from: Version?, to: Version, updates: List<Updat
 // With `reset`, the client empties the query's list before it applies the update.
 pub data Update { query: Text, reset: Bool, removed: List<Removal>, added: List<Addition> }
 
-// The interval that a query examined when it last ran. It's due if a write has fallen within that.
-pub data Examined { query: Text, index: Index, low: Position, high: Position, due: Bool }
+// An interval that a query examined when it last ran, with a `via` if it's an inner query's. The
+// query is due if a write has fallen within any of its intervals.
+pub data Examined {
+  query: Text,
+  via: List<Value>?,
+  index: Index,
+  low: Position,
+  high: Position,
+  due: Bool,
+}
 
 pub type SubscriptionId = Int
 
@@ -337,11 +346,16 @@ pub fn Clients.explain(self, client: Str) -> List<Examined> {
   for name, id in state.subscriptions {
     subscription = @subscriptions[id]
     held = subscription.held else continue
-    index = subscription.query.index
-    (low, high) = (index.decode(held.examined[0].low), index.decode(held.examined[0].high))
-    found.push(Examined { query: name, index, low, high, due: state.due.has(id) })
+    due = state.due.has(id)
+    for at, source in subscription.query.sources(held) {
+      (index, interval) = (source.index, held.examined[at])
+      (low, high) = (index.decode(interval.low), index.decode(interval.high))
+      via = if source.via.is_empty() { none } else { some(source.via) }
+      found.push(Examined { query: name, via, index, low, high, due })
+    }
   }
 
+  // The sort is stable, so each query's lines stay in order.
   found.sort_by(examined => examined.query[..])
   found
 }

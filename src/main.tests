@@ -851,3 +851,130 @@ test "`$` in quotes and `with` as a name are plain, but each has its mistake" wi
     }
   })
 }
+
+// A line of `explain`, for an interval of a table. `via` is empty for a query's own.
+fn examined(query: Str, via: Str, table: Str, ends: Str, due: Bool = false) -> Text {
+  path = if via.is_empty() { "" } else { `"via":[` + via + "]," }
+  `{"examined":{"query":"QUERY",VIA"index":{"table":"TABLE","fields":[]},ENDS,"due":DUE}}`
+    .replace("QUERY", query)
+    .replace("VIA", path)
+    .replace("TABLE", table)
+    .replace("ENDS", ends)
+    .replace("DUE", "{due}")
+}
+
+fn around(key: Str) -> Text {
+  `"low":{"before":[KEY]},"high":{"after":[KEY]}`.replace("KEY", key)
+}
+
+test "a related row that's missing is watched for, but a missing field isn't" with scenarios {
+  with_tool(() => {
+    result = run_script([
+      "put w tasks 1 owner=1",
+      "put w tasks 2",
+      `put w tasks 3 owner="1"`,
+      `put w users "1" name=Text`,
+      `put w users "$owner" name=Dollar`,
+      "commit w",
+      "subscribe c q: range tasks with owner (get users $owner)",
+      "explain c",
+      "put w users 1 name=Number",
+      "commit w",
+      `delete w users "1"`,
+      "commit w",
+      `query get tasks 2 with u (get users "$owner")`,
+    ])
+    first = `{"key":1,"fields":{"owner":1},"with":{"owner":[]}}`
+    second = `{"key":2,"fields":{},"with":{"owner":[]}}`
+    third = `{"key":3,"fields":{"owner":"1"},"with":{"owner":[]}}`
+    first_owned = first.replace("[]", `[{"key":1,"fields":{"name":"Number"}}]`)
+    third_owned = third.replace("[]", `[{"key":"1","fields":{"name":"Text"}}]`)
+    expect result == printed([
+      committed(1),
+      first_bundle("c", 1, [reset("q", [first, second, third_owned])]),
+      examined("q", "", "tasks", around("")),
+      examined("q", `1,"owner"`, "users", around("1")),
+      examined("q", `3,"owner"`, "users", around(`"1"`)),
+      committed(2),
+      bundle("c", 1, 2, [update("q", [(0, "1")], [(0, first_owned)])]),
+      committed(3),
+      bundle("c", 2, 3, [update("q", [(2, "3")], [(2, third)])]),
+      `{"result":{"version":3,"rows":[{"key":2,"fields":{},`
+        + `"with":{"u":[{"key":"$owner","fields":{"name":"Dollar"}}]}}]}}`,
+    ])
+  })
+}
+
+test "a slow client's related rows skip ahead with it" with scenarios {
+  with_tool(() => {
+    result = run_script([
+      "put w tasks 1 owner=amy\nput w users amy n=1\nput w users bob n=1\ncommit w",
+      "subscribe c q: range tasks with owner (get users $owner); me: get users amy",
+      "pause c",
+      "put w tasks 1 owner=bob\ncommit w",
+      "put w users bob n=2\ncommit w",
+      "explain c",
+      "compact",
+      "resume c",
+      "put w users amy n=2\ncommit w",
+      "pause c",
+      "put w users bob n=3\ncommit w",
+      "put w users bob n=2\ncommit w",
+      "resume c",
+      "unsubscribe c q",
+      "put w users bob n=4\ncommit w",
+    ])
+    amy = `{"key":"amy","fields":{"n":1}}`
+    amys = `{"key":1,"fields":{"owner":"amy"},"with":{"owner":[{"key":"amy","fields":{"n":1}}]}}`
+    bobs = `{"key":1,"fields":{"owner":"bob"},"with":{"owner":[{"key":"bob","fields":{"n":2}}]}}`
+    expect result == printed([
+      committed(1),
+      first_bundle("c", 1, [reset("me", [amy]), reset("q", [amys])]),
+      committed(2),
+      committed(3),
+      examined("me", "", "users", around(`"amy"`)),
+      examined("q", "", "tasks", around(""), due: true),
+      examined("q", `1,"owner"`, "users", around(`"amy"`), due: true),
+      `{"compacted":{"oldest":3,"version":3}}`,
+      bundle("c", 1, 3, [update("q", [(0, "1")], [(0, bobs)])]),
+      committed(4),
+      bundle("c", 3, 4, [update("me", [(0, `"amy"`)], [(0, `{"key":"amy","fields":{"n":2}}`)])]),
+      committed(5),
+      committed(6),
+      bundle("c", 4, 6, [update("q", [], [])]),
+      committed(7),
+    ])
+  })
+}
+
+test "a table is related to itself three levels deep, but not four" with scenarios {
+  with_tool(() => {
+    result = run_script([
+      "put w t 1 p=2\nput w t 2 p=1\nput w t 3 p=3\ncommit w",
+      "query get t 1 with up (get t $p with up (get t $p with up (get t $p)))",
+      "subscribe c q: top 2 t with up (get t $p with up (get t $p)) with next (bottom 1 t above $)",
+      "explain c",
+      "query get t 1 with up (get t $p with up (get t $p with up (get t $p with up (get t $p))))",
+    ])
+    third = `{"key":3,"fields":{"p":3},"with":{"next":[],`
+      + `"up":[{"key":3,"fields":{"p":3},"with":{"up":[{"key":3,"fields":{"p":3}}]}}]}}`
+    second = `{"key":2,"fields":{"p":1},"with":{"next":[{"key":3,"fields":{"p":3}}],`
+      + `"up":[{"key":1,"fields":{"p":2},"with":{"up":[{"key":2,"fields":{"p":1}}]}}]}}`
+    expect result.stdout == text_of([
+      committed(1),
+      `{"result":{"version":1,"rows":[{"key":1,"fields":{"p":2},"with":{"up":[`
+        + `{"key":2,"fields":{"p":1},"with":{"up":[{"key":1,"fields":{"p":2},"with":{"up":[`
+        + `{"key":2,"fields":{"p":1}}]}}]}}]}}]}}`,
+      first_bundle("c", 1, [reset("q", [third, second])]),
+      examined("q", "", "t", `"low":{"at":[2]},"high":{"after":[]}`),
+      examined("q", `3,"next"`, "t", `"low":{"after":[3]},"high":{"after":[]}`),
+      examined("q", `3,"up"`, "t", around("3")),
+      examined("q", `3,"up",3,"up"`, "t", around("3")),
+      examined("q", `2,"next"`, "t", `"low":{"after":[2]},"high":{"at":[3]}`),
+      examined("q", `2,"up"`, "t", around("1")),
+      examined("q", `2,"up",1,"up"`, "t", around("2")),
+    ])
+    expect result.exit_code == 1
+    expect result.stderr == "liveq: line 8, column 77: a query can be at most 3 parentheses deep\n"
+  })
+}

@@ -116,6 +116,35 @@ pub spec fn Query.is_spanned_by(self, answer: Answer) -> Bool {
   }
 }
 
+// Where one of an answer's intervals came from. `via` has the keys and names that lead to it.
+pub data Source { via: List<Value>, index: Index }
+
+// Returns a source for each of the answer's intervals, by retracing the order of `Store.read`.
+pub fn Query.sources(self, answer: Answer) -> List<Source> {
+  var sources = List<Source>()
+  @add_sources(none, answer.rows, [], edit sources)
+  sources
+}
+
+fn Query.add_sources(
+  self,
+  outer: SharedRow?,
+  rows: [ResultRow],
+  via: List<Value>,
+  edit sources: List<Source>,
+) {
+  if @selection_for(outer) is none { return }
+
+  sources.push(Source { via, index: @index })
+  for found in rows {
+    related = found.related else continue
+    for at, list in related.value {
+      further = copy via + [found.row.key, :text(list.name)]
+      @inner[at].query.add_sources(found.row, list.rows, further, edit sources)
+    }
+  }
+}
+
 // Says whether `a` comes before `b` in this query's results.
 pub fn Query.precedes(self, a: Row, b: Row) -> Bool {
   (some(key_a), some(key_b)) = (@index.key_of(a), @index.key_of(b)) else {
