@@ -1,7 +1,7 @@
 // Plays random scripts, and checks each event against the model. The clients here know only what
 // their bundles have told them.
 import sim { Sim }
-import ./model { Order, Question, Rank, Snapshot, Task }
+import ./model { Card, Order, Question, Rank, Snapshot, Task }
 import ./rows { Row, Value }
 import ./script
 import ./store
@@ -10,8 +10,8 @@ const client_names: List<Text> = ["ann", "bob", "cy"]
 const query_names: List<Text> = ["p", "q", "r", "s"]
 const writer_names: List<Text> = ["v", "w"]
 
-// `tasks` is none until the first result arrives.
-type LiveList { question: Question, tasks: List<Task>? = none }
+// `cards` is none until the first result arrives.
+type LiveList { question: Question, cards: List<Card>? = none }
 type Screen { version: Int? = none, lists: Map<Text, LiveList> = Map(), is_paused: Bool = false }
 
 // What one run of the program is given, and should print. It leaves out the refused commands.
@@ -67,6 +67,13 @@ fn task_of(row: Row) -> Task {
   Task { key: rank_of(row.key), fields }
 }
 
+fn card_of(found: ResultRow) -> Card {
+  related = found.related else return Card { task: task_of(found.row), lists: [] }
+  expect not related.value.is_empty()
+  lists = related.value.map(list => (copy list.name, list.rows.map(row => card_of(row))))
+  Card { task: task_of(found.row), lists }
+}
+
 fn rank_of(value: Value) -> Rank {
   model.values.find(json.encode(value)) else panic("the store has only the model's values")
 }
@@ -76,17 +83,18 @@ fn rank_of(value: Value) -> Rank {
 fn World.due(self, screen: Screen) -> List<Text> {
   screen.lists.keys().sorted().filter(name => {
     list = screen.lists[name]
-    list.tasks is none or @is_touched(list.question, screen.version else 0)
+    list.cards is none or @is_touched(list.question, screen.version else 0)
   })
 }
 
 fn World.is_touched(self, question: Question, since: Int) -> Bool {
-  answer = question.answer(@history[since])
+  steps = question.steps(@history[since])
   for version in since..@latest() {
     (before, after) = (@history[version], @history[version + 1])
     for (side, other) in [(before, after), (after, before)] {
       for place, task in side {
-        if other.get(place) != task and question.examines(answer, place.0, task) { return true }
+        if other.get(place) == task { continue }
+        if steps.any(step => step.question.examines(step.tasks, place.0, task)) { return true }
       }
     }
   }
@@ -110,27 +118,27 @@ fn Screen.apply(edit self, bundle: Bundle) {
   @version = bundle.to
   for update in bundle.updates {
     edit list = @lists[update.query]
-    expect update.reset == (list.tasks is none)
-    var tasks: List<Task> = list.tasks else []
-    removed = update.removed.map(removal => tasks.remove(removal.at))
-    expect removed.map(task => task.key) == update.removed.map(gone => rank_of(gone.key))
+    expect update.reset == (list.cards is none)
+    var cards: List<Card> = list.cards else []
+    removed = update.removed.map(removal => cards.remove(removal.at))
+    expect removed.map(card => card.task.key) == update.removed.map(gone => rank_of(gone.key))
     for addition in update.added {
-      expect not removed.has(task_of(addition.row.row))  // A row that stays isn't sent again.
-      tasks.insert(addition.at, task_of(addition.row.row))
+      expect not removed.has(card_of(addition.row))  // A row that stays isn't sent again.
+      cards.insert(addition.at, card_of(addition.row))
     }
 
-    list.tasks = tasks
+    list.cards = cards
   }
 }
 
 fn World.check_screens(self) {
   for _, screen in @screens {
     for _, list in screen.lists {
-      if list.tasks is some(tasks) {
-        expect tasks == list.question.answer(@history[screen.version else 0])
+      if list.cards is some(cards) {
+        expect cards == list.question.answer(@history[screen.version else 0])
       }
 
-      expect screen.is_paused or list.tasks == list.question.answer(@history[@latest()])
+      expect screen.is_paused or list.cards == list.question.answer(@history[@latest()])
     }
   }
 }
@@ -181,6 +189,9 @@ fn World.add_index(edit self, client: Str) {
   if not @indexes.has(index) {
     expect @run("query {question.text()}") fails Refusal.no_index(_)
     expect @run("subscribe {client} x: range a; y: {question.text()}") fails Refusal.no_index(_)
+    expect @run("subscribe {client} x: get a 0 with y ({question.text()})") fails Refusal.no_index(
+      _
+    )
     @indexes.push(index)
   }
 
@@ -196,7 +207,7 @@ fn World.query(edit self, question: Question) {
   }
 
   [:result(found)] = @run("query at {version} {question.text()}") else panic("expected a result")
-  expect found.rows.map(one => task_of(one.row)) == question.answer(@history[version])
+  expect found.rows.map(row => card_of(row)) == question.answer(@history[version])
 }
 
 // Subscribes to some queries at once. A name that's in use has the whole command refused.
@@ -243,6 +254,28 @@ fn World.resume(edit self, client: Str) {
   @deliver(@run("resume {client}"), [client])
 }
 
+fn World.explain(edit self, client: Str) {
+  screen = copy @screens.get(client) else return
+  due = @due(screen)
+  var expected = List<(Text, List<Text>, Text, Bool)>()
+  for name in screen.lists.keys().sorted() {
+    list = screen.lists[name]
+    if list.cards is none { continue }
+
+    for step in list.question.steps(@history[screen.version else 0]) {
+      expected.push((name, step.via, step.question.order.text(), due.has(name)))
+    }
+  }
+
+  lines = @run("explain {client}").map(event => {
+    :examined(line) = event else panic("expected an interval")
+    via = (line.via else []).map(value => json.encode(value))
+    (copy line.query, via, "{line.index.table} {line.index.fields.join(" ")}", line.due)
+  })
+
+  expect lines == expected
+}
+
 fn World.disconnect(edit self, client: Str) {
   @offline[client] = @screens.swap_remove(client) else return
   expect @run("disconnect {client}").is_empty()
@@ -265,12 +298,11 @@ fn World.kill(edit self, folder: Folder = :as_left) {
 fn World.reconnect(edit self, client: Str) {
   var screen = copy @offline.get(client) else return
   screen.is_paused = false
-  screen.lists.retain((_, list) => list.tasks is not none)
+  screen.lists.retain((_, list) => list.cards is not none)
   if screen.lists.is_empty() { return }
 
   line = "reconnect {client} at {screen.version else 0} {declared(screen.lists)}"
-  for _, list in screen.lists {
-    index = list.question.order
+  for index in screen.lists.values().flat_map(list => list.question.orders()) {
     if index.fields.is_empty() or @indexes.has(index) { continue }
 
     // The index was lost in a restore.
@@ -280,7 +312,7 @@ fn World.reconnect(edit self, client: Str) {
   }
 
   if (screen.version else 0) < @oldest {
-    for _, edit list in screen.lists { list.tasks = none }  // So we expect each to be reset.
+    for _, edit list in screen.lists { list.cards = none }  // So we expect each to be reset.
   }
 
   @screens[client] = screen
@@ -331,6 +363,7 @@ fn World.step(edit self) {
     0 => return @back_up()
     1 => return @restore()
     2 => return @renumber(above: @latest())
+    3..=6 => return @explain(client)
     else => {}
   }
 
