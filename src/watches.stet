@@ -10,8 +10,8 @@ data Watch { id: Int, place: Size, interval: Interval }
 // skip that.
 type Node { watch: Watch, span: Interval, left: Tree, right: Tree }
   claim covers(@span, @watch.interval)
-  claim if @left is some(child) { covers(@span, child.span) }
-  claim if @right is some(child) { covers(@span, child.span) }
+  claim every watch in listed(@left) { covers(@span, watch.interval) }
+  claim every watch in listed(@right) { covers(@span, watch.interval) }
 
 type Tree = Box<Node>?
 
@@ -60,11 +60,7 @@ pub fn Watches.add(edit self, id: Int, intervals: List<Interval>) {
     @intervals_of(other) == if other == id { intervals } else { (old self).intervals_of(other) }
   }
 
-  for place, interval in intervals {
-    watch = Watch { id, place, interval }
-    (before, rest) = split(@root.take(), watch)
-    @root = merged(merged(before, joined(none, watch, none)), rest)
-  }
+  for place, interval in intervals { insert(edit @root, Watch { id, place, interval }) }
 
   @by_id = proof_only(@by_id.with_entry(id, intervals))
 }
@@ -75,7 +71,7 @@ pub fn Watches.remove(edit self, id: Int, intervals: List<Interval>) {
     @intervals_of(other) == if other == id { none } else { (old self).intervals_of(other) }
   }
 
-  for place, interval in intervals { @root = without(@root.take(), Watch { id, place, interval }) }
+  for place, interval in intervals { cut_out(edit @root, Watch { id, place, interval }) }
 
   @by_id = proof_only(@by_id.without(id))
 }
@@ -96,10 +92,7 @@ fn collect(tree: Tree, key: IndexKey, edit ids: List<Int>) {
   claim ids == old ids + ids_containing(listed(tree), key)
 
   node = tree else return
-  if not node.span.contains(key) {
-    proof span_covers_subtree(tree)
-    return
-  }
+  if not node.span.contains(key) { return }
 
   collect(node.left, key, edit ids)
   if node.watch.interval.contains(key) { ids.push(node.watch.id) }
@@ -121,23 +114,53 @@ fn Watch.height(self) -> u64 { splitmix.mix(splitmix.mix(u64.wrap(@id)) +% u64(@
 fn joined(take left: Tree, take watch: Watch, take right: Tree) -> Tree {
   claim listed(result) == listed(old left) + [old watch] + listed(old right)
 
-  var span = watch.interval
-  if left is some(child) { span.widen_to(child.span) }
-  if right is some(child) { span.widen_to(child.span) }
+  span = span_of(left, watch, right)
   Box.of(Node { watch, span, left, right })
 }
 
-fn without(take tree: Tree, gone: Watch) -> Tree {
-  claim is_permutation(listed(old tree), listed(result) + [gone])
+fn span_of(left: Tree, watch: Watch, right: Tree) -> Interval {
+  var span = watch.interval
+  if left is some(child) { span.widen_to(child.span) }
+  if right is some(child) { span.widen_to(child.span) }
+  span
+}
 
-  node = take tree else panic("only a watch that was added is removed")
-  Node { watch, left, right, .. } = take node.value
-  if watch == gone {
-    merged(left, right)
-  } else if gone.goes_before(watch) {
-    joined(without(left, gone), watch, right)
+// This and `cut_out` edit the nodes on their way in place, since few of those spans change.
+fn insert(edit tree: Tree, take watch: Watch) {
+  claim is_permutation(listed(tree), listed(old tree) + [old watch])
+
+  if edit tree is some(node) and node.watch.goes_above(watch) {
+    node.span.widen_to(watch.interval)
+    if watch.goes_before(node.watch) {
+      insert(edit node.left, watch)
+    } else {
+      insert(edit node.right, watch)
+    }
+
+    return
+  }
+
+  (before, rest) = split(tree.take(), watch)
+  tree = joined(before, watch, rest)
+}
+
+fn cut_out(edit tree: Tree, gone: Watch) {
+  claim is_permutation(listed(old tree), listed(tree) + [gone])
+
+  edit node = tree else panic("only a watch that was added is removed")
+  if node.watch == gone {
+    tree = merged(node.left.take(), node.right.take())
+    return
+  }
+
+  if gone.goes_before(node.watch) {
+    cut_out(edit node.left, gone)
   } else {
-    joined(left, watch, without(right, gone))
+    cut_out(edit node.right, gone)
+  }
+
+  if node.span.low == gone.interval.low or node.span.high == gone.interval.high {
+    node.span = span_of(node.left, node.watch, node.right)
   }
 }
 
@@ -168,16 +191,5 @@ fn merged(take first: Tree, take second: Tree) -> Tree {
   } else {
     Node { watch, left, right, .. } = take b.value
     joined(merged(a, left), watch, right)
-  }
-}
-
-proof fn span_covers_subtree(tree: Tree) {
-  claim if tree is some(node) {
-    every watch in listed(tree) { covers(node.span, watch.interval) }
-  }
-
-  if tree is some(node) {
-    span_covers_subtree(node.left)
-    span_covers_subtree(node.right)
   }
 }

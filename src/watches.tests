@@ -9,6 +9,14 @@ fn Span.interval(self) -> Interval {
   }
 }
 
+// A span that's too wide would give the same answers, but slowly.
+fn has_tight_spans(tree: Tree) -> Bool {
+  node = tree else return true
+  node.span == span_of(node.left, node.watch, node.right)
+    and has_tight_spans(node.left)
+    and has_tight_spans(node.right)
+}
+
 test "it finds what a search of every watch would" (steps: List<Step>) {
   var watches = Watches.new(), model = List<(Int, List<Interval>)>()
   for new_id, step in steps {
@@ -24,6 +32,7 @@ test "it finds what a search of every watch would" (steps: List<Step>) {
       }
     }
 
+    expect has_tight_spans(watches.root)
     for point in u8(0)..8 {
       inside = model.flat_map(((id, intervals)) => {
         List.filled(intervals.count(one => one.low[0] <= point <= one.high[0]), id)
