@@ -9,12 +9,22 @@ COMMAND = [os.environ["PROGRAM"], "db"]
 CLIENTS = ["ann", "bob", "cy"]
 ACCOUNTS = 20
 
+
+def with_richer(row, rows):
+    """Adds a list of the first account that has more, if there is one."""
+    return (*row, [other for other in rows if other[0] > row[0]][:1])
+
+
 # Each query's text, and its answer from a list of (balance, account) in ascending order.
 QUERIES = {
     "rich": ("range accounts by balance from 100", lambda rows: [r for r in rows if r[0] >= 100]),
     "poor": ("range accounts by balance below 100", lambda rows: [r for r in rows if r[0] < 100]),
     "best": ("top 3 accounts by balance", lambda rows: rows[::-1][:3]),
     "mine": ("get accounts 0", lambda rows: [r for r in rows if r[1] == 0]),
+    "worst": (
+        "bottom 2 accounts by balance with richer (bottom 1 accounts by balance above $balance)",
+        lambda rows: [with_richer(row, rows) for row in rows[:2]],
+    ),
 }
 DECLARED = "; ".join(f"{name}: {text}" for name, (text, _) in QUERIES.items())
 
@@ -41,6 +51,11 @@ def commit_lines(version):
     return [f"put w accounts {key} balance={value}" for key, value in sorted(changed)] + ["commit w"]
 
 
+def account_of(row):
+    lists = [[account_of(inner) for inner in rows] for rows in row.get("with", {}).values()]
+    return (row["fields"]["balance"], row["key"], *lists)
+
+
 def apply(bundle):
     version, lists = screens.get(bundle["client"], (None, {}))
     assert bundle.get("from") == version
@@ -49,8 +64,7 @@ def apply(bundle):
         for removal in update["removed"]:
             assert rows.pop(removal["at"])[1] == removal["key"]
         for addition in update["added"]:
-            row = addition["row"]
-            rows.insert(addition["at"], (row["fields"]["balance"], row["key"]))
+            rows.insert(addition["at"], account_of(addition["row"]))
     screens[bundle["client"]] = (bundle["to"], lists)
 
     fresh = sorted((balance, account) for account, balance in history[bundle["to"]].items())
