@@ -8,7 +8,7 @@ import ./queries { Answer, NamedQuery, Query }
 import ./refusals { Refusal }
 import ./results { ResultRow }
 import ./rows { Value }
-import ./store { Store, has_one_answer, reports_touches }
+import ./store { Store, answer_stays_right, has_one_answer, reports_touches }
 import ./watches { Watches }
 
 // Takes all of a client's results to the version `to`. It has an update for each query that was

@@ -250,5 +250,9 @@ pub proof fn keep_following(all: Clients, before: Store, from: Version, after: S
 
   prove every live: Live {
     if live.is_right(before, from) { live.is_right(after, to) }
+  } by {
+    if live.held is some(held) {
+      answer_stays_right(before, from, after, to, live.query, held.rows)
+    }
   }
 }

@@ -64,6 +64,10 @@ pub fn Query.selection_for(self, outer: SharedRow?) -> Selection? {
 }
 
 pub fn Term.value_for(self, outer: SharedRow?) -> Value? {
+  claim if self is :value(value) { result == value } else if outer is none { result is none }
+  claim if self is :field(name) and outer is some(row) { result == row.fields.get(name) }
+  claim if self is :key and outer is some(row) { result == row.key }
+
   match self {
     :value(value) => value
     :field(name) => copy try (try outer).fields.get(name)
@@ -72,6 +76,13 @@ pub fn Term.value_for(self, outer: SharedRow?) -> Value? {
 }
 
 fn bound_for(bound: Bound<Term>, outer: SharedRow?) -> Bound<Value>? {
+  claim match result {
+    some(:open) => bound is :open
+    some(:including(value)) => bound is :including(term) and term.value_for(outer) == value
+    some(:excluding(value)) => bound is :excluding(term) and term.value_for(outer) == value
+    none => bound is :including(term) | :excluding(term) and term.value_for(outer) is none
+  }
+
   match bound {
     :open => :open
     :including(term) => :including(try term.value_for(outer))

@@ -1,5 +1,5 @@
 // Tables and their indexes, at every version. This is all in memory.
-part proofs/store, proofs/answers, proofs/touches, proofs/checkpoints
+part proofs/store, proofs/answers, proofs/related, proofs/touches, proofs/checkpoints
 
 import bytes { Bytes }
 import ./catalog { Catalog }
@@ -612,6 +612,7 @@ fn Store.restore(edit self, table: Text, revision: Revision) {
 
 pub fn Store.read(self, query: Query, version: Version) -> Answer {
   claim @gives(query, version, result)
+  claim Store.select.calls.size == result.examined.size
 
   var examined = List<Interval>()
   rows = @read_for(query, none, version, edit examined)
@@ -627,26 +628,94 @@ fn Store.read_for(
   edit examined: List<Interval>,
 ) -> List<ResultRow> {
   claim @answers_for(query, outer, version, result)
+  claim every index: Index {
+    every row: SharedRow {
+      @records(old examined, examined, index, row, query.examines(outer, result, index, row))
+    }
+  }
+
+  claim Store.select.calls.size == examined.size - old examined.size
 
   selection = query.selection_for(outer) else return []
   Reading { rows, examined: interval } = @select(selection, version)
   examined.push(interval)
+  spec (selected, own) = (rows, examined)
+  prove every index: Index {
+    every row: SharedRow {
+      @records(
+        old examined,
+        own,
+        index,
+        row,
+        index == query.index and selection.examines(selected, row),
+      )
+    }
+  }
 
   var found = List<ResultRow>()
   found.reserve(rows.size)
-  for row in take rows {
-    var lists = List<Related>()
-    for named in query.inner {
-      lists.push(Related {
-        name: named.name,
-        rows: @read_for(named.query, row, version, edit examined),
-      })
+  for done, one in take rows {
+    invariant results.own_rows(found) == selected[..done]
+    invariant every earlier in found { @answers_inside(query, version, earlier) }
+    invariant every index: Index {
+      every row: SharedRow {
+        @records(own, examined, index, row, rows_examine(query, found, index, row))
+      }
     }
 
-    found.push(ResultRow { row, related: if lists.is_empty() { none } else { Frozen.of(lists) } })
+    invariant Store.select.calls.size == examined.size - old examined.size
+
+    next = @read_related(query, one, version, edit examined)
+    proof one_more_row(query, found, next)
+    found.push(next)
   }
 
+  proof all_rows(self, query, outer, selection, version, found)
   found
+}
+
+// Gives one of the query's rows the answer to each inner query.
+fn Store.read_related(
+  self,
+  query: Query,
+  take outer: SharedRow,
+  version: Version,
+  edit examined: List<Interval>,
+) -> ResultRow {
+  claim result.row == outer and @answers_inside(query, version, result)
+  claim every index: Index {
+    every row: SharedRow {
+      @records(
+        old examined,
+        examined,
+        index,
+        row,
+        lists_examine(query, outer, result.lists(), index, row),
+      )
+    }
+  }
+
+  claim Store.select.calls.size == examined.size - old examined.size
+
+  if query.inner.is_empty() { return ResultRow { row: outer } }
+
+  var lists = List<Related>()
+  for done, named in query.inner {
+    invariant lists.size == done and @answers_lists(query, outer, version, lists)
+    invariant every index: Index {
+      every row: SharedRow {
+        @records(old examined, examined, index, row, lists_examine(query, outer, lists, index, row))
+      }
+    }
+
+    invariant Store.select.calls.size == examined.size - old examined.size
+
+    next = Related { name: named.name, rows: @read_for(named.query, outer, version, edit examined) }
+    proof one_more_list(query, outer, lists, next)
+    lists.push(next)
+  }
+
+  ResultRow { row: outer, related: Frozen.of(lists) }
 }
 
 fn Store.select(self, selection: Selection, version: Version) -> Reading {

@@ -71,7 +71,18 @@ pub fn Watches.remove(edit self, id: Int, intervals: List<Interval>) {
     @intervals_of(other) == if other == id { none } else { (old self).intervals_of(other) }
   }
 
-  for place, interval in intervals { cut_out(edit @root, Watch { id, place, interval }) }
+  for place, interval in intervals {
+    invariant every watch: Watch {
+      listed(@root).count_of(watch)
+        == if watch.id == id and watch.place < place {
+          0
+        } else {
+          listed(old @root).count_of(watch)
+        }
+    }
+
+    cut_out(edit @root, Watch { id, place, interval })
+  }
 
   @by_id = proof_only(@by_id.without(id))
 }
@@ -81,6 +92,12 @@ pub fn Watches.containing(self, key: IndexKey) -> List<Int> {
   claim result == ids_containing(listed(@root), key)
   claim every id: Int {
     result.has(id) == (@intervals_of(id) is some(intervals) and keys.any_spans(intervals, key))
+  }
+
+  prove every id: Int {
+    every place, interval in @by_id.get(id) else [] {
+      listed(@root).has(Watch { id, place, interval })
+    }
   }
 
   var ids = List<Int>()

@@ -13,8 +13,40 @@ pub proof fn has_one_answer(
   require store.answers(query, version, a), store.answers(query, version, b)
   claim a == b
 
-  if query.selection_for(none) is some(selection) {
+  has_one_answer_for(store, query, none, version, a, b)
+}
+
+proof fn has_one_answer_for(
+  store: Store,
+  query: Query,
+  outer: SharedRow?,
+  version: Int,
+  a: List<ResultRow>,
+  b: List<ResultRow>,
+) {
+  require store.answers_for(query, outer, version, a), store.answers_for(query, outer, version, b)
+  claim a == b
+
+  if query.selection_for(outer) is some(selection) {
     selects_one_list(store, selection, version, results.own_rows(a), results.own_rows(b))
+    prove a.size == b.size
+    prove every i in 0..a.size { a[i] == b[i] } by {
+      prove results.own_rows(a)[i] == results.own_rows(b)[i]
+      prove a[i].row == b[i].row
+      prove a[i].lists().size == query.inner.size and b[i].lists().size == query.inner.size
+      prove every at in 0..query.inner.size { a[i].lists()[at] == b[i].lists()[at] } by {
+        has_one_answer_for(
+          store,
+          query.inner[at].query,
+          a[i].row,
+          version,
+          a[i].lists()[at].rows,
+          b[i].lists()[at].rows,
+        )
+      }
+
+      prove a[i].lists() == b[i].lists()
+    }
   }
 }
 
@@ -37,6 +69,55 @@ pub proof fn answer_stays_right(
   }
 
   claim after.answers(query, to, rows)
+
+  stays_right_for(before, from, after, to, query, none, rows)
+}
+
+proof fn stays_right_for(
+  before: Store,
+  from: Int,
+  after: Store,
+  to: Int,
+  query: Query,
+  outer: SharedRow?,
+  rows: List<ResultRow>,
+) {
+  require before.answers_for(query, outer, from, rows)
+  require every index: Index {
+    every row: SharedRow {
+      if query.examines(outer, rows, index, row) {
+        after.holds(index.table, row, to) == before.holds(index.table, row, from)
+      }
+    }
+  }
+
+  claim after.answers_for(query, outer, to, rows)
+
+  if query.selection_for(outer) is some(selection) {
+    prove every row: SharedRow {
+      if selection.examines(results.own_rows(rows), row) {
+        query.examines(outer, rows, query.index, row)
+      }
+    }
+
+    prove after.selects(selection, to, results.own_rows(rows))
+    prove every found in rows { found.lists().size == query.inner.size }
+    prove every found in rows {
+      every at, named in query.inner {
+        after.answers_for(named.query, found.row, to, found.lists()[at].rows)
+      }
+    } by {
+      prove every index: Index {
+        every row: SharedRow {
+          if named.query.examines(found.row, found.lists()[at].rows, index, row) {
+            query.examines(outer, rows, index, row)
+          }
+        }
+      }
+
+      stays_right_for(before, from, after, to, named.query, found.row, found.lists()[at].rows)
+    }
+  }
 }
 
 proof fn quiet_entries_keep(
@@ -54,6 +135,7 @@ proof fn quiet_entries_keep(
   }
 
   claim store.gives(query, to, answer)
+  claim if to == from + 1 { not store.touches(query, answer.rows, to) }
 
   prove every index: Index {
     every row: SharedRow {
@@ -65,6 +147,8 @@ proof fn quiet_entries_keep(
     examined_row_has_entry(store, query, answer, from, index, row)
     examined_row_has_entry(store, query, answer, to, index, row)
   }
+
+  answer_stays_right(store, from, store, to, query, answer.rows)
 }
 
 // Within what a query examined, an index's entries are its table's rows.
@@ -96,6 +180,18 @@ proof fn changed_entry_touches(
   require commit > store.oldest, keys.any_spans(answer.examined, key)
   require store.entries.at(key, commit) != store.entries.at(key, commit - 1)
   claim store.touches(query, answer.rows, commit)
+
+  if (store.entries.at(key, commit) else store.entries.at(key, commit - 1)) is some(row) {
+    prove indexes_agree(store.entries, store.catalog, commit)
+    prove indexes_agree(store.entries, store.catalog, commit - 1)
+    prove any index: Index { index.is_key_of(row, key) }
+    prove every index: Index {
+      if index.is_key_of(row, key) { store.touches(query, answer.rows, commit) }
+    } by {
+      examined_row_has_entry(store, query, answer, commit, index, row)
+      examined_row_has_entry(store, query, answer, commit - 1, index, row)
+    }
+  }
 }
 
 proof fn changes_touch(store: Store, query: Query, answer: Answer, since: Version) {
@@ -128,8 +224,14 @@ pub proof fn reports_touches(store: Store, touched: List<IndexKey>, query: Query
   claim store.touches(query, answer.rows, store.version)
     or store.gives(query, store.version, answer)
 
-  if touched.first_where(key => keys.any_spans(answer.examined, key)) is some(key) {
-    changed_entry_touches(store, query, answer, store.version, key)
+  if touched.any(key => keys.any_spans(answer.examined, key)) {
+    prove every key: IndexKey {
+      if touched.has(key) and keys.any_spans(answer.examined, key) {
+        store.touches(query, answer.rows, store.version)
+      }
+    } by {
+      changed_entry_touches(store, query, answer, store.version, key)
+    }
   } else {
     quiet_entries_keep(store, query, answer, store.version - 1, store.version)
   }
