@@ -702,16 +702,15 @@ fn Store.read_related(
   var lists = List<Related>()
   for done, named in query.inner {
     invariant lists.size == done and @answers_lists(query, outer, version, lists)
+
+    // The new intervals span just what the lists so far examined.
     invariant every index: Index {
       every row: SharedRow {
         @records(old examined, examined, index, row, lists_examine(query, outer, lists, index, row))
       }
     }
 
-    invariant Store.select.calls.size == examined.size - old examined.size
-
     next = Related { name: named.name, rows: @read_for(named.query, outer, version, edit examined) }
-    proof one_more_list(query, outer, lists, next)
     lists.push(next)
   }
 

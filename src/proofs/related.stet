@@ -57,17 +57,6 @@ spec fn Store.records(
     }
 }
 
-proof fn one_more_list(query: Query, outer: SharedRow, lists: [Related], list: Related) {
-  require lists.size < query.inner.size
-  claim every index: Index {
-    every row: SharedRow {
-      lists_examine(query, outer, lists + [list], index, row)
-        == (lists_examine(query, outer, lists, index, row)
-          or query.inner[lists.size].query.examines(outer, list.rows, index, row))
-    }
-  }
-}
-
 proof fn one_more_row(query: Query, rows: [ResultRow], found: ResultRow) {
   claim every index: Index {
     every row: SharedRow {

@@ -29,11 +29,7 @@ proof fn has_one_answer_for(
 
   if query.selection_for(outer) is some(selection) {
     selects_one_list(store, selection, version, results.own_rows(a), results.own_rows(b))
-    prove a.size == b.size
     prove every i in 0..a.size { a[i] == b[i] } by {
-      prove results.own_rows(a)[i] == results.own_rows(b)[i]
-      prove a[i].row == b[i].row
-      prove a[i].lists().size == query.inner.size and b[i].lists().size == query.inner.size
       prove every at in 0..query.inner.size { a[i].lists()[at] == b[i].lists()[at] } by {
         has_one_answer_for(
           store,
@@ -44,8 +40,6 @@ proof fn has_one_answer_for(
           b[i].lists()[at].rows,
         )
       }
-
-      prove a[i].lists() == b[i].lists()
     }
   }
 }
@@ -94,27 +88,11 @@ proof fn stays_right_for(
   claim after.answers_for(query, outer, to, rows)
 
   if query.selection_for(outer) is some(selection) {
-    prove every row: SharedRow {
-      if selection.examines(results.own_rows(rows), row) {
-        query.examines(outer, rows, query.index, row)
-      }
-    }
-
-    prove after.selects(selection, to, results.own_rows(rows))
-    prove every found in rows { found.lists().size == query.inner.size }
     prove every found in rows {
       every at, named in query.inner {
         after.answers_for(named.query, found.row, to, found.lists()[at].rows)
       }
     } by {
-      prove every index: Index {
-        every row: SharedRow {
-          if named.query.examines(found.row, found.lists()[at].rows, index, row) {
-            query.examines(outer, rows, index, row)
-          }
-        }
-      }
-
       stays_right_for(before, from, after, to, named.query, found.row, found.lists()[at].rows)
     }
   }
@@ -183,11 +161,10 @@ proof fn changed_entry_touches(
 
   if (store.entries.at(key, commit) else store.entries.at(key, commit - 1)) is some(row) {
     prove indexes_agree(store.entries, store.catalog, commit)
-    prove indexes_agree(store.entries, store.catalog, commit - 1)
-    prove any index: Index { index.is_key_of(row, key) }
     prove every index: Index {
       if index.is_key_of(row, key) { store.touches(query, answer.rows, commit) }
     } by {
+      // The entry has the row at just one of the two versions, and so does the table.
       examined_row_has_entry(store, query, answer, commit, index, row)
       examined_row_has_entry(store, query, answer, commit - 1, index, row)
     }
