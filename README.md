@@ -1,6 +1,6 @@
 # liveq
 
-A durable, versioned store with live queries. It remembers the index interval that each subscribed
+A durable, versioned store with live queries. It remembers the index intervals that each subscribed
 query examined, reruns only those that a commit touches, and sends each client one bundle that
 takes all of its results to the same commit.
 
@@ -35,7 +35,7 @@ run, unless it's blank or only a comment. A named SCRIPT may end without a newli
 | `unsubscribe CLIENT NAME`, `disconnect CLIENT` | Ends one of them, or all |
 | `pause CLIENT`, `resume CLIENT` | Makes a client slow, and then skips it to the latest version |
 | `reconnect CLIENT at VERSION NAME: QUERY; ...` | Catches up a client that holds those results |
-| `explain CLIENT` | Shows the interval that each of its queries examined |
+| `explain CLIENT` | Shows the intervals that each of its queries examined |
 | `compact [VERSION]` | Forgets the versions before that one, or the latest, and rewrites the file |
 | `renumber VERSION` | Makes that the latest version, with the same rows, and forgets every earlier one |
 
@@ -49,6 +49,33 @@ A QUERY is one of these:
 Rows are ordered by the `by` field and then by key. The bounds apply to that field, or to the key if
 there's none, and `from` and `to` include their value. A query needs an index on exactly its `where`
 fields and then its `by` field. A key or a value is a 64-bit whole number, a word, or a JSON string.
+
+## Related rows
+
+A QUERY may end with any number of `with NAME (QUERY)`, up to three parentheses deep. This one,
+wrapped here, is from examples/related.txt:
+
+    bottom 20 tasks by rank with owner (get users $owner)
+      with last (top 3 comments where task=$ with author (get users $by))
+
+The inner query is answered for each row of the outer one, at the same version. Where it takes a
+key, a `where` value or a bound, `$FIELD` stands for that field of the row one level out, and a lone
+`$` for that row's key. Values keep their kind, so 1 doesn't find "1". If the row lacks the field,
+the list is empty and examines nothing. In quotes, `$` is plain text. Each row gains a list for
+every name, in order of name:
+
+    {"key":1,"fields":{"owner":"amy","rank":1},"with":{
+      "last":[{"key":7,"fields":{"by":"bob","task":1},"with":{"author":[]}}],
+      "owner":[{"key":"amy","fields":{"name":"Amy"}}]}}
+
+The query has examined its own interval, and those of the inner queries for the rows that it now
+has, even ones that found nothing. A write within any of them reruns all of it, as one update. An
+outer row with a change inside it is removed and added again, whole. `explain` follows the query's
+own line with one for each inner interval, whose `"via"` has the keys and names that lead to it,
+such as `[1,"last",7,"author"]`.
+
+An inner query needs its index even if there are no rows. An unquoted `$` in the outermost query is
+a mistake, and so are two `with`s of one name on the same query.
 
 ## Applying a bundle
 
@@ -73,6 +100,10 @@ The rows and their history are also kept in memory. A million small rows with tw
 share of a sync. Reconnecting slows as history is kept: like querying an earlier version, it steps
 over the history in the query's interval. Behind 200,000 deleted rows that takes 2.5 ms each time,
 until they're compacted.
+
+A board like the one above examines about 100 intervals, and takes about 1 ms to open or rerun. With
+5,000 open on 300,000 tasks, a commit that touches none takes about 15 µs, against 5 µs with none
+open. Nothing limits the size of an answer, so a `with` on a long list makes every rerun long.
 
 A run stops at its first mistake, and the lines before it stand. It exits with 1 for a mistake in the
 script, 2 for bad arguments or an unreadable script, 3 if output was lost, and 4 if the store failed.
@@ -103,6 +134,8 @@ claims are on `Engine.execute`, in the terms of src/commands.stet and src/promis
 
 - A query gives exactly its table's rows that match, in order, up to its limit, at any kept version.
   Every index has exactly its table's rows that have its fields, even if it was added later.
+- (1) Each row brings exactly what each inner query gives for it, at that same version and at every
+  depth. An answer, below, includes all of those lists.
 - (1, 2) Applying a bundle takes all of a client's lists to their answers at the latest version. A
   client that reconnects is brought up from the answers at the version that it names, or from
   whatever it has if that version isn't kept.
@@ -110,11 +143,12 @@ claims are on `Engine.execute`, in the terms of src/commands.stet and src/promis
   query that it asked for.
 - (4) A query that's up to date is rerun, or becomes due if its client is paused, just when a commit
   adds, changes or removes a row that it examined. Those are the rows that match, as far as its last
-  row if it reached its limit. Reconnecting at a kept version reruns only queries touched since.
-  A command reads the store once for each update that it sends, once for a `query`, and once for
-  each query of a client that reconnects at a kept version. No query is read at any other time, by
-  the claims in src/main.stet. They don't count the scans of whole tables that add an index or save
-  a checkpoint.
+  row if it reached its limit, and likewise for each inner query of each row that it now has.
+  Reconnecting at a kept version reruns only queries touched since. A command reads one query for
+  each update that it sends, one for a `query`, and each query of a client that reconnects at a kept
+  version. A read makes one scan for each interval that it records. No query is read at any other
+  time, by the claims in src/main.stet. They don't count the scans of whole tables that add an index
+  or save a checkpoint.
 - (6) A commit makes one version, with the last of its writer's staged writes to each row, and no
   other change. No command changes a row at a version that's still kept, and compaction forgets
   only the versions that it's asked to.
@@ -148,12 +182,13 @@ Only tested:
   kills, power cuts and failing disks, and test/kill.py kills the real program while clients follow
   it.
 - That a client gets no bundle that it doesn't need, that a bundle doesn't resend a row that stays,
-  that its `from` is the last one's `to`, the order of bundles and updates, `explain`, and that
-  compaction frees space.
+  that its `from` is the last one's `to`, the order of bundles, of updates and of a row's lists,
+  `explain`, that a read records each inner interval just once for each row, and that compaction
+  frees space.
 - The script's syntax, that each line is carried out, and the JSON. So (8) rests on tests, which cut
   random scripts at any byte, and put a `#` at every place in each command.
 
 Random scripts are also compared with a plain model, which says exactly which queries may rerun.
 They have two tables, numbers and texts, indexes added at any time, several queries to a
-`subscribe`, pauses, kills, reconnections, compaction, restores and renumbering, and are run again
-through the journal.
+`subscribe`, inner queries to the full depth, `explain`, pauses, kills, reconnections, compaction,
+restores and renumbering, and are run again through the journal.
