@@ -2,7 +2,12 @@
 
 ## Open questions about the spec
 
-None.
+- **Should a paused client's `resize` also bring up its other lists?** The ticket asks for a bundle
+  at the latest version with just the resized list's update. If another of the client's lists is
+  due, that would leave the two at different versions, against rules 1 and 2, and a reconnection at
+  the bundle's `to` would never mend it. So in that case alone, the bundle also has an update for
+  each list that's due: one that a write has touched, or that hasn't been sent yet. The client stays
+  paused. The other way is to answer at the client's own version, but that may have been compacted.
 
 ## Rules that must always hold
 
@@ -13,13 +18,17 @@ None.
 3. I never miss a change: once I'm keeping up, every commit that changes my results reaches me.
    That includes a change to a related row, even one that didn't exist when I subscribed.
 4. My query isn't even read again unless a write falls within something that it examined, or I
-   reconnect. What it examined only for a row that has left, or now refers elsewhere, doesn't count.
+   reconnect or resize it. What it examined only for a row that has left, or now refers elsewhere,
+   doesn't count.
 5. A commit that anyone has been told about survives a kill or a power cut, within the limits that
    README.md gives for damage and failing disks.
 6. A commit happens whole or not at all, and nobody sees its writes before it does.
 7. Once a renumbering is reported, the store never again takes a lower version for one of its own,
    even after a crash, and no row has changed.
 8. No command runs with part of it lost to a `#` inside a word, or to standard input ending early.
+9. A resize never resends a row that I already have, unless it has changed.
+10. After a resize I miss no change to the rows that I gained, and a write beyond the list's new end
+    reruns nothing.
 
 ## Other rules
 
@@ -51,8 +60,9 @@ None.
   client's first bundle has no `from`.
 - A row that changes is removed and added again. A query that's rerun and finds the same rows has an
   empty update.
-- A paused client's queries aren't run, even new ones, until it resumes. `resume` and `reconnect`
-  always send a bundle, even an empty one.
+- A paused client's queries aren't run, even new ones, until it resumes or resizes a list. `resume`
+  and `reconnect` always send a bundle, even an empty one.
+- Resizing a list that a paused client hasn't been sent yet sends it in full, with `reset`.
 - `reconnect` replaces the client's earlier connection, and takes its word for what it holds. It
   reads each query at the client's version to find that, and reruns only those touched since. A
   version that's ahead of the store gets a reset.
