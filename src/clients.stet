@@ -2,7 +2,7 @@
 part promises, proofs/clients, proofs/bundles
 
 import ./deltas { Addition, Removal }
-import ./entries { Version }
+import ./entries { Limit, Version }
 import ./keys { Index, IndexKey, Interval, Position }
 import ./queries { Answer, NamedQuery, Query }
 import ./refusals { Refusal }
@@ -212,6 +212,18 @@ pub fn Clients.resume(edit self, client: Text, store: Store) -> Bundle {
   bundle = @advance(client, store)
   proof advancing_one(old self, ready, self, bundle, store)
   bundle
+}
+
+// Gives a `top` or `bottom` list a new count, and answers at once, even if the client is paused. A
+// bundle takes all of its client's lists to one version, so any others that are due are run too.
+pub fn Clients.resize(edit self, client: Text, name: Text, count: Limit, store: Store) -> Bundle {
+  state = @by_name.get(client) else fail Refusal.not_connected(client)
+  id = state.subscriptions.get(name) else fail Refusal.not_subscribed(client, name)
+  if @subscriptions[id].query.limit is none { fail Refusal.no_count(name) }
+
+  @make_due(id)
+  @subscriptions[id].query.limit = count
+  @advance(client, store)
 }
 
 pub fn Clients.unsubscribe(edit self, client: Text, name: Text) {

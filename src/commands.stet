@@ -11,6 +11,7 @@ pub spec fn Engine.refuses(self, command: Command) -> Bool {
       not @store.has_indexes_for(named.query) or @clients.live(client, named.name) is not none
     })
     :unsubscribe(client, name) => @clients.live(client, name) is none
+    :resize(client, name, _) => @clients.query_of(client, name)?.limit is none
     :pause(client) | :resume(client) | :disconnect(client) | :explain(client) =>
       @clients.connection(client) is none
     :reconnect(_, _, queries) => queries.any(named => not @store.has_indexes_for(named.query))
@@ -83,6 +84,10 @@ spec fn query_after(command: Command, client: Text, name: Text, had: Query?) -> 
     :subscribe(asker, queries) if asker == client => clients.query_named(queries, name) else had
     :reconnect(asker, _, queries) if asker == client => clients.query_named(queries, name)
     :unsubscribe(asker, dropped) if asker == client and dropped == name => none
+    :resize(asker, resized, count) if asker == client and resized == name => Query {
+      ..try had,
+      limit: count,
+    }
     :disconnect(asker) if asker == client => none
     else => had
   }

@@ -140,6 +140,7 @@ pub fn Engine.execute(edit self, take command: Command) -> Outcome {
       if @clients.subscribe(client, queries, @store) is some(bundle) { return sending(bundle) }
     }
     :unsubscribe(client, query) => @clients.unsubscribe(client, query)
+    :resize(client, query, count) => return sending(@clients.resize(client, query, count, @store))
     :pause(client) => @clients.pause(client)
     :resume(client) => return sending(@clients.resume(client, @store))
     :disconnect(client) => @clients.disconnect(client)

@@ -12,6 +12,7 @@ pub type Refusal =
   | not_connected(client: Text)
   | not_subscribed(client: Text, query: Text)
   | already_subscribed(client: Text, query: Text)
+  | no_count(query: Text)
 
 pub fn Refusal.message(self) -> Text {
   match self {
@@ -25,5 +26,6 @@ pub fn Refusal.message(self) -> Text {
     :not_connected(client) => "the client {client} isn't connected"
     :not_subscribed(client, query) => "the client {client} has no query named {query}"
     :already_subscribed(client, query) => "the client {client} already has a query named {query}"
+    :no_count(query) => "the query {query} isn't a top or a bottom, so it can't be resized"
   }
 }

@@ -16,6 +16,7 @@ pub type Command =
   | query(Query, at: Version?)
   | subscribe(client: Text, List<NamedQuery>)
   | unsubscribe(client: Text, query: Text)
+  | resize(client: Text, query: Text, count: Limit)
   | pause(client: Text)
   | resume(client: Text)
   | disconnect(client: Text)
@@ -79,6 +80,10 @@ fn read_command(edit input: Scanner) -> Command {
     }
     "subscribe" => :subscribe(read_name(edit input, "client"), read_named_queries(edit input))
     "unsubscribe" => :unsubscribe(read_name(edit input, "client"), read_name(edit input, "query"))
+    "resize" => {
+      (client, query) = (read_name(edit input, "client"), read_name(edit input, "query"))
+      :resize(client, query, read_limit(edit input))
+    }
     "pause" => :pause(read_name(edit input, "client"))
     "resume" => :resume(read_name(edit input, "client"))
     "disconnect" => :disconnect(read_name(edit input, "client"))

@@ -7,6 +7,7 @@ fn lookup_of(key: Value) -> Command { :query(Query.lookup("t", :value(key)), non
 
 expect parse("") is none and parse("  # a comment") is none
 expect parse("commit w # done") == :commit("w")
+expect parse("resize c q 20") == :resize("c", "q", 20)
 expect parse("index t a b") == :add_index(Index { table: "t", fields: ["a", "b"] })
 expect parse("delete w t -4") == :stage("w", Write { table: "t", key: :number(-4), fields: none })
 
@@ -95,6 +96,14 @@ test "a mistake is reported with its column" {
   expect mistake("query t") == "7: expected get, range, top or bottom"
 }
 
+test "a resize takes just the counts that `top` does" {
+  count = each("", "0", "-1", "1.5", "two", `"2"`, "$n", "9223372036854775808")
+  expect mistake("query top {count}") == "11: expected a count of 1 or more"
+  expect mistake("resize c q {count}") == "12: expected a count of 1 or more"
+  expect mistake("resize c q 9223372036854775807") == "none"
+  expect mistake("resize c q 1 2") == "14: expected the end of the line"
+}
+
 test "a damaged line is read or refused, without a panic" (at: u8, inserted: Text, is_cut: Bool) {
   line = each(
     `put w t "é\n" a=-1 b=c`,
@@ -116,6 +125,7 @@ const sample_lines: List<Text> = [
   "subscribe c q: get t 12;r:range t",
   "query get t 1 with a (top 2 t above $ with b (get u $cd))",
   "unsubscribe c q2",
+  "resize c q2 34",
   "pause c2",
   "resume c2",
   "disconnect c2",
