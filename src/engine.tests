@@ -10,8 +10,8 @@ const client_names: List<Text> = ["ann", "bob", "cy"]
 const query_names: List<Text> = ["p", "q", "r", "s"]
 const writer_names: List<Text> = ["v", "w"]
 
-// `cards` is none until the first result arrives.
-type LiveList { question: Question, cards: List<Card>? = none }
+// `cards` is none until the first result arrives. `is_resized` lasts until the next one does.
+type LiveList { question: Question, cards: List<Card>? = none, is_resized: Bool = false }
 type Screen { version: Int? = none, lists: Map<Text, LiveList> = Map(), is_paused: Bool = false }
 
 // What one run of the program is given, and should print. It leaves out the refused commands.
@@ -78,12 +78,12 @@ fn rank_of(value: Value) -> Rank {
   model.values.find(json.encode(value)) else panic("the store has only the model's values")
 }
 
-// Returns the queries that have to be run for the client's next bundle: the new ones, and those
-// that a write has fallen within since its last.
+// Returns the queries that have to be run for the client's next bundle: the new or resized ones,
+// and those that a write has fallen within since its last.
 fn World.due(self, screen: Screen) -> List<Text> {
   screen.lists.keys().sorted().filter(name => {
     list = screen.lists[name]
-    list.cards is none or @is_touched(list.question, screen.version else 0)
+    list.cards is none or list.is_resized or @is_touched(list.question, screen.version else 0)
   })
 }
 
@@ -127,7 +127,7 @@ fn Screen.apply(edit self, bundle: Bundle) {
       cards.insert(addition.at, card_of(addition.row))
     }
 
-    list.cards = cards
+    (list.cards, list.is_resized) = (cards, false)
   }
 }
 
@@ -239,6 +239,26 @@ fn World.unsubscribe(edit self, client: Str, name: Str) {
     expect @run("unsubscribe {client} {name}") fails Refusal.not_subscribed(_, _)
   } else {
     expect @run("unsubscribe {client} {name}").is_empty()
+  }
+}
+
+// Tries each name in turn, until one is that of a live `top` or `bottom`.
+fn World.resize(edit self, client: Str) {
+  count = sim.one_of([1, 2, 3, 4, Int.max_value()])
+  first = Sim.below(query_names.size)
+  for name in query_names[first..] + query_names[..first] {
+    line = "resize {client} {name} {count}"
+    if not @screens.has(client) {
+      expect @run(line) fails Refusal.not_connected(_)
+    } else if not @screens[client].lists.has(name) {
+      expect @run(line) fails Refusal.not_subscribed(_, _)
+    } else if @screens[client].lists[name].question.resized(count) is some(question) {
+      edit list = @screens[client].lists[name]
+      (list.question, list.is_resized) = (question, true)
+      return @deliver(@run(line), [client])
+    } else {
+      expect @run(line) fails Refusal.no_count(_)
+    }
   }
 }
 
@@ -364,6 +384,7 @@ fn World.step(edit self) {
     1 => return @restore()
     2 => return @renumber(above: @latest())
     3..=6 => return @explain(client)
+    7..=18 => return @resize(client)
     else => {}
   }
 

@@ -132,6 +132,15 @@ pub fn Question.text(self) -> Text {
   @flat_text() + @inner.map((name, inner) => " with {name} ({inner.text()})").join("")
 }
 
+// Returns none if the question has no count.
+pub fn Question.resized(self, count: Int) -> Question? {
+  match @kind {
+    :lookup(_) | :range => none
+    :top(_) => Question { ..self, kind: :top(count) }
+    :bottom(_) => Question { ..self, kind: :bottom(count) }
+  }
+}
+
 pub fn Question.orders(self) -> List<Order> {
   [@order] + @inner.values().flat_map(inner => inner.orders())
 }
