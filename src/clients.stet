@@ -89,7 +89,7 @@ pub fn Clients.subscribe(edit self, client: Text, queries: [NamedQuery], store: 
   proved require @follow(store, store.version)
   claim fails == queries.any(named => (old self).live(client, named.name) is not none)
   claim if fails { identical(self, old self) }
-  claim if succeeds { @keep_promises(old self, as_list(result), store, false) }
+  claim if succeeds { @keep_promises(old self, as_list(result), store, :other) }
   claim if succeeds { (result is none) == @is_paused(client) }
   claim if succeeds {
     @have_same_pauses(old self) and @leaves_others(old self, client)
@@ -196,7 +196,7 @@ pub fn Clients.resume(edit self, client: Text, store: Store) -> Bundle {
   claim fails == ((old self).connection(client) is none)
   claim if fails { identical(self, old self) }
   claim if succeeds {
-    result.client == client and @keep_promises(old self, [result], store, false)
+    result.client == client and @keep_promises(old self, [result], store, :other)
   }
 
   claim if succeeds {
@@ -217,13 +217,46 @@ pub fn Clients.resume(edit self, client: Text, store: Store) -> Bundle {
 // Gives a `top` or `bottom` list a new count, and answers at once, even if the client is paused. A
 // bundle takes all of its client's lists to one version, so any others that are due are run too.
 pub fn Clients.resize(edit self, client: Text, name: Text, count: Limit, store: Store) -> Bundle {
+  proved require @follow(store, store.version)
+  claim fails == ((old self).query_of(client, name)?.limit is none)
+  claim if fails { identical(self, old self) }
+  claim if succeeds {
+    result.client == client
+      and @keep_promises(old self, [result], store, :resize(client, name))
+      and @answer_resize(old self, result, name)
+  }
+
+  claim if succeeds {
+    @have_same_pauses(old self) and @leaves_others(old self, client)
+  }
+
+  claim if succeeds {
+    every other: Text {
+      @query_of(client, other) == (old self).query_of(client, other)
+        .map(had => if other == name { Query { ..had, limit: count } } else { had })
+    }
+  }
+
+  claim Store.read.calls.size == if succeeds { result.updates.size } else { 0 }
+
   state = @by_name.get(client) else fail Refusal.not_connected(client)
   id = state.subscriptions.get(name) else fail Refusal.not_subscribed(client, name)
   if @subscriptions[id].query.limit is none { fail Refusal.no_count(name) }
 
+  @set_count(id, count)
+  spec ready = self
+  bundle = @advance(client, store)
+  proof resizing(old self, ready, self, bundle, name, count, store)
+  bundle
+}
+
+// The subscription keeps the rows that it holds, and is due.
+fn Clients.set_count(edit self, id: SubscriptionId, count: Limit) {
+  claim (old @subscriptions).get(id) is some(found)
+    and @has_set_count(old self, found.client, found.name, count)
+
   @make_due(id)
   @subscriptions[id].query.limit = count
-  @advance(client, store)
 }
 
 pub fn Clients.unsubscribe(edit self, client: Text, name: Text) {
@@ -254,7 +287,7 @@ pub fn Clients.after_commit(edit self, touched: List<IndexKey>, store: Store) ->
   proved require store.oldest < store.version,
     @follow(store, store.version - 1),
     store.reports_changes(touched)
-  claim @keep_promises(old self, result, store, true)
+  claim @keep_promises(old self, result, store, :commit)
   claim @have_same_queries(old self) and @have_same_pauses(old self)
   claim Store.read.calls.size == updates_in(result)
 

@@ -93,6 +93,14 @@ spec fn query_after(command: Command, client: Text, name: Text, had: Query?) -> 
   }
 }
 
+pub spec fn cause_in(command: Command) -> Cause {
+  match command {
+    :commit(_) => :commit
+    :resize(client, name, _) => :resize(client, name)
+    else => :other
+  }
+}
+
 // A reconnection reads each query at the client's version, to find what the client holds.
 pub spec fn Engine.reads_asked_by(self, command: Command) -> Int {
   match command {

@@ -2,7 +2,7 @@
 part commands
 
 import json { Json }
-import ./clients { Bundle, Clients, Examined, SubscriptionId, updates_in }
+import ./clients { Bundle, Cause, Clients, Examined, SubscriptionId, updates_in }
 import ./entries { Version }
 import ./keys { Index }
 import ./queries { NamedQuery, Query }
@@ -117,8 +117,17 @@ pub fn Engine.execute(edit self, take command: Command) -> Outcome {
         and @clients.catch_up(bundle, version, @store)
         and @clients.leaves_others(old @clients, client)
     } else {
-      @clients.keep_promises(old @clients, bundles_in(result.events), @store, command is :commit(_))
+      @clients.keep_promises(old @clients, bundles_in(result.events), @store, cause_in(command))
     }
+  }
+
+  // A resize is answered at once, and no other client hears of it.
+  claim if succeeds and command is :resize(client, query, _) {
+    result.events is [:bundle(bundle)]
+      and bundle.client == client
+      and @clients.answer_resize(old @clients, bundle, query)
+      and @clients.leaves_others(old @clients, client)
+      and identical(@store, old @store)
   }
 
   // No query is read but for an update that's sent, a `query` or a reconnection.

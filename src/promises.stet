@@ -128,14 +128,17 @@ pub spec fn Clients.are_told(self, before: Clients, bundles: [Bundle], store: St
     }
 }
 
-// A query that was up to date is rerun, or becomes due, just when the step is a commit that changes
-// a row that it examined.
+// What a step did that could have a query rerun.
+pub type Cause = commit | resize(client: Text, name: Text) | other
+
+// A query that was up to date is rerun, or becomes due, just when the step resizes it, or is a
+// commit that changes a row that it examined.
 pub spec fn Clients.rerun_only_touched(
   self,
   before: Clients,
   bundles: [Bundle],
   store: Store,
-  is_commit: Bool,
+  cause: Cause,
 ) -> Bool {
   opaque
   every client: Text {
@@ -145,7 +148,11 @@ pub spec fn Clients.rerun_only_touched(
           and was.held is some(held)
           and @live(client, name) is some(now) {
         (now.is_due or bundles.any(bundle => bundle.client == client and bundle.runs(name)))
-          == (is_commit and store.touches(was.query, held.rows, store.version))
+          == match cause {
+            :commit => store.touches(was.query, held.rows, store.version)
+            :resize(asker, resized) => asker == client and resized == name
+            :other => false
+          }
       }
     }
   }
@@ -157,11 +164,23 @@ pub spec fn Clients.keep_promises(
   before: Clients,
   bundles: [Bundle],
   store: Store,
-  is_commit: Bool,
+  cause: Cause,
 ) -> Bool {
   @follow(store, store.version)
     and @are_told(before, bundles, store)
-    and @rerun_only_touched(before, bundles, store, is_commit)
+    and @rerun_only_touched(before, bundles, store, cause)
+}
+
+// The bundle has an update for the resized query, and for another only if that was due already.
+// Afterward they're all watched, even if the client is paused.
+pub spec fn Clients.answer_resize(self, before: Clients, bundle: Bundle, resized: Text) -> Bool {
+  bundle.runs(resized) and every name: Text {
+    if before.live(bundle.client, name) is some(was) {
+      bundle.runs(name) == (name == resized or was.is_due)
+        and @live(bundle.client, name) is some(now)
+        and not now.is_due
+    }
+  }
 }
 
 // A client that comes back at `version` is brought up from the answers that it got then, and only

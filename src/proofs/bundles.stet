@@ -159,7 +159,37 @@ proof fn advancing_one(
 ) {
   require ready.is_ready(first, bundle.client, store)
   require after.leaves_others(ready, bundle.client), after.is_advanced(ready, bundle, store)
-  claim after.keep_promises(first, [bundle], store, false) and after.have_same_queries(ready)
+  claim after.keep_promises(first, [bundle], store, :other) and after.have_same_queries(ready)
+
+  advancing_queries(ready, after, bundle, store)
+  advancing_delivers(first, ready, after, bundle, store)
+}
+
+spec fn Clients.has_set_count(
+  self,
+  before: Clients,
+  client: Text,
+  name: Text,
+  count: Limit,
+) -> Bool {
+  was = before.live(client, name) else return false
+  now = Live { query: Query { ..was.query, limit: count }, held: was.held, is_due: true }
+  @has_same_connections(before) and @sets(before, client, name, now)
+}
+
+proof fn resizing(
+  first: Clients,
+  ready: Clients,
+  after: Clients,
+  bundle: Bundle,
+  name: Text,
+  count: Limit,
+  store: Store,
+) {
+  require first.follow(store, store.version), ready.has_set_count(first, bundle.client, name, count)
+  require after.leaves_others(ready, bundle.client), after.is_advanced(ready, bundle, store)
+  claim after.keep_promises(first, [bundle], store, :resize(bundle.client, name))
+  claim after.answer_resize(first, bundle, name) and after.have_same_queries(ready)
 
   advancing_queries(ready, after, bundle, store)
   advancing_delivers(first, ready, after, bundle, store)
@@ -374,7 +404,7 @@ proof fn advancing_all(
     }
   }
 
-  claim after.keep_promises(first, bundles, store, true) and after.have_same_queries(first)
+  claim after.keep_promises(first, bundles, store, :commit) and after.have_same_queries(first)
 
   prove every bundle in bundles { after.deliver(first, bundle, store) } by {
     advancing_delivers(first, marked, after, bundle, store)
