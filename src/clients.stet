@@ -8,7 +8,7 @@ import ./queries { Answer, NamedQuery, Query }
 import ./refusals { Refusal }
 import ./results { ResultRow }
 import ./rows { Value }
-import ./store { Store, answer_stays_right, has_one_answer, reports_touches }
+import ./store { Store, answer_is_ordered, answer_stays_right, has_one_answer, reports_touches }
 import ./watches { Watches }
 
 // Takes all of a client's results to the version `to`. It has an update for each query that was
@@ -33,6 +33,7 @@ pub type SubscriptionId = Int
 
 // `held` is the result that the client has, or none if it hasn't been sent one.
 type Subscription { client: Text, name: Text, query: Query, held: Answer? }
+  claim if @held is some(held) { @query.order().is_order_of(held.rows) }
 
 type Client {
   version: Version? = none,
@@ -165,6 +166,7 @@ pub fn Clients.reconnect(
 
     if store.has_version(version) {
       held = store.read(named.query, version)
+      proof answer_is_ordered(store, named.query, version, held.rows)
       is_due = store.has_changed(held.examined, version)
       prove Live { query: named.query, held, is_due }.is_recalled(store, version)
       @add(client, named, held, is_due)
@@ -224,6 +226,7 @@ pub fn Clients.resize(edit self, client: Text, name: Text, count: Limit, store: 
     result.client == client
       and @keep_promises(old self, [result], store, :resize(client, name))
       and @answer_resize(old self, result, name)
+      and result.resends_nothing(old self)
   }
 
   claim if succeeds {
@@ -418,6 +421,7 @@ fn Clients.connect(edit self, client: Text, version: Version?) {
 }
 
 fn Clients.add(edit self, client: Text, named: NamedQuery, take held: Answer?, is_due: Bool) {
+  proved require if held is some(answer) { named.query.order().is_order_of(answer.rows) }
   claim (old self).live(client, named.name) is none and @has_same_connections(old self)
   claim @sets(old self, client, named.name, Live { query: named.query, held, is_due })
 
@@ -513,12 +517,14 @@ fn Subscription.run(edit self, store: Store) -> Update {
   claim @held is some(now)
     and store.gives(@query, store.version, now)
     and result.applied((old @held)?.rows) == now.rows
+  claim if old @held is some(had) { deltas.are_new(result.added, had.rows) }
   claim Store.read.calls.size == 1
 
   answer = store.read(@query, store.version)
+  proof answer_is_ordered(store, @query, store.version, answer.rows)
   reset = @held is none
   before = if @held.take() is some(held) { held.rows } else { [] }
-  delta = deltas.between(before, answer.rows, (a, b) => @query.precedes(a.row, b.row))
+  delta = deltas.between(before, answer.rows, @query)
   @held = answer
   Update { query: @name, reset, removed: delta.removed, added: delta.added }
 }

@@ -1,4 +1,5 @@
 // The removals and additions that turn one result of a query into another.
+import ./queries { Query }
 import ./results { ResultRow }
 import ./rows { Value }
 
@@ -30,16 +31,20 @@ spec fn after_additions(rows: [ResultRow], added: [Addition]) -> [ResultRow]? {
   so_far[..last.at] + [last.row] + so_far[last.at..]
 }
 
-// `precedes` is the order of both lists. A wrong one would only make the delta longer.
-pub fn between(
-  before: [ResultRow],
-  after: [ResultRow],
-  precedes: pure fn(ResultRow, ResultRow) -> Bool,
-) -> Delta {
+pub spec fn are_new(added: [Addition], rows: [ResultRow]) -> Bool {
+  every addition in added { not rows.has(addition.row) }
+}
+
+// Both lists should be in the query's order. If they weren't, the delta would only be longer.
+pub fn between(before: [ResultRow], after: [ResultRow], query: Query) -> Delta {
   claim applied(before, result) == after
 
   // A result that hasn't changed isn't sent again.
   claim if before == after { result.removed.is_empty() and result.added.is_empty() }
+
+  // Nor is any row that the client has already.
+  spec is_ordered = query.order().is_order_of(before) and query.order().is_order_of(after)
+  claim if is_ordered { are_new(result.added, before) }
 
   spec var kept = List<ResultRow>()
   var delta = Delta {}, from = 0, to = 0
@@ -47,13 +52,19 @@ pub fn between(
     invariant kept.size == from - delta.removed.size
     invariant after_removals(before, delta.removed) == kept + before[from..]
     invariant after_additions(kept, delta.added) == after[..to]
+    invariant if is_ordered {
+      are_new(delta.added, before) and every i in 0..from {
+        every j in to..after.size { before[i] != after[j] }
+      }
+    }
 
     if from < before.size and to < after.size and before[from] == after[to] {
       proof additions_leave_the_end(kept, delta.added, before[from])
       spec kept.push(before[from])
       from += 1
       to += 1
-    } else if from == before.size or (to < after.size and precedes(after[to], before[from])) {
+    } else if from == before.size
+        or (to < after.size and query.precedes(after[to].row, before[from].row)) {
       delta.added.push(Addition { at: to, row: after[to] })
       to += 1
     } else {

@@ -1,3 +1,4 @@
+import ./keys { Index }
 import ./rows { Fields, Row }
 
 type Color = red | green
@@ -14,16 +15,14 @@ fn rows_of(colors: [Color?]) -> List<ResultRow> {
   rows
 }
 
-fn has_lower_key(a: ResultRow, b: ResultRow) -> Bool {
-  a.row.key is :number(x) and b.row.key is :number(y) and x < y
-}
+const by_key = Query { index: Index { table: "t" } }
 
 test "a delta leads to the new result, and has only the rows that differ" (
   old_colors: List<Color?>,
   new_colors: List<Color?>,
 ) {
   (before, after) = (rows_of(old_colors), rows_of(new_colors))
-  delta = between(before, after, has_lower_key)
+  delta = between(before, after, by_key)
 
   var held = copy before
   for removal in delta.removed { expect held.remove(removal.at).row.key == removal.key }

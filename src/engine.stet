@@ -121,11 +121,12 @@ pub fn Engine.execute(edit self, take command: Command) -> Outcome {
     }
   }
 
-  // A resize is answered at once, and no other client hears of it.
+  // A resize is answered at once, with no row that the client has, and affects nobody else.
   claim if succeeds and command is :resize(client, query, _) {
     result.events is [:bundle(bundle)]
       and bundle.client == client
       and @clients.answer_resize(old @clients, bundle, query)
+      and bundle.resends_nothing(old @clients)
       and @clients.leaves_others(old @clients, client)
       and identical(@store, old @store)
   }

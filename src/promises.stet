@@ -183,6 +183,15 @@ pub spec fn Clients.answer_resize(self, before: Clients, bundle: Bundle, resized
   }
 }
 
+// No update resets a list that the client had, or adds a row that was in it and hasn't changed.
+pub spec fn Bundle.resends_nothing(self, before: Clients) -> Bool {
+  every update in @updates {
+    if before.rows_of(@client, update.query) is some(rows) {
+      not update.reset and deltas.are_new(update.added, rows)
+    }
+  }
+}
+
 // A client that comes back at `version` is brought up from the answers that it got then, and only
 // the queries touched since are rerun. If that version isn't kept, whatever it holds is replaced.
 pub spec fn Clients.catch_up(self, bundle: Bundle, version: Version, store: Store) -> Bool {

@@ -156,12 +156,18 @@ fn Query.add_sources(
   }
 }
 
+// Selects all of the query's index, in the query's order.
+pub spec fn Query.order(self) -> Selection { Selection { index: @index, direction: @direction } }
+
 // Says whether `a` comes before `b` in this query's results.
 pub fn Query.precedes(self, a: Row, b: Row) -> Bool {
+  claim result == @order().lists_before(a, b)
+
   (some(key_a), some(key_b)) = (@index.key_of(a), @index.key_of(b)) else {
     panic("a result's rows are in its index")
   }
 
+  proof selections.lists_by_key(@order(), a, key_a, b, key_b)
   match @direction {
     :ascending => key_a < key_b
     :descending => key_a > key_b

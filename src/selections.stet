@@ -3,6 +3,7 @@ part proofs/selections
 
 import ./entries { Direction, Limit, Reading, Scan }
 import ./keys { Index, IndexKey, Interval, Position, Side }
+import ./results { ResultRow }
 import ./rows { Row, SharedRow, Value }
 
 pub type Bound<T> = open | including(T) | excluding(T)
@@ -79,6 +80,14 @@ pub spec fn Selection.can_list(self, rows: [SharedRow]) -> Bool {
   opaque
   not (@limit is some(limit) and rows.size > limit) and every j in 0..rows.size {
     every i in 0..j { @lists_before(rows[i], rows[j]) }
+  }
+}
+
+// Says whether these rows are in the selection's order, whether or not they match.
+pub spec fn Selection.is_order_of(self, rows: [ResultRow]) -> Bool {
+  opaque
+  every i in 0..rows.size {
+    every j in 0..rows.size { @lists_before(rows[i].row, rows[j].row) == (i < j) }
   }
 }
 

@@ -140,3 +140,17 @@ proof fn has_no_more(
     selections.lists_in_a_chain(selection, a[at], a[a.size - 1], b[at])
   }
 }
+
+pub proof fn answer_is_ordered(store: Store, query: Query, version: Int, rows: [ResultRow]) {
+  require store.answers(query, version, rows)
+  claim query.order().is_order_of(rows)
+
+  if query.selection_for(none) is some(selection) {
+    prove selection.can_list(results.own_rows(rows))
+    prove every i in 0..rows.size {
+      every j in 0..rows.size { selection.lists_before(rows[i].row, rows[j].row) == (i < j) }
+    } by {
+      selections.lists_one_way(selection, rows[i].row, rows[j].row)
+    }
+  }
+}

@@ -11,6 +11,7 @@ spec fn is_rerun(before: Live?, after: Live?, update: Update, store: Store) -> B
     and update.reset == (was.held is none)
     and now.held is some(held)
     and update.applied(was.held?.rows) == held.rows
+    and if was.held is some(had) { deltas.are_new(update.added, had.rows) }
 }
 
 spec fn Clients.has_rerun(
@@ -190,6 +191,7 @@ proof fn resizing(
   require after.leaves_others(ready, bundle.client), after.is_advanced(ready, bundle, store)
   claim after.keep_promises(first, [bundle], store, :resize(bundle.client, name))
   claim after.answer_resize(first, bundle, name) and after.have_same_queries(ready)
+  claim bundle.resends_nothing(first)
 
   advancing_queries(ready, after, bundle, store)
   advancing_delivers(first, ready, after, bundle, store)
