@@ -146,7 +146,6 @@ pub proof fn answer_is_ordered(store: Store, query: Query, version: Int, rows: [
   claim query.order().is_order_of(rows)
 
   if query.selection_for(none) is some(selection) {
-    prove selection.can_list(results.own_rows(rows))
     prove every i in 0..rows.size {
       every j in 0..rows.size { selection.lists_before(rows[i].row, rows[j].row) == (i < j) }
     } by {
