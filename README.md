@@ -33,6 +33,7 @@ run, unless it's blank or only a comment. A named SCRIPT may end without a newli
 | `query [at VERSION] QUERY` | Runs a query once |
 | `subscribe CLIENT NAME: QUERY; ...` | Adds live queries, and sends their first results |
 | `unsubscribe CLIENT NAME`, `disconnect CLIENT` | Ends one of them, or all |
+| `resize CLIENT NAME COUNT` | Gives a live `top` or `bottom` a new count, and sends the difference |
 | `pause CLIENT`, `resume CLIENT` | Makes a client slow, and then skips it to the latest version |
 | `reconnect CLIENT at VERSION NAME: QUERY; ...` | Catches up a client that holds those results |
 | `explain CLIENT` | Shows the intervals that each of its queries examined |
@@ -76,6 +77,22 @@ such as `[1,"last",7,"author"]`.
 
 An inner query needs its index even if there are no rows. An unquoted `$` in the outermost query is
 a mistake, and so are two `with`s of one name on the same query.
+
+## Showing more, or less
+
+    subscribe ann next: bottom 20 tasks by rank
+    resize ann next 40
+
+`resize` is answered at once, with one bundle at the latest version. Its update takes the rows that
+the client holds to the answer for the new count, so here it adds at most 20. The query is read and
+the update is sent even if nothing differs. The rest of the query stays as it is, including the
+counts inside any `with`. From then on the list behaves as if it had been subscribed with that
+count, and a client that reconnects names the count that it holds. A resize makes no version, and
+affects no other client. Resizing a `get` or a `range` is a mistake, and so is a count below 1.
+
+A paused client is answered too, and stays paused. If any of its other lists have been touched or
+haven't been sent yet, the bundle also has their updates, so that all of its lists still agree.
+Otherwise it has just the resized list's.
 
 ## Applying a bundle
 
@@ -143,7 +160,8 @@ claims are on `Engine.execute`, in the terms of src/commands.stet and src/promis
   query that it asked for.
 - (4) A query that's up to date is rerun, or becomes due if its client is paused, just when a commit
   adds, changes or removes a row that it examined. Those are the rows that match, as far as its last
-  row if it reached its limit, and likewise for each inner query of each row that it now has.
+  row if it reached its limit, and likewise for each inner query of each row that it now has. The
+  one other cause is a resize of that query.
   Reconnecting at a kept version reruns only queries touched since. A command reads one query for
   each update that it sends, one for a `query`, and each query of a client that reconnects at a kept
   version. A read makes one scan for each interval that it records. No query is read at any other
@@ -155,10 +173,15 @@ claims are on `Engine.execute`, in the terms of src/commands.stet and src/promis
 - (7) A renumbering leaves just the version that was asked for, with the latest rows and the same
   indexes. It sends no bundle, and asks for a checkpoint. No command lowers the oldest version or
   the latest.
+- (9, 10) A resize changes just that query's count, and (1) to (4) then hold for the new count. It
+  sends one bundle, which updates that list and any of the client's others that were due. No update
+  resets a list that the client has, or adds a row that's in it and hasn't changed. The store, the
+  other clients and the client's pause stay as they were.
 - Only a commit is reported as one, and a compaction or a renumbering reports the versions that the
   store then has.
 - A command is refused only for a missing index, version, client, query or staged write, a query's
-  name that's in use, or a renumbering that's out of range, and then it changes nothing.
+  name that's in use, a resize of a query with no count, or a renumbering that's out of range, and
+  then it changes nothing.
 
 Proved, of the steps toward (5):
 
@@ -181,14 +204,14 @@ Only tested:
   what a crash leaves. So (5) rests on tests, and so do (2) and (7) after a kill. They simulate
   kills, power cuts and failing disks, and test/kill.py kills the real program while clients follow
   it.
-- That a client gets no bundle that it doesn't need, that a bundle doesn't resend a row that stays,
-  that its `from` is the last one's `to`, the order of bundles, of updates and of a row's lists,
-  `explain`, that a read records each inner interval just once for each row, and that compaction
-  frees space.
+- That a client gets no bundle that it doesn't need, that commands other than `resize` don't resend
+  a row that stays, that a bundle's `from` is the last one's `to`, the order of bundles, of updates
+  and of a row's lists, `explain`, that a read records each inner interval just once for each row,
+  and that compaction frees space.
 - The script's syntax, that each line is carried out, and the JSON. So (8) rests on tests, which cut
   random scripts at any byte, and put a `#` at every place in each command.
 
 Random scripts are also compared with a plain model, which says exactly which queries may rerun.
 They have two tables, numbers and texts, indexes added at any time, several queries to a
-`subscribe`, inner queries to the full depth, `explain`, pauses, kills, reconnections, compaction,
-restores and renumbering, and are run again through the journal.
+`subscribe`, inner queries to the full depth, `explain`, resizes, pauses, kills, reconnections,
+compaction, restores and renumbering, and are run again through the journal.
