@@ -144,72 +144,78 @@ still its last `to`. Indexes are kept, but add again any that were lost with the
 
 ## What's proved, and what's tested
 
-The numbers are those of the rules in NOTES.md.
+The numbers are those of the rules in NOTES.md. A list is *due* if a write has touched it since it
+was last sent, or it hasn't been sent yet.
 
-Proved, of every command, from when it has been parsed until its events are turned into JSON. The
+Proved of every command, from when it has been parsed until its events are ready to print. The
 claims are on `Engine.execute`, in the terms of src/commands.stet and src/promises.stet.
 
 - A query gives exactly its table's rows that match, in order, up to its limit, at any kept version.
   Every index has exactly its table's rows that have its fields, even if it was added later.
 - (1) Each row brings exactly what each inner query gives for it, at that same version and at every
   depth. An answer, below, includes all of those lists.
-- (1, 2) Applying a bundle takes all of a client's lists to their answers at the latest version. A
-  client that reconnects is brought up from the answers at the version that it names, or from
-  whatever it has if that version isn't kept.
+- (1, 2) Applying a bundle takes all of a client's lists to their answers at the latest version.
+  After a reconnection, that holds if the client really had the answers to the queries that it
+  named, at the version that it named. If that version isn't kept, it holds whatever the client had.
 - (3) After each command, every client that isn't paused has been sent the latest answer to each
   query that it asked for.
-- (4) A query that's up to date is rerun, or becomes due if its client is paused, just when a commit
-  adds, changes or removes a row that it examined. Those are the rows that match, as far as its last
-  row if it reached its limit, and likewise for each inner query of each row that it now has. The
-  one other cause is a resize of that query.
-  Reconnecting at a kept version reruns only queries touched since. A command reads one query for
-  each update that it sends, one for a `query`, and each query of a client that reconnects at a kept
-  version. A read makes one scan for each interval that it records. No query is read at any other
-  time, by the claims in src/main.stet. They don't count the scans of whole tables that add an index
-  or save a checkpoint.
+- (4) A list that's up to date is rerun or becomes due just when it's resized, or a commit adds,
+  changes or removes a row that it examined. A query examines the rows that match, as far as its
+  last row if it reached its limit. So does each inner query, for each row that the list now has.
+  Reconnecting at a kept version reruns only the queries touched since.
+- (4) A query is read once for each update that's sent and each `query` command, and once when
+  its client reconnects at a kept version. It's read at no other time, by the claims in
+  src/main.stet. A read makes one scan for each interval that it records. How long a scan takes
+  isn't proved.
 - (6) A commit makes one version, with the last of its writer's staged writes to each row, and no
   other change. No command changes a row at a version that's still kept, and compaction forgets
   only the versions that it's asked to.
 - (7) A renumbering leaves just the version that was asked for, with the latest rows and the same
-  indexes. It sends no bundle, and asks for a checkpoint. No command lowers the oldest version or
-  the latest.
+  indexes. It sends no bundle, and asks for the file to be rewritten. No command lowers the oldest
+  version or the latest.
 - (9, 10) A resize changes just that query's count, and (1) to (4) then hold for the new count. It
-  sends one bundle, which updates that list and any of the client's others that were due. No update
-  resets a list that the client has, or adds a row that's in it and hasn't changed. The store, the
-  other clients and the client's pause stay as they were.
-- Only a commit is reported as one, and a compaction or a renumbering reports the versions that the
-  store then has.
+  sends one bundle, which updates that list and any of the client's others that were due. That
+  bundle never resets a list that the client has, or resends a row unless the row or what it brings
+  has changed. The store and the other clients stay as they were, and a paused client stays paused.
+- Only a commit is reported as one. The versions that a compaction or a renumbering reports are
+  those that the store then has.
 - A command is refused only for a missing index, version, client, query or staged write, a query's
-  name that's in use, a resize of a query with no count, or a renumbering that's out of range, and
-  then it changes nothing.
+  name that's in use, a resize of a `get` or a `range`, or a renumbering that's out of range. A
+  refused command changes nothing.
 
-Proved, of the steps toward (5):
+Rule 5 isn't proved as a whole, but these steps toward it are. A *batch* is the commands that share
+one sync, and a *checkpoint* is the whole store, as `compact` and `renumber` save it.
 
-- Each change to the store joins its batch. A batch's output is printed only after those changes
-  have been appended and synced, or the call that saves a checkpoint has been given the store and
-  has made a durable save.
+- Each change to the store joins its batch. A batch's output is printed only after its changes have
+  been appended and synced, or a checkpoint's save has been synced.
 - Once the store is open, a run tries to close the journal however it ends, short of a kill or a
-  failed save. That closing lets damage to the last commit be noticed is only tested.
+  failed save.
 - Replaying a change does to the rows and indexes what making it did.
 - A checkpoint's pieces have exactly the store's indexes, and its rows at each kept version. Loading
-  some pieces gives a store with exactly what they have.
+  pieces gives a store with exactly what they have.
 
-The proofs cover the calls that return, so they don't rule out a panic. One would end the run with
-its batch unprinted. Loading checks at run time that a checkpoint's pieces are in order, and
-reports damage if not. That it accepts every checkpoint that the store wrote is only tested.
+Nothing proves which file a checkpoint replaces, and that has a known bug. If the folder or its
+journal is replaced during a run, that run's `compact` or `renumber` overwrites the replacement, and
+the commits in it are lost (see REVIEWS.md). So stop the run before you move or restore a store.
+
+The proofs don't rule out a panic, which would end the run with its batch unprinted. That a
+checkpoint's pieces are in order is checked each time it's loaded, and reported as damage if not.
 
 Only tested:
 
-- The file between those steps: encoding and framing, finding the changes and pieces again, and
-  what a crash leaves. So (5) rests on tests, and so do (2) and (7) after a kill. They simulate
-  kills, power cuts and failing disks, and test/kill.py kills the real program while clients follow
-  it.
+- What joins those steps: keeping a batch whole until it's saved, the bytes that go into a
+  checkpoint, encoding and framing, reading back all that was written, and what a crash leaves. So
+  (5) rests on tests, and so do (2), (6) and (7) after a kill. They simulate kills, power cuts and
+  failing disks, and test/kill.py kills the real program while clients follow it.
+- That closing the journal lets damage to the last commit be noticed.
+- That commits send nothing to a paused client, and don't rerun its queries.
 - That a client gets no bundle that it doesn't need, that commands other than `resize` don't resend
-  a row that stays, that a bundle's `from` is the last one's `to`, the order of bundles, of updates
-  and of a row's lists, `explain`, that a read records each inner interval just once for each row,
-  and that compaction frees space.
-- The script's syntax, that each line is carried out, and the JSON. So (8) rests on tests, which cut
-  random scripts at any byte, and put a `#` at every place in each command.
+  a row that stays, and that a bundle's `from` is the last one's `to`.
+- The order of bundles, of updates and of a row's lists, `explain`, that a read records each inner
+  interval just once for each row, and that compaction frees space.
+- The script's syntax, that each line is carried out, that each event is printed, the JSON and the
+  messages. So (8) rests on tests, which cut random scripts at any byte, and put a `#` at every
+  place in each command.
 
 Random scripts are also compared with a plain model, which says exactly which queries may rerun.
 They have two tables, numbers and texts, indexes added at any time, several queries to a
