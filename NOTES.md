@@ -2,12 +2,7 @@
 
 ## Open questions about the spec
 
-- **Should a paused client's `resize` also bring up its other lists?** The ticket asks for a bundle
-  at the latest version with just the resized list's update. If another of the client's lists is
-  due, that would leave the two at different versions, against rules 1 and 2, and a reconnection at
-  the bundle's `to` would never mend it. So in that case alone, the bundle also has an update for
-  each list that's due: one that a write has touched, or that hasn't been sent yet. The client stays
-  paused. The other way is to answer at the client's own version, but that may have been compacted.
+None.
 
 ## Rules that must always hold
 
@@ -29,6 +24,7 @@
 9. A resize never resends a row that I already have, unless it has changed.
 10. After a resize I miss no change to the rows that I gained, and a write beyond the list's new end
     reruns nothing.
+11. A resize while I'm paused also brings up my other lists that are due, so that they all agree.
 
 ## Other rules
 
