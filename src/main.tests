@@ -1,5 +1,6 @@
 // These tests run the real main on a simulated machine.
 import codec
+import file_details
 import json
 import server/scenarios {
   CommandResult, becomes_true, check_all_or_nothing, power_loss, read_file_bytes, run_command,
@@ -1169,5 +1170,76 @@ test "a resize needs a live `top` or `bottom`, and a count" with scenarios {
       ..refused("line 6{message}"),
       stdout: run_command("other", input: start).stdout,
     }
+  })
+}
+
+// The ways that someone might put the store in `other` in the place of the one in `db`.
+type Replacement = folder_moved | link_repointed | journal_moved | journal_copied
+
+// Makes the folder for the store in `db`, in a new folder `top`.
+fn Replacement.prepare(self, top: Str) {
+  main_host().run_function(() => {
+    io.make_folders("./{top}/old")
+    if self is :link_repointed {
+      file_details.make_symlink("old", "./{top}/db")
+    } else {
+      io.make_folders("./{top}/db")
+    }
+  })
+}
+
+// Leaves the store that was replaced in `old`.
+fn Replacement.make(self, top: Str) {
+  main_host().run_function(() => {
+    db: Path = "./{top}/db"
+    old_store: Path = "./{top}/old"
+    other: Path = "./{top}/other"
+    match self {
+      :folder_moved => {
+        io.rename(db, old_store)
+        io.rename(other, db)
+      }
+      :link_repointed => {
+        io.remove(db)
+        file_details.make_symlink("other", db)
+      }
+      :journal_moved | :journal_copied => {
+        if io.exists("{db}/journal") { io.copy_file("{db}/journal", "{old_store}/journal") }
+        if self is :journal_moved {
+          io.rename("{other}/journal", "{db}/journal")
+        } else {
+          file = io.open_to_write("{db}/journal")
+          file.resize(0)
+          file.add(io.read("{other}/journal"))
+        }
+      }
+    }
+  })
+}
+
+// Returns the name and the contents of each file in a store's folder.
+fn files_in(folder: Path) -> List<(Text, List<u8>)> {
+  main_host().run_function(() => {
+    io.list_names(folder).map(name => (copy name, io.read("{folder}/{name}")))
+  })
+}
+
+test "a run that's sent a change after its store was replaced stops, and leaves that alone"
+    with scenarios {
+  with_tool(() => {
+    replacement = each(Replacement.all)
+    replacement.prepare("top")
+    _ = run_command("top/other", input: paired_commit(7) + paired_commit(8))
+    before = files_in("top/other")
+
+    process = start_command("top/db")
+    process.type_text(paired_commit(1))
+    expect becomes_true(1s, () => process.stdout().contains("committed"))
+    replacement.make("top")
+    process.type_text(each("compact\n", "renumber 1000\n", "index t n\n", paired_commit(2)))
+    process.close_input()
+
+    expect process.wait_for_exit(1s) == 4 and process.stdout() == text_of([committed(1)])
+    expect files_in("top/db") == before
   })
 }
