@@ -25,6 +25,7 @@ None.
 10. After a resize I miss no change to the rows that I gained, and a write beyond the list's new end
     reruns nothing.
 11. A resize while I'm paused also brings up my other lists that are due, so that they all agree.
+12. A run never writes to a store that replaced its own, within the limits that README.md gives.
 
 ## Other rules
 
@@ -65,6 +66,7 @@ None.
 - Compaction doesn't disturb a connected client, even a paused one. Compacting to a version that's
   already forgotten forgets nothing more.
 - A query at a version that a renumbering forgot or skipped is refused as if it had been compacted.
+- A journal whose time is changed during a run, as by `touch`, counts as replaced.
 - A journal that begins `liveq journal 1` is still read and added to. Until a compaction or a
   renumbering rewrites it as format 2, a crash while saving a value that imitates one of its frames
   makes it look damaged.

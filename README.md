@@ -105,12 +105,24 @@ client whose version has been forgotten gets its lists in full, with `reset`.
 
 The folder has one checksummed file, `journal`: a checkpoint, and the commits since. Nothing is
 printed until the commits before it are synced. After a crash, a torn end is dropped. One run has
-the store at a time. A reported commit can still be lost in two ways:
+the store at a time.
+
+If the folder or its journal is replaced during a run, by a move, a copy or a link, the run leaves
+the replacement alone. It stops with 4 when it next has something to save, and doesn't report that.
+Until then it answers from the store that it opened.
+
+A reported commit can still be lost in three ways:
 
 - **Damage that reaches the journal's end** looks like a torn end, so the commits in it are dropped,
   with a message. Damage is refused only if it's in the checkpoint or has a whole write after it.
 - **A disk failure whose repair fails or is killed.** The run that sees a sync fail repairs the
   journal. If it can't finish, later runs build on bytes that a power cut can lose.
+- **A journal that's replaced unseen.** A run checks the file's identity, size, time and last bytes
+  just before each write, but the system can't check and write in one step. So a journal that's
+  moved into place in the instant before a compaction or a renumbering renames its file is lost, and
+  one that's copied over the old file just as a write is made can be damaged. A copy is also missed
+  if all four match, and one that stalls while a run opens it looks like a torn end. Moving the
+  whole folder, or repointing a link to it, has none of these gaps.
 
 The rows and their history are also kept in memory. A million small rows with two indexes take about
 600 MB, and 5 s to open. With 30,000 subscriptions on them, a commit takes about 50 µs, plus its
@@ -183,20 +195,18 @@ claims are on `Engine.execute`, in the terms of src/commands.stet and src/promis
   name that's in use, a resize of a `get` or a `range`, or a renumbering that's out of range. A
   refused command changes nothing.
 
-Rule 5 isn't proved as a whole, but these steps toward it are. A *batch* is the commands that share
-one sync, and a *checkpoint* is the whole store, as `compact` and `renumber` save it.
+Rules 5 and 12 aren't proved as a whole, but these steps toward them are. A *batch* is the commands
+that share one sync, and a *checkpoint* is the whole store, as `compact` and `renumber` save it.
 
 - Each change to the store joins its batch. A batch's output is printed only after its changes have
   been appended and synced, or a checkpoint's save has been synced.
 - Once the store is open, a run tries to close the journal however it ends, short of a kill or a
   failed save.
+- (12) The journal is cut, added to or replaced only after a check that it's the run's own has
+  passed. For a checkpoint, that's after it has been written. Each save is checked again afterward.
 - Replaying a change does to the rows and indexes what making it did.
 - A checkpoint's pieces have exactly the store's indexes, and its rows at each kept version. Loading
   pieces gives a store with exactly what they have.
-
-Nothing proves which file a checkpoint replaces, and that has a known bug. If the folder or its
-journal is replaced during a run, that run's `compact` or `renumber` overwrites the replacement, and
-the commits in it are lost (see REVIEWS.md). So stop the run before you move or restore a store.
 
 The proofs don't rule out a panic, which would end the run with its batch unprinted. That a
 checkpoint's pieces are in order is checked each time it's loaded, and reported as damage if not.
@@ -207,6 +217,8 @@ Only tested:
   checkpoint, encoding and framing, reading back all that was written, and what a crash leaves. So
   (5) rests on tests, and so do (2), (6) and (7) after a kill. They simulate kills, power cuts and
   failing disks, and test/kill.py kills the real program while clients follow it.
+- That the check notices a replacement, and that nothing else writes to one. So (12) rests on tests,
+  which replace the store in each way before each of a run's file operations.
 - That closing the journal lets damage to the last commit be noticed.
 - That commits send nothing to a paused client, and don't rerun its queries.
 - That a client gets no bundle that it doesn't need, that commands other than `resize` don't resend

@@ -1,6 +1,7 @@
 // Keeps a store in a folder, as one file: a checkpoint, and then the changes since it was taken.
 import bytes { Bytes }
 import file_changes
+import file_details
 import io
 import ./framing { Damaged, Salt }
 import ./store { Change, Piece, Store }
@@ -16,38 +17,82 @@ Record is Bytes
 
 pub data NotAJournal {}
 
+// A checkpoint has this name until it's whole and synced.
+const draft_name = ".journal.draft~"
+
+// Every write goes through the open `folder`, so none can reach a folder that has taken its place.
+// `name` is the journal's in there, after any link, and `path` is where the next run will look.
+type Home { folder: io.Folder, lock: io.Lock, name: Text, path: Path }
+
+// The journal as this run last left it. Its last few bytes tell it from a copy of the same size
+// that was written over it within one tick of the disk's clock.
+type Seen { stat: io.Stat, ending: List<u8> }
+
+fn ending_of(written: [u8]) -> List<u8> { copy written.last_items(8) }
+
 // No other run can open the store while this exists. After any failure, open it afresh.
-pub type Journal {
-  path: Path,
-  lock: io.Lock,
-  file: io.Appender,
-  salt: Salt,
-  ends_with_changes: Bool,
-}
+pub type Journal { home: Home, file: io.Appender, seen: Seen, salt: Salt, ends_with_changes: Bool }
 
 // Creates the store if there's none.
 pub fn open(folder: Path) -> (Journal, Store) {
   claim if succeeds { result.0.file.synced_size == result.0.file.size }
+  claim before io.Appender.cut_to(_, _) { Journal.check returned _ }
 
-  io.make_folders(folder)
-  lock = io.lock("{folder}/", 0s)
-  _ = file_changes.remove_temps(folder)
+  home = open_home(folder)
+  if not home.folder.exists(home.name) {
+    _ = home.save_draft(Store.new(), () => home.folder.rename_new(draft_name, home.name))
+  }
 
-  path: Path = "{folder}/journal"
-  if not io.exists(path) { _ = save_checkpoint(path, Store.new()) }
-
-  var file = io.open_appender(path)
-  Recovered { recovered, salt, end, ends_with_changes } = recover(file.file.read_all())
-  if end < file.size {
-    Log.line("liveq: dropping {file.size - end} bytes of an unfinished write from the journal")
-    file.cut_to(end)
+  file = home.folder.open_appender(home.name)
+  stat = file.file.stat()
+  contents = file.file.read_all()
+  Recovered { recovered, salt, end, ends_with_changes } = recover(contents)
+  seen = Seen { stat, ending: ending_of(contents) }
+  var opened = Journal { home, file, seen, salt, ends_with_changes }
+  opened.check()
+  if end < contents.size {
+    opened.file.cut_to(end)
+    Log.line("liveq: dropping {contents.size - end} bytes of an unfinished write from the journal")
   }
 
   // A killed run may have written changes without syncing them, and we're about to show them. If
   // this sync fails, a later one would succeed without saving them, so they need a new file.
-  var opened = Journal { path, lock, file, salt, ends_with_changes }
-  opened.file.sync() catch _ { opened.start_over(recovered) }
+  var is_synced = true
+  opened.file.sync() catch e {
+    if e.reason is :changed { fail e }
+    is_synced = false
+  }
+
+  opened.check_write(ending_of(contents[..end]))
+  if not is_synced { opened.start_over(recovered) }
   (opened, recovered)
+}
+
+fn open_home(path: Path) -> Home {
+  io.make_folders(path)
+  _ = file_changes.remove_temps(path)
+
+  folder = io.Folder.open_to_edit(path)
+  lock = folder.lock(0s)
+  folder.remove(draft_name, durable: false)
+  name = file_details.resolve_inside_text(path, "journal", :follow)
+  Home { folder, lock, name, path: "{path}/journal" }
+}
+
+// Fails unless the store's journal is still this run's file, as this run left it.
+fn Journal.check(self) {
+  Seen { stat, ending } = @seen
+  is_own = stat.size == @file.size
+    and io.stat(@home.path) == stat
+    and @file.file.read_exact(stat.size - ending.size, ending.size) == ending
+    and @home.folder.stat(@home.name) == stat
+  if not is_own { fail io.error(@home.path, :changed) }
+}
+
+// Takes in a write of our own, and fails if the store was replaced before it was done.
+fn Journal.check_write(edit self, take ending: List<u8>) {
+  @seen = Seen { stat: @file.file.stat(), ending }
+  @check()
 }
 
 // Saves all of the changes or none, and returns once they'd survive a power cut.
@@ -59,9 +104,17 @@ pub fn Journal.append(edit self, take changes: List<Change>) {
         + framing.frame(bytes.encode(Record.changes(old changes)), old @file.size, @salt)
   }
 
+  claim before io.Appender.add(_, _) { Journal.check returned _ }
+  claim if succeeds {
+    after io.Appender.sync(_) returned _ { Journal.check returned _ }
+  }
+
   @ends_with_changes = not changes.is_empty()
-  @file.add(framing.frame(bytes.encode(Record.changes(changes)), @file.size, @salt))
+  frame = framing.frame(bytes.encode(Record.changes(changes)), @file.size, @salt)
+  @check()
+  @file.add(frame)
   @file.sync()
+  @check_write(ending_of(frame))
 }
 
 // Damage to the last frame looks like a torn write, so we end with one that has nothing to lose.
@@ -73,31 +126,58 @@ pub fn Journal.close(edit self) {
 pub fn Journal.start_over(edit self, current: Store) {
   claim if succeeds { @file.synced_size == @file.size }
   claim if succeeds {
-    any save_checkpoint(_, saved) returned salt { identical(saved, current) and salt == @salt }
+    any Home.save_draft(_, saved, _) returned draft {
+      identical(saved, current) and draft.0 == @salt
+    }
   }
 
-  @salt = save_checkpoint(@path, current)
-  @file = io.open_appender(@path)
-  @ends_with_changes = false
+  claim before io.Folder.rename(_, _, _, _, _) {
+    after io.Folder.stage_with returned _ { Journal.check returned _ }
+  }
+
+  claim if succeeds {
+    after io.Folder.rename(_, _, _, _, _) returned _ {
+      io.Appender.sync returned _ and Journal.check returned _
+    }
+  }
+
+  @check()
+  (salt, ending) = @home.save_draft(current, () => {
+    // That may have taken a long time, so nothing slow can come between this check and the rename.
+    @check()
+    @home.folder.rename(draft_name, @home.name, durable: false)
+  })
+
+  @file = @home.folder.open_appender(@home.name)
+  @file.sync()  // This saves the name.
+  (@salt, @ends_with_changes) = (salt, false)
+  @check_write(ending)
 }
 
-// Returns the new journal's salt.
-fn save_checkpoint(path: Path, current: Store) -> Salt {
-  claim if succeeds { io.save_with(durable: true) returned _ }
+// Writes and syncs a checkpoint, for `put_in_place` to rename. Returns its salt and its ending.
+fn Home.save_draft(self, current: Store, put_in_place: fn() fails io.Error) -> (Salt, List<u8>) {
+  claim if succeeds { io.Folder.stage_with(durable: true) returned _ }
 
   salt = Random.bytes(8).le64(0) else panic("there are eight bytes")
   header = header_with(salt)
-  io.save_with(path, add => {
+  var ending = List<u8>()
+  @folder.stage_with(@name, at: draft_name, fill: add => {
     add(header)
     var offset = header.size
     current.each_piece(piece => {
       frame = framing.frame(bytes.encode(Record.checkpoint(piece)), offset, salt)
       add(frame)
       offset += frame.size
+      ending = ending_of(frame)
     })
   })
 
-  salt
+  put_in_place() catch e {
+    @folder.remove(draft_name, durable: false)
+    fail e
+  }
+
+  (salt, ending)
 }
 
 fn header_with(salt: Salt) -> List<u8> { concat([signature, salt.le_bytes()]) }

@@ -1269,6 +1269,20 @@ test "a journal that's written over by one of the same size is left alone too" w
   })
 }
 
+test "a journal that's a link within its folder is followed, even by a compaction" with scenarios {
+  with_tool(() => {
+    _ = run_script([paired_commit(1)])
+    main_host().run_function(() => {
+      io.rename("db/journal", "db/linked")
+      file_details.make_symlink("linked", "db/journal")
+    })
+
+    expect run_script(["compact", paired_commit(2)]).exit_code == 0
+    main_host().run_function(() => io.rename("db/linked", "db/journal"))
+    expect run_script(["query range t"]) == pair_at(2)
+  })
+}
+
 type Start = no_journal | closed_journal | torn_journal
 
 // What a run did to a store that was put in the place of its own.
