@@ -1350,3 +1350,17 @@ test "whenever a store is replaced, the run opens the new one or else leaves it 
     expect fates.count(fate => fate is :harmed) <= blind_spots(replacement, start)
   })
 }
+
+test "a byte that's missing from the middle of the journal doesn't cut off the later commits"
+    with scenarios {
+  with_tool(() => {
+    for version in 1..=20 { _ = run_script([paired_commit(version)]) }
+    var saved = saved_journal()
+    _ = saved.remove(512)
+    write_file("db/journal", saved)
+
+    result = run_script(["query range t"])
+    expect result.exit_code == 4 and result.stderr.contains("damaged")
+    expect saved_journal() == saved
+  })
+}
