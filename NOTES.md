@@ -26,6 +26,8 @@ None.
     reruns nothing.
 11. A resize while I'm paused also brings up my other lists that are due, so that they all agree.
 12. A run never writes to a store that replaced its own, within the limits that README.md gives.
+13. A run never cuts off a commit that's whole in the file, even if it has moved, within the limits
+    that README.md gives.
 
 ## Other rules
 
@@ -69,4 +71,4 @@ None.
 - A journal whose time is changed during a run, as by `touch`, counts as replaced.
 - A journal that begins `liveq journal 1` is still read and added to. Until a compaction or a
   renumbering rewrites it as format 2, a crash while saving a value that imitates one of its frames
-  makes it look damaged.
+  makes it look damaged, and a missing or extra byte looks like a torn end.

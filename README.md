@@ -114,7 +114,9 @@ Until then it answers from the store that it opened.
 A reported commit can still be lost in three ways:
 
 - **Damage that reaches the journal's end** looks like a torn end, so the commits in it are dropped,
-  with a message. Damage is refused only if it's in the checkpoint or has a whole write after it.
+  with a message. Damage is refused, with the file left as it is, only if it's in the checkpoint or
+  has a whole write after it. That write is found even if bytes were added before it, or up to 4 GiB
+  were lost, unless the file still begins `liveq journal 1`.
 - **A disk failure whose repair fails or is killed.** The run that sees a sync fail repairs the
   journal. If it can't finish, later runs build on bytes that a power cut can lose.
 - **A journal that's replaced unseen.** A run checks the file's identity, size, time and last bytes
@@ -219,6 +221,8 @@ Only tested:
   failing disks, and test/kill.py kills the real program while clients follow it.
 - That the check notices a replacement, and that nothing else writes to one. So (12) rests on tests,
   which replace the store in each way before each of a run's file operations.
+- That a whole write is never cut off. So (13) rests on tests, which remove and add bytes at each
+  place in a file.
 - That closing the journal lets damage to the last commit be noticed.
 - That commits send nothing to a paused client, and don't rerun its queries.
 - That a client gets no bundle that it doesn't need, that commands other than `resize` don't resend

@@ -5,6 +5,10 @@ import crc
 const header_size = 16
 const checksum_size = 4
 
+// A frame is still found after this many bytes before it are lost. The other half of its mark has
+// to match the salt, so a value that imitates a frame has about one chance in four billion.
+const longest_gap = 1 << 32
+
 // A random number for each file, so that neither a value in a payload nor what's left of another
 // file can pass for one of its frames.
 pub type Salt = u64
@@ -31,21 +35,33 @@ pub data Damaged { offset: Size }
 // that has a good one after it was damaged later, and cutting there would lose commits.
 pub fn split(file: [u8], start: Size, salt: Salt) -> Frames {
   var whole = List<Frame>(), offset = start
-  while payload_at(file, offset, salt) is some(payload) {
+  while written_at(file, offset, salt) == offset and payload_at(file, offset) is some(payload) {
     whole.push(Frame { offset, payload })
     offset += header_size + payload.size + checksum_size
   }
 
-  for later in offset + 1..file.size {
-    if payload_at(file, later, salt) is not none { fail Damaged { offset } }
+  // If bytes are missing, the next frame may even begin inside the last one that was read.
+  if offset < file.size {
+    for at in (whole.last()?.offset else start)..file.size {
+      if is_later_frame(file, at, offset, salt) { fail Damaged { offset } }
+    }
   }
 
   Frames { whole, end: offset }
 }
 
-fn payload_at(file: [u8], offset: Size, salt: Salt) -> [u8]? {
-  if file.le64(offset) != mark(offset, salt) { return none }
+// Says whether there's a whole frame here that was written at `end` or beyond. Bytes that were lost
+// or added since may have moved it, but with no salt any small number would pass for its mark.
+fn is_later_frame(file: [u8], at: Size, end: Size, salt: Salt) -> Bool {
+  origin = written_at(file, at, salt) else return false
+  is_near = if salt == 0 { origin == at } else { origin - at <= longest_gap }
+  origin >= end and is_near and payload_at(file, at) is not none
+}
 
+// Reads these bytes as a mark, and returns the place that it's for.
+fn written_at(file: [u8], at: Size, salt: Salt) -> Size? { Size.of((try file.le64(at)) ^ salt) }
+
+fn payload_at(file: [u8], offset: Size) -> [u8]? {
   size = try Size.of(try file.le64(offset + 8))
   end = offset + header_size + size
   checksum = try file.le32(end)
