@@ -1364,3 +1364,50 @@ test "a byte that's missing from the middle of the journal doesn't cut off the l
     expect saved_journal() == saved
   })
 }
+
+test "a bare number with leading zeros is a mistake, and isn't taken for another" with scenarios {
+  with_tool(() => {
+    first = run_script([
+      "put w zips 1234 town=Lee",
+      "commit w",
+      "put w zips 01234 town=Ashley",
+      "commit w",
+    ])
+    expect first.exit_code == 1 and first.stdout == text_of([committed(1)])
+    expect first.stderr.starts_with("liveq: line 3, column 12: ")
+      and first.stderr.contains("quotes")
+
+    zero = `{"key":0,"fields":{"a":-10,"b":100,"c":"a007","d":"-0"}}`
+    lee = `{"key":1234,"fields":{"town":"Lee"}}`
+    second = run_script([
+      `put w zips "01234" town=Ashley`,
+      `put w zips 0 a=-10 b=100 c=a007 d="-0"`,
+      "put w zips 5 007=1",
+      "commit w",
+      "query range zips",
+      "query at 01 top 02 zips",
+    ])
+    expect second == printed([
+      committed(2),
+      `{"result":{"version":2,"rows":[`
+        + zero
+        + `,{"key":5,"fields":{"007":1}},`
+        + lee
+        + `,{"key":"01234","fields":{"town":"Ashley"}}]}}`,
+      `{"result":{"version":1,"rows":[` + lee + "]}}",
+    ])
+
+    for (script, output) in [
+      ("put w zips 9 town=Rye\nput w zips 8 pin=007\ncommit w", ""),
+      ("query get zips 9\ndelete w zips -0\ncommit w", `{"result":{"version":2,"rows":[]}}`),
+      (
+        "query get zips 0\nsubscribe ann near: bottom 1 zips with below (range zips from -01)",
+        `{"result":{"version":2,"rows":[` + zero + "]}}",
+      ),
+    ] {
+      result = run_script([script])
+      expect result.exit_code == 1 and result.stdout.trim() == output
+      expect result.stderr.starts_with("liveq: line 2, ") and result.stderr.contains("quotes")
+    }
+  })
+}
