@@ -156,3 +156,35 @@ test "a # is kept in quotes, begins a comment after white space, or else is refu
     }
   }
 }
+
+// Each has a `?` where it takes a key or a value.
+const lines_with_a_value: List<Text> = [
+  "put w t ?",
+  "put w t 1 a=1 b=?",
+  "delete w t ?",
+  "query get t ?",
+  "query range t where a=1 and b=? by c",
+  "subscribe c q: top 1 t from ?",
+  "reconnect c at 1 q: range t above 1 below ?",
+  "query get t 1 with a (get t $ with b (get t $ with c (bottom 1 t to ?)))",
+]
+
+// So no two bare spellings are taken for the same value.
+test "a bare value is refused everywhere, or else would be printed just as it's spelled" {
+  var words: List<Text> = [""]
+  for _ in 0..4 {
+    words = words.flat_map(word => "-.01_ex".char_list().map(next => "{word}{next}"))
+    for word in words {
+      command = command_in("delete w t {word}")
+      if command is some(:stage(_, write)) {
+        expect json.encode(write.key).trim_chars("\"") == word
+      } else {
+        expect not word[0].is_letter() and mistake("delete w t {word}").contains("quotes")
+      }
+
+      for line in lines_with_a_value {
+        expect (command_in(line.replace("?", word)) is none) == (command is none)
+      }
+    }
+  }
+}
