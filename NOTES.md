@@ -28,6 +28,7 @@ None.
 12. A run never writes to a store that replaced its own, within the limits that README.md gives.
 13. A run never cuts off a commit that's whole in the file, even if it has moved, within the limits
     that README.md gives.
+14. Two bare keys or values that are spelled differently are never taken for the same one.
 
 ## Other rules
 
@@ -40,6 +41,7 @@ None.
 - Numbers sort before texts, and texts sort by their UTF-8 bytes.
 - A name or a bare word has ASCII letters, digits, `_`, `-` and `.`. A bare value that begins with
   a digit, `-` or `.` has to be a whole number, so `1.5` is refused unless it's quoted.
+- A count or a version may have leading zeros, and a name may too.
 - A quoted text with half of a surrogate pair, such as `"\ud83d"`, is refused.
 - A last command on standard input needs its newline even if a comment follows it. A named SCRIPT
   doesn't, even if it names a pipe, such as /dev/stdin.

@@ -50,6 +50,7 @@ A QUERY is one of these:
 Rows are ordered by the `by` field and then by key. The bounds apply to that field, or to the key if
 there's none, and `from` and `to` include their value. A query needs an index on exactly its `where`
 fields and then its `by` field. A key or a value is a 64-bit whole number, a word, or a JSON string.
+A number has to be written just as it's printed, so `01234` and `-0` are mistakes unless quoted.
 
 ## Related rows
 
@@ -231,7 +232,7 @@ Only tested:
   interval just once for each row, and that compaction frees space.
 - The script's syntax, that each line is carried out, that each event is printed, the JSON and the
   messages. So (8) rests on tests, which cut random scripts at any byte, and put a `#` at every
-  place in each command.
+  place in each command. So does (14), whose test tries every short bare word of some characters.
 
 Random scripts are also compared with a plain model, which says exactly which queries may rerun.
 They have two tables, numbers and texts, indexes added at any time, several queries to a

@@ -220,6 +220,12 @@ fn read_value(edit input: Scanner) -> Value {
   if word[0] is not '0'..='9' | '-' | '.' { return :text(word) }
   number = word.to_int()
     else fail input.error_at(start, "expected a 64-bit whole number, or a text in quotes")
+
+  // Otherwise 01234 and 1234 would be the same key.
+  if "{number}" != word {
+    fail input.error_at(start, "write this as {number}, or put it in quotes to make it a text")
+  }
+
   :number(number)
 }
 
