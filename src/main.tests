@@ -1411,3 +1411,63 @@ test "a bare number with leading zeros is a mistake, and isn't taken for another
     }
   })
 }
+
+const next_job = "b: bottom 2 t by rank with next (bottom 1 jobs where state=$s)"
+
+// The one row of `t`, with the job that it brings.
+fn row_with_job(key: Int) -> Text {
+  `{"key":1,"fields":{"rank":1,"s":"todo"},"with":{"next":[{"key":KEY,"fields":{"state":"todo"}}]}}`.replace(
+    "KEY",
+    "{key}",
+  )
+}
+
+test "a reconnection sees the history from its version on, and none from before" with scenarios {
+  with_tool(() => {
+    _ = run_script([
+      "index jobs state\nindex t rank",
+      "put w t 1 rank=1 s=todo",
+      "put w jobs 1 state=todo\nput w jobs 2 state=todo\nput w jobs 3 state=todo\ncommit w",
+      "put w jobs 1 state=done\ncommit w",
+      "put w jobs 2 state=done\ncommit w",
+      "put w jobs 0 state=todo\ncommit w",
+      "delete w jobs 0\ncommit w",
+      "put w jobs 4 state=todo\ncommit w",
+    ])
+    third = update("b", [(0, "1")], [(0, row_with_job(3))])
+    first = run_script([
+      "reconnect ann at 5 {next_job}",
+      "reconnect bob at 4 {next_job}",
+      "reconnect cy at 3 {next_job}",
+      "reconnect di at 2 {next_job}",
+    ])
+    expect first == printed([
+      bundle("ann", 5, 6, []),
+      bundle("bob", 4, 6, [third]),
+      bundle("cy", 3, 6, [update("b", [], [])]),
+      bundle("di", 2, 6, [third]),
+    ])
+
+    fourth = update("b", [(0, "1")], [(0, row_with_job(4))])
+    second = run_script([
+      "compact 2",
+      "put w jobs 3 state=done\ncommit w",
+      "reconnect ann at 6 {next_job}",
+      "reconnect di at 2 {next_job}",
+      "reconnect ed at 1 {next_job}",
+      "renumber 100",
+      "put w other 1\ncommit w",
+      "reconnect fay at 100 {next_job}",
+    ])
+    expect second == printed([
+      `{"compacted":{"oldest":2,"version":6}}`,
+      committed(7),
+      bundle("ann", 6, 7, [fourth]),
+      bundle("di", 2, 7, [fourth]),
+      bundle("ed", 1, 7, [reset("b", [row_with_job(4)])]),
+      `{"renumbered":{"from":7,"to":100}}`,
+      committed(101),
+      bundle("fay", 100, 101, []),
+    ])
+  })
+}

@@ -1,0 +1,62 @@
+#!/usr/bin/env python3
+"""Reconnects clients behind a long history, and compares the time with subscribing afresh."""
+import json
+import os
+import resource
+import shutil
+import subprocess
+
+
+def run(lines):
+    """Returns the events, and the processor time, which other tests don't add much to."""
+    script = "".join(f"{line}\n" for line in lines)
+    before = resource.getrusage(resource.RUSAGE_CHILDREN)
+    output = subprocess.check_output([os.environ["PROGRAM"], "db"], input=script, text=True, timeout=90)
+    after = resource.getrusage(resource.RUSAGE_CHILDREN)
+    return output.splitlines(), after.ru_utime + after.ru_stime - before.ru_utime - before.ru_stime
+
+
+def commits(writes):
+    return [f"{write}\ncommit w" for write in writes]
+
+
+def check(history, queries, clients, later=commits(["put w other 1"])):
+    """The clients are at the end of `history`, and nothing `later` touches their queries."""
+    shutil.rmtree("db", ignore_errors=True)
+    version = sum("committed" in line for line in run(history)[0])
+    latest = version + sum("committed" in line for line in run(later)[0])
+    for query in queries:
+        fresh = [f"subscribe c{n} q: {query}" for n in range(clients)]
+        again = [f"reconnect c{n} at {version} q: {query}" for n in range(clients)]
+
+        # The best of three counts, in case the machine is busy.
+        for _ in range(3):
+            subscribing = run(fresh)[1]
+            lines, reconnecting = run(again)
+            if reconnecting < 4 * subscribing:
+                break
+        else:
+            raise AssertionError(f"{query}: {reconnecting:.2f} s, against {subscribing:.2f} s")
+
+        assert [json.loads(line)["bundle"] for line in lines] == [
+            {"client": f"c{n}", "from": version, "to": latest, "updates": []} for n in range(clients)
+        ]
+
+
+check(
+    [f"put w q {n}" for n in range(100_005)]
+    + ["commit w"]
+    + commits(f"delete w q {n}" for n in range(100_000)),
+    ["bottom 5 q"],
+    clients=10_000,
+)
+
+check(
+    ["index jobs state", "index t rank"]
+    + [f"put w t {n} rank={n} s=todo" for n in range(100)]
+    + [f"put w jobs {n} state=todo" for n in range(200_001)]
+    + ["commit w"]
+    + commits(f"put w jobs {n} state=done" for n in range(200_000)),
+    ["bottom 100 t by rank with next (bottom 1 jobs where state=$s)"],
+    clients=20,
+)
