@@ -2,6 +2,7 @@
 """Reconnects clients behind a long history, and compares the time with subscribing afresh."""
 import json
 import os
+import random
 import resource
 import shutil
 import subprocess
@@ -60,3 +61,27 @@ check(
     ["bottom 100 t by rank with next (bottom 1 jobs where state=$s)"],
     clients=20,
 )
+
+# Old history of every kind lies before, among and after the rows of every kind of query. So much
+# has happened elsewhere since, that going through the later commits would be no quicker.
+ROWS = 40_000
+KEPT = range(ROWS // 8, ROWS, ROWS // 4)
+gone = [n for n in range(ROWS) if n not in KEPT]
+random.Random(1).shuffle(gone)
+
+history = ["index t rank"] + [f"put w t {n} rank={n} group=a" for n in range(ROWS)] + ["commit w"]
+history += commits(f"delete w t {n}" for n in gone)
+history += commits(f"put w t {KEPT[0]} rank={-n} group=a" for n in range(ROWS))
+QUERIES = [
+    "range t",
+    "top 2 t",
+    "bottom 2 t by rank",
+    f"top 9 t by rank above 0 below {ROWS - 1}",
+    f"get t {KEPT[0]}",
+    "range t where group=a",
+    "top 1 t with up (bottom 1 t above $) with down (top 1 t by rank below $rank with all (range t))",
+]
+
+elsewhere = commits(f"put w other {n // 2} n={n}" for n in range(ROWS))
+check(history, QUERIES, clients=10_000, later=elsewhere + ["index t group"])
+check(history, QUERIES, clients=10_000, later=elsewhere + ["index t group", "compact 2"])
