@@ -29,6 +29,7 @@ None.
 13. A run never cuts off a commit that's whole in the file, even if it has moved, within the limits
     that README.md gives.
 14. Two bare keys or values that are spelled differently are never taken for the same one.
+15. History that ended before my version doesn't slow my reconnection.
 
 ## Other rules
 

@@ -129,9 +129,11 @@ A reported commit can still be lost in three ways:
 
 The rows and their history are also kept in memory. A million small rows with two indexes take about
 600 MB, and 5 s to open. With 30,000 subscriptions on them, a commit takes about 50 µs, plus its
-share of a sync. Reconnecting slows as history is kept: like querying an earlier version, it steps
-over the history in the query's interval. Behind 200,000 deleted rows that takes 2.5 ms each time,
-until they're compacted.
+share of a sync.
+
+Reconnecting, like querying an earlier version, skips the history that ended before that version.
+Behind 100,000 deleted rows, 10,000 clients of a short list take about 0.1 s to reconnect, against
+0.05 s to subscribe. It still takes time for what has changed in the query's intervals since.
 
 A board like the one above examines about 100 intervals, and takes about 1 ms to open or rerun. With
 5,000 open on 300,000 tasks, a commit that touches none takes about 15 µs, against 5 µs with none
@@ -181,7 +183,7 @@ claims are on `Engine.execute`, in the terms of src/commands.stet and src/promis
 - (4) A query is read once for each update that's sent and each `query` command, and once when
   its client reconnects at a kept version. It's read at no other time, by the claims in
   src/main.stet. A read makes one scan for each interval that it records. How long a scan takes
-  isn't proved.
+  isn't proved, but test/reconnect.py times it behind each kind of history.
 - (6) A commit makes one version, with the last of its writer's staged writes to each row, and no
   other change. No command changes a row at a version that's still kept, and compaction forgets
   only the versions that it's asked to.

@@ -2,6 +2,7 @@
 part proofs/entries, proofs/past
 
 import sorted { SortedMap }
+import ./histories { Histories, History, Past, Search, end_of }
 import ./keys { IndexKey, Interval }
 import ./rows { SharedRow }
 
@@ -25,19 +26,16 @@ pub spec fn Revision.covers(self, version: Int) -> Bool {
 }
 
 type Current { row: SharedRow, since: Version }
-type Past { row: SharedRow, since: Version, until: Version }
 
 // The past is kept apart so that reading the latest version never steps over removed entries, of
 // which the front of a queue has any number. Nothing has changed since the version `latest`.
 pub type Entries {
   pub readonly latest: Version = 0,
   current: SortedMap<IndexKey, Current> = SortedMap.new(),
-  past: SortedMap<IndexKey, List<Past>> = SortedMap.new(),
+  past: Histories = Histories.new(),
 }
-  claim @current.is_valid() and @past.is_valid()
-  claim every key: IndexKey { is_timeline(@past_of(key), @current.value_of(key), @latest) }
-
-spec fn Entries.past_of(self, key: IndexKey) -> [Past] { @past.value_of(key) else [] }
+  claim @current.is_valid()
+  claim every key: IndexKey { is_timeline(@past.of(key), @current.value_of(key), @latest) }
 
 // A key's revisions are in order of version, and don't overlap.
 spec fn is_timeline(history: [Past], current: Current?, latest: Int) -> Bool {
@@ -51,11 +49,6 @@ spec fn is_timeline(history: [Past], current: Current?, latest: Int) -> Bool {
     }
 }
 
-// A row that a commit leaves as it was doesn't get a new revision.
-fn Past.ends_before(self, next: SharedRow, since: Version) -> Bool {
-  @until < since or (@until == since and @row != next)
-}
-
 // The row that a key has at a version, if any. All the other claims are in terms of this.
 pub spec fn Entries.at(self, key: [u8], version: Int) -> SharedRow? {
   opaque
@@ -63,7 +56,7 @@ pub spec fn Entries.at(self, key: [u8], version: Int) -> SharedRow? {
   claim result is none or (key.size <= Size.max_items() and version >= 0)
 
   if key.size > Size.max_items() { return none }
-  row_in(@past_of(key), @current.value_of(key), version)
+  row_in(@past.of(key), @current.value_of(key), version)
 }
 
 spec fn row_in(history: [Past], current: Current?, version: Int) -> SharedRow? {
@@ -181,8 +174,8 @@ pub fn Entries.remove(edit self, key: IndexKey, version: Version) {
 
   entry = @current.remove(key) else panic("only an entry that exists is removed")
   if entry.since == version { panic("a commit writes each row once") }
-  proof removing((old self).past_of(key), entry, @latest, version)
-  @past.get_or_insert(key, []).push(Past { row: entry.row, since: entry.since, until: version })
+  proof removing((old self).past.of(key), entry, @latest, version)
+  @past.add(key, Past { row: entry.row, since: entry.since, until: version })
   @latest = version
 }
 
@@ -227,21 +220,21 @@ pub fn Entries.revisions(self, interval: Interval) -> List<Revision> {
     }
   }
 
-  (histories, entries) = (walk(@past, interval, :ascending), walk(@current, interval, :ascending))
-  spec (all_past, all_current) = (histories.remaining(), entries.remaining())
+  (ended, entries) = (@past.walk(from_version(interval, 0)), walk(@current, interval, :ascending))
+  spec (all_past, all_current) = (ended.remaining(), entries.remaining())
   var found = List<Revision>()
   spec var done = 0
-  for entry in histories {
+  for history in ended {
     invariant 0 <= done <= all_past.size and identical(_rest.remaining(), all_past[done..])
     invariant found == past_revisions(all_past[..done])
     invariant every revision in found { (revision.until else revision.since) <= @latest }
 
-    prove is_timeline(@past_of(entry.key), @current.value_of(entry.key), @latest)
+    prove is_timeline(@past.of(history.key), @current.value_of(history.key), @latest)
     spec before = found
-    for at, past in entry.value {
-      invariant found == before + entry.value[..at].map(earlier => earlier.revision())
+    for at, past in history.revisions {
+      invariant found == before + history.revisions[..at].map(earlier => revision_of(earlier))
 
-      found.push(past.revision())
+      found.push(revision_of(past))
     }
 
     spec done += 1
@@ -253,7 +246,7 @@ pub fn Entries.revisions(self, interval: Interval) -> List<Revision> {
     invariant found
       == past_revisions(all_past) + all_current[..done].map(step => step.value.revision())
 
-    prove is_timeline(@past_of(entry.key), @current.value_of(entry.key), @latest)
+    prove is_timeline(@past.of(entry.key), @current.value_of(entry.key), @latest)
     found.push(entry.value.revision())
     spec done += 1
   }
@@ -276,7 +269,10 @@ pub fn Entries.revisions(self, interval: Interval) -> List<Revision> {
   found
 }
 
-fn Past.revision(self) -> Revision { Revision { row: @row, since: @since, until: @until } }
+fn revision_of(past: Past) -> Revision {
+  Revision { row: past.row, since: past.since, until: past.until }
+}
+
 fn Current.revision(self) -> Revision { Revision { row: @row, since: @since, until: none } }
 
 // Says whether the revision would be later than the key's others.
@@ -293,8 +289,7 @@ pub fn Entries.can_restore(self, key: IndexKey, revision: Revision) -> Bool {
 
   if revision.until is some(until) and until <= revision.since { return false }
   if @current.has(key) { return false }
-  history = @past.get(key) else return true
-  is_over_before(history, revision)
+  is_over_before(@past.get(key), revision)
 }
 
 pub fn Entries.restore(edit self, take key: IndexKey, revision: Revision) {
@@ -315,8 +310,8 @@ pub fn Entries.restore(edit self, take key: IndexKey, revision: Revision) {
   Revision { row, since, .. } = revision
   if revision.until is some(until) {
     if until <= since { panic("a revision has at least one version") }
-    proof restoring_past(@past_of(key), @latest, Past { row, since, until })
-    @past.get_or_insert(key, []).push(Past { row, since, until })
+    proof restoring_past(@past.of(key), @latest, Past { row, since, until })
+    @past.add(key, Past { row, since, until })
     @latest = max(@latest, until)
   } else {
     _ = @current.put(key, Current { row, since })
@@ -338,32 +333,11 @@ pub fn Entries.forget_before(edit self, oldest: Version) {
     }
   }
 
-  @past.retain((_, history) => history.any(past => past.until > oldest))
-  prove every key: IndexKey { is_trimmed((old self).past_of(key), @past_of(key), oldest) } by {
-    retaining((old self).past, @past, oldest, key)
-  }
-
-  // SortedMap's `update_all` has no claim about the values that it leaves.
-  too_long = @past.iter().filter_map((key, history) => {
-    if history[0].until <= oldest { some(copy key) } else { none }
-  })
-
-  for key in take too_long {
-    invariant @past.is_valid()
-    invariant every other: IndexKey {
-      is_trimmed((old self).past_of(other), @past.value_of(other) else [], oldest)
-    }
-
-    history = @past.get(key) else panic("the key was just listed")
-    proof trimming_again((old self).past_of(key), history, oldest)
-    kept = history.filter(past => past.until > oldest)
-    _ = @past.put(key, kept)
-  }
-
+  @past.forget_before(oldest)
   prove every key: IndexKey {
-    keeps_versions((old self).past_of(key), @past_of(key), @current.value_of(key), @latest, oldest)
+    keeps_versions((old self).past.of(key), @past.of(key), @current.value_of(key), @latest, oldest)
   } by {
-    trimming((old self).past_of(key), @past_of(key), @current.value_of(key), @latest, oldest)
+    trimming((old self).past.of(key), @past.of(key), @current.value_of(key), @latest, oldest)
   }
 }
 
@@ -394,7 +368,7 @@ pub fn Entries.read_at(self, scan: Scan, version: Version) -> Reading {
   claim @gives(scan, version, result)
 
   var present = walk(@current, scan.interval, scan.direction)
-  var earlier = walk(@past, scan.interval, scan.direction)
+  var earlier = @past.walk(scan.at_version(version))
   spec (all_present, all_earlier) = (present.remaining(), earlier.remaining())
   spec var merge = Merge {}
   proof merge_starts(self, scan, version, all_present, all_earlier)
@@ -402,14 +376,14 @@ pub fn Entries.read_at(self, scan: Scan, version: Version) -> Reading {
   var rows = List<SharedRow>(), examined = scan.interval
   var entry = present.next(), history = earlier.next()
   loop {
-    invariant is_at(present, entry, all_present, merge.present)
-    invariant is_at(earlier, history, all_earlier, merge.earlier)
+    invariant present.is_valid() and is_at(present.remaining(), entry, all_present, merge.present)
+    invariant is_at(earlier.remaining(), history, all_earlier, merge.earlier)
     invariant @has_merged(scan, version, all_present, all_earlier, merge, rows)
     invariant if scan.limit is some(limit) { rows.size < limit }
 
     key = if history is some(next)
         and not (entry is some(other) and scan.reaches_first(other.key, next.key)) {
-      found = row_at(next.value, version)
+      found = row_at(next.revisions, version)
       proof merges_earlier(self, scan, version, all_present, all_earlier, merge, rows, found)
       spec merge = Merge { ..merge.after(next.key, found), earlier: merge.earlier + 1 }
       if found is some(row) { rows.push(row) }
@@ -436,6 +410,14 @@ pub fn Entries.read_at(self, scan: Scan, version: Version) -> Reading {
   reading
 }
 
+fn Scan.at_version(self, version: Version) -> Search {
+  Search { interval: @interval, direction: @direction, first: version, last: version }
+}
+
+fn from_version(interval: Interval, first: Version) -> Search {
+  Search { interval, direction: :ascending, first, last: Int.max_value() }
+}
+
 fn Scan.reaches_first(self, a: IndexKey, b: IndexKey) -> Bool {
   if @direction is :ascending { a < b } else { a > b }
 }
@@ -451,21 +433,14 @@ pub fn Entries.has_changed(self, interval: Interval, version: Version) -> Bool {
     }
   }
 
-  (present, earlier) = (walk(@current, interval, :ascending), walk(@past, interval, :ascending))
+  present = walk(@current, interval, :ascending)
+  var earlier = @past.walk(from_version(interval, version))
   proof walks_find_changes(self, interval, version, present.remaining(), earlier.remaining())
   for entry in present {
     if entry.value.since > version { return true }
   }
 
-  for history in earlier {
-    if ends_after(history.value, version) { return true }
-  }
-
-  false
-}
-
-fn ends_after(history: [Past], version: Version) -> Bool {
-  history.last() is some(last) and last.until > version
+  earlier.next() is not none
 }
 
 // Says whether a commit after `version` gave some key in the interval another row, or none.
@@ -502,11 +477,11 @@ fn Scan.as_far_as(self, key: IndexKey) -> Interval {
   }
 }
 
-fn walk<V>(
-  map: SortedMap<IndexKey, V>,
+fn walk(
+  map: SortedMap<IndexKey, Current>,
   interval: Interval,
   direction: Direction,
-) -> sorted.Iter<IndexKey, V> {
+) -> sorted.Iter<IndexKey, Current> {
   from map
   proved require map.is_valid()
   claim result.is_valid() and is_walk(result.remaining(), map, interval, direction)

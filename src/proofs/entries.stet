@@ -28,9 +28,9 @@ proof fn removing(history: [Past], entry: Current, latest: Int, version: Version
 
 proof fn room_is_after_all(entries: Entries, key: IndexKey, revision: Revision) {
   claim entries.has_room_for(key, revision)
-    == (entries.current.value_of(key) is none and is_over_before(entries.past_of(key), revision))
+    == (entries.current.value_of(key) is none and is_over_before(entries.past.of(key), revision))
 
-  (history, current) = (entries.past_of(key), entries.current.value_of(key))
+  (history, current) = (entries.past.of(key), entries.current.value_of(key))
   prove is_timeline(history, current, entries.latest)
 }
 
@@ -48,29 +48,6 @@ proof fn restoring_past(history: [Past], latest: Int, past: Past) {
   }
 }
 
-spec fn is_trimmed(whole: [Past], kept: [Past], oldest: Int) -> Bool {
-  kept == whole or kept == whole.filter(past => past.until > oldest)
-}
-
-proof fn trimming_again(whole: [Past], kept: [Past], oldest: Int) {
-  require is_trimmed(whole, kept, oldest)
-  claim is_trimmed(whole, kept.filter(past => past.until > oldest), oldest)
-}
-
-proof fn retaining(
-  before: SortedMap<IndexKey, List<Past>>,
-  after: SortedMap<IndexKey, List<Past>>,
-  oldest: Int,
-  key: IndexKey,
-) {
-  require before.is_valid(), after.is_valid()
-  require identical(
-    after.entries(),
-    before.entries().filter(entry => entry.value.any(past => past.until > oldest)),
-  )
-  claim is_trimmed(before.value_of(key) else [], after.value_of(key) else [], oldest)
-}
-
 spec fn keeps_versions(
   whole: [Past],
   kept: [Past],
@@ -85,7 +62,7 @@ spec fn keeps_versions(
 }
 
 proof fn trimming(whole: [Past], kept: [Past], current: Current?, latest: Int, oldest: Int) {
-  require is_timeline(whole, current, latest), is_trimmed(whole, kept, oldest)
+  require is_timeline(whole, current, latest), kept == whole.filter(past => past.until > oldest)
   claim keeps_versions(whole, kept, current, latest, oldest)
 }
 
@@ -180,17 +157,17 @@ proof fn first_steps_are_found(
   is_given(entries, scan, entries.latest, Found { keys }, reading)
 }
 
-spec fn past_revisions(steps: [Entry<List<Past>>]) -> [Revision] {
-  steps.flat_map(step => step.value.map(past => past.revision()))
+spec fn past_revisions(steps: [History]) -> [Revision] {
+  steps.flat_map(step => step.revisions.map(past => revision_of(past)))
 }
 
 spec fn was_at(history: [Past], row: SharedRow, version: Int) -> Bool {
   any past in history { past.row == row and past.since <= version < past.until }
 }
 
-proof fn past_revisions_list(steps: [Entry<List<Past>>], row: SharedRow, version: Int) {
+proof fn past_revisions_list(steps: [History], row: SharedRow, version: Int) {
   claim lists(past_revisions(steps), row, version)
-    == any step in steps { was_at(step.value, row, version) }
+    == any step in steps { was_at(step.revisions, row, version) }
 
   if steps.last() is some(last) { past_revisions_list(steps[..steps.size - 1], row, version) }
 }
@@ -198,14 +175,14 @@ proof fn past_revisions_list(steps: [Entry<List<Past>>], row: SharedRow, version
 proof fn walks_list_all(
   entries: Entries,
   interval: Interval,
-  past: [Entry<List<Past>>],
+  past: [History],
   current: [Entry<Current>],
   row: SharedRow,
   version: Int,
 ) {
   spec standing = current.map(step => step.value.revision())
 
-  require is_walk(past, entries.past, interval, :ascending),
+  require entries.past.is_walk(past, from_version(interval, 0)),
     is_walk(current, entries.current, interval, :ascending)
 
   claim lists(past_revisions(past) + standing, row, version)
@@ -217,7 +194,7 @@ proof fn walks_list_all(
       == ((entries.current.value_of(key) is some(entry)
           and entry.row == row
           and entry.since <= version)
-        or was_at(entries.past_of(key), row, version))
+        or was_at(entries.past.of(key), row, version))
   }
 }
 
@@ -228,31 +205,26 @@ proof fn revisions_have_their_key(
   key: IndexKey,
 ) {
   require entries.has_only_rows_of(table, interval), interval.spans(key)
-  claim every past in entries.past_of(key) { key == keys.row_key(table, past.row.key) }
+  claim every past in entries.past.of(key) { key == keys.row_key(table, past.row.key) }
   claim if entries.current.value_of(key) is some(entry) {
     key == keys.row_key(table, entry.row.key)
   }
 
-  (history, current) = (entries.past_of(key), entries.current.value_of(key))
+  (history, current) = (entries.past.of(key), entries.current.value_of(key))
   prove every at in 0..history.size { entries.at(key, history[at].since) == history[at].row }
 }
 
-proof fn past_is_in_order(
-  entries: Entries,
-  table: Text,
-  interval: Interval,
-  steps: [Entry<List<Past>>],
-) {
-  require entries.has_only_rows_of(table, interval), in_key_order(steps)
+proof fn past_is_in_order(entries: Entries, table: Text, interval: Interval, steps: [History]) {
+  require entries.has_only_rows_of(table, interval), histories.are_in_order(steps, :ascending)
   require every step in steps {
-    interval.spans(step.key) and step.value == entries.past_of(step.key)
+    interval.spans(step.key) and step.revisions == entries.past.of(step.key)
   }
 
   claim are_in_order(past_revisions(steps))
   claim every revision in past_revisions(steps) {
     any step in steps {
       step.key == keys.row_key(table, revision.row.key)
-        and any past in step.value { past.revision() == revision }
+        and any past in step.revisions { revision_of(past) == revision }
     }
   }
 
@@ -267,13 +239,13 @@ proof fn walks_list_in_order(
   entries: Entries,
   table: Text,
   interval: Interval,
-  past: [Entry<List<Past>>],
+  past: [History],
   current: [Entry<Current>],
 ) {
   spec standing = current.map(step => step.value.revision())
 
   require entries.has_only_rows_of(table, interval)
-  require is_walk(past, entries.past, interval, :ascending),
+  require entries.past.is_walk(past, from_version(interval, 0)),
     is_walk(current, entries.current, interval, :ascending)
 
   claim are_in_order(past_revisions(past) + standing)

@@ -9,18 +9,10 @@ spec fn Merge.after(self, key: [u8], found: SharedRow?) -> Merge {
 }
 
 // `next` is step number `done`, which has been taken from `rest`.
-spec fn is_at<V>(
-  rest: sorted.Iter<IndexKey, V>,
-  next: read Entry<V>?,
-  all: [Entry<V>],
-  done: Int,
-) -> Bool {
-  rest.is_valid()
-    and 0 <= done <= all.size
+spec fn is_at<T: Copy + Owned>(rest: [T], next: read T?, all: [T], done: Int) -> Bool {
+  0 <= done <= all.size
     and if next is some(step) {
-      done < all.size
-        and identical(step, all[done])
-        and identical(rest.remaining(), all[done + 1..])
+      done < all.size and identical(step, all[done]) and identical(rest, all[done + 1..])
     } else {
       done == all.size
     }
@@ -29,25 +21,25 @@ spec fn is_at<V>(
 // The key is in a step that's still to come, and which will give a row.
 spec fn is_pending(
   key: [u8],
-  version: Int,
+  version: Version,
   present: [Entry<Current>],
-  earlier: [Entry<List<Past>>],
+  earlier: [History],
   merge: Merge,
 ) -> Bool {
   (any i in max(merge.present, 0)..present.size {
     present[i].key == key and present[i].value.since <= version
   })
     or any i in max(merge.earlier, 0)..earlier.size {
-      earlier[i].key == key and row_in(earlier[i].value, none, version) is not none
+      earlier[i].key == key and row_in(earlier[i].revisions, none, version) is not none
     }
 }
 
 spec fn Entries.has_merged(
   self,
   scan: Scan,
-  version: Int,
+  version: Version,
   present: [Entry<Current>],
-  earlier: [Entry<List<Past>>],
+  earlier: [History],
   merge: Merge,
   rows: [SharedRow],
 ) -> Bool {
@@ -56,7 +48,7 @@ spec fn Entries.has_merged(
   claim if result { merge.keys.size == rows.size }
 
   is_walk(present, @current, scan.interval, scan.direction)
-    and is_walk(earlier, @past, scan.interval, scan.direction)
+    and @past.is_walk(earlier, scan.at_version(version))
     and 0 <= merge.present <= present.size
     and 0 <= merge.earlier <= earlier.size
     and merge.keys.size == rows.size
@@ -67,7 +59,7 @@ spec fn Entries.has_merged(
         if present[i].value.since <= version { scan.direction.meets_first(key, present[i].key) }
       })
         and every i in merge.earlier..earlier.size {
-          if row_in(earlier[i].value, none, version) is not none {
+          if row_in(earlier[i].revisions, none, version) is not none {
             scan.direction.meets_first(key, earlier[i].key)
           }
         }
@@ -82,21 +74,21 @@ spec fn Entries.has_merged(
 proof fn merge_starts(
   entries: Entries,
   scan: Scan,
-  version: Int,
+  version: Version,
   present: [Entry<Current>],
-  earlier: [Entry<List<Past>>],
+  earlier: [History],
 ) {
   require is_walk(present, entries.current, scan.interval, scan.direction)
-  require is_walk(earlier, entries.past, scan.interval, scan.direction)
+  require entries.past.is_walk(earlier, scan.at_version(version))
   claim entries.has_merged(scan, version, present, earlier, Merge {}, [])
 }
 
 proof fn merges_earlier(
   entries: Entries,
   scan: Scan,
-  version: Int,
+  version: Version,
   present: [Entry<Current>],
-  earlier: [Entry<List<Past>>],
+  earlier: [History],
   merge: Merge,
   rows: [SharedRow],
   found: SharedRow?,
@@ -105,7 +97,7 @@ proof fn merges_earlier(
   require 0 <= merge.earlier < earlier.size, 0 <= merge.present <= present.size
   require merge.present == present.size
     or not scan.direction.meets_first(present[merge.present].key, earlier[merge.earlier].key)
-  require found == row_in(earlier[merge.earlier].value, none, version)
+  require found == row_in(earlier[merge.earlier].revisions, none, version)
   claim entries.has_merged(
     scan,
     version,
@@ -119,9 +111,9 @@ proof fn merges_earlier(
 proof fn merges_present(
   entries: Entries,
   scan: Scan,
-  version: Int,
+  version: Version,
   present: [Entry<Current>],
-  earlier: [Entry<List<Past>>],
+  earlier: [History],
   merge: Merge,
   rows: [SharedRow],
   found: SharedRow?,
@@ -150,9 +142,9 @@ proof fn merges_present(
 proof fn merge_ends(
   entries: Entries,
   scan: Scan,
-  version: Int,
+  version: Version,
   present: [Entry<Current>],
-  earlier: [Entry<List<Past>>],
+  earlier: [History],
   merge: Merge,
   reading: Reading,
 ) {
@@ -172,7 +164,7 @@ proof fn merge_ends(
 
 spec fn is_quiet_or_changes(entries: Entries, key: IndexKey, version: Int) -> Bool {
   if (entries.current.value_of(key) is some(entry) and entry.since > version)
-      or (entries.past_of(key).last() is some(last) and last.until > version) {
+      or end_of(entries.past.of(key)) > version {
     entries.key_changes_after(key, version)
   } else {
     every later: Version {
@@ -184,7 +176,7 @@ spec fn is_quiet_or_changes(entries: Entries, key: IndexKey, version: Int) -> Bo
 proof fn quiet_or_changes(entries: Entries, key: IndexKey, version: Version) {
   claim is_quiet_or_changes(entries, key, version)
 
-  prove is_timeline(entries.past_of(key), entries.current.value_of(key), entries.latest)
+  prove is_timeline(entries.past.of(key), entries.current.value_of(key), entries.latest)
 }
 
 proof fn walks_find_changes(
@@ -192,12 +184,11 @@ proof fn walks_find_changes(
   interval: Interval,
   version: Version,
   present: [Entry<Current>],
-  earlier: [Entry<List<Past>>],
+  earlier: [History],
 ) {
   require is_walk(present, entries.current, interval, :ascending)
-  require is_walk(earlier, entries.past, interval, :ascending)
-  claim if present.any(step => step.value.since > version)
-      or earlier.any(step => ends_after(step.value, version)) {
+  require entries.past.is_walk(earlier, from_version(interval, version))
+  claim if present.any(step => step.value.since > version) or earlier.size > 0 {
     entries.changes_after(interval, version)
   } else {
     every key: IndexKey {
@@ -211,7 +202,7 @@ proof fn walks_find_changes(
 
   if present.first_where(step => step.value.since > version) is some(step) {
     quiet_or_changes(entries, step.key, version)
-  } else if earlier.first_where(step => ends_after(step.value, version)) is some(step) {
+  } else if earlier.first() is some(step) {
     quiet_or_changes(entries, step.key, version)
   }
 }
