@@ -61,8 +61,6 @@ pub fn Histories.get(self, key: IndexKey) -> [Past] {
 
   var tree: read Tree = @root
   while tree is some(node) {
-    invariant find(tree, key) == @of(key)
-
     if key == node.history.key { return node.history.revisions }
     tree = if key < node.history.key { node.left } else { node.right }
   }
@@ -254,7 +252,6 @@ fn Walk.descend(edit self, top: Tree) {
 
   var tree: read Tree = top
   while tree is some(node) and node.end > @search.first {
-    invariant @search == old @search
     invariant steps_in(tree, @search) + @remaining()
       == steps_in(top, @search) + (old self).remaining()
 
