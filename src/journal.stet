@@ -136,6 +136,10 @@ pub fn Journal.start_over(edit self, current: Store) {
   }
 
   claim if succeeds {
+    io.Folder.rename(from: draft_name, to: @home.name) returned _
+  }
+
+  claim if succeeds {
     after io.Folder.rename(_, _, _, _, _) returned _ {
       io.Appender.sync returned _ and Journal.check returned _
     }
