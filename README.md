@@ -207,8 +207,9 @@ that share one sync, and a *checkpoint* is the whole store, as `compact` and `re
   been appended and synced, or a checkpoint's save has been synced.
 - Once the store is open, a run tries to close the journal however it ends, short of a kill or a
   failed save.
-- (12) The journal is cut, added to or replaced only after a check that it's the run's own has
-  passed. For a checkpoint, that's after it has been written. Each save is checked again afterward.
+- (12) Cutting a torn end, appending a batch and renaming a checkpoint into place each come after a
+  check that the journal is the run's own has passed. For a checkpoint, that's after it has been
+  written. A batch or a checkpoint only counts as saved if a later check passes too.
 - Replaying a change does to the rows and indexes what making it did.
 - A checkpoint's pieces have exactly the store's indexes, and its rows at each kept version. Loading
   pieces gives a store with exactly what they have.
@@ -234,7 +235,7 @@ Only tested:
   interval just once for each row, and that compaction frees space.
 - The script's syntax, that each line is carried out, that each event is printed, the JSON and the
   messages. So (8) rests on tests, which cut random scripts at any byte, and put a `#` at every
-  place in each command. So does (14), whose test tries every short bare word of some characters.
+  place in each command. So does (14), whose test tries thousands of short bare words.
 
 Random scripts are also compared with a plain model, which says exactly which queries may rerun.
 They have two tables, numbers and texts, indexes added at any time, several queries to a
