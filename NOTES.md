@@ -7,29 +7,26 @@ None.
 ## Rules that must always hold
 
 1. My lists never disagree: all the results in a bundle come from one committed moment, and so do a
-   row and everything that it brings.
+   row and everything that it brings. So a resize while I'm paused also brings up my other lists
+   that are due.
 2. When I apply a bundle, I have exactly what fresh queries would return at that moment, even if I
-   was slow or the store was killed.
+   was slow or the store was killed. A resize gets me there without resending a row that I already
+   have, unless it has changed.
 3. I never miss a change: once I'm keeping up, every commit that changes my results reaches me.
-   That includes a change to a related row, even one that didn't exist when I subscribed.
+   That includes a change to a row that I gained by a resize, and to a related row, even one that
+   didn't exist when I subscribed.
 4. My query isn't even read again unless a write falls within something that it examined, or I
-   reconnect or resize it. What it examined only for a row that has left, or now refers elsewhere,
-   doesn't count.
-5. A commit that anyone has been told about survives a kill or a power cut, within the limits that
-   README.md gives for damage and failing disks.
+   reconnect or resize it. What's beyond a resized list's new end doesn't count, and nor does what
+   it examined only for a row that has left, or now refers elsewhere.
+5. A commit that anyone has been told about survives a kill or a power cut. A run never writes to a
+   store that replaced its own, and never cuts off a commit that's whole in the file, even if it has
+   moved. All of this is within the limits that README.md gives.
 6. A commit happens whole or not at all, and nobody sees its writes before it does.
 7. Once a renumbering is reported, the store never again takes a lower version for one of its own,
    even after a crash, and no row has changed.
 8. No command runs with part of it lost to a `#` inside a word, or to standard input ending early.
-9. A resize never resends a row that I already have, unless it has changed.
-10. After a resize I miss no change to the rows that I gained, and a write beyond the list's new end
-    reruns nothing.
-11. A resize while I'm paused also brings up my other lists that are due, so that they all agree.
-12. A run never writes to a store that replaced its own, within the limits that README.md gives.
-13. A run never cuts off a commit that's whole in the file, even if it has moved, within the limits
-    that README.md gives.
-14. Two bare keys or values that are spelled differently are never taken for the same one.
-15. History that ended before my version doesn't slow my reconnection.
+9. Two bare keys or values that are spelled differently are never taken for the same one.
+10. History that ended before my version doesn't slow my reconnection.
 
 ## Other rules
 

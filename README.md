@@ -190,7 +190,7 @@ claims are on `Engine.execute`, in the terms of src/commands.stet and src/promis
 - (7) A renumbering leaves just the version that was asked for, with the latest rows and the same
   indexes. It sends no bundle, and asks for the file to be rewritten. No command lowers the oldest
   version or the latest.
-- (9, 10) A resize changes just that query's count, and (1) to (4) then hold for the new count. It
+- (1 to 4) A resize changes just that query's count, and (1) to (4) then hold for the new count. It
   sends one bundle, which updates that list and any of the client's others that were due. That
   bundle never resets a list that the client has, or resends a row unless the row or what it brings
   has changed. The store and the other clients stay as they were, and a paused client stays paused.
@@ -200,14 +200,14 @@ claims are on `Engine.execute`, in the terms of src/commands.stet and src/promis
   name that's in use, a resize of a `get` or a `range`, or a renumbering that's out of range. A
   refused command changes nothing.
 
-Rules 5 and 12 aren't proved as a whole, but these steps toward them are. A *batch* is the commands
+Rule 5 isn't proved as a whole, but these steps toward it are. A *batch* is the commands
 that share one sync, and a *checkpoint* is the whole store, as `compact` and `renumber` save it.
 
 - Each change to the store joins its batch. A batch's output is printed only after its changes have
   been appended and synced, or a checkpoint's save has been synced.
 - Once the store is open, a run tries to close the journal however it ends, short of a kill or a
   failed save.
-- (12) Cutting a torn end, appending a batch and renaming a checkpoint into place each come after a
+- Cutting a torn end, appending a batch and renaming a checkpoint into place each come after a
   check that the journal is the run's own has passed. For a checkpoint, that's after it has been
   written. A batch or a checkpoint only counts as saved if a later check passes too.
 - Replaying a change does to the rows and indexes what making it did.
@@ -223,9 +223,9 @@ Only tested:
   checkpoint, encoding and framing, reading back all that was written, and what a crash leaves. So
   (5) rests on tests, and so do (2), (6) and (7) after a kill. They simulate kills, power cuts and
   failing disks, and test/kill.py kills the real program while clients follow it.
-- That the check notices a replacement, and that nothing else writes to one. So (12) rests on tests,
+- That the check notices a replacement, and that nothing else writes to one. That part of (5) rests on tests,
   which replace the store in each way before each of a run's file operations.
-- That a whole write is never cut off. So (13) rests on tests, which remove and add bytes at each
+- That a whole write is never cut off. That part of (5) rests on tests, which remove and add bytes at each
   place in a file.
 - That closing the journal lets damage to the last commit be noticed.
 - That commits send nothing to a paused client, and don't rerun its queries.
@@ -235,7 +235,7 @@ Only tested:
   interval just once for each row, and that compaction frees space.
 - The script's syntax, that each line is carried out, that each event is printed, the JSON and the
   messages. So (8) rests on tests, which cut random scripts at any byte, and put a `#` at every
-  place in each command. So does (14), whose test tries thousands of short bare words.
+  place in each command. So does (9), whose test tries thousands of short bare words.
 
 Random scripts are also compared with a plain model, which says exactly which queries may rerun.
 They have two tables, numbers and texts, indexes added at any time, several queries to a
