@@ -91,6 +91,10 @@ counts inside any `with`. From then on the list behaves as if it had been subscr
 count, and a client that reconnects names the count that it holds. A resize makes no version, and
 affects no other client. Resizing a `get` or a `range` is a mistake, and so is a count below 1.
 
+`reconnect` takes the client's word for its counts, as it does for its version. So a client that
+missed a resize's bundle has to name its old count, and can then resize again. If it names the new
+one, it keeps a wrong list, and may later be sent an update that doesn't fit.
+
 A paused client is answered too, and stays paused. If any of its other lists have been touched or
 haven't been sent yet, the bundle also has their updates, so that all of its lists still agree.
 Otherwise it has just the resized list's.
@@ -115,9 +119,10 @@ Until then it answers from the store that it opened.
 A reported commit can still be lost in three ways:
 
 - **Damage that reaches the journal's end** looks like a torn end, so the commits in it are dropped,
-  with a message. Damage is refused, with the file left as it is, only if it's in the checkpoint or
-  has a whole write after it. That write is found even if bytes were added before it, or up to 4 GiB
-  were lost, unless the file still begins `liveq journal 1`.
+  with a message unless the file was cut exactly between two writes. Damage is refused, with the
+  file left as it is, only if it's in the checkpoint or has a whole write after it. That write is
+  found even if bytes were added before it, or up to 4 GiB were lost, unless the file still begins
+  `liveq journal 1`.
 - **A disk failure whose repair fails or is killed.** The run that sees a sync fail repairs the
   journal. If it can't finish, later runs build on bytes that a power cut can lose.
 - **A journal that's replaced unseen.** A run checks the file's identity, size, time and last bytes
@@ -153,6 +158,9 @@ it before any client reconnects, with a number above any version that was ever r
 The next commit is then 1001, and a client that reconnects at a version below 1000 gets a reset.
 Without it, `reconnect` takes the client's word. New commits reuse the lost numbers, and a client
 that comes back at one of them keeps wrong lists.
+
+You may not be told that versions were lost. A journal that's deleted, or cut exactly between two
+writes, gives no message, so nothing prompts a `renumber`.
 
 VERSION has to be above the latest version, and at most 1000000000000000. The file is rewritten, as
 by `compact`, and a crash leaves the store wholly as before or wholly as after. No bundle is sent
