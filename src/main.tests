@@ -7,18 +7,16 @@ import server/scenarios {
   start_command, write_file, main_host,
 }
 import sim { Sim }
+import ./end_to_end/output {
+  around, bundle, committed, compacted, examined, first_bundle, printed, query_result, refused,
+  renumbered, reset, text_of, update,
+}
 import ./engine
 import ./framing
 
 fn with_tool(scene: fn()) { scenarios.run(main, autostart: false, scene) }
 
-fn text_of(lines: [Str]) -> Text { lines.map(line => "{line}\n").join("") }
 fn run_script(lines: [Str]) -> CommandResult { run_command("db", input: text_of(lines)) }
-fn printed(lines: [Str]) -> CommandResult { CommandResult { stdout: text_of(lines) } }
-
-fn refused(message: Str) -> CommandResult {
-  CommandResult { exit_code: 1, stderr: "liveq: {message}\n" }
-}
 
 test "writes are unseen until their own writer commits" with scenarios {
   with_tool(() => {
@@ -35,12 +33,12 @@ test "writes are unseen until their own writer commits" with scenarios {
       "query at 1 get t 1",
     ])
     expect result == printed([
-      `{"result":{"version":0,"rows":[]}}`,
-      `{"committed":{"writer":"b","version":1}}`,
-      `{"result":{"version":1,"rows":[{"key":2,"fields":{"n":"two"}}]}}`,
-      `{"committed":{"writer":"a","version":2}}`,
-      `{"result":{"version":2,"rows":[{"key":2,"fields":{"n":"two"}}]}}`,
-      `{"result":{"version":1,"rows":[]}}`,
+      query_result(0, []),
+      committed(1, "b"),
+      query_result(1, [`{"key":2,"fields":{"n":"two"}}`]),
+      committed(2, "a"),
+      query_result(2, [`{"key":2,"fields":{"n":"two"}}`]),
+      query_result(1, []),
     ])
   })
 }
@@ -49,7 +47,7 @@ test "a mistake ends the run, and the lines before it stand" with scenarios {
   with_tool(() => {
     result = run_script(["put w t 1", "commit w", "put w t 2", "put w t 3 n", "commit w"])
     expect result.exit_code == 1 and result.stderr.starts_with("liveq: line 4, column 12: ")
-    expect result.stdout == printed([`{"committed":{"writer":"w","version":1}}`]).stdout
+    expect result.stdout == text_of([committed(1)])
   })
 }
 
@@ -88,10 +86,8 @@ test "commits, indexes and history outlast the run, and uncommitted writes don't
     _ = run_script([
       "put w t 1 n=1", "commit w", "index t n", "delete w t 1", "commit w", "put w t 2",
     ])
-    expect run_script(["index t n", "query at 1 range t by n", "query range t"]) == printed([
-      `{"result":{"version":1,"rows":[{"key":1,"fields":{"n":1}}]}}`,
-      `{"result":{"version":2,"rows":[]}}`,
-    ])
+    expect run_script(["index t n", "query at 1 range t by n", "query range t"])
+      == printed([query_result(1, [`{"key":1,"fields":{"n":1}}`]), query_result(2, [])])
   })
 }
 
@@ -100,10 +96,13 @@ fn paired_commit(version: Int) -> Text {
   "put w t a n={version}\nput w t b n={version}\ncommit w\n"
 }
 
-fn pair_at(version: Int) -> CommandResult {
-  rows = `[{"key":"a","fields":{"n":N}},{"key":"b","fields":{"n":N}}]`
-  printed([(`{"result":{"version":N,"rows":` + rows + "}}").replace("N", "{version}")])
+// What `query range t` prints at a version whose last paired commit set this number.
+fn pair_result(version: Int, n: Int) -> Text {
+  rows = `{"key":"a","fields":{"n":N}},{"key":"b","fields":{"n":N}}`
+  query_result(version, [rows.replace("N", "{n}")])
 }
+
+fn pair_at(version: Int) -> CommandResult { printed([pair_result(version, version)]) }
 
 test "whatever fails, each commit is whole, and one that was reported lasts" with scenarios {
   with_tool(() => {
@@ -198,17 +197,17 @@ test "a row leaves one list and joins another in the same bundle" with scenarios
       "commit w",
     ])
     expect result == printed([
-      `{"committed":{"writer":"w","version":1}}`,
-      `{"bundle":{"client":"c","to":1,"updates":[`
-        + `{"query":"a","reset":true,"removed":[],`
-        + `"added":[{"at":0,"row":{"key":1,"fields":{"s":"a"}}}]},`
-        + `{"query":"b","reset":true,"removed":[],"added":[]},`
-        + `{"query":"other","reset":true,"removed":[],"added":[]}]}}`,
-      `{"committed":{"writer":"w","version":2}}`,
-      `{"bundle":{"client":"c","from":1,"to":2,"updates":[`
-        + `{"query":"a","reset":false,"removed":[{"at":0,"key":1}],"added":[]},`
-        + `{"query":"b","reset":false,"removed":[],`
-        + `"added":[{"at":0,"row":{"key":1,"fields":{"s":"b"}}}]}]}}`,
+      committed(1),
+      first_bundle("c", 1, [
+        reset("a", [`{"key":1,"fields":{"s":"a"}}`]),
+        reset("b", []),
+        reset("other", []),
+      ]),
+      committed(2),
+      bundle("c", 1, 2, [
+        update("a", [(0, "1")], []),
+        update("b", [], [(0, `{"key":1,"fields":{"s":"b"}}`)]),
+      ]),
     ])
   })
 }
@@ -224,13 +223,11 @@ test "a slow client skips the versions that it missed" with scenarios {
       "resume c",
     ])
     expect result == printed([
-      `{"bundle":{"client":"c","to":0,"updates":[`
-        + `{"query":"q","reset":true,"removed":[],"added":[]}]}}`,
-      `{"committed":{"writer":"w","version":1}}`,
-      `{"committed":{"writer":"w","version":2}}`,
-      `{"bundle":{"client":"c","from":0,"to":2,"updates":[{"query":"q","reset":false,`
-        + `"removed":[],"added":[{"at":0,"row":{"key":"a","fields":{"n":2}}}]}]}}`,
-      `{"bundle":{"client":"c","from":2,"to":2,"updates":[]}}`,
+      first_bundle("c", 0, [reset("q", [])]),
+      committed(1),
+      committed(2),
+      bundle("c", 0, 2, [update("q", [], [(0, `{"key":"a","fields":{"n":2}}`)])]),
+      bundle("c", 2, 2, []),
     ])
   })
 }
@@ -244,18 +241,15 @@ test "after a kill, a client gets just what it missed" with scenarios {
     _ = process.wait_for_exit(1s)
 
     expect run_script(["reconnect c at 1 q: get t a; quiet: get t z"]) == printed([
-      `{"bundle":{"client":"c","from":1,"to":2,"updates":[{"query":"q","reset":false,`
-        + `"removed":[{"at":0,"key":"a"}],"added":[{"at":0,"row":{"key":"a","fields":{"n":2}}}]}]}}`,
+      bundle("c", 1, 2, [update("q", [(0, `"a"`)], [(0, `{"key":"a","fields":{"n":2}}`)])]),
     ])
   })
 }
 
 test "a client that's ahead of the store is reset" with scenarios {
   with_tool(() => {
-    expect run_script(["reconnect c at 5 q: get t a"]) == printed([
-      `{"bundle":{"client":"c","from":5,"to":0,"updates":[`
-        + `{"query":"q","reset":true,"removed":[],"added":[]}]}}`,
-    ])
+    expect run_script(["reconnect c at 5 q: get t a"])
+      == printed([bundle("c", 5, 0, [reset("q", [])])])
   })
 }
 
@@ -263,8 +257,7 @@ test "compaction drops old versions, and keeps the rest" with scenarios {
   with_tool(() => {
     for version in 1..=20 { _ = run_script([paired_commit(version)]) }
     size_before = saved_journal().size
-    expect run_script(["compact 19", paired_commit(21)]).stdout
-      .starts_with(`{"compacted":{"oldest":19,"version":20}}`)
+    expect run_script(["compact 19", paired_commit(21)]).stdout.starts_with(compacted(19, 20))
     expect saved_journal().size < size_before / 2
 
     for version in 19..=21 {
@@ -306,14 +299,10 @@ test "explain shows that a top-few query stops at its last row" with scenarios {
       "commit w",
       "explain c",
     ])
-    expect result.stdout.ends_with(
-      printed([
-        `{"examined":{"query":"best","index":{"table":"t","fields":["n"]},`
-          + `"low":{"at":[2,"b"]},"high":{"after":[]},"due":false}}`,
-        `{"examined":{"query":"one","index":{"table":"t","fields":[]},`
-          + `"low":{"before":["a"]},"high":{"after":["a"]},"due":true}}`,
-      ]).stdout
-    )
+    expect result.stdout.ends_with(text_of([
+      examined("best", "", "t", `"low":{"at":[2,"b"]},"high":{"after":[]}`, by: "n"),
+      examined("one", "", "t", around(`"a"`), due: true),
+    ]))
   })
 }
 
@@ -321,9 +310,9 @@ test "one commit writes the same key in two tables" with scenarios {
   with_tool(() => {
     _ = run_script(["put w t 1 n=1", "put w u 1 n=2", "put w v 1", "delete w v 1", "commit w"])
     expect run_script(["query range t", "query range u", "query range v"]) == printed([
-      `{"result":{"version":1,"rows":[{"key":1,"fields":{"n":1}}]}}`,
-      `{"result":{"version":1,"rows":[{"key":1,"fields":{"n":2}}]}}`,
-      `{"result":{"version":1,"rows":[]}}`,
+      query_result(1, [`{"key":1,"fields":{"n":1}}`]),
+      query_result(1, [`{"key":1,"fields":{"n":2}}`]),
+      query_result(1, []),
     ])
   })
 }
@@ -351,8 +340,7 @@ test "an index that's added after a compaction covers the versions that were kep
     _ = run_script(["compact 2", "index t n"])
     expect run_script(["query at 2 range t by n"]) == pair_at(2)
     expect run_script(["reconnect c at 2 q: bottom 1 t by n"]) == printed([
-      `{"bundle":{"client":"c","from":2,"to":3,"updates":[{"query":"q","reset":false,`
-        + `"removed":[{"at":0,"key":"a"}],"added":[{"at":0,"row":{"key":"a","fields":{"n":3}}}]}]}}`,
+      bundle("c", 2, 3, [update("q", [(0, `"a"`)], [(0, `{"key":"a","fields":{"n":3}}`)])]),
     ])
   })
 }
@@ -381,7 +369,7 @@ test "all of a long batch's commits last" with scenarios {
   with_tool(() => {
     expect run_script(["put w t 1\ncommit w\n".repeat(2000)]).stdout.count("committed") == 2000
     power_loss()
-    expect run_script(["query get t 2"]) == printed([`{"result":{"version":2000,"rows":[]}}`])
+    expect run_script(["query get t 2"]) == printed([query_result(2000, [])])
   })
 }
 
@@ -510,11 +498,11 @@ test "after a restore and a renumbering, a client at a lost version is reset" wi
     result =
       run_script(["renumber 1000", "put w t 3 x=new", "commit w", "reconnect c at 2 q: range t"])
     expect result == printed([
-      `{"renumbered":{"from":1,"to":1000}}`,
-      `{"committed":{"writer":"w","version":1001}}`,
-      `{"bundle":{"client":"c","from":2,"to":1001,"updates":[{"query":"q","reset":true,`
-        + `"removed":[],"added":[{"at":0,"row":{"key":1,"fields":{"x":1}}},`
-        + `{"at":1,"row":{"key":3,"fields":{"x":"new"}}}]}]}}`,
+      renumbered(1, 1000),
+      committed(1001),
+      bundle("c", 2, 1001, [
+        reset("q", [`{"key":1,"fields":{"x":1}}`, `{"key":3,"fields":{"x":"new"}}`]),
+      ]),
     ])
 
     power_loss()
@@ -524,11 +512,9 @@ test "after a restore and a renumbering, a client at a lost version is reset" wi
       "reconnect d at 1 q: get t 1",
     ])
     expect later == printed([
-      `{"result":{"version":1000,"rows":[{"key":1,"fields":{"x":1}}]}}`,
-      `{"bundle":{"client":"c","from":1000,"to":1001,"updates":[{"query":"q","reset":false,`
-        + `"removed":[],"added":[{"at":1,"row":{"key":3,"fields":{"x":"new"}}}]}]}}`,
-      `{"bundle":{"client":"d","from":1,"to":1001,"updates":[{"query":"q","reset":true,`
-        + `"removed":[],"added":[{"at":0,"row":{"key":1,"fields":{"x":1}}}]}]}}`,
+      query_result(1000, [`{"key":1,"fields":{"x":1}}`]),
+      bundle("c", 1000, 1001, [update("q", [], [(1, `{"key":3,"fields":{"x":"new"}}`)])]),
+      bundle("d", 1, 1001, [reset("q", [`{"key":1,"fields":{"x":1}}`])]),
     ])
   })
 }
@@ -552,29 +538,23 @@ test "staged writes and clients, paused or not, carry on through a renumbering" 
       "query at 2 top 1 t by x",
     ])
 
-    first = `"reset":true,"removed":[],"added":[{"at":0,"row":{"key":1,"fields":{"x":1}}}]}`
-    second = `"updates":[{"query":"best","reset":false,"removed":[{"at":0,"key":1}],`
-      + `"added":[{"at":0,"row":{"key":2,"fields":{"x":5}}}]}]}}`
-    third = `"updates":[{"query":"best","reset":false,"removed":[{"at":0,"key":2}],`
-      + `"added":[{"at":0,"row":{"key":3,"fields":{"x":9}}}]}]}}`
-    expect result.stdout
-      == printed([
-        `{"committed":{"writer":"w","version":1}}`,
-        `{"bundle":{"client":"ann","to":1,"updates":[{"query":"best",`
-          + first
-          + `,{"query":"one",`
-          + first
-          + "]}}",
-        `{"bundle":{"client":"bob","to":1,"updates":[{"query":"best",` + first + "]}}",
-        `{"committed":{"writer":"w","version":2}}`,
-        `{"bundle":{"client":"ann","from":1,"to":2,` + second,
-        `{"renumbered":{"from":2,"to":50}}`,
-        `{"bundle":{"client":"bob","from":1,"to":50,` + second,
-        `{"committed":{"writer":"v","version":51}}`,
-        `{"bundle":{"client":"ann","from":2,"to":51,` + third,
-        `{"bundle":{"client":"bob","from":50,"to":51,` + third,
-        `{"result":{"version":50,"rows":[{"key":2,"fields":{"x":5}}]}}`,
-      ]).stdout
+    one = `{"key":1,"fields":{"x":1}}`
+    two = `{"key":2,"fields":{"x":5}}`
+    to_two = update("best", [(0, "1")], [(0, two)])
+    to_three = update("best", [(0, "2")], [(0, `{"key":3,"fields":{"x":9}}`)])
+    expect result.stdout == text_of([
+      committed(1),
+      first_bundle("ann", 1, [reset("best", [one]), reset("one", [one])]),
+      first_bundle("bob", 1, [reset("best", [one])]),
+      committed(2),
+      bundle("ann", 1, 2, [to_two]),
+      renumbered(2, 50),
+      bundle("bob", 1, 50, [to_two]),
+      committed(51, "v"),
+      bundle("ann", 2, 51, [to_three]),
+      bundle("bob", 50, 51, [to_three]),
+      query_result(50, [two]),
+    ])
     expect result.exit_code == 1 and result.stderr.starts_with("liveq: line 14: ")
   })
 }
@@ -592,13 +572,8 @@ test "a renumbering has to go up, but not past its limit, which commits may pass
       "renumber 1000000000000002",
     ])
     expect result.exit_code == 1 and result.stderr.starts_with("liveq: line 4: ")
-    expect result.stdout
-      == printed([
-        `{"renumbered":{"from":0,"to":1000000000000000}}`,
-        `{"committed":{"writer":"w","version":1000000000000001}}`,
-      ]).stdout
-    expect run_script(["query get t 2"])
-      == printed([`{"result":{"version":1000000000000001,"rows":[]}}`])
+    expect result.stdout == text_of([renumbered(0, 1000000000000000), committed(1000000000000001)])
+    expect run_script(["query get t 2"]) == printed([query_result(1000000000000001, [])])
   })
 }
 
@@ -607,7 +582,7 @@ test "whatever fails, a renumbering is whole, and lasts once anyone has seen it"
     _ = run_script(["index t n", paired_commit(1), paired_commit(2)])
     reads = ["query range t by n", "query at 1 range t by n"]
     before = run_script(reads).stdout
-    after = pair_at(2).stdout.replace(`"version":2`, `"version":50`)
+    after = text_of([pair_result(50, n: 2)])
 
     is_reported = simulate(() => run_script(["renumber 50"]).stdout.contains("renumbered"))
     if each(true, false) { power_loss() }
@@ -630,15 +605,15 @@ test "a line that was cut short on standard input isn't run, but a file's last l
       "db",
       input: "put w t 1 x=1\ncommit w\nput w1 t 2 x=2\nput w12 t 3 x=3\ncommit w1",
     )
-    expect result.stdout == text_of([`{"committed":{"writer":"w","version":1}}`])
+    expect result.stdout == text_of([committed(1)])
     expect result.exit_code == 1 and result.stderr == cut_short(5).stderr
     expect run_command("db", input: "compact") == cut_short(1)
 
     write_file("script", "put w t 4 x=4\ncommit w\nquery at 0 range t\nquery range t")
     expect run_command("db script") == printed([
-      `{"committed":{"writer":"w","version":2}}`,
-      `{"result":{"version":0,"rows":[]}}`,
-      `{"result":{"version":2,"rows":[{"key":1,"fields":{"x":1}},{"key":4,"fields":{"x":4}}]}}`,
+      committed(2),
+      query_result(0, []),
+      query_result(2, [`{"key":1,"fields":{"x":1}}`, `{"key":4,"fields":{"x":4}}`]),
     ])
   })
 }
@@ -695,35 +670,10 @@ test "a # inside a word is a mistake, and nothing of its line is stored" with sc
       "put w t 2 lang=C# size=3",
       "commit w",
     ])
-    expect result.stdout == text_of([
-      `{"committed":{"writer":"w","version":1}}`,
-      `{"result":{"version":1,"rows":[{"key":1,"fields":{"lang":"C#","size":3}}]}}`,
-    ])
+    expect result.stdout
+      == text_of([committed(1), query_result(1, [`{"key":1,"fields":{"lang":"C#","size":3}}`])])
     expect result.exit_code == 1 and result.stderr.starts_with("liveq: line 4, column 17: ")
   })
-}
-
-// These write the output that's expected of the longer scripts.
-fn committed(version: Int) -> Text { `{"committed":{"writer":"w","version":` + "{version}}}" }
-
-fn first_bundle(client: Str, to: Int, updates: [Str]) -> Text {
-  `{"bundle":{"client":"` + client + `","to":` + "{to}" + `,"updates":[` + updates.join(",") + "]}}"
-}
-
-fn bundle(client: Str, from: Int, to: Int, updates: [Str]) -> Text {
-  first_bundle(client, to, updates).replace(`"to":`, `"from":` + "{from}" + `,"to":`)
-}
-
-// Each removal is a position and a key, and each addition a position and a row.
-fn update(query: Str, removed: [(Int, Text)], added: [(Int, Text)]) -> Text {
-  removals = removed.map(((at, key)) => `{"at":` + "{at}" + `,"key":` + key + "}").join(",")
-  additions = added.map(((at, row)) => `{"at":` + "{at}" + `,"row":` + row + "}").join(",")
-  `{"query":"` + query + `","reset":false,"removed":[` + removals + `],"added":[` + additions + "]}"
-}
-
-fn reset(query: Str, rows: [Str]) -> Text {
-  added = List.filled_by(rows.size, at => (Int(at), copy rows[at]))
-  update(query, [], added).replace(`"reset":false`, `"reset":true`)
 }
 
 const board = "board: bottom 2 tasks by rank with owner (get users $owner)"
@@ -805,11 +755,12 @@ test "a board follows just the rows that it shows, in this run and the next" wit
       renamed,
       committed(7),
       bundle("ann", 6, 7, []),
-      `{"result":{"version":2,"rows":[{"key":2,"fields":{"owner":"bob","rank":2},`
-        + `"with":{"owner":[{"key":"bob","fields":{"name":"Bob"}}]}}]}}`,
-      `{"compacted":{"oldest":7,"version":7}}`,
+      query_result(2, [
+        `{"key":2,"fields":{"owner":"bob","rank":2},"with":{"owner":[{"key":"bob","fields":{"name":"Bob"}}]}}`,
+      ]),
+      compacted(7, 7),
       bundle("ann", 6, 7, [reset("board", [card(2, "bob", "Bo"), card(3, "cy", "Cyd")])]),
-      `{"renumbered":{"from":7,"to":100}}`,
+      renumbered(7, 100),
       committed(101),
       bundle("ann", 7, 101, [update("board", [(1, "3")], [(1, commented)])]),
     ])
@@ -825,10 +776,9 @@ test "an inner query's index is needed even if there are no rows, or the client 
     )
     command = each("subscribe c b:", "reconnect c at 0 b:", "reconnect c at 9 b:", "query")
     expect run_script(["subscribe c a: get tasks 1", "pause c", "{command} {query}", "resume c"])
-      == CommandResult {
-        ..refused("line 3: this query needs `index comments task`"),
-        stdout: text_of([first_bundle("c", 0, [reset("a", [])])]),
-      }
+      == refused("line 3: this query needs `index comments task`", after: [
+        first_bundle("c", 0, [reset("a", [])]),
+      ])
   })
 }
 
@@ -846,26 +796,8 @@ test "`$` in quotes and `with` as a name are plain, but each has its mistake" wi
         "column 54: this name is given twice",
       ),
     )
-    expect run_script([fine, wrong]) == CommandResult {
-      ..refused("line 2, {message}"),
-      stdout: text_of([`{"result":{"version":0,"rows":[]}}`]),
-    }
+    expect run_script([fine, wrong]) == refused("line 2, {message}", after: [query_result(0, [])])
   })
-}
-
-// A line of `explain`, for an interval of a table. `via` is empty for a query's own.
-fn examined(query: Str, via: Str, table: Str, ends: Str, due: Bool = false) -> Text {
-  path = if via.is_empty() { "" } else { `"via":[` + via + "]," }
-  `{"examined":{"query":"QUERY",VIA"index":{"table":"TABLE","fields":[]},ENDS,"due":DUE}}`
-    .replace("QUERY", query)
-    .replace("VIA", path)
-    .replace("TABLE", table)
-    .replace("ENDS", ends)
-    .replace("DUE", "{due}")
-}
-
-fn around(key: Str) -> Text {
-  `"low":{"before":[KEY]},"high":{"after":[KEY]}`.replace("KEY", key)
 }
 
 test "a related row that's missing is watched for, but a missing field isn't" with scenarios {
@@ -900,8 +832,9 @@ test "a related row that's missing is watched for, but a missing field isn't" wi
       bundle("c", 1, 2, [update("q", [(0, "1")], [(0, first_owned)])]),
       committed(3),
       bundle("c", 2, 3, [update("q", [(2, "3")], [(2, third)])]),
-      `{"result":{"version":3,"rows":[{"key":2,"fields":{},`
-        + `"with":{"u":[{"key":"$owner","fields":{"name":"Dollar"}}]}}]}}`,
+      query_result(3, [
+        `{"key":2,"fields":{},"with":{"u":[{"key":"$owner","fields":{"name":"Dollar"}}]}}`,
+      ]),
     ])
   })
 }
@@ -936,7 +869,7 @@ test "a slow client's related rows skip ahead with it" with scenarios {
       examined("me", "", "users", around(`"amy"`)),
       examined("q", "", "tasks", around(""), due: true),
       examined("q", `1,"owner"`, "users", around(`"amy"`), due: true),
-      `{"compacted":{"oldest":3,"version":3}}`,
+      compacted(3, 3),
       bundle("c", 1, 3, [update("q", [(0, "1")], [(0, bobs)])]),
       committed(4),
       bundle("c", 3, 4, [update("me", [(0, `"amy"`)], [(0, `{"key":"amy","fields":{"n":2}}`)])]),
@@ -957,15 +890,15 @@ test "a table is related to itself three levels deep, but not four" with scenari
       "explain c",
       "query get t 1 with up (get t $p with up (get t $p with up (get t $p with up (get t $p))))",
     ])
+    first = `{"key":1,"fields":{"p":2},"with":{"up":[{"key":2,"fields":{"p":1},"with":{"up":[`
+      + `{"key":1,"fields":{"p":2},"with":{"up":[{"key":2,"fields":{"p":1}}]}}]}}]}}`
     third = `{"key":3,"fields":{"p":3},"with":{"next":[],`
       + `"up":[{"key":3,"fields":{"p":3},"with":{"up":[{"key":3,"fields":{"p":3}}]}}]}}`
     second = `{"key":2,"fields":{"p":1},"with":{"next":[{"key":3,"fields":{"p":3}}],`
       + `"up":[{"key":1,"fields":{"p":2},"with":{"up":[{"key":2,"fields":{"p":1}}]}}]}}`
     expect result.stdout == text_of([
       committed(1),
-      `{"result":{"version":1,"rows":[{"key":1,"fields":{"p":2},"with":{"up":[`
-        + `{"key":2,"fields":{"p":1},"with":{"up":[{"key":1,"fields":{"p":2},"with":{"up":[`
-        + `{"key":2,"fields":{"p":1}}]}}]}}]}}]}}`,
+      query_result(1, [first]),
       first_bundle("c", 1, [reset("q", [third, second])]),
       examined("q", "", "t", `"low":{"at":[2]},"high":{"after":[]}`),
       examined("q", `3,"next"`, "t", `"low":{"after":[3]},"high":{"after":[]}`),
@@ -991,10 +924,6 @@ fn ranked(key: Int, rank: Int) -> Text {
   `{"key":KEY,"fields":{"rank":RANK}}`.replace("KEY", "{key}").replace("RANK", "{rank}")
 }
 
-fn examined_by_rank(query: Str, ends: Str) -> Text {
-  examined(query, "", "tasks", ends).replace(`"fields":[]`, `"fields":["rank"]`)
-}
-
 test "a list that grows is sent just its new rows, and follows them" with scenarios {
   with_tool(() => {
     result = run_script([
@@ -1017,7 +946,7 @@ test "a list that grows is sent just its new rows, and follows them" with scenar
       committed(2),
       bundle("ann", 1, 2, [update("next", [(3, "4")], [(3, ranked(4, 35))])]),
       bundle("ann", 2, 2, [update("next", [], [(4, ranked(5, 50))])]),
-      examined_by_rank("next", `"low":{"before":[]},"high":{"after":[]}`),
+      examined("next", "", "tasks", `"low":{"before":[]},"high":{"after":[]}`, by: "rank"),
       committed(3),
       bundle("ann", 2, 3, [update("next", [], [(5, ranked(6, 60))])]),
     ])
@@ -1043,7 +972,7 @@ test "a list that shrinks ignores what's past its end, and reconnects with its c
         reset("one", [ranked(5, 50)]),
       ]),
       bundle("ann", 1, 1, [update("best", [(2, "3"), (2, "2")], [])]),
-      examined_by_rank("best", `"low":{"at":[40,4]},"high":{"after":[]}`),
+      examined("best", "", "tasks", `"low":{"at":[40,4]},"high":{"after":[]}`, by: "rank"),
       examined("one", "", "tasks", around("5")),
       committed(2),
       committed(3),
@@ -1110,7 +1039,7 @@ test "a paused client's resize is answered at once, and it stays paused" with sc
       committed(2),
       bundle("ann", 1, 2, [update("next", [(0, "1")], [(1, ranked(3, 30)), (2, ranked(4, 40))])]),
       committed(3),
-      `{"result":{"version":3,"rows":[]}}`,
+      query_result(3, []),
       bundle("ann", 2, 3, [update("next", [(2, "4")], [])]),
     ])
   })
@@ -1142,7 +1071,7 @@ test "a paused client's resize brings up its other lists just if they're due" wi
       committed(2),
       bundle("ann", 1, 2, [update("next", [], [(1, ranked(2, 20))])]),
       committed(3),
-      `{"compacted":{"oldest":3,"version":3}}`,
+      compacted(3, 3),
       bundle("ann", 2, 3, [update("next", [(0, "1")], []), update("one", [(0, "1")], [])]),
       bundle("ann", 3, 3, [
         reset("best", [ranked(3, 30), ranked(2, 20)]),
@@ -1322,8 +1251,8 @@ fn fate_of(replacement: Replacement, start: Start, operation: Int) -> Fate? {
   }
 
   is_as_if_later = result.exit_code == 0
-    and result.stdout == text_of([`{"compacted":{"oldest":3,"version":3}}`, committed(4)])
-    and rows_in("{top}/db") == pair_at(9).stdout.replace(`"version":9`, `"version":4`)
+    and result.stdout == text_of([compacted(3, 3), committed(4)])
+    and rows_in("{top}/db") == text_of([pair_result(4, n: 9)])
   if is_as_if_later { :opened_instead } else { :harmed }
 }
 
@@ -1389,20 +1318,21 @@ test "a bare number with leading zeros is a mistake, and isn't taken for another
     ])
     expect second == printed([
       committed(2),
-      `{"result":{"version":2,"rows":[`
-        + zero
-        + `,{"key":5,"fields":{"007":1}},`
-        + lee
-        + `,{"key":"01234","fields":{"town":"Ashley"}}]}}`,
-      `{"result":{"version":1,"rows":[` + lee + "]}}",
+      query_result(2, [
+        zero,
+        `{"key":5,"fields":{"007":1}}`,
+        lee,
+        `{"key":"01234","fields":{"town":"Ashley"}}`,
+      ]),
+      query_result(1, [lee]),
     ])
 
     for (script, output) in [
       ("put w zips 9 town=Rye\nput w zips 8 pin=007\ncommit w", ""),
-      ("query get zips 9\ndelete w zips -0\ncommit w", `{"result":{"version":2,"rows":[]}}`),
+      ("query get zips 9\ndelete w zips -0\ncommit w", query_result(2, [])),
       (
         "query get zips 0\nsubscribe ann near: bottom 1 zips with below (range zips from -01)",
-        `{"result":{"version":2,"rows":[` + zero + "]}}",
+        query_result(2, [zero]),
       ),
     ] {
       result = run_script([script])
@@ -1460,12 +1390,12 @@ test "a reconnection sees the history from its version on, and none from before"
       "reconnect fay at 100 {next_job}",
     ])
     expect second == printed([
-      `{"compacted":{"oldest":2,"version":6}}`,
+      compacted(2, 6),
       committed(7),
       bundle("ann", 6, 7, [fourth]),
       bundle("di", 2, 7, [fourth]),
       bundle("ed", 1, 7, [reset("b", [row_with_job(4)])]),
-      `{"renumbered":{"from":7,"to":100}}`,
+      renumbered(7, 100),
       committed(101),
       bundle("fay", 100, 101, []),
     ])
