@@ -11,12 +11,13 @@ import ./end_to_end/output {
   around, bundle, committed, compacted, examined, first_bundle, printed, query_result, refused,
   renumbered, reset, text_of, update,
 }
+import ./end_to_end/runs {
+  kill_run, pair_at, pair_result, paired_commit, run_script, saved_journal, start_and_commit,
+}
 import ./engine
 import ./framing
 
 fn with_tool(scene: fn()) { scenarios.run(main, autostart: false, scene) }
-
-fn run_script(lines: [Str]) -> CommandResult { run_command("db", input: text_of(lines)) }
 
 test "writes are unseen until their own writer commits" with scenarios {
   with_tool(() => {
@@ -60,10 +61,11 @@ test "each refusal says why" with scenarios {
     expect run_script(["subscribe c q: range t by z"])
       == refused("line 1: this query needs `index t z`")
     expect run_script(["disconnect c"]) == refused("line 1: the client c isn't connected")
-    expect run_script(["subscribe c q: get t 1", "unsubscribe c r"]).stderr
-      == "liveq: line 2: the client c has no query named r\n"
-    expect run_script(["subscribe c q: get t 1", "subscribe c q: get t 2"]).stderr
-      == "liveq: line 2: the client c already has a query named q\n"
+    subscribed = [first_bundle("c", 0, [reset("q", [])])]
+    expect run_script(["subscribe c q: get t 1", "unsubscribe c r"])
+      == refused("line 2: the client c has no query named r", after: subscribed)
+    expect run_script(["subscribe c q: get t 1", "subscribe c q: get t 2"])
+      == refused("line 2: the client c already has a query named q", after: subscribed)
     expect run_command("db", input: [0xff, '\n']) == refused("line 1: this isn't UTF-8")
     expect run_command("db x").exit_code == 2
   })
@@ -71,10 +73,7 @@ test "each refusal says why" with scenarios {
 
 test "a command is answered before the next one has arrived" with scenarios {
   with_tool(() => {
-    process = start_command("db")
-    process.type_text("put w t 1\ncommit w\nput w")
-    expect becomes_true(1s, () => process.stdout().contains("committed"))
-
+    process = start_and_commit("put w t 1\ncommit w\nput w")
     process.close_output()
     process.type_text(" t 2\ncommit w\n")
     expect process.wait_for_exit(1s) == 3
@@ -90,19 +89,6 @@ test "commits, indexes and history outlast the run, and uncommitted writes don't
       == printed([query_result(1, [`{"key":1,"fields":{"n":1}}`]), query_result(2, [])])
   })
 }
-
-// Each commit sets two rows to its own version.
-fn paired_commit(version: Int) -> Text {
-  "put w t a n={version}\nput w t b n={version}\ncommit w\n"
-}
-
-// What `query range t` prints at a version whose last paired commit set this number.
-fn pair_result(version: Int, n: Int) -> Text {
-  rows = `{"key":"a","fields":{"n":N}},{"key":"b","fields":{"n":N}}`
-  query_result(version, [rows.replace("N", "{n}")])
-}
-
-fn pair_at(version: Int) -> CommandResult { printed([pair_result(version, version)]) }
 
 test "whatever fails, each commit is whole, and one that was reported lasts" with scenarios {
   with_tool(() => {
@@ -138,7 +124,23 @@ test "whatever fails, a version that a reader has seen lasts" with scenarios {
 // This far from the end of a closed journal is inside its last commit.
 const into_last_commit = 60
 
-fn saved_journal() -> List<u8> { read_file_bytes("db/journal") else panic("no journal") }
+fn with_bit_flipped(take journal: List<u8>, at: Int) -> List<u8> {
+  journal[at] ^= 1
+  journal
+}
+
+// Puts this journal in the store, and expects a run to refuse it and leave it as it is.
+fn expect_refused(journal: [u8], message: Str = "damaged") {
+  write_file("db/journal", journal)
+  result = run_script(["query range t"])
+  expect result.exit_code == 4 and result.stderr.contains(message)
+  expect saved_journal() == journal
+}
+
+fn expect_damage_to_last_commit_is_noticed() {
+  saved = saved_journal()
+  expect_refused(with_bit_flipped(saved, at: saved.size - into_last_commit))
+}
 
 test "a torn end is dropped, and the store carries on" with scenarios {
   with_tool(() => {
@@ -156,32 +158,24 @@ test "a torn end is dropped, and the store carries on" with scenarios {
 test "a damaged or foreign journal is refused, and left alone" with scenarios {
   with_tool(() => {
     for version in 1..=2 { _ = run_script([paired_commit(version)]) }
-    var saved = saved_journal()
+    saved = saved_journal()
     (at, message) = each(
       (0, "isn't a store's"),
       (20, "damaged at byte 24"),
       (48, "damaged at byte 24"),
       (saved.size - into_last_commit, "damaged"),
     )
-    saved[at] ^= 1
-    write_file("db/journal", saved)
-
-    result = run_script(["query range t"])
-    expect result.exit_code == 4 and result.stderr.contains(message)
-    expect saved_journal() == saved
+    expect_refused(with_bit_flipped(saved, at), message)
   })
 }
 
 test "only one run has the store at a time" with scenarios {
   with_tool(() => {
-    first = start_command("db")
-    first.type_text(paired_commit(1))
-    expect becomes_true(1s, () => first.stdout().contains("committed"))
+    first = start_and_commit(paired_commit(1))
     expect run_script([paired_commit(9)])
       == CommandResult { exit_code: 4, stderr: "liveq: another run has the store open\n" }
 
-    first.signal(:kill)
-    _ = first.wait_for_exit(1s)
+    kill_run(first)
     expect run_script(["query range t"]) == pair_at(1)
   })
 }
@@ -234,12 +228,7 @@ test "a slow client skips the versions that it missed" with scenarios {
 
 test "after a kill, a client gets just what it missed" with scenarios {
   with_tool(() => {
-    process = start_command("db")
-    process.type_text(paired_commit(1) + paired_commit(2))
-    expect becomes_true(1s, () => process.stdout().count("committed") == 2)
-    process.signal(:kill)
-    _ = process.wait_for_exit(1s)
-
+    kill_run(start_and_commit(paired_commit(1) + paired_commit(2)))
     expect run_script(["reconnect c at 1 q: get t a; quiet: get t z"]) == printed([
       bundle("c", 1, 2, [update("q", [(0, `"a"`)], [(0, `{"key":"a","fields":{"n":2}}`)])]),
     ])
@@ -283,9 +272,7 @@ test "a checkpoint that has lost its end is refused" with scenarios {
   with_tool(() => {
     _ = run_script([paired_commit(1), "compact"])
     saved = saved_journal()
-    write_file("db/journal", saved[..saved.size - each(1, 30)])
-    result = run_script(["query range t"])
-    expect result.exit_code == 4 and result.stderr.contains("damaged")
+    expect_refused(saved[..saved.size - each(1, 30)])
   })
 }
 
@@ -379,36 +366,22 @@ test "damage to the last commit is noticed after a mistake, or a kill and a run 
     if each(true, false) {
       expect run_script([paired_commit(1), "nonsense"]).exit_code == 1
     } else {
-      process = start_command("db")
-      process.type_text(paired_commit(1))
-      expect becomes_true(1s, () => process.stdout().contains("committed"))
-      process.signal(:kill)
-      _ = process.wait_for_exit(1s)
+      kill_run(start_and_commit(paired_commit(1)))
       expect run_script(["query range t"]) == pair_at(1)
     }
 
-    var saved = saved_journal()
-    saved[saved.size - into_last_commit] ^= 1
-    write_file("db/journal", saved)
-    result = run_script(["query range t"])
-    expect result.exit_code == 4 and result.stderr.contains("damaged")
+    expect_damage_to_last_commit_is_noticed()
   })
 }
 
 test "damage to the last commit is noticed after the output was closed" with scenarios {
   with_tool(() => {
-    process = start_command("db")
-    process.type_text(paired_commit(1))
-    expect becomes_true(1s, () => process.stdout().contains("committed"))
+    process = start_and_commit(paired_commit(1))
     process.close_output()
     process.type_text("query range t\n")
     expect process.wait_for_exit(1s) == 3
 
-    var saved = saved_journal()
-    saved[saved.size - into_last_commit] ^= 1
-    write_file("db/journal", saved)
-    result = run_script(["query range t"])
-    expect result.exit_code == 4 and result.stderr.contains("damaged")
+    expect_damage_to_last_commit_is_noticed()
   })
 }
 
@@ -1161,9 +1134,7 @@ test "a run that's sent a change after its store was replaced stops, and leaves 
     _ = run_command("top/other", input: paired_commit(7) + paired_commit(8))
     before = files_in("top/other")
 
-    process = start_command("top/db")
-    process.type_text(paired_commit(1))
-    expect becomes_true(1s, () => process.stdout().contains("committed"))
+    process = start_and_commit(paired_commit(1), "top/db")
     replacement.make("top")
     process.type_text(each("compact\n", "renumber 1000\n", "index t n\n", paired_commit(2)))
     process.close_input()
@@ -1183,18 +1154,15 @@ test "a journal that's written over by one of the same size is left alone too" w
       _ = run_command("top/other", input: paired_commit(7))
     }
 
-    processes = [start_command("top/db"), start_command("top/other")]
-    for at, process in processes {
-      process.type_text(paired_commit(2 + at))
-      expect becomes_true(1s, () => process.stdout().contains("committed"))
-    }
+    process = start_and_commit(paired_commit(2), "top/db")
+    _ = start_and_commit(paired_commit(3), "top/other")
 
     before = files_in("top/other")
     expect before[0].1.size == files_in("top/db")[0].1.size
     Replacement.journal_copied.make("top")
-    processes[0].type_text(each("compact\n", paired_commit(4), ""))
-    processes[0].close_input()
-    expect processes[0].wait_for_exit(1s) == 4 and files_in("top/db") == before
+    process.type_text(each("compact\n", paired_commit(4), ""))
+    process.close_input()
+    expect process.wait_for_exit(1s) == 4 and files_in("top/db") == before
   })
 }
 
@@ -1256,7 +1224,7 @@ fn fate_of(replacement: Replacement, start: Start, operation: Int) -> Fate? {
   if is_as_if_later { :opened_instead } else { :harmed }
 }
 
-fn rows_in(folder: Str) -> Text { run_command(folder, input: "query range t\n").stdout }
+fn rows_in(folder: Str) -> Text { run_script(["query range t"], folder).stdout }
 
 // No system call writes to a file only if it's unchanged, so there's one instant for each that
 // could reach a replaced journal: the rename, and for a copy also the cut, the commit and the
@@ -1286,11 +1254,7 @@ test "a byte that's missing from the middle of the journal doesn't cut off the l
     for version in 1..=20 { _ = run_script([paired_commit(version)]) }
     var saved = saved_journal()
     _ = saved.remove(512)
-    write_file("db/journal", saved)
-
-    result = run_script(["query range t"])
-    expect result.exit_code == 4 and result.stderr.contains("damaged")
-    expect saved_journal() == saved
+    expect_refused(saved)
   })
 }
 
@@ -1346,10 +1310,8 @@ const next_job = "b: bottom 2 t by rank with next (bottom 1 jobs where state=$s)
 
 // The one row of `t`, with the job that it brings.
 fn row_with_job(key: Int) -> Text {
-  `{"key":1,"fields":{"rank":1,"s":"todo"},"with":{"next":[{"key":KEY,"fields":{"state":"todo"}}]}}`.replace(
-    "KEY",
-    "{key}",
-  )
+  job = `{"key":KEY,"fields":{"state":"todo"}}`.replace("KEY", "{key}")
+  `{"key":1,"fields":{"rank":1,"s":"todo"},"with":{"next":[` + job + "]}}"
 }
 
 test "a reconnection sees the history from its version on, and none from before" with scenarios {
