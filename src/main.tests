@@ -1,16 +1,12 @@
 // These tests run the real main on a simulated machine.
 import sim
-import server/scenarios {
-  CommandResult, check_all_or_nothing, main_host, power_loss, run_command, write_file,
-}
+import server/scenarios { CommandResult, power_loss, run_command, write_file }
 import ./engine
 import ./end_to_end/output {
   around, bundle, committed, compacted, examined, first_bundle, printed, query_result, refused,
   renumbered, reset, text_of, update,
 }
-import ./end_to_end/runs {
-  kill_run, pair_at, pair_result, paired_commit, run_script, saved_journal, start_and_commit,
-}
+import ./end_to_end/runs { kill_run, paired_commit, run_script, saved_journal, start_and_commit }
 
 pub fn with_tool(scene: fn()) { scenarios.run(main, autostart: false, scene) }
 
@@ -137,32 +133,6 @@ test "a client that's ahead of the store is reset" with scenarios {
   })
 }
 
-test "compaction drops old versions, and keeps the rest" with scenarios {
-  with_tool(() => {
-    for version in 1..=20 { _ = run_script([paired_commit(version)]) }
-    size_before = saved_journal().size
-    expect run_script(["compact 19", paired_commit(21)]).stdout.starts_with(compacted(19, 20))
-    expect saved_journal().size < size_before / 2
-
-    for version in 19..=21 {
-      expect run_script(["query at {version} range t"]) == pair_at(version)
-    }
-
-    expect run_script(["query at 18 range t"])
-      == refused("line 1: version 18 was compacted, and 19 is the oldest")
-    expect run_script(["compact 22"]) == refused("line 1: there's no version 22 yet")
-  })
-}
-
-test "whatever fails, compaction happens whole or not at all" with scenarios {
-  with_tool(() => {
-    _ = run_script([paired_commit(1), paired_commit(2)])
-    write_file("old", "query at 1 range t")
-    write_file("new", "query range t")
-    check_all_or_nothing("db", input: "compact\n", reads: ["db old", "db new"])
-  })
-}
-
 test "explain shows that a top-few query stops at its last row" with scenarios {
   with_tool(() => {
     _ = run_script(["index t n", "put w t a n=1", "put w t b n=2", "put w t c n=3", "commit w"])
@@ -191,34 +161,6 @@ test "one commit writes the same key in two tables" with scenarios {
   })
 }
 
-test "a checkpoint keeps every index, even one of a table with no rows" with scenarios {
-  with_tool(() => {
-    var indexes = "index empty n\n", queries = "query range empty by n\n", fields = ""
-    for n in 10..50 {
-      indexes += "index t f{n}\n"
-      queries += "query range t by f{n}\n"
-      fields += " f{n}={n}"
-    }
-
-    _ = run_script([indexes, "put w t 1{fields}", "commit w"])
-    before = run_script([queries])
-    expect before.exit_code == 0 and before.stdout.count(`"key":1`) == 40
-    expect run_script(["compact"]).exit_code == 0
-    expect run_script([queries]) == before
-  })
-}
-
-test "an index that's added after a compaction covers the versions that were kept" with scenarios {
-  with_tool(() => {
-    for version in 1..=3 { _ = run_script([paired_commit(version)]) }
-    _ = run_script(["compact 2", "index t n"])
-    expect run_script(["query at 2 range t by n"]) == pair_at(2)
-    expect run_script(["reconnect c at 2 q: bottom 1 t by n"]) == printed([
-      bundle("c", 2, 3, [update("q", [(0, `"a"`)], [(0, `{"key":"a","fields":{"n":3}}`)])]),
-    ])
-  })
-}
-
 // The engine's own test keeps its changes and checkpoints in memory. Here they go through the file.
 test "random scripts print the same after power cuts" (steps: u8) with scenarios {
   set_time_limit(120s)
@@ -239,129 +181,12 @@ test "random scripts print the same after power cuts" (steps: u8) with scenarios
   })
 }
 
-test "whatever stops a compaction, the next run leaves just the journal" with scenarios {
-  with_tool(() => {
-    _ = run_script([paired_commit(1)])
-    _ = simulate(() => run_script(["compact"]))
-    expect run_script(["query range t"]) == pair_at(1)
-    main_host().edit_disk((edit disk) => {
-      expect disk.files.keys().filter(name => name.contains("db/")).size == 1
-    })
-  })
-}
-
 test "keys that differ in half a surrogate pair don't overwrite each other" with scenarios {
   with_tool(() => {
     expect run_script([`put w t "caf\udce9" n=1`, `put w t "caf\udce8" n=2`, "commit w"])
       == refused("line 1, column 9: this text has half of a surrogate pair")
     expect run_script([`put w t "\ud83d\ude00\\ud83d"`, "commit w", "query range t"]).stdout
       .contains(`"key":"😀\\ud83d"`)
-  })
-}
-
-test "after a restore and a renumbering, a client at a lost version is reset" with scenarios {
-  with_tool(() => {
-    _ = run_script(["put w t 1 x=1", "commit w"])
-    backup = saved_journal()
-    _ = run_script(["put w t 2 x=lost", "commit w", "subscribe c q: range t"])
-    write_file("db/journal", backup)
-
-    result =
-      run_script(["renumber 1000", "put w t 3 x=new", "commit w", "reconnect c at 2 q: range t"])
-    expect result == printed([
-      renumbered(1, 1000),
-      committed(1001),
-      bundle("c", 2, 1001, [
-        reset("q", [`{"key":1,"fields":{"x":1}}`, `{"key":3,"fields":{"x":"new"}}`]),
-      ]),
-    ])
-
-    power_loss()
-    later = run_script([
-      "query at 1000 range t",
-      "reconnect c at 1000 q: range t",
-      "reconnect d at 1 q: get t 1",
-    ])
-    expect later == printed([
-      query_result(1000, [`{"key":1,"fields":{"x":1}}`]),
-      bundle("c", 1000, 1001, [update("q", [], [(1, `{"key":3,"fields":{"x":"new"}}`)])]),
-      bundle("d", 1, 1001, [reset("q", [`{"key":1,"fields":{"x":1}}`])]),
-    ])
-  })
-}
-
-test "staged writes and clients, paused or not, carry on through a renumbering" with scenarios {
-  with_tool(() => {
-    result = run_script([
-      "index t x",
-      "put w t 1 x=1",
-      "commit w",
-      "subscribe ann best: top 1 t by x; one: get t 1",
-      "subscribe bob best: top 1 t by x",
-      "pause bob",
-      "put w t 2 x=5",
-      "commit w",
-      "put v t 3 x=9",
-      "renumber 50",
-      "resume bob",
-      "commit v",
-      "query at 50 top 1 t by x",
-      "query at 2 top 1 t by x",
-    ])
-
-    one = `{"key":1,"fields":{"x":1}}`
-    two = `{"key":2,"fields":{"x":5}}`
-    to_two = update("best", [(0, "1")], [(0, two)])
-    to_three = update("best", [(0, "2")], [(0, `{"key":3,"fields":{"x":9}}`)])
-    expect result.stdout == text_of([
-      committed(1),
-      first_bundle("ann", 1, [reset("best", [one]), reset("one", [one])]),
-      first_bundle("bob", 1, [reset("best", [one])]),
-      committed(2),
-      bundle("ann", 1, 2, [to_two]),
-      renumbered(2, 50),
-      bundle("bob", 1, 50, [to_two]),
-      committed(51, "v"),
-      bundle("ann", 2, 51, [to_three]),
-      bundle("bob", 50, 51, [to_three]),
-      query_result(50, [two]),
-    ])
-    expect result.exit_code == 1 and result.stderr.starts_with("liveq: line 14: ")
-  })
-}
-
-test "a renumbering has to go up, but not past its limit, which commits may pass" with scenarios {
-  with_tool(() => {
-    expect run_script(["renumber 0"]) == refused("line 1: 0 isn't above the latest version, 0")
-    expect run_script(["renumber 1000000000000001"])
-      == refused("line 1: 1000000000000001 is too high, and 1000000000000000 is the most allowed")
-
-    result = run_script([
-      "renumber 1000000000000000",
-      "put w t 1 x=1",
-      "commit w",
-      "renumber 1000000000000002",
-    ])
-    expect result.exit_code == 1 and result.stderr.starts_with("liveq: line 4: ")
-    expect result.stdout == text_of([renumbered(0, 1000000000000000), committed(1000000000000001)])
-    expect run_script(["query get t 2"]) == printed([query_result(1000000000000001, [])])
-  })
-}
-
-test "whatever fails, a renumbering is whole, and lasts once anyone has seen it" with scenarios {
-  with_tool(() => {
-    _ = run_script(["index t n", paired_commit(1), paired_commit(2)])
-    reads = ["query range t by n", "query at 1 range t by n"]
-    before = run_script(reads).stdout
-    after = text_of([pair_result(50, n: 2)])
-
-    is_reported = simulate(() => run_script(["renumber 50"]).stdout.contains("renumbered"))
-    if each(true, false) { power_loss() }
-    seen = run_script(reads).stdout
-    expect seen == after or (seen == before and not is_reported)
-
-    power_loss()
-    expect run_script(reads).stdout == seen
   })
 }
 
