@@ -144,6 +144,17 @@ test "a damaged or foreign journal is refused, and left alone" with scenarios {
   })
 }
 
+test "someone else's file named journal is left alone, even by a script that commits"
+    with scenarios {
+  with_tool(() => {
+    diary = "Dear diary, this is no store.\n"
+    write_file("db/journal", diary)
+    message = "liveq: the folder has a file named journal that isn't a store's\n"
+    expect run_script(["put w t 1", "commit w"]) == CommandResult { exit_code: 4, stderr: message }
+    expect saved_journal() == diary.bytes
+  })
+}
+
 test "a byte that's missing from the middle of the journal doesn't cut off the later commits"
     with scenarios {
   with_tool(() => {

@@ -148,6 +148,39 @@ test "a paused client's resize brings up its other lists just if they're due" wi
   })
 }
 
+test "a paused client's resize also sends a list that it subscribed to meanwhile" with scenarios {
+  with_tool(() => {
+    result = run_script([
+      ranked_tasks(3),
+      "subscribe ann next: bottom 1 tasks by rank; one: get tasks 1; quiet: get tasks 9",
+      "pause ann",
+      "delete w tasks 1",
+      "commit w",
+      "subscribe ann new: get tasks 3",
+      "resize ann next 2",
+      "delete w tasks 2",
+      "commit w",
+      "resume ann",
+    ])
+    expect result == printed([
+      committed(1),
+      first_bundle("ann", 1, [
+        reset("next", [ranked(1, 10)]),
+        reset("one", [ranked(1, 10)]),
+        reset("quiet", []),
+      ]),
+      committed(2),
+      bundle("ann", 1, 2, [
+        reset("new", [ranked(3, 30)]),
+        update("next", [(0, "1")], [(0, ranked(2, 20)), (1, ranked(3, 30))]),
+        update("one", [(0, "1")], []),
+      ]),
+      committed(3),
+      bundle("ann", 2, 3, [update("next", [(0, "2")], [])]),
+    ])
+  })
+}
+
 test "a resize needs a live `top` or `bottom`, and a count" with scenarios {
   with_tool(() => {
     no_count = ": the query next isn't a top or a bottom, so it can't be resized"

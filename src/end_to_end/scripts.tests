@@ -41,6 +41,14 @@ test "each refusal says why" with scenarios {
   })
 }
 
+test "a missing script is reported, and standard input isn't run in its place" with scenarios {
+  with_tool(() => {
+    message = "liveq: can't read the script: missing.txt: no such file or folder\n"
+    expect run_command("db missing.txt", input: "query range t\n")
+      == CommandResult { exit_code: 2, stderr: message }
+  })
+}
+
 fn cut_short(line_number: Int) -> CommandResult {
   refused("line {line_number}: this has no newline, so it may have been cut short")
 }

@@ -2,8 +2,8 @@
 import server/scenarios
 import ../main { with_tool }
 import ./output {
-  around, bundle, committed, compacted, examined, first_bundle, printed, renumbered, reset, text_of,
-  update,
+  around, bundle, committed, compacted, examined, first_bundle, printed, refused, renumbered, reset,
+  text_of, update,
 }
 import ./runs { kill_run, paired_commit, run_script, start_and_commit }
 
@@ -29,6 +29,32 @@ test "a row leaves one list and joins another in the same bundle" with scenarios
         update("a", [(0, "1")], []),
         update("b", [], [(0, `{"key":1,"fields":{"s":"b"}}`)]),
       ]),
+    ])
+  })
+}
+
+test "bundles and updates come in order of name, and not for what has been dropped" with scenarios {
+  with_tool(() => {
+    result = run_script([
+      "subscribe zed b: get t 1; a: top 1 t",
+      "reconnect amy at 7 q: get t 1",
+      "put w t 1 n=1",
+      "commit w",
+      "disconnect amy",
+      "unsubscribe zed a",
+      "put w t 1 n=2",
+      "commit w",
+      "resume amy",
+    ])
+    first = `{"key":1,"fields":{"n":1}}`
+    expect result == refused("line 9: the client amy isn't connected", after: [
+      first_bundle("zed", 0, [reset("a", []), reset("b", [])]),
+      bundle("amy", 7, 0, [reset("q", [])]),
+      committed(1),
+      bundle("amy", 0, 1, [update("q", [], [(0, first)])]),
+      bundle("zed", 0, 1, [update("a", [], [(0, first)]), update("b", [], [(0, first)])]),
+      committed(2),
+      bundle("zed", 1, 2, [update("b", [(0, "1")], [(0, `{"key":1,"fields":{"n":2}}`)])]),
     ])
   })
 }
