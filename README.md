@@ -173,7 +173,7 @@ The numbers are those of the rules in NOTES.md. A list is *due* if a write has t
 was last sent, or it hasn't been sent yet.
 
 Proved of every command, from when it has been parsed until its events are ready to print. The
-claims are on `Engine.execute`, in the terms of src/commands.stet and src/promises.stet.
+claims are on `Engine.execute`, in the terms of src/engine_terms.stet and src/promises.stet.
 
 - A query gives exactly its table's rows that match, in order, up to its limit, at any kept version.
   Every index has exactly its table's rows that have its fields, even if it was added later.

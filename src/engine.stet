@@ -1,5 +1,5 @@
 // Carries out commands. It uses no ports, and returns what has to be saved and printed.
-part commands
+part engine_terms
 
 import json { Json }
 import ./clients { Bundle, Cause, Clients, Examined, SubscriptionId, updates_in }
