@@ -39,9 +39,7 @@ pub fn open(folder: Path) -> (Journal, Store) {
   claim before io.Appender.cut_to(_, _) { Journal.check returned _ }
 
   home = open_home(folder)
-  if not home.folder.exists(home.name) {
-    _ = home.save_draft(Store.new(), () => home.folder.rename_new(draft_name, home.name))
-  }
+  if not home.folder.exists(home.name) { home.create_journal() }
 
   file = home.folder.open_appender(home.name)
   stat = file.file.stat()
@@ -77,6 +75,14 @@ fn open_home(path: Path) -> Home {
   folder.remove(draft_name, durable: false)
   name = file_details.resolve_inside_text(path, "journal", :follow)
   Home { folder, lock, name, path: "{path}/journal" }
+}
+
+fn Home.create_journal(self) {
+  _ = @save_draft(Store.new())
+  @folder.rename_new(draft_name, @name) catch e {
+    @remove_draft()
+    fail e
+  }
 }
 
 // Fails unless the store's journal is still this run's file, as this run left it.
@@ -126,8 +132,8 @@ pub fn Journal.close(edit self) {
 pub fn Journal.start_over(edit self, current: Store) {
   claim if succeeds { @file.synced_size == @file.size }
   claim if succeeds {
-    any Home.save_draft(_, saved, _) returned draft {
-      identical(saved, current) and draft.0 == @salt
+    any Home.save_draft(_, saved) returned draft {
+      identical(saved, current) and draft.salt == @salt
     }
   }
 
@@ -146,20 +152,29 @@ pub fn Journal.start_over(edit self, current: Store) {
   }
 
   @check()
-  (salt, ending) = @home.save_draft(current, () => {
-    // That may have taken a long time, so nothing slow can come between this check and the rename.
-    @check()
-    @home.folder.rename(draft_name, @home.name, durable: false)
-  })
+  draft = @home.save_draft(current)
+  @replace_with_draft() catch e {
+    @home.remove_draft()
+    fail e
+  }
 
   @file = @home.folder.open_appender(@home.name)
   @file.sync()  // This saves the name.
-  (@salt, @ends_with_changes) = (salt, false)
-  @check_write(ending)
+  (@salt, @ends_with_changes) = (draft.salt, false)
+  @check_write(draft.ending)
 }
 
-// Writes and syncs a checkpoint, for `put_in_place` to rename. Returns its salt and its ending.
-fn Home.save_draft(self, current: Store, put_in_place: fn() fails io.Error) -> (Salt, List<u8>) {
+// Saving the draft may have taken a long time, so this checks again just before it renames.
+fn Journal.replace_with_draft(self) {
+  @check()
+  @home.folder.rename(draft_name, @home.name, durable: false)
+}
+
+// What a run has to know of a draft, once that has become its journal.
+type Draft { salt: Salt, ending: List<u8> }
+
+// Writes and syncs a checkpoint, which the caller then renames or removes.
+fn Home.save_draft(self, current: Store) -> Draft {
   claim if succeeds { io.Folder.stage_with(durable: true) returned _ }
 
   salt = Random.bytes(8).le64(0) else panic("there are eight bytes")
@@ -176,13 +191,10 @@ fn Home.save_draft(self, current: Store, put_in_place: fn() fails io.Error) -> (
     })
   })
 
-  put_in_place() catch e {
-    @folder.remove(draft_name, durable: false)
-    fail e
-  }
-
-  (salt, ending)
+  Draft { salt, ending }
 }
+
+fn Home.remove_draft(self) { @folder.remove(draft_name, durable: false) }
 
 fn header_with(salt: Salt) -> List<u8> { concat([signature, salt.le_bytes()]) }
 
