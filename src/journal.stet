@@ -41,29 +41,11 @@ pub fn open(folder: Path) -> (Journal, Store) {
   home = open_home(folder)
   if not home.folder.exists(home.name) { home.create_journal() }
 
-  file = home.folder.open_appender(home.name)
-  stat = file.file.stat()
-  contents = file.file.read_all()
-  Recovered { recovered, salt, end, ends_with_changes } = recover(contents)
-  seen = Seen { stat, ending: ending_of(contents) }
-  var opened = Journal { home, file, seen, salt, ends_with_changes }
+  var (opened, found) = load(home)
   opened.check()
-  if end < contents.size {
-    opened.file.cut_to(end)
-    Log.line("liveq: dropping {contents.size - end} bytes of an unfinished write from the journal")
-  }
-
-  // A killed run may have written changes without syncing them, and we're about to show them. If
-  // this sync fails, a later one would succeed without saving them, so they need a new file.
-  var is_synced = true
-  opened.file.sync() catch e {
-    if e.reason is :changed { fail e }
-    is_synced = false
-  }
-
-  opened.check_write(ending_of(contents[..end]))
-  if not is_synced { opened.start_over(recovered) }
-  (opened, recovered)
+  if found.torn_size > 0 { opened.drop_torn_end(found) }
+  opened.sync_or_rewrite(found)
+  (opened, take found.store)
 }
 
 fn open_home(path: Path) -> Home {
@@ -83,6 +65,37 @@ fn Home.create_journal(self) {
     @remove_draft()
     fail e
   }
+}
+
+// Reads the journal and rebuilds its store, without writing anything.
+fn load(take home: Home) -> (Journal, Recovered) {
+  file = home.folder.open_appender(home.name)
+  stat = file.file.stat()
+  contents = file.file.read_all()
+  found = recover(contents)
+  seen = Seen { stat, ending: ending_of(contents) }
+  (
+    Journal { home, file, seen, salt: found.salt, ends_with_changes: found.ends_with_changes },
+    found,
+  )
+}
+
+fn Journal.drop_torn_end(edit self, found: Recovered) {
+  @file.cut_to(found.end)
+  Log.line("liveq: dropping {found.torn_size} bytes of an unfinished write from the journal")
+}
+
+// A killed run may have written changes without syncing them, and we're about to show them. If this
+// sync fails, a later one would succeed without saving them, so they need a new file.
+fn Journal.sync_or_rewrite(edit self, found: Recovered) {
+  var is_synced = true
+  @file.sync() catch e {
+    if e.reason is :changed { fail e }
+    is_synced = false
+  }
+
+  @check_write(found.ending)
+  if not is_synced { @start_over(found.store) }
 }
 
 // Fails unless the store's journal is still this run's file, as this run left it.
@@ -207,8 +220,14 @@ fn read_header(contents: [u8]) -> (Salt, Size) {
   (salt, header_with(salt).size)
 }
 
-// `end` is the size of the part of the journal that's whole.
-type Recovered { recovered: Store, salt: Salt, end: Size, ends_with_changes: Bool }
+type Recovered {
+  store: Store,
+  salt: Salt,
+  end: Size,         // The size of the part of the journal that's whole.
+  ending: List<u8>,  // That part's last few bytes.
+  torn_size: Size,   // How many bytes follow it.
+  ends_with_changes: Bool,
+}
 
 fn recover(contents: [u8]) -> Recovered {
   (salt, start) = read_header(contents)
@@ -233,5 +252,12 @@ fn recover(contents: [u8]) -> Recovered {
 
   // A checkpoint is saved whole, so a crash can't have torn it.
   if not has_checkpoint { fail Damaged { offset: frames.end } }
-  Recovered { recovered, salt, end: frames.end, ends_with_changes }
+  Recovered {
+    store: recovered,
+    salt,
+    end: frames.end,
+    ending: ending_of(contents[..frames.end]),
+    torn_size: contents.size - frames.end,
+    ends_with_changes,
+  }
 }

@@ -24,7 +24,7 @@ fn saved(change: Change) -> List<u8> { bytes.encode(Record.changes([change])) }
 test "changes carry on from the checkpoint's version" {
   file = journal_of([checkpoint_at(4), saved(:commit(5, [])), saved(:commit(6, []))])
   found = recover(file)
-  expect found.recovered.version == 6 and found.end == file.size
+  expect found.store.version == 6 and found.end == file.size
 }
 
 test "a frame that can't come next is damage, and isn't skipped" {
@@ -111,7 +111,7 @@ test "any pieces are refused as damage, or give a store with just their rows" (c
   pieces.push(:end(Sim.below(8), 7))
   found = recover(checkpoint_of(pieces)) catch Damaged(_) { return }
 
-  loaded = found.recovered
+  loaded = found.store
   for index in [by_n, Index { table: "t" }].filter(index => loaded.has_index(index)) {
     for version in loaded.oldest..=loaded.version {
       expect loaded.read(Query { index }, version).rows
