@@ -94,7 +94,8 @@ fn Journal.sync_or_rewrite(edit self, found: Recovered) {
     is_synced = false
   }
 
-  @check_write(found.ending)
+  @remember_write(found.ending)
+  @check()
   if not is_synced { @start_over(found.store) }
 }
 
@@ -108,10 +109,10 @@ fn Journal.check(self) {
   if not is_own { fail io.error(@home.path, :changed) }
 }
 
-// Takes in a write of our own, and fails if the store was replaced before it was done.
-fn Journal.check_write(edit self, take ending: List<u8>) {
+// Makes `check` expect the file as this run's own write has just left it. Check next, in case the
+// store was replaced before that write was done.
+fn Journal.remember_write(edit self, take ending: List<u8>) {
   @seen = Seen { stat: @file.file.stat(), ending }
-  @check()
 }
 
 // Saves all of the changes or none, and returns once they'd survive a power cut.
@@ -133,7 +134,8 @@ pub fn Journal.append(edit self, take changes: List<Change>) {
   @check()
   @file.add(frame)
   @file.sync()
-  @check_write(ending_of(frame))
+  @remember_write(ending_of(frame))
+  @check()
 }
 
 // Damage to the last frame looks like a torn write, so we end with one that has nothing to lose.
@@ -174,7 +176,8 @@ pub fn Journal.start_over(edit self, current: Store) {
   @file = @home.folder.open_appender(@home.name)
   @file.sync()  // This saves the name.
   (@salt, @ends_with_changes) = (draft.salt, false)
-  @check_write(draft.ending)
+  @remember_write(draft.ending)
+  @check()
 }
 
 // Saving the draft may have taken a long time, so this checks again just before it renames.

@@ -138,17 +138,17 @@ fn Session.flush(edit self) {
     session.unsaved == old @unsaved and session.needs_checkpoint == old @needs_checkpoint
   }
 
-  @save() catch e { fail unsaved(e) }
+  @save() catch e { fail save_failure(e) }
   if @output.is_empty() { return }
   io.write_stdout(@output) catch e { fail Failure.lost_output(e) }
   @output.clear()
 }
 
 fn Session.close(edit self) {
-  @journal.close() catch e { fail unsaved(e) }
+  @journal.close() catch e { fail save_failure(e) }
 }
 
-fn unsaved(error: io.Error) -> Failure { :store_failed("can't save: {error.unquoted()}") }
+fn save_failure(error: io.Error) -> Failure { :store_failed("can't save: {error.unquoted()}") }
 
 fn Session.save(edit self) {
   claim if succeeds and old @needs_checkpoint {
