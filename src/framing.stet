@@ -13,6 +13,9 @@ const longest_gap = 1 << 32
 // file can pass for one of its frames.
 pub type Salt = u64
 
+// The salt of a file in the journal's first format, whose marks are plain offsets.
+pub const no_salt: Salt = 0
+
 fn mark(offset: Size, salt: Salt) -> u64 { u64(offset) ^ salt }
 
 pub fn frame(payload: [u8], offset: Size, salt: Salt) -> List<u8> {
@@ -50,12 +53,16 @@ pub fn split(file: [u8], start: Size, salt: Salt) -> Frames {
   Frames { whole, end: offset }
 }
 
-// Says whether there's a whole frame here that was written at `end` or beyond. Bytes that were lost
-// or added since may have moved it, but with no salt any small number would pass for its mark.
+// Says whether there's a whole frame here that was written at `end` or beyond.
 fn is_later_frame(file: [u8], at: Size, end: Size, salt: Salt) -> Bool {
   origin = written_at(file, at, salt) else return false
-  is_near = if salt == 0 { origin == at } else { origin - at <= longest_gap }
-  origin >= end and is_near and payload_at(file, at) is not none
+  origin >= end and is_plausible_origin(origin, at, salt) and payload_at(file, at) is not none
+}
+
+// Bytes that were lost or added since a frame was written may have moved it. But with no salt, any
+// small number would pass for the mark of one that had moved.
+fn is_plausible_origin(origin: Size, at: Size, salt: Salt) -> Bool {
+  if salt == no_salt { origin == at } else { origin - at <= longest_gap }
 }
 
 // Reads these bytes as a mark, and returns the place that it's for.

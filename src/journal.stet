@@ -3,7 +3,7 @@ import bytes { Bytes }
 import file_changes
 import file_details
 import io
-import ./framing { Damaged, Salt }
+import ./framing { Damaged, Salt, no_salt }
 import ./store { Change, Piece, Store }
 
 // The signature is followed by the salt, and then the frames. The first format had no salt.
@@ -74,10 +74,8 @@ fn load(take home: Home) -> (Journal, Recovered) {
   contents = file.file.read_all()
   found = recover(contents)
   seen = Seen { stat, ending: ending_of(contents) }
-  (
-    Journal { home, file, seen, salt: found.salt, ends_with_changes: found.ends_with_changes },
-    found,
-  )
+  Recovered { salt, ends_with_changes, .. } = found
+  (Journal { home, file, seen, salt, ends_with_changes }, found)
 }
 
 fn Journal.drop_torn_end(edit self, found: Recovered) {
@@ -214,13 +212,17 @@ fn Home.remove_draft(self) { @folder.remove(draft_name, durable: false) }
 
 fn header_with(salt: Salt) -> List<u8> { concat([signature, salt.le_bytes()]) }
 
-// Returns the salt, and where the frames begin.
-fn read_header(contents: [u8]) -> (Salt, Size) {
-  if contents.starts_with(unsalted_signature) { return (0, unsalted_signature.size) }
-  if not contents.starts_with(signature) { fail NotAJournal {} }
+// The frames begin where the header ends.
+type Header { salt: Salt, size: Size }
 
+fn read_header(contents: [u8]) -> Header {
+  if contents.starts_with(unsalted_signature) {
+    return Header { salt: no_salt, size: unsalted_signature.size }
+  }
+
+  if not contents.starts_with(signature) { fail NotAJournal {} }
   salt = contents.le64(signature.size) else fail Damaged { offset: signature.size }
-  (salt, header_with(salt).size)
+  Header { salt, size: header_with(salt).size }
 }
 
 type Recovered {
@@ -233,8 +235,8 @@ type Recovered {
 }
 
 fn recover(contents: [u8]) -> Recovered {
-  (salt, start) = read_header(contents)
-  frames = framing.split(contents, start, salt)
+  header = read_header(contents)
+  frames = framing.split(contents, header.size, header.salt)
   var recovered = Store.new(), has_checkpoint = false, ends_with_changes = false
   for frame in frames.whole {
     damaged = Damaged { offset: frame.offset }
@@ -257,7 +259,7 @@ fn recover(contents: [u8]) -> Recovered {
   if not has_checkpoint { fail Damaged { offset: frames.end } }
   Recovered {
     store: recovered,
-    salt,
+    salt: header.salt,
     end: frames.end,
     ending: ending_of(contents[..frames.end]),
     torn_size: contents.size - frames.end,

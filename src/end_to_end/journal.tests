@@ -90,7 +90,7 @@ test "a torn end is dropped, and the store carries on" with scenarios {
 // Returns a text that has a whole frame in it, if it's saved at this offset.
 fn text_with_frame(offset: Size, size: Size) -> Text {
   for padding in 0..size - 100 {
-    forged = framing.frame([], offset + padding, salt: 0)
+    forged = framing.frame([], offset + padding, framing.no_salt)
     if forged.utf8() is some(text) {
       return "x".repeat(padding) + text + "x".repeat(size - padding - text.size)
     }
