@@ -2,7 +2,7 @@
 part proofs/entries, proofs/past
 
 import sorted { SortedMap }
-import ./histories { Histories, History, Past, Search, end_of }
+import ./histories { Histories, History, Past, all_versions, end_of, only_version, versions_from }
 import ./keys { IndexKey, Interval }
 import ./rows { SharedRow }
 
@@ -220,7 +220,8 @@ pub fn Entries.revisions(self, interval: Interval) -> List<Revision> {
     }
   }
 
-  (ended, entries) = (@past.walk(from_version(interval, 0)), walk(@current, interval, :ascending))
+  ended = @past.walk(interval, :ascending, all_versions)
+  entries = walk(@current, interval, :ascending)
   spec (all_past, all_current) = (ended.remaining(), entries.remaining())
   var found = List<Revision>()
   spec var done = 0
@@ -368,7 +369,7 @@ pub fn Entries.read_at(self, scan: Scan, version: Version) -> Reading {
   claim @gives(scan, version, result)
 
   var present = walk(@current, scan.interval, scan.direction)
-  var earlier = @past.walk(scan.at_version(version))
+  var earlier = @past.walk(scan.interval, scan.direction, only_version(version))
   spec (all_present, all_earlier) = (present.remaining(), earlier.remaining())
   spec var merge = Merge {}
   proof merge_starts(self, scan, version, all_present, all_earlier)
@@ -410,14 +411,6 @@ pub fn Entries.read_at(self, scan: Scan, version: Version) -> Reading {
   reading
 }
 
-fn Scan.at_version(self, version: Version) -> Search {
-  Search { interval: @interval, direction: @direction, first: version, last: version }
-}
-
-fn from_version(interval: Interval, first: Version) -> Search {
-  Search { interval, direction: :ascending, first, last: Int.max_value() }
-}
-
 fn Scan.reaches_first(self, a: IndexKey, b: IndexKey) -> Bool {
   if @direction is :ascending { a < b } else { a > b }
 }
@@ -434,7 +427,7 @@ pub fn Entries.has_changed(self, interval: Interval, version: Version) -> Bool {
   }
 
   present = walk(@current, interval, :ascending)
-  var earlier = @past.walk(from_version(interval, version))
+  var earlier = @past.walk(interval, :ascending, versions_from(version))
   proof walks_find_changes(self, interval, version, present.remaining(), earlier.remaining())
   for entry in present {
     if entry.value.since > version { return true }

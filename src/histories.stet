@@ -201,23 +201,47 @@ fn parts_of(take tree: Tree) -> (Tree, History, Tree) {
   (left, history, right)
 }
 
-// Asks for the histories in an interval that overlap the versions from `first` to `last`.
-pub data Search { interval: read Interval, direction: Direction, first: Version, last: Version }
+// The versions from `first` to `last`, including both.
+pub data VersionRange { first: Version = 0, last: Version = Int.max_value() }
 
-// Says whether the steps have every history that the search asks for, in its order. They may have
-// some that start later too, but none that had ended by its first version.
-pub spec fn Histories.is_walk(self, steps: [History], search: Search) -> Bool {
-  is_walk_of(@root, steps, search)
+pub const all_versions = VersionRange {}
+
+pub fn only_version(version: Version) -> VersionRange {
+  VersionRange { first: version, last: version }
+}
+
+pub fn versions_from(first: Version) -> VersionRange { VersionRange { first } }
+
+// Says whether the steps have, in order, every history in the interval that overlaps the versions.
+// They may have some that start later too, but none that had ended by the first.
+pub spec fn Histories.is_walk(
+  self,
+  steps: [History],
+  interval: Interval,
+  direction: Direction,
+  versions: VersionRange,
+) -> Bool {
+  is_walk_of(@root, steps, interval, direction, versions)
 }
 
 // `path` has the nodes in the interval whose turn is still to come, with the next one last.
-pub type Walk { search: Search, path: List<read Node> = [] }
+pub type Walk {
+  interval: read Interval,
+  direction: Direction,
+  versions: VersionRange,
+  path: List<read Node> = [],
+}
 
-pub fn Histories.walk(self, search: Search) -> Walk {
-  claim @is_walk(result.remaining(), search)
+pub fn Histories.walk(
+  self,
+  interval: Interval,
+  direction: Direction,
+  versions: VersionRange,
+) -> Walk {
+  claim @is_walk(result.remaining(), interval, direction, versions)
 
-  proof steps_are_a_walk(@root, search)
-  var walk = Walk { search }
+  proof steps_are_a_walk(@root, interval, direction, versions)
+  var walk = Walk { interval, direction, versions }
   walk.descend(@root)
   walk
 }
@@ -234,11 +258,11 @@ pub Walk is Iterator {
       invariant @remaining() == (old self).remaining()
 
       node = try @path.pop()
-      if node.start <= @search.last {
-        @descend(if @search.direction is :ascending { node.right } else { node.left })
+      if node.start <= @versions.last {
+        @descend(if @direction is :ascending { node.right } else { node.left })
       }
 
-      if end_of(node.history.revisions) > @search.first { return node.history }
+      if end_of(node.history.revisions) > @versions.first { return node.history }
     }
   }
 }
@@ -247,22 +271,21 @@ pub Walk is Iterator {
 // past any number of such subtrees, far beyond where a scan with a limit was going to stop.
 fn Walk.descend(edit self, top: Tree) {
   from top
-  claim @remaining() == steps_in(top, @search) + (old self).remaining()
-  claim @search == old @search
+  claim @remaining() == @steps_in(top) + (old self).remaining()
+  claim @interval == old @interval and @direction == old @direction and @versions == old @versions
 
   var tree: read Tree = top
-  while tree is some(node) and node.end > @search.first {
-    invariant steps_in(tree, @search) + @remaining()
-      == steps_in(top, @search) + (old self).remaining()
+  while tree is some(node) and node.end > @versions.first {
+    invariant @steps_in(tree) + @remaining() == @steps_in(top) + (old self).remaining()
 
-    if node.history.key < @search.interval.low {
+    if node.history.key < @interval.low {
       tree = node.right
-    } else if node.history.key > @search.interval.high {
+    } else if node.history.key > @interval.high {
       tree = node.left
     } else {
       @path.push(node)
-      if node.start > @search.last { return }
-      tree = if @search.direction is :ascending { node.left } else { node.right }
+      if node.start > @versions.last { return }
+      tree = if @direction is :ascending { node.left } else { node.right }
     }
   }
 }

@@ -182,7 +182,7 @@ proof fn walks_list_all(
 ) {
   spec standing = current.map(step => step.value.revision())
 
-  require entries.past.is_walk(past, from_version(interval, 0)),
+  require entries.past.is_walk(past, interval, :ascending, all_versions),
     is_walk(current, entries.current, interval, :ascending)
 
   claim lists(past_revisions(past) + standing, row, version)
@@ -245,7 +245,7 @@ proof fn walks_list_in_order(
   spec standing = current.map(step => step.value.revision())
 
   require entries.has_only_rows_of(table, interval)
-  require entries.past.is_walk(past, from_version(interval, 0)),
+  require entries.past.is_walk(past, interval, :ascending, all_versions),
     is_walk(current, entries.current, interval, :ascending)
 
   claim are_in_order(past_revisions(past) + standing)

@@ -31,56 +31,94 @@ pub spec fn are_in_order(steps: [History], direction: Direction) -> Bool {
   }
 }
 
-spec fn is_walk_of(tree: Tree, steps: [History], search: Search) -> Bool {
-  are_in_order(steps, search.direction)
+spec fn is_walk_of(
+  tree: Tree,
+  steps: [History],
+  interval: Interval,
+  direction: Direction,
+  versions: VersionRange,
+) -> Bool {
+  are_in_order(steps, direction)
     and (every step in steps {
-      search.interval.spans(step.key)
+      interval.spans(step.key)
         and step.revisions == find(tree, step.key)
-        and end_of(step.revisions) > search.first
+        and end_of(step.revisions) > versions.first
     })
     and every key: IndexKey {
-      if search.interval.spans(key)
-          and end_of(find(tree, key)) > search.first
-          and start_of(find(tree, key)) <= search.last {
+      if interval.spans(key)
+          and end_of(find(tree, key)) > versions.first
+          and start_of(find(tree, key)) <= versions.last {
         any step in steps { step.key == key }
       }
     }
 }
 
 // The steps that a walk takes in a subtree.
-spec fn steps_in(tree: Tree, search: Search) -> [History] {
+spec fn steps_in(
+  tree: Tree,
+  interval: Interval,
+  direction: Direction,
+  versions: VersionRange,
+) -> [History] {
   node = tree else return []
-  if node.end <= search.first { return [] }
+  if node.end <= versions.first { return [] }
 
-  (left, right) = (steps_in(node.left, search), steps_in(node.right, search))
-  if node.history.key < search.interval.low { return right }
-  if node.history.key > search.interval.high { return left }
+  left = steps_in(node.left, interval, direction, versions)
+  right = steps_in(node.right, interval, direction, versions)
+  if node.history.key < interval.low { return right }
+  if node.history.key > interval.high { return left }
 
-  own = own_step(node, search)
-  if node.start > search.last { return own }
-  if search.direction is :ascending { left + own + right } else { right + own + left }
+  own = own_step(node, versions)
+  if node.start > versions.last { return own }
+  if direction is :ascending { left + own + right } else { right + own + left }
 }
 
-spec fn own_step(node: Node, search: Search) -> [History] {
-  if end_of(node.history.revisions) > search.first { [node.history] } else { [] }
+spec fn own_step(node: Node, versions: VersionRange) -> [History] {
+  if end_of(node.history.revisions) > versions.first { [node.history] } else { [] }
 }
 
 // The steps that are left when a walk has come down this path.
-spec fn steps_after(path: [read Node], search: Search) -> [History] {
+spec fn steps_after(
+  path: [read Node],
+  interval: Interval,
+  direction: Direction,
+  versions: VersionRange,
+) -> [History] {
   node = path.last() else return []
-  beyond = if search.direction is :ascending { node.right } else { node.left }
-  own_step(node, search)
-    + (if node.start > search.last { [] } else { steps_in(beyond, search) })
-    + steps_after(path[..path.size - 1], search)
+  beyond = if direction is :ascending { node.right } else { node.left }
+  own_step(node, versions)
+    + (if node.start > versions.last {
+      []
+    } else {
+      steps_in(beyond, interval, direction, versions)
+    })
+    + steps_after(path[..path.size - 1], interval, direction, versions)
 }
 
-pub spec fn Walk.remaining(self) -> [History] { steps_after(@path, @search) }
+pub spec fn Walk.remaining(self) -> [History] {
+  steps_after(@path, @interval, @direction, @versions)
+}
 
-proof fn steps_are_a_walk(tree: Tree, search: Search) {
-  claim is_walk_of(tree, steps_in(tree, search), search)
+spec fn Walk.steps_in(self, tree: Tree) -> [History] {
+  steps_in(tree, @interval, @direction, @versions)
+}
+
+proof fn steps_are_a_walk(
+  tree: Tree,
+  interval: Interval,
+  direction: Direction,
+  versions: VersionRange,
+) {
+  claim is_walk_of(
+    tree,
+    steps_in(tree, interval, direction, versions),
+    interval,
+    direction,
+    versions,
+  )
 
   if tree is some(node) {
-    steps_are_a_walk(node.left, search)
-    steps_are_a_walk(node.right, search)
+    steps_are_a_walk(node.left, interval, direction, versions)
+    steps_are_a_walk(node.right, interval, direction, versions)
   }
 }

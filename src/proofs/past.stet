@@ -48,7 +48,7 @@ spec fn Entries.has_merged(
   claim if result { merge.keys.size == rows.size }
 
   is_walk(present, @current, scan.interval, scan.direction)
-    and @past.is_walk(earlier, scan.at_version(version))
+    and @past.is_walk(earlier, scan.interval, scan.direction, only_version(version))
     and 0 <= merge.present <= present.size
     and 0 <= merge.earlier <= earlier.size
     and merge.keys.size == rows.size
@@ -79,7 +79,7 @@ proof fn merge_starts(
   earlier: [History],
 ) {
   require is_walk(present, entries.current, scan.interval, scan.direction)
-  require entries.past.is_walk(earlier, scan.at_version(version))
+  require entries.past.is_walk(earlier, scan.interval, scan.direction, only_version(version))
   claim entries.has_merged(scan, version, present, earlier, Merge {}, [])
 }
 
@@ -187,7 +187,7 @@ proof fn walks_find_changes(
   earlier: [History],
 ) {
   require is_walk(present, entries.current, interval, :ascending)
-  require entries.past.is_walk(earlier, from_version(interval, version))
+  require entries.past.is_walk(earlier, interval, :ascending, versions_from(version))
   claim if present.any(step => step.value.since > version) or earlier.size > 0 {
     entries.changes_after(interval, version)
   } else {
