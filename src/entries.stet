@@ -5,18 +5,10 @@ import sorted { SortedMap }
 import ./histories { Histories, History, Past, all_versions, end_of, only_version, versions_from }
 import ./keys { IndexKey, Interval }
 import ./rows { SharedRow }
+import ./scans { Direction, Reading, Scan }
 
 // A new store is version 0. Each commit adds one, and a renumbering skips ahead.
 pub type Version = Int where 0 <= it
-
-pub type Direction = ascending | descending
-pub type Limit = Int where 1 <= it
-
-// Reads an interval's rows from one end, and stops once it has `limit` of them.
-pub data Scan { interval: Interval, direction: Direction = :ascending, limit: Limit? = none }
-
-// What a scan found. Only a change to an entry in `examined` can make it find anything else.
-pub data Reading { rows: List<SharedRow>, examined: Interval }
 
 // A row, and the versions that have it. The commit `until`, if any, replaced or removed it.
 pub data Revision { row: SharedRow, since: Version, until: Version? }
@@ -97,23 +89,9 @@ pub spec fn Entries.finds(
     }
 }
 
-pub spec fn Scan.stops_at(self, key: [u8], examined: Interval) -> Bool {
-  match @direction {
-    :ascending => examined.low == @interval.low and examined.high == key
-    :descending => examined.low == key and examined.high == @interval.high
-  }
-}
-
 pub spec fn is_in_order(keys: [IndexKey], direction: Direction) -> Bool {
   every j in 0..keys.size {
     every i in 0..j { direction.meets_first(keys[i], keys[j]) }
-  }
-}
-
-pub spec fn Direction.meets_first(self, a: [u8], b: [u8]) -> Bool {
-  match self {
-    :ascending => a < b
-    :descending => b < a
   }
 }
 
@@ -411,10 +389,6 @@ pub fn Entries.read_at(self, scan: Scan, version: Version) -> Reading {
   reading
 }
 
-fn Scan.reaches_first(self, a: IndexKey, b: IndexKey) -> Bool {
-  if @direction is :ascending { a < b } else { a > b }
-}
-
 // Says whether any commit after `version` added or removed an entry in the interval.
 pub fn Entries.has_changed(self, interval: Interval, version: Version) -> Bool {
   claim if result { @changes_after(interval, version) }
@@ -457,17 +431,6 @@ fn row_at(history: [Past], version: Version) -> SharedRow? {
 
   past = try history.get(history.partition_point(earlier => earlier.until <= version))
   if past.since <= version { past.row } else { none }
-}
-
-// Returns the part of the interval that a scan has examined if it stops at `key`.
-fn Scan.as_far_as(self, key: IndexKey) -> Interval {
-  claim if @direction is :ascending { result.low == @interval.low and result.high == key }
-  claim if @direction is :descending { result.low == key and result.high == @interval.high }
-
-  match @direction {
-    :ascending => Interval { low: @interval.low, high: key }
-    :descending => Interval { low: key, high: @interval.high }
-  }
 }
 
 fn walk(

@@ -1,4 +1,5 @@
 import ./rows { Fields, Row }
+import ./scans { Limit }
 
 type Slot = u8 where it < 6
 type SmallLimit = Int where 1 <= it <= 4

@@ -2,9 +2,10 @@
 // than it's looking for, without going through each one.
 part proofs/histories
 
-import ./entries { Direction, Version }
+import ./entries { Version }
 import ./keys { IndexKey, Interval }
 import ./rows { SharedRow }
+import ./scans { Direction }
 
 // A row that a key had from `since`, until the commit `until` replaced or removed it.
 pub data Past { row: SharedRow, since: Version, until: Version }

@@ -1,8 +1,8 @@
 // What clients ask for. A query becomes a selection once its references have been given values.
-import ./entries { Direction, Limit }
 import ./keys { Index, IndexKey, Interval }
 import ./results { ResultRow }
 import ./rows { Row, SharedRow, Value }
+import ./scans { Direction, Limit }
 import ./selections { Bound, Selection }
 
 // `field` and `key` refer to the row one level out.

@@ -1,10 +1,11 @@
 // Reads the script language, which has one command on each line. README.md describes it.
 import json
 import scan { Scanner }
-import ./entries { Direction, Limit, Version }
+import ./entries { Version }
 import ./keys { Index }
 import ./queries { NamedQuery, Query, Term }
 import ./rows { Fields, Value }
+import ./scans { Direction, Limit }
 import ./selections { Bound }
 import ./store { Write }
 

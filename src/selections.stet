@@ -1,10 +1,10 @@
 // Lookups, ranges and top-few selections, each of which is one scan of one index.
 part proofs/selections
 
-import ./entries { Direction, Limit, Reading, Scan }
 import ./keys { Index, IndexKey, Interval, Position, Side }
 import ./results { ResultRow }
 import ./rows { Row, SharedRow, Value }
+import ./scans { Direction, Limit, Reading, Scan }
 
 pub type Bound<T> = open | including(T) | excluding(T)
 

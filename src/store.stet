@@ -5,11 +5,12 @@ part proofs/store, proofs/answers, proofs/related, proofs/touches, proofs/checkp
 
 import bytes { Bytes }
 import ./catalog { Catalog }
-import ./entries { Entries, Reading, Revision, Scan, Version }
+import ./entries { Entries, Revision, Version }
 import ./keys { Index, IndexKey, Interval }
 import ./queries { Answer, Query }
 import ./results { Related, ResultRow }
 import ./rows { Fields, Row, SharedRow, Value }
+import ./scans { Reading, Scan }
 import ./selections { Selection }
 
 // Replaces a row, or deletes it if `fields` is none.
