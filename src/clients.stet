@@ -2,11 +2,11 @@
 part promises, proofs/clients, proofs/bundles
 
 import ./deltas { Addition, Removal }
-import ./entries { Version }
 import ./keys { Index, IndexKey, Interval, Position }
 import ./queries { Answer, NamedQuery, Query }
 import ./refusals { Refusal }
 import ./results { ResultRow }
+import ./revisions { Version }
 import ./rows { Value }
 import ./scans { Limit }
 import ./store { Store, answer_is_ordered, answer_stays_right, has_one_answer, reports_touches }

@@ -3,11 +3,11 @@ part engine_terms
 
 import json { Json }
 import ./clients { Bundle, Cause, Clients, Examined, SubscriptionId, updates_in }
-import ./entries { Version }
 import ./keys { Index }
 import ./queries { NamedQuery, Query }
 import ./refusals { Refusal }
 import ./results { ResultRow }
+import ./revisions { Version }
 import ./script { Command }
 import ./store { Change, Store, Write }
 

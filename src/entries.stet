@@ -2,22 +2,11 @@
 part proofs/entries, proofs/past
 
 import sorted { SortedMap }
-import ./histories { Histories, History, Past, all_versions, end_of, only_version, versions_from }
+import ./histories { Histories, History, all_versions, end_of, only_version, versions_from }
 import ./keys { IndexKey, Interval }
+import ./revisions { Current, Past, Revision, Version }
 import ./rows { SharedRow }
 import ./scans { Direction, Reading, Scan }
-
-// A new store is version 0. Each commit adds one, and a renumbering skips ahead.
-pub type Version = Int where 0 <= it
-
-// A row, and the versions that have it. The commit `until`, if any, replaced or removed it.
-pub data Revision { row: SharedRow, since: Version, until: Version? }
-
-pub spec fn Revision.covers(self, version: Int) -> Bool {
-  @since <= version and not (@until is some(until) and until <= version)
-}
-
-type Current { row: SharedRow, since: Version }
 
 // The past is kept apart so that reading the latest version never steps over removed entries, of
 // which the front of a queue has any number. Nothing has changed since the version `latest`.
@@ -171,10 +160,6 @@ pub spec fn are_in_order(revisions: [Revision]) -> Bool {
   }
 }
 
-pub spec fn Revision.goes_before(self, next: Revision) -> Bool {
-  @until is some(until) and (until < next.since or (until == next.since and @row != next.row))
-}
-
 pub spec fn Entries.has_only_rows_of(self, table: Text, interval: Interval) -> Bool {
   opaque
   every key: IndexKey {
@@ -211,9 +196,9 @@ pub fn Entries.revisions(self, interval: Interval) -> List<Revision> {
     prove is_timeline(@past.of(history.key), @current.value_of(history.key), @latest)
     spec before = found
     for at, past in history.revisions {
-      invariant found == before + history.revisions[..at].map(earlier => revision_of(earlier))
+      invariant found == before + history.revisions[..at].map(earlier => earlier.revision())
 
-      found.push(revision_of(past))
+      found.push(past.revision())
     }
 
     spec done += 1
@@ -247,12 +232,6 @@ pub fn Entries.revisions(self, interval: Interval) -> List<Revision> {
 
   found
 }
-
-fn revision_of(past: Past) -> Revision {
-  Revision { row: past.row, since: past.since, until: past.until }
-}
-
-fn Current.revision(self) -> Revision { Revision { row: @row, since: @since, until: none } }
 
 // Says whether the revision would be later than the key's others.
 pub spec fn Entries.has_room_for(self, key: [u8], revision: Revision) -> Bool {

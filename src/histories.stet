@@ -2,18 +2,10 @@
 // than it's looking for, without going through each one.
 part proofs/histories
 
-import ./entries { Version }
 import ./keys { IndexKey, Interval }
+import ./revisions { Past, Version }
 import ./rows { SharedRow }
 import ./scans { Direction }
-
-// A row that a key had from `since`, until the commit `until` replaced or removed it.
-pub data Past { row: SharedRow, since: Version, until: Version }
-
-// A row that a commit leaves as it was doesn't get a new revision.
-pub fn Past.ends_before(self, next: SharedRow, since: Version) -> Bool {
-  @until < since or (@until == since and @row != next)
-}
 
 pub data History { key: IndexKey, revisions: List<Past> }
 

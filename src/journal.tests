@@ -1,10 +1,10 @@
 // Recovery, from files that a crash, a bad disk or a bug has left.
 import sim { Sim }
 import system { FakeDisk }
-import ./entries { Revision, Version }
 import ./keys { Index }
 import ./queries { Query }
 import ./results { ResultRow }
+import ./revisions { Revision, Version }
 import ./rows { Fields, Row, SharedRow, Value }
 import ./store { Write }
 

@@ -1,5 +1,5 @@
-import ./entries { Version }
 import ./keys { Index }
+import ./revisions { Version }
 
 // Why a command was refused. Such a command changes nothing.
 pub type Refusal =

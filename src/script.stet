@@ -1,9 +1,9 @@
 // Reads the script language, which has one command on each line. README.md describes it.
 import json
 import scan { Scanner }
-import ./entries { Version }
 import ./keys { Index }
 import ./queries { NamedQuery, Query, Term }
+import ./revisions { Version }
 import ./rows { Fields, Value }
 import ./scans { Direction, Limit }
 import ./selections { Bound }

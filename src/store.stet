@@ -5,10 +5,11 @@ part proofs/store, proofs/answers, proofs/related, proofs/touches, proofs/checkp
 
 import bytes { Bytes }
 import ./catalog { Catalog }
-import ./entries { Entries, Revision, Version }
+import ./entries { Entries }
 import ./keys { Index, IndexKey, Interval }
 import ./queries { Answer, Query }
 import ./results { Related, ResultRow }
+import ./revisions { Revision, Version }
 import ./rows { Fields, Row, SharedRow, Value }
 import ./scans { Reading, Scan }
 import ./selections { Selection }

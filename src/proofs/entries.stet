@@ -158,7 +158,7 @@ proof fn first_steps_are_found(
 }
 
 spec fn past_revisions(steps: [History]) -> [Revision] {
-  steps.flat_map(step => step.revisions.map(past => revision_of(past)))
+  steps.flat_map(step => step.revisions.map(past => past.revision()))
 }
 
 spec fn was_at(history: [Past], row: SharedRow, version: Int) -> Bool {
@@ -224,7 +224,7 @@ proof fn past_is_in_order(entries: Entries, table: Text, interval: Interval, ste
   claim every revision in past_revisions(steps) {
     any step in steps {
       step.key == keys.row_key(table, revision.row.key)
-        and any past in step.revisions { revision_of(past) == revision }
+        and any past in step.revisions { past.revision() == revision }
     }
   }
 
