@@ -5,9 +5,9 @@ import ./keys { IndexKey, Interval }
 // One of the intervals that are watched under an id. `place` is its position among them.
 data Watch { id: Int, place: Size, interval: Interval }
 
-// A treap: a search tree by each watch's low end, which is kept balanced by also being a heap by a
-// hash of its id and place. `span` covers every interval in the node's subtree, so a search can
-// skip that.
+// A treap: a search tree by each watch's low end, which is kept balanced by also being a heap by
+// priority, a hash of its id and place. `span` covers every interval in the node's subtree, so a
+// search can skip that.
 type Node { watch: Watch, span: Interval, left: Tree, right: Tree }
   claim covers(@span, @watch.interval)
   claim every watch in listed(@left) { covers(@span, watch.interval) }
@@ -124,9 +124,9 @@ fn Watch.goes_before(self, other: Watch) -> Bool {
   }
 }
 
-fn Watch.goes_above(self, other: Watch) -> Bool { @height() > other.height() }
+fn Watch.goes_above(self, other: Watch) -> Bool { @priority() > other.priority() }
 
-fn Watch.height(self) -> u64 { splitmix.mix(splitmix.mix(u64.wrap(@id)) +% u64(@place)) }
+fn Watch.priority(self) -> u64 { splitmix.mix(splitmix.mix(u64.wrap(@id)) +% u64(@place)) }
 
 fn joined(take left: Tree, take watch: Watch, take right: Tree) -> Tree {
   claim listed(result) == listed(old left) + [old watch] + listed(old right)
