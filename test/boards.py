@@ -1,8 +1,6 @@
 #!/usr/bin/env python3
 """Opens 5,000 boards on 300,000 tasks, and commits beside them and then to a few of them."""
-import json
-import os
-import subprocess
+from program import bundles_in, run
 
 BOARDS = 5_000
 TASKS = 60  # Each board has this many, and shows 20.
@@ -35,10 +33,7 @@ for board in TOUCHED:
     lines += [f"put w users {board} name=New", "commit w"]
 
 # This takes about 5 seconds. If each commit looked at every board, it would take many minutes.
-script = "".join(f"{line}\n" for line in lines)
-output = subprocess.check_output([os.environ["PROGRAM"], "db"], input=script, text=True, timeout=90)
-bundles = [line for line in output.splitlines() if line.startswith('{"bundle"')]
-later = [json.loads(line)["bundle"] for line in bundles[BOARDS:]]
+later = bundles_in(run(lines, timeout=90))[BOARDS:]
 assert [bundle["client"] for bundle in later] == [f"c{board}" for board in TOUCHED]
 
 for board, bundle in zip(TOUCHED, later):

@@ -1,11 +1,10 @@
 #!/usr/bin/env python3
 """Kills the built program again and again, while clients follow it through their bundles."""
 import json
-import os
 import random
-import subprocess
 
-COMMAND = [os.environ["PROGRAM"], "db"]
+from program import events_in, run, start
+
 CLIENTS = ["ann", "bob", "cy"]
 ACCOUNTS = 20
 
@@ -31,11 +30,6 @@ DECLARED = "; ".join(f"{name}: {text}" for name, (text, _) in QUERIES.items())
 rng = random.Random(1)
 history = [{}, {account: 100 for account in range(ACCOUNTS)}]  # The balances at each version.
 screens = {}  # Each client's version and lists.
-
-
-def run(lines):
-    script = "".join(f"{line}\n" for line in lines)
-    return subprocess.run(COMMAND, input=script, text=True, stdout=subprocess.PIPE, check=True).stdout
 
 
 def commit_lines(version):
@@ -85,20 +79,18 @@ def latest_version():
     return json.loads(run(["query get accounts 0"]))["result"]["version"]
 
 
-def run_until_killed(start):
+def run_until_killed(latest):
     """Returns the last version that was reported. Output that wasn't read is lost."""
     lines = connect_lines()
-    for version in range(start + 1, start + 3000):
+    for version in range(latest + 1, latest + 3000):
         lines += commit_lines(version)
         if rng.random() < 0.2:
             lines.append(f"{rng.choice(['pause', 'resume'])} {rng.choice(CLIENTS)}")
         if rng.random() < 0.005:
             lines.append(f"compact {max(version - rng.randint(0, 500), 0)}")
-    with open("script", "w") as script:
-        script.write("\n".join(lines))
 
-    reported = start
-    with subprocess.Popen(COMMAND + ["script"], stdout=subprocess.PIPE) as process:
+    reported = latest
+    with start(lines) as process:
         try:
             for _ in range(rng.randint(1, 1500)):
                 event = json.loads(process.stdout.readline())
@@ -118,6 +110,6 @@ for _ in range(25):
     latest = latest_version()
     assert latest >= reported
 
-for line in run(connect_lines()).splitlines():
-    apply(json.loads(line)["bundle"])
+for event in events_in(run(connect_lines())):
+    apply(event["bundle"])
 assert all(screens[client][0] == latest for client in CLIENTS)

@@ -1,20 +1,18 @@
 #!/usr/bin/env python3
 """Reconnects clients behind a long history, and compares the time with subscribing afresh."""
-import json
-import os
 import random
 import resource
 import shutil
-import subprocess
+
+from program import events_in, run
 
 
-def run(lines):
-    """Returns the events, and the processor time, which other tests don't add much to."""
-    script = "".join(f"{line}\n" for line in lines)
+def timed_run(lines):
+    """Returns the output, and the processor time, which other tests don't add much to."""
     before = resource.getrusage(resource.RUSAGE_CHILDREN)
-    output = subprocess.check_output([os.environ["PROGRAM"], "db"], input=script, text=True, timeout=90)
+    output = run(lines, timeout=90)
     after = resource.getrusage(resource.RUSAGE_CHILDREN)
-    return output.splitlines(), after.ru_utime + after.ru_stime - before.ru_utime - before.ru_stime
+    return output, after.ru_utime + after.ru_stime - before.ru_utime - before.ru_stime
 
 
 def commits(writes):
@@ -24,22 +22,22 @@ def commits(writes):
 def check(history, queries, clients, later=commits(["put w other 1"])):
     """The clients are at the end of `history`, and nothing `later` touches their queries."""
     shutil.rmtree("db", ignore_errors=True)
-    version = sum("committed" in line for line in run(history)[0])
-    latest = version + sum("committed" in line for line in run(later)[0])
+    version = run(history, timeout=90).count("committed")
+    latest = version + run(later, timeout=90).count("committed")
     for query in queries:
         fresh = [f"subscribe c{n} q: {query}" for n in range(clients)]
         again = [f"reconnect c{n} at {version} q: {query}" for n in range(clients)]
 
         # The best of three counts, in case the machine is busy.
         for _ in range(3):
-            subscribing = run(fresh)[1]
-            lines, reconnecting = run(again)
+            subscribing = timed_run(fresh)[1]
+            output, reconnecting = timed_run(again)
             if reconnecting < 4 * subscribing:
                 break
         else:
             raise AssertionError(f"{query}: {reconnecting:.2f} s, against {subscribing:.2f} s")
 
-        assert [json.loads(line)["bundle"] for line in lines] == [
+        assert [event["bundle"] for event in events_in(output)] == [
             {"client": f"c{n}", "from": version, "to": latest, "updates": []} for n in range(clients)
         ]
 

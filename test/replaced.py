@@ -3,16 +3,12 @@
 import os
 import shutil
 import signal
-import subprocess
 import time
 from pathlib import Path
 
-PROGRAM = os.environ["PROGRAM"]
+from program import run, start
+
 ROWS = 200_000
-
-
-def run(store, script):
-    return subprocess.check_output([PROGRAM, store], input=script, text=True, timeout=60)
 
 
 def move_folder():
@@ -45,7 +41,7 @@ def is_compacting(_):
     return any(path.stat().st_size < os.path.getsize("large/journal") / 2 for path in drafts)
 
 
-def run_and_replace(script, is_under_way, replace):
+def run_and_replace(lines, is_under_way, replace):
     """Returns the exit code and the output, or None if the run ended before it was caught."""
     for folder in ["real", "old", "other"]:
         shutil.rmtree(folder, ignore_errors=True)
@@ -54,7 +50,7 @@ def run_and_replace(script, is_under_way, replace):
     shutil.copytree("small", "other")
     os.symlink("real", "db")
 
-    with subprocess.Popen([PROGRAM, "db", script], stdout=subprocess.PIPE, text=True) as process:
+    with start(lines) as process:
         is_caught = False
         while not is_caught:
             time.sleep(0.001)
@@ -72,22 +68,22 @@ def run_and_replace(script, is_under_way, replace):
     return process.returncode, output
 
 
-run("large", "".join(f"put w t {key} n={key}\n" for key in range(ROWS)) + "commit w\n")
-run("small", "put w t 7 kept=yes\ncommit w\n")
-Path("query").write_text("query get t 7\n")
-Path("compact").write_text("compact\nput w t 8\ncommit w\n")
+run([f"put w t {key} n={key}" for key in range(ROWS)] + ["commit w"], store="large")
+run(["put w t 7 kept=yes", "commit w"], store="small")
+QUERY = ["query get t 7"]
+COMPACT = ["compact", "put w t 8", "commit w"]
 
 STOPPED = (4, "")
-ANSWERED = (0, run("large", "query get t 7\n"))
+ANSWERED = (0, run(QUERY, store="large"))
 
 for replace in [move_folder, repoint_link, move_journal, copy_journal]:
-    for script, is_under_way, allowed in [
-        ("query", is_opening, [STOPPED, ANSWERED]),
-        ("compact", is_compacting, [STOPPED]),
+    for lines, is_under_way, allowed in [
+        (QUERY, is_opening, [STOPPED, ANSWERED]),
+        (COMPACT, is_compacting, [STOPPED]),
     ]:
-        tries = (run_and_replace(script, is_under_way, replace) for _ in range(20))
+        tries = (run_and_replace(lines, is_under_way, replace) for _ in range(20))
         result = next(filter(None, tries))
-        case = (replace.__name__, script, result)
+        case = (replace.__name__, lines, result)
         assert os.listdir("db") == ["journal"], case
         assert Path("db/journal").read_bytes() == Path("small/journal").read_bytes(), case
         assert result in allowed, case

@@ -1,8 +1,6 @@
 #!/usr/bin/env python3
 """Resizes lists of a table with 200,000 rows, and counts the rows that are sent."""
-import json
-import os
-import subprocess
+from program import events_in, run
 
 ROWS = 200_000
 CLIENTS = 1_000
@@ -22,9 +20,7 @@ lines += ["resize all best 1"]
 # The first client gained this row, and the last has dropped it.
 lines += ["put w tasks 199 rank=199 done=1", "commit w"]
 
-script = "".join(f"{line}\n" for line in lines)
-output = subprocess.check_output([os.environ["PROGRAM"], "db"], input=script, text=True, timeout=90)
-events = [json.loads(line) for line in output.splitlines()]
+events = events_in(run(lines, timeout=90))
 
 lists, sent = {}, {}
 for bundle in [event["bundle"] for event in events[:-2] if "bundle" in event]:

@@ -1,7 +1,6 @@
 #!/usr/bin/env python3
 """Subscribes in an order that would make the tree of watches one branch, if ids began at 0."""
-import os
-import subprocess
+from program import bundles_in, run
 
 SUBSCRIPTIONS = 100_000
 
@@ -13,8 +12,7 @@ def mix(n):
     return n ^ n >> 31
 
 
-script = "".join(f"subscribe c{n} q: get t {mix(n) >> 1}\n" for n in range(SUBSCRIPTIONS))
+lines = [f"subscribe c{n} q: get t {mix(n) >> 1}" for n in range(SUBSCRIPTIONS)]
 
 # This takes about a second. With one branch, it would take more than ten minutes.
-output = subprocess.check_output([os.environ["PROGRAM"], "db"], input=script, text=True, timeout=60)
-assert output.count("bundle") == SUBSCRIPTIONS
+assert len(bundles_in(run(lines))) == SUBSCRIPTIONS

@@ -1,19 +1,16 @@
 #!/usr/bin/env python3
 """Commits to a small table, while its client also follows a big one that nothing touches."""
-import json
-import os
-import subprocess
+from program import bundles_in, run
 
 ROWS = 200_000
 COMMITS = 100_000
 
-script = "".join(f"put w big {key} x={key}\n" for key in range(1, ROWS + 1))
-script += "commit w\nsubscribe c all: range big; one: get small 1\n"
-script += "".join(f"put w small 1 n={n}\ncommit w\n" for n in range(1, COMMITS + 1))
+lines = [f"put w big {key} x={key}" for key in range(1, ROWS + 1)]
+lines += ["commit w", "subscribe c all: range big; one: get small 1"]
+lines += [f"put w small 1 n={n}\ncommit w" for n in range(1, COMMITS + 1)]
 
 # This takes about a second. If each bundle read the big table, it would take about five minutes.
-output = subprocess.check_output([os.environ["PROGRAM"], "db"], input=script, text=True, timeout=60)
-first, *later = [event["bundle"] for event in map(json.loads, output.splitlines()) if "bundle" in event]
+first, *later = bundles_in(run(lines))
 assert [len(update["added"]) for update in first["updates"]] == [ROWS, 0]
 assert len(later) == COMMITS
 for n, bundle in enumerate(later, 1):
