@@ -126,6 +126,7 @@ fn Watch.goes_before(self, other: Watch) -> Bool {
 
 fn Watch.goes_above(self, other: Watch) -> Bool { @priority() > other.priority() }
 
+// test/unbalanced.py has a copy of this hash.
 fn Watch.priority(self) -> u64 { splitmix.mix(splitmix.mix(u64.wrap(@id)) +% u64(@place)) }
 
 fn joined(take left: Tree, take watch: Watch, take right: Tree) -> Tree {

@@ -64,3 +64,24 @@ test "the tree stays shallow when one id has many intervals" {
   watches.remove(0, intervals)
   expect watches.root is none
 }
+
+fn first_priority(id: Int) -> u64 {
+  Watch { id, place: 0, interval: Span.point(0).interval() }.priority()
+}
+
+const unbalancing_script: [u8] = embed "../test/unbalanced.py"
+
+test "test/unbalanced.py has the same hash, so change its `priority` whenever this one changes" {
+  expect unbalancing_script.contains("\nassert priority(12345) == {first_priority(12345)}\n")
+}
+
+// That script relies on this, to find out whether the program's ids can be guessed.
+test "watches whose keys are in order of priority make one branch" {
+  var watches = Watches.new()
+  for id in 0..100 {
+    key: IndexKey = copy first_priority(id).be_bytes()
+    watches.add(id, [Interval { low: key, high: key }])
+  }
+
+  expect depth(watches.root) == 100
+}
