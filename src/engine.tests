@@ -20,40 +20,38 @@ pub data Run { folder: Folder = :as_left, script: Text = "", output: Text = "" }
 // What's done to the store's folder before a run.
 pub type Folder = as_left | backed_up | restored
 
-// The first one is of an empty folder.
-type Backup {
+// What outlasts a kill, and so what a backup has. It begins as an empty folder.
+type Durable {
+  // What the model says that the store has.
   history: List<Snapshot> = [Map()],
-  indexes: List<Order> = [],
-  checkpoint: List<store.Piece> = [],
-  saved: List<Change> = [],
   oldest: Int = 0,
+  indexes: List<Order> = [],
+  // What the engine has asked to have saved.
+  checkpoint: List<store.Piece> = [],
+  changes: List<Change> = [],
 }
 
 type World {
   engine: Engine = Engine.new(Store.new(), first_id: 0),
-  history: List<Snapshot> = [Map()],
-  indexes: List<Order> = [],
+  durable: Durable = Durable {},
+  backup: Durable = Durable {},
   staged: Map<Text, List<(Text, Rank, Task?)>> = Map(),
   screens: Map<Text, Screen> = Map(),
   // What clients held when they lost their connections. They may come back much later.
   offline: Map<Text, Screen> = Map(),
-  checkpoint: List<store.Piece> = [],
-  saved: List<Change> = [],
-  oldest: Int = 0,
-  backup: Backup = Backup {},
   runs: List<Run> = [Run {}],
 }
 
-fn World.latest(self) -> Int { @history.size - 1 }
+fn World.latest(self) -> Int { @durable.history.size - 1 }
 
 fn World.run(edit self, line: Str) -> List<Event> {
   Log.line("{line}")
   command = script.parse(line) else panic("the line has a command")
   outcome = @engine.execute(command)
-  if outcome.change is some(change) { @saved.push(change) }
+  if outcome.change is some(change) { @durable.changes.push(change) }
   if outcome.needs_checkpoint {
-    (@checkpoint, @saved) = ([], [])
-    @engine.store.each_piece(piece => @checkpoint.push(piece))
+    (@durable.checkpoint, @durable.changes) = ([], [])
+    @engine.store.each_piece(piece => @durable.checkpoint.push(piece))
   }
 
   edit run = @runs[@runs.size - 1]
@@ -88,9 +86,9 @@ fn World.due(self, screen: Screen) -> List<Text> {
 }
 
 fn World.is_touched(self, question: Question, since: Int) -> Bool {
-  steps = question.steps(@history[since])
+  steps = question.steps(@durable.history[since])
   for version in since..@latest() {
-    (before, after) = (@history[version], @history[version + 1])
+    (before, after) = (@durable.history[version], @durable.history[version + 1])
     for (side, other) in [(before, after), (after, before)] {
       for place, task in side {
         if other.get(place) == task { continue }
@@ -135,10 +133,10 @@ fn World.check_screens(self) {
   for _, screen in @screens {
     for _, list in screen.lists {
       if list.cards is some(cards) {
-        expect cards == list.question.answer(@history[screen.version else 0])
+        expect cards == list.question.answer(@durable.history[screen.version else 0])
       }
 
-      expect screen.is_paused or list.cards == list.question.answer(@history[@latest()])
+      expect screen.is_paused or list.cards == list.question.answer(@durable.history[@latest()])
     }
   }
 }
@@ -162,7 +160,7 @@ fn World.commit(edit self, writer: Str) {
     return
   }
 
-  var snapshot = copy @history[@latest()]
+  var snapshot = copy @durable.history[@latest()]
   for (table, key, task) in writes {
     if task is some(new) {
       snapshot[(table, key)] = new
@@ -171,7 +169,7 @@ fn World.commit(edit self, writer: Str) {
     }
   }
 
-  @history.push(snapshot)
+  @durable.history.push(snapshot)
 
   events = @run("commit {writer}")
   expect events[0] == :committed(Committed { writer, version: @latest() })
@@ -186,13 +184,13 @@ fn World.commit(edit self, writer: Str) {
 fn World.add_index(edit self, client: Str) {
   index = model.any_order()
   question = model.question_on(index)
-  if not @indexes.has(index) {
+  if not @durable.indexes.has(index) {
     expect @run("query {question.text()}") fails Refusal.no_index(_)
     expect @run("subscribe {client} x: range a; y: {question.text()}") fails Refusal.no_index(_)
     expect @run("subscribe {client} x: get a 0 with y ({question.text()})") fails Refusal.no_index(
       _
     )
-    @indexes.push(index)
+    @durable.indexes.push(index)
   }
 
   expect @run("index {index.text()}").is_empty()
@@ -200,21 +198,21 @@ fn World.add_index(edit self, client: Str) {
 }
 
 fn World.query(edit self, question: Question) {
-  version = Sim.below(@history.size)
-  if version < @oldest {
+  version = Sim.below(@durable.history.size)
+  if version < @durable.oldest {
     expect @run("query at {version} {question.text()}") fails Refusal.forgotten_version(_, _)
     return
   }
 
   [:result(found)] = @run("query at {version} {question.text()}") else panic("expected a result")
-  expect found.rows.map(row => card_of(row)) == question.answer(@history[version])
+  expect found.rows.map(row => card_of(row)) == question.answer(@durable.history[version])
 }
 
 // Subscribes to some queries at once. A name that's in use has the whole command refused.
 fn World.subscribe(edit self, client: Str) {
   var lists = Map<Text, LiveList>()
   for _ in 0..=Sim.below(3) {
-    lists[sim.one_of(query_names)] = LiveList { question: model.any_question(@indexes) }
+    lists[sim.one_of(query_names)] = LiveList { question: model.any_question(@durable.indexes) }
   }
 
   if @screens.get(client) is some(known) and lists.any((name, _) => known.lists.has(name)) {
@@ -282,7 +280,7 @@ fn World.explain(edit self, client: Str) {
     list = screen.lists[name]
     if list.cards is none { continue }
 
-    for step in list.question.steps(@history[screen.version else 0]) {
+    for step in list.question.steps(@durable.history[screen.version else 0]) {
       expected.push((name, step.via, step.question.order.text(), due.has(name)))
     }
   }
@@ -305,11 +303,11 @@ fn World.disconnect(edit self, client: Str) {
 fn World.kill(edit self, folder: Folder = :as_left) {
   Log.line("kill")
   var recovered = Store.new()
-  for piece in @checkpoint { recovered.load(piece) }
-  for change in @saved { expect recovered.replay(change) }
+  for piece in @durable.checkpoint { recovered.load(piece) }
+  for change in @durable.changes { expect recovered.replay(change) }
   @engine = Engine.new(recovered, first_id: 0)
   @runs.push(Run { folder })
-  for index in copy @indexes { @query(model.question_on(index)) }
+  for index in copy @durable.indexes { @query(model.question_on(index)) }
   @staged.clear()
   for client, screen in replace(edit @screens, Map()) { @offline[client] = screen }
 }
@@ -323,15 +321,15 @@ fn World.reconnect(edit self, client: Str) {
 
   line = "reconnect {client} at {screen.version else 0} {declared(screen.lists)}"
   for index in screen.lists.values().flat_map(list => list.question.orders()) {
-    if index.fields.is_empty() or @indexes.has(index) { continue }
+    if index.fields.is_empty() or @durable.indexes.has(index) { continue }
 
     // The index was lost in a restore.
     expect @run(line) fails Refusal.no_index(_)
     expect @run("index {index.text()}").is_empty()
-    @indexes.push(index)
+    @durable.indexes.push(index)
   }
 
-  if (screen.version else 0) < @oldest {
+  if (screen.version else 0) < @durable.oldest {
     for _, edit list in screen.lists { list.cards = none }  // So we expect each to be reset.
   }
 
@@ -340,10 +338,10 @@ fn World.reconnect(edit self, client: Str) {
 }
 
 fn World.compact(edit self) {
-  version = Sim.below(@history.size)
-  @oldest = max(@oldest, version)
+  version = Sim.below(@durable.history.size)
+  @durable.oldest = max(@durable.oldest, version)
   expect @run("compact {version}")
-    == [:compacted(Compacted { oldest: @oldest, version: @latest() })]
+    == [:compacted(Compacted { oldest: @durable.oldest, version: @latest() })]
 }
 
 // The numbers that are skipped stand for the latest rows, so that nothing is touched between them.
@@ -352,27 +350,20 @@ fn World.renumber(edit self, above: Int) {
   expect @run("renumber {Sim.below(from + 1)}") fails Refusal.not_above_latest(_, _)
 
   to = above + 1 + Sim.below(3)
-  @history.grow_to(to + 1, copy @history[from])
-  @oldest = to
+  @durable.history.grow_to(to + 1, copy @durable.history[from])
+  @durable.oldest = to
   expect @run("renumber {to}") == [:renumbered(Renumbered { from, to })]
 }
 
 fn World.back_up(edit self) {
   @kill(:backed_up)
-  @backup = Backup {
-    history: @history,
-    indexes: @indexes,
-    checkpoint: @checkpoint,
-    saved: @saved,
-    oldest: @oldest,
-  }
+  @backup = @durable
 }
 
 // The clients keep what they were told of the versions that are lost.
 fn World.restore(edit self) {
   highest_reported = @latest()
-  (@history, @indexes, @oldest) = (@backup.history, @backup.indexes, @backup.oldest)
-  (@checkpoint, @saved) = (@backup.checkpoint, @backup.saved)
+  @durable = @backup
   @kill(:restored)
   @renumber(above: highest_reported)
 }
@@ -391,7 +382,7 @@ fn World.step(edit self) {
   match Sim.below(100) {
     0..=39 => @write(sim.one_of(writer_names))
     40..=57 => @commit(sim.one_of(writer_names))
-    58..=61 => @query(model.any_question(@indexes))
+    58..=61 => @query(model.any_question(@durable.indexes))
     62..=64 => @pause(client)
     65..=69 => @resume(client)
     70..=71 => @disconnect(client)
