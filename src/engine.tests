@@ -368,30 +368,53 @@ fn World.restore(edit self) {
   @renumber(above: highest_reported)
 }
 
+// What a step may do, and how many times it's tried in a thousand steps.
+table Action  | weight: Int {
+  write       | 362
+  commit      | 163
+  subscribe   | 63
+  unsubscribe | 63
+  resize      | 60
+  reconnect   | 54
+  resume      | 46
+  add_index   | 46
+  query       | 36
+  pause       | 27
+  explain     | 20
+  disconnect  | 18
+  compact     | 18
+  kill        | 9
+  renumber    | 5
+  back_up     | 5
+  restore     | 5
+}
+
+// Has each action as many times as its weight.
+const weighted_actions: List<Action> =
+  Action.all.flat_map(action => List.filled(action.weight, action))
+
+expect weighted_actions.size == 1000
+
 fn World.step(edit self) {
   client = sim.one_of(client_names)
-  match Sim.below(200) {
-    0 => return @back_up()
-    1 => return @restore()
-    2 => return @renumber(above: @latest())
-    3..=6 => return @explain(client)
-    7..=18 => return @resize(client)
-    else => {}
-  }
-
-  match Sim.below(100) {
-    0..=39 => @write(sim.one_of(writer_names))
-    40..=57 => @commit(sim.one_of(writer_names))
-    58..=61 => @query(model.any_question(@durable.indexes))
-    62..=64 => @pause(client)
-    65..=69 => @resume(client)
-    70..=71 => @disconnect(client)
-    72 => @kill()
-    73..=78 => @reconnect(client)
-    79..=80 => @compact()
-    81..=85 => @add_index(client)
-    86..=92 => @unsubscribe(client, sim.one_of(query_names))
-    else => @subscribe(client)
+  match sim.one_of(weighted_actions) {
+    :write => @write(sim.one_of(writer_names))
+    :commit => @commit(sim.one_of(writer_names))
+    :subscribe => @subscribe(client)
+    :unsubscribe => @unsubscribe(client, sim.one_of(query_names))
+    :resize => @resize(client)
+    :reconnect => @reconnect(client)
+    :resume => @resume(client)
+    :add_index => @add_index(client)
+    :query => @query(model.any_question(@durable.indexes))
+    :pause => @pause(client)
+    :explain => @explain(client)
+    :disconnect => @disconnect(client)
+    :compact => @compact()
+    :kill => @kill()
+    :renumber => @renumber(above: @latest())
+    :back_up => @back_up()
+    :restore => @restore()
   }
 }
 
