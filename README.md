@@ -1,22 +1,57 @@
 # liveq
 
-A durable, versioned store with live queries. It remembers the index intervals that each subscribed
-query examined, reruns only those that a commit touches, and sends each client one bundle that
-takes all of its results to the same commit.
+liveq keeps rows of data in a folder, and keeps the live lists on a screen in step with them. A
+screen looks broken if a finished task leaves its "to do" list before it joins its "done" list. So
+when a change affects a client's lists, liveq sends that client one message, called a *bundle*, that
+updates all of them together. Clients that are slow, or come back after a crash, can catch up.
 
-    stet build -o tmp/liveq
-    tmp/liveq data examples/board.txt
-    echo 'reconnect ann at 2 next: bottom 1 tasks where state=todo by rank' | tmp/liveq data
+You drive it with a script, which speaks for all of the writers and clients. There's no network.
 
-`liveq STORE [SCRIPT]` runs a script, or standard input, against the store in the folder STORE. It
-prints a line of JSON for each event, and answers each command before it waits for the next. The
-second run above is a client that comes back at version 2, and gets this line (wrapped here):
+## A first run
 
-    {"bundle":{"client":"ann","from":2,"to":5,"updates":[{"query":"next","reset":false,
-      "removed":[{"at":0,"key":2}],
-      "added":[{"at":0,"row":{"key":3,"fields":{"rank":3,"state":"todo","title":"Ship it"}}}]}]}}
+Run this from the project's top. It builds the program, and makes a new store in the folder `data`.
+Amy writes two tasks, Ann subscribes to two lists, and then Amy finishes a task.
+
+```sh
+stet build -o tmp/liveq
+tmp/liveq data <<'END'
+index tasks state
+put amy tasks 1 state=todo
+put amy tasks 2 state=todo
+commit amy
+subscribe ann todo: range tasks where state=todo; done: range tasks where state=done
+put amy tasks 1 state=done
+commit amy
+END
+```
+
+The `index` line lets a query find tasks by their state. Each `put` writes a row, which nobody sees
+until its writer commits. Each commit makes a new *version* of the store. The run prints four lines:
+
+```json
+{"committed":{"writer":"amy","version":1}}
+{"bundle":{"client":"ann","to":1,"updates":[{"query":"done","reset":true,"removed":[],"added":[]},{"query":"todo","reset":true,"removed":[],"added":[{"at":0,"row":{"key":1,"fields":{"state":"todo"}}},{"at":1,"row":{"key":2,"fields":{"state":"todo"}}}]}]}}
+{"committed":{"writer":"amy","version":2}}
+{"bundle":{"client":"ann","from":1,"to":2,"updates":[{"query":"done","reset":false,"removed":[],"added":[{"at":0,"row":{"key":1,"fields":{"state":"done"}}}]},{"query":"todo","reset":false,"removed":[{"at":0,"key":1}],"added":[]}]}}
+```
+
+The first bundle fills Ann's lists: `done` is empty, and `todo` has both tasks. The second moves
+both lists from version 1 to version 2 at once. It adds task 1 to `done` and removes it from `todo`.
+
+The rows outlast the run, but subscriptions don't. If Ann had missed that second bundle, she could
+come back in a later run, and name the version and the lists that she holds. She's then sent it:
+
+```sh
+echo 'reconnect ann at 1 todo: range tasks where state=todo; done: range tasks where state=done' |
+  tmp/liveq data
+```
+
+Remove `data` to start again. examples/board.txt is a longer script, with a slow client.
 
 ## Scripts
+
+`liveq STORE [SCRIPT]` runs a script, or standard input, against the store in the folder STORE. It
+prints a line of JSON for each event, and answers each command before it waits for the next.
 
 Each line has one command. Tables, writers and clients exist once named. Outside quotes, `#` starts
 a comment at the start of a line or after white space, and is a mistake anywhere else.
@@ -51,6 +86,12 @@ Rows are ordered by the `by` field and then by key. The bounds apply to that fie
 there's none, and `from` and `to` include their value. A query needs an index on exactly its `where`
 fields and then its `by` field. A key or a value is a 64-bit whole number, a word, or a JSON string.
 A number has to be written just as it's printed, so `01234` and `-0` are mistakes unless quoted.
+That doesn't apply to a count, a version or a name.
+
+A query reads one stretch of its index, called an *interval*. It has *examined* the rows that match
+it, as far as its last row if it reached its count. A commit reruns only the live queries that
+examined a row that it adds, changes or removes, and sends bundles only to their clients. A list is
+*due* if such a commit has touched it since it was last sent, or it hasn't been sent yet.
 
 ## Related rows
 
