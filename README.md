@@ -210,83 +210,57 @@ still its last `to`. Indexes are kept, but add again any that were lost with the
 
 ## What's proved, and what's tested
 
-The numbers are those of the rules in NOTES.md. A list is *due* if a write has touched it since it
-was last sent, or it hasn't been sent yet.
+The proofs cover every command, from when it has been parsed until its events are ready to print.
+Reading the script and printing the JSON are only tested, and so is most of what happens in the
+file. No proof rules out a panic, which would end the run before it printed its latest answers.
 
-Proved of every command, from when it has been parsed until its events are ready to print. The
-claims are on `Engine.execute`, in the terms of src/engine_terms.stet and src/promises.stet.
+These promises are proved. The claims are on `Engine.execute`, in src/engine.stet.
 
-- A query gives exactly its table's rows that match, in order, up to its limit, at any kept version.
-  Every index has exactly its table's rows that have its fields, even if it was added later.
-- (1) Each row brings exactly what each inner query gives for it, at that same version and at every
-  depth. An answer, below, includes all of those lists.
-- (1, 2) Applying a bundle takes all of a client's lists to their answers at the latest version.
-  After a reconnection, that holds if the client really had the answers to the queries that it
-  named, at the version that it named. If that version isn't kept, it holds whatever the client had.
-- (3) After each command, every client that isn't paused has been sent the latest answer to each
-  query that it asked for.
-- (4) A list that's up to date is rerun or becomes due just when it's resized, or a commit adds,
-  changes or removes a row that it examined. A query examines the rows that match, as far as its
-  last row if it reached its limit. So does each inner query, for each row that the list now has.
-  Reconnecting at a kept version reruns only the queries touched since.
-- (4) A query is read once for each update that's sent and each `query` command, and once when
-  its client reconnects at a kept version. It's read at no other time, by the claims in
-  src/main.stet. A read makes one scan for each interval that it records. How long a scan takes
-  isn't proved, but test/reconnect.py times it behind each kind of history.
-- (6) A commit makes one version, with the last of its writer's staged writes to each row, and no
-  other change. No command changes a row at a version that's still kept, and compaction forgets
-  only the versions that it's asked to.
-- (7) A renumbering leaves just the version that was asked for, with the latest rows and the same
-  indexes. It sends no bundle, and asks for the file to be rewritten. No command lowers the oldest
-  version or the latest.
-- (1 to 4) A resize changes just that query's count, and (1) to (4) then hold for the new count. It
-  sends one bundle, which updates that list and any of the client's others that were due. That
-  bundle never resets a list that the client has, or resends a row unless the row or what it brings
-  has changed. The store and the other clients stay as they were, and a paused client stays paused.
-- Only a commit is reported as one. The versions that a compaction or a renumbering reports are
-  those that the store then has.
-- A command is refused only for a missing index, version, client, query or staged write, a query's
-  name that's in use, a resize of a `get` or a `range`, or a renumbering that's out of range. A
-  refused command changes nothing.
+- **Answers are exact.** A query gives just the rows that match, in order and up to its count, at
+  any version that's kept, even by an index that was added later. Each row brings exactly what its
+  inner queries give at that same version.
+- **A client's lists agree, and are right.** Applying a bundle takes all of them to what fresh
+  queries would return at the latest version. After `reconnect`, that holds if the client really had
+  the lists that it named, or if its version is no longer kept.
+- **No change is missed.** After each command, every client that isn't paused has been sent the
+  latest answer to each of its queries, including the related rows.
+- **Nothing is rerun needlessly.** A list that's up to date is rerun, or becomes due, just when it's
+  resized or a commit changes what it or its inner queries examined. Reconnecting at a kept version
+  reads each query once, and reruns only those touched since. Besides that, a query is read only for
+  a `query` command, or for an update that's sent.
+- **A resize keeps those promises, with its new count.** It sends one bundle, and no row that the
+  client already has unless the row or what it brings has changed. If the client is paused, that
+  bundle also brings up its other lists that are due, and it stays paused. The store and the other
+  clients stay as they were.
+- **A commit is whole, and unseen until it's made.** It makes one version, with its writer's last
+  write to each row. No command changes a row at a version that's kept, compaction forgets only what
+  it's asked to, and no commit, compaction or renumbering is reported that didn't happen.
+- **Versions never go back** during a run. A renumbering leaves just the version that was asked for,
+  with the same rows and indexes.
+- **A command is refused only for a reason:** a missing index, version, client or query, a `commit`
+  or an `abort` with nothing staged, a name that's in use, a resize of a `get` or a `range`, or a
+  renumbering that's out of range. It then changes nothing.
 
-Rule 5 isn't proved as a whole, but these steps toward it are. A *batch* is the commands
-that share one sync, and a *checkpoint* is the whole store, as `compact` and `renumber` save it.
+These are only tested, and the first two hold within the limits under "Files and failures":
 
-- Each change to the store joins its batch. A batch's output is printed only after its changes have
-  been appended and synced, or a checkpoint's save has been synced.
-- Once the store is open, a run tries to close the journal however it ends, short of a kill or a
-  failed save.
-- Cutting a torn end, appending a batch and renaming a checkpoint into place each come after a
-  check that the journal is the run's own has passed. For a checkpoint, that's after it has been
-  written. A batch or a checkpoint only counts as saved if a later check passes too.
-- Replaying a change does to the rows and indexes what making it did.
-- A checkpoint's pieces have exactly the store's indexes, and its rows at each kept version. Loading
-  pieces gives a store with exactly what they have.
+- **A reported commit or renumbering survives a kill or a power cut,** whole, and clients catch up
+  afterward. Tests simulate kills, power cuts and failing disks, and kill the real program. Some
+  steps are proved: output waits for the changes before it to be synced, replaying a change repeats
+  it, and a checkpoint's pieces hold the whole store, and rebuild it if they load. What joins those
+  steps, the bytes in the file and reading them back aren't.
+- **A run never writes to a store that replaced its own, or cuts off a whole commit.** It's proved
+  that cutting a torn end, appending and renaming a checkpoint into place each follow a check that
+  the journal is the run's own, but not that the check notices. Tests replace the store before each
+  file operation, add and remove bytes at each place in a file, and damage the last commit.
+- **No command runs with a part lost** to a `#` inside a word, or to standard input ending early.
+  Tests put a `#` at every place in each command, and cut random scripts at any byte.
+- **Two bare keys or values that are spelled differently stay different.** A test tries thousands.
+- **History that ended before a client's version doesn't slow its reconnection.** test/reconnect.py
+  times that behind each kind of history. No time in this file is proved.
+- **Clients are sent no more than they need.** Commits send nothing to a paused client and don't
+  rerun its queries, no bundle is needless, and only a `reset` resends a row that stays.
+- **The details of the output:** its order, the messages, `explain`, and that a bundle's `from` is
+  the last one's `to`. That compaction frees space is only tested too.
 
-The proofs don't rule out a panic, which would end the run with its batch unprinted. That a
-checkpoint's pieces are in order is checked each time it's loaded, and reported as damage if not.
-
-Only tested:
-
-- What joins those steps: keeping a batch whole until it's saved, the bytes that go into a
-  checkpoint, encoding and framing, reading back all that was written, and what a crash leaves. So
-  (5) rests on tests, and so do (2), (6) and (7) after a kill. They simulate kills, power cuts and
-  failing disks, and test/kill.py kills the real program while clients follow it.
-- That the check notices a replacement, and that nothing else writes to one. That part of (5) rests on tests,
-  which replace the store in each way before each of a run's file operations.
-- That a whole write is never cut off. That part of (5) rests on tests, which remove and add bytes at each
-  place in a file.
-- That closing the journal lets damage to the last commit be noticed.
-- That commits send nothing to a paused client, and don't rerun its queries.
-- That a client gets no bundle that it doesn't need, that commands other than `resize` don't resend
-  a row that stays, and that a bundle's `from` is the last one's `to`.
-- The order of bundles, of updates and of a row's lists, `explain`, that a read records each inner
-  interval just once for each row, and that compaction frees space.
-- The script's syntax, that each line is carried out, that each event is printed, the JSON and the
-  messages. So (8) rests on tests, which cut random scripts at any byte, and put a `#` at every
-  place in each command. So does (9), whose test tries thousands of short bare words.
-
-Random scripts are also compared with a plain model, which says exactly which queries may rerun.
-They have two tables, numbers and texts, indexes added at any time, several queries to a
-`subscribe`, inner queries to the full depth, `explain`, resizes, pauses, kills, reconnections,
-compaction, restores and renumbering, and are run again through the journal.
+Random scripts that use every command, with kills and restores, are also compared with a plain model
+that says exactly which queries may rerun. They're then run again through the journal.
