@@ -30,30 +30,22 @@ None.
 
 ## Other rules
 
-- One script speaks for all writers and clients, and there's no network. A client is slow when the
-  script says that it is.
-- The store doesn't remember subscriptions across runs. A client reconnects with the version of the
-  last bundle that it applied, and the queries that it holds.
-- A commit sends a bundle only to the clients that it touches.
 - History is kept until a script compacts or renumbers.
 - Numbers sort before texts, and texts sort by their UTF-8 bytes.
 - A name or a bare word has ASCII letters, digits, `_`, `-` and `.`. A bare value that begins with
   a digit, `-` or `.` has to be a whole number, so `1.5` is refused unless it's quoted.
-- A count or a version may have leading zeros, and a name may too.
 - A quoted text with half of a surrogate pair, such as `"\ud83d"`, is refused.
-- A last command on standard input needs its newline even if a comment follows it. A named SCRIPT
-  doesn't, even if it names a pipe, such as /dev/stdin.
+- A named SCRIPT may end without a newline even if it names a pipe, such as /dev/stdin.
 - A row that lacks one of an index's fields isn't in that index, or in the queries that use it.
 - `$FIELD` has no space in it, so `$ by rank` is a lone `$` and then `by`. `with` is a keyword only
   where a query could end, so a table, a field, a value or a list may have that name.
 - If a query lacks several indexes, the message names the first, in the order of `explain`.
 - An inner query has no line in `explain` for a row that lacks a field that it refers to. A query
   that's due shows what it examined when it last ran.
-- A new index covers the versions that are already kept, and doesn't make a version itself.
-- Writers never conflict: the last commit to write a row wins. Within a commit, the last write does.
+- Adding an index doesn't make a version.
+- Writers never conflict: the last commit to write a row wins.
 - A commit that leaves a row as it was still makes a version, but that row reruns nothing.
-- Committing or aborting with no staged writes is a mistake. Writes that are still staged when a run
-  ends are dropped, and so are its connections.
+- Writes that are still staged when a run ends are dropped.
 - A commit that was never reported may still have been saved.
 - A commit's bundles come in order of client, and a bundle's updates in order of query name. A new
   client's first bundle has no `from`.
@@ -62,9 +54,8 @@ None.
 - A paused client's queries aren't run, even new ones, until it resumes or resizes a list. `resume`
   and `reconnect` always send a bundle, even an empty one.
 - Resizing a list that a paused client hasn't been sent yet sends it in full, with `reset`.
-- `reconnect` replaces the client's earlier connection, and takes its word for what it holds. It
-  reads each query at the client's version to find that, and reruns only those touched since. A
-  version that's ahead of the store gets a reset.
+- `reconnect` replaces the client's earlier connection. A version that's ahead of the store gets a
+  reset.
 - Compaction doesn't disturb a connected client, even a paused one. Compacting to a version that's
   already forgotten forgets nothing more.
 - A query at a version that a renumbering forgot or skipped is refused as if it had been compacted.
